@@ -1,0 +1,49 @@
+// The floodplain is a rectangle of square cells, numbered in rows from the top left. A grown hippo
+// is about three cells long.
+
+pub const columns = 160
+pub const rows = 100
+pub const cell_count = columns * rows
+
+pub type Cell = Int where 0 <= it < cell_count
+
+// A number of cells across or down, either way.
+pub type Span = Int where -columns <= it <= columns
+pub data Offset { x: Span, y: Span }
+
+pub const neighbors: List<Offset> = square(1).filter(offset => offset.length_squared() > 0)
+
+pub fn column(cell: Cell) -> Span { cell % columns }
+
+pub fn row(cell: Cell) -> Span { cell / columns }
+
+pub fn cell_at(x: Int, y: Int) -> Cell? {
+  if 0 <= x < columns and 0 <= y < rows { y * columns + x } else { none }
+}
+
+// This is none past the edge of the plain.
+pub fn shifted(cell: Cell, offset: Offset) -> Cell? {
+  cell_at(column(cell) + offset.x, row(cell) + offset.y)
+}
+
+pub fn distance_squared(a: Cell, b: Cell) -> Int {
+  Offset { x: column(a) - column(b), y: row(a) - row(b) }.length_squared()
+}
+
+pub fn are_neighbors(a: Cell, b: Cell) -> Bool { 1 <= distance_squared(a, b) <= 2 }
+
+pub fn Offset.length_squared(self) -> Int { @x * @x + @y * @y }
+
+// The offsets of a round patch. A radius of 1 gives a cell and its eight neighbors.
+pub fn disc(radius: Span) -> List<Offset> {
+  square(radius).filter(offset => offset.length_squared() <= radius * radius + radius)
+}
+
+fn square(radius: Span) -> List<Offset> {
+  var offsets = List<Offset>()
+  for y in -radius..=radius {
+    for x in -radius..=radius { offsets.push(Offset { x, y }) }
+  }
+
+  offsets
+}

@@ -1,0 +1,9 @@
+expect neighbors.size == 8 and disc(1).size == 9 and disc(2).size == 21
+expect cell_at(3, 2) == 323
+expect cell_at(-1, 5) is none and cell_at(columns, 5) is none and cell_at(5, rows) is none
+
+test "a step never wraps round an edge of the plain" (cell: Cell) {
+  for offset in neighbors {
+    if shifted(cell, offset) is some(next) { expect are_neighbors(cell, next) }
+  }
+}
