@@ -1,0 +1,22 @@
+// Simple ground for the tests to work on.
+import ./grid { Cell, cell_count }
+import ./landscape { Landscape }
+
+pub fn at(x: Int, y: Int) -> Cell { grid.cell_at(x, y) else panic("off the plain") }
+
+// A smooth lawn, 300 mm above the water.
+pub fn lawn() -> Landscape {
+  Landscape { heights: List.filled(cell_count, 300), roughness: List.filled(cell_count, 0) }
+}
+
+// The lawn, with a round pool two meters deep at each of these cells.
+pub fn lawn_with_pools(centers: [Cell]) -> Landscape {
+  var land = lawn()
+  for cell in 0..cell_count {
+    if centers.any(center => grid.distance_squared(cell, center) <= 9) {
+      land.heights[cell] = -2000
+    }
+  }
+
+  land
+}
