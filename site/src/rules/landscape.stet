@@ -44,6 +44,11 @@ pub fn Landscape.new(seed: u32) -> Landscape {
   }
 }
 
+// This goes from 0 beside a lagoon to 1 at a short walk from any.
+pub fn Landscape.remoteness(self, cell: Cell) -> F32 {
+  smoothstep(0.3, 2.8, radii_from(@lagoons, center_of(cell)))
+}
+
 pub fn center_of(cell: Cell) -> Vec2 { vec2(F32(grid.column(cell)), F32(grid.row(cell))) + 0.5 }
 
 // Past an edge, this is the nearest cell inside.

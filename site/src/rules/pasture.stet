@@ -1,0 +1,75 @@
+// The grass, and the dung that feeds it. Both are measured in grams of nutrients.
+import ./grid { Cell, cell_count }
+import ./terrain { Terrain, bare_wear }
+
+pub const tallest_grass = 1000
+pub type Grass = i16 where 0 <= it <= tallest_grass
+
+// A hippo's lips can't crop any closer than this.
+pub const stubble = 80
+
+// `eaten`, `dropped` and `rotted` are totals since the world began.
+pub type Pasture {
+  pub readonly grass: List<Grass>,
+  pub readonly dung: List<Size>,
+  pub readonly eaten: Size = 0,
+  pub readonly dropped: Size = 0,
+  rotted: Size = 0,
+} where grass.size == cell_count and dung.size == cell_count
+  // Whatever was dropped is lying on the ground, or has rotted into it.
+  claim @dropped == @dung.sum() + @rotted
+
+// The banks of the lagoons begin short, since the hippos have been grazing those already.
+pub fn Pasture.new(terrain: Terrain) -> Pasture {
+  grass = List.filled_by(cell_count, cell => {
+    Grass(
+      (terrain.land.remoteness(cell) * tallest_grass).to_int_clamped(0, room_to_grow(terrain, cell))
+    )
+  })
+
+  Pasture { grass, dung: List.filled(cell_count, 0) }
+}
+
+// Crops a cell to stubble, and returns what came off it. Hippos don't feed in the water.
+pub fn Pasture.bite(edit self, terrain: Terrain, cell: Cell) -> Size {
+  claim result == old @grass.sum() - @grass.sum()
+  claim @eaten == old @eaten + result and @dropped == old @dropped
+  claim if terrain.depth(cell) > 0 { result == 0 }
+
+  if terrain.depth(cell) > 0 or @grass[cell] <= stubble { return 0 }
+  mouthful = Int(@grass[cell]) - stubble
+  @grass[cell] = stubble
+  @eaten += mouthful
+  mouthful
+}
+
+pub fn Pasture.drop_dung(edit self, cell: Cell, amount: Size) {
+  claim @dung[cell] == old @dung[cell] + amount
+  claim @dropped == old @dropped + amount and @eaten == old @eaten
+
+  @dung[cell] += amount
+  @dropped += amount
+}
+
+// How much a hippo would like to graze a cell.
+pub fn Pasture.appeal(self, cell: Cell) -> Int { max(Int(@grass[cell]) - stubble, 0) }
+
+// The grass grows by `growth`, and by whatever rots out of the dung on it.
+pub fn Pasture.grow(edit self, terrain: Terrain, growth: u8) {
+  claim @dropped == old @dropped and @eaten == old @eaten
+
+  for cell in 0..cell_count {
+    invariant @dropped == @dung.sum() + @rotted
+
+    manure = @dung[cell].ceil_div(40)
+    @dung[cell] -= manure
+    @rotted += manure
+    @grass[cell] = Grass(min(Int(@grass[cell]) + growth + manure, room_to_grow(terrain, cell)))
+  }
+}
+
+// Grass drowns under water, and is kept short by feet.
+fn room_to_grow(terrain: Terrain, cell: Cell) -> Int {
+  if terrain.depth(cell) > 0 { return 0 }
+  tallest_grass - terrain.wear(cell).clamp(0, bare_wear) * tallest_grass / bare_wear
+}
