@@ -30,7 +30,9 @@ pub fn distance_squared(a: Cell, b: Cell) -> Int {
   Offset { x: column(a) - column(b), y: row(a) - row(b) }.length_squared()
 }
 
-pub fn are_neighbors(a: Cell, b: Cell) -> Bool { 1 <= distance_squared(a, b) <= 2 }
+pub fn are_neighbors(a: Cell, b: Cell) -> Bool {
+  a != b and (column(a) - column(b)).abs() <= 1 and (row(a) - row(b)).abs() <= 1
+}
 
 pub fn Offset.length_squared(self) -> Int { @x * @x + @y * @y }
 

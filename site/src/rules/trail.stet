@@ -1,0 +1,57 @@
+// What a hippo remembers of its way home.
+import ./grid { Cell, are_neighbors }
+import ./terrain { StepTime, Terrain, slowest_step }
+
+// A place along the way, and the ticks that it takes to get home from there.
+pub data Mark { cell: Cell, time: Size }
+
+// The first mark is home, and the last is where the hippo is.
+pub type Trail { pub readonly marks: List<Mark> } where marks.size > 0
+  claim @marks[0].time == 0
+  // The trail has no gaps, and every step of it takes time.
+  claim every i in 1..@marks.size { is_one_step(@marks[i - 1], @marks[i]) }
+
+spec fn is_one_step(near: Mark, far: Mark) -> Bool {
+  are_neighbors(near.cell, far.cell) and 1 <= far.time - near.time <= slowest_step
+}
+
+pub fn Trail.new(home: Cell) -> Trail { Trail { marks: [Mark { cell: home, time: 0 }] } }
+
+pub fn Trail.home(self) -> Cell { @marks[0].cell }
+
+pub fn Trail.end(self) -> Cell { @marks[@marks.size - 1].cell }
+
+pub fn Trail.return_time(self) -> Size { @marks[@marks.size - 1].time }
+
+// Adds a step. If that comes back beside an earlier part of the trail, the detour is forgotten.
+pub fn Trail.extend(edit self, to: Cell, terrain: Terrain) {
+  require are_neighbors(@end(), to)
+  claim @end() == to and @home() == old @home()
+  claim @return_time() <= old @return_time() + terrain.step_time(old @end(), to)
+
+  var joint = @marks.size - 1
+  if @marks.find_where(mark => are_neighbors(mark.cell, to)) is some(earlier) {
+    if @marks[earlier].next(to, terrain).time < @marks[joint].next(to, terrain).time {
+      joint = earlier
+    }
+  }
+
+  mark = @marks[joint].next(to, terrain)
+  @marks.truncate(joint + 1)
+  @marks.push(mark)
+}
+
+fn Mark.next(self, to: Cell, terrain: Terrain) -> Mark {
+  Mark { cell: to, time: @time + terrain.step_time(@cell, to) }
+}
+
+// Takes one step back toward home, and returns how long that takes.
+pub fn Trail.retrace(edit self) -> StepTime {
+  proved require @return_time() > 0
+  claim @return_time() == old @return_time() - result
+  claim are_neighbors(@end(), old @end()) and @home() == old @home()
+
+  before = @return_time()
+  @marks.truncate(@marks.size - 1)
+  before - @return_time()
+}
