@@ -1,0 +1,193 @@
+// A hippo, and the rules that it lives by. Something else chooses what it would like to do, and
+// this module decides whether it may. So the claims here hold whatever is wished for.
+import ./grid { Cell, are_neighbors }
+import ./pasture { Pasture }
+import ./terrain { Terrain }
+import ./trail { Trail }
+
+// A hippo wades when its pool has become too shallow, until it finds deeper water.
+pub type Activity = resting | foraging | homeward | wading
+pub type Gait = standing | walking | grazing
+
+// To `move_in` is to walk to a cell, and call it home from then on.
+pub type Wish = wait | set_out | walk(Cell) | move_in(Cell) | graze(Cell)
+
+// The millimeters of water that it takes to cover a hippo.
+pub const adult_height = 1400
+pub type Height = Int where 1 <= it <= adult_height
+
+// The ticks that a hippo likes to have in hand when it gets home. It's never more than a second.
+pub type Caution = Int where 1 <= it <= 60
+
+pub type Ticks = Int where 1 <= it <= 100
+
+const pause_ticks = 40
+const chewing_ticks = 24
+const within_reach = grid.disc(1)
+
+// What a hippo is in the middle of. It takes `ticks` in all, of which `ticks_left` are to come.
+pub data Move { gait: Gait, from: Cell, ticks: Ticks, ticks_left: Ticks }
+
+// `belly` is in grams of nutrients.
+pub type Hippo {
+  pub readonly height: Height,
+  pub readonly caution: Caution,
+  pub readonly activity: Activity = :wading,
+  pub readonly trail: Trail,
+  pub readonly move: Move,
+  pub readonly belly: Size = 0,
+}
+
+pub fn Hippo.new(cell: Cell, height: Height, caution: Caution) -> Hippo {
+  move = Move { gait: :standing, from: cell, ticks: 1, ticks_left: 1 }
+  Hippo { height, caution, trail: Trail(cell), move }
+}
+
+// The cell that it's on, or is stepping to.
+pub fn Hippo.cell(self) -> Cell { @trail.end() }
+
+pub fn Hippo.fits(self, terrain: Terrain, cell: Cell) -> Bool { terrain.depth(cell) >= @height }
+
+// Whether its next tick will act on a wish.
+pub fn Hippo.is_ready(self) -> Bool { @move.ticks_left == 1 }
+
+// A resting hippo is under water, at both ends of any step that it's taking.
+pub spec fn Hippo.rests_covered(self, terrain: Terrain) -> Bool {
+  @activity != :resting
+    or (terrain.depth(@cell()) >= @height and terrain.depth(@move.from) >= @height)
+}
+
+// A hippo that's out has a home that will cover it, and enough of the night left to get there.
+pub spec fn Hippo.can_get_home(self, terrain: Terrain, night_left: Int) -> Bool {
+  needed = @move.ticks_left + @trail.return_time()
+  has_home = terrain.depth(@trail.home()) >= @height
+  match @activity {
+    :foraging => has_home and needed + @caution <= night_left
+    :homeward => has_home and needed <= night_left
+    :resting | :wading => true
+  }
+}
+
+pub fn Hippo.tick(
+  edit self,
+  wish: Wish,
+  night_left: Size,
+  terrain: Terrain,
+  edit pasture: Pasture,
+) {
+  proved require @can_get_home(terrain, night_left + 1)
+  claim @can_get_home(terrain, night_left) and @rests_covered(terrain)
+
+  // It heads back at the very tick when the night only just covers the return time that it
+  // remembers, and forages until then.
+  spec is_time = night_left == old @trail.return_time() + old @caution
+  claim if old @activity == :foraging {
+    @activity == (if is_time { :homeward } else { :foraging })
+  }
+
+  claim if old @activity == :homeward { @activity is :homeward | :resting }
+
+  // It gets home on its own feet, and carries just what it has eaten.
+  claim @cell() == old @cell() or are_neighbors(@cell(), old @cell())
+  claim @belly - old @belly == pasture.eaten - old pasture.eaten
+  claim pasture.dropped == old pasture.dropped
+
+  if @is_ready() {
+    @activity = @next_activity(wish, night_left, terrain)
+    match @activity {
+      :resting | :wading => @potter(wish, terrain)
+      :foraging => @forage(wish, night_left, terrain, edit pasture)
+      :homeward => @head_home()
+    }
+  } else {
+    @move.ticks_left -= 1
+    is_covered = @fits(terrain, @cell()) and @fits(terrain, @move.from)
+    if @activity == :resting and not is_covered { @activity = :wading }
+  }
+}
+
+fn Hippo.next_activity(self, wish: Wish, night_left: Size, terrain: Terrain) -> Activity {
+  match @activity {
+    :foraging => if @time_to_spare(night_left) > 0 { :foraging } else { :homeward }
+    :homeward if @trail.return_time() > 0 => :homeward
+    :resting if wish == :set_out and @can_set_out(night_left, terrain) => :foraging
+    else => if @fits(terrain, @cell()) { :resting } else { :wading }
+  }
+}
+
+fn Hippo.can_set_out(self, night_left: Size, terrain: Terrain) -> Bool {
+  @time_to_spare(night_left) > 0 and @fits(terrain, @trail.home())
+}
+
+fn Hippo.time_to_spare(self, night_left: Size) -> Int {
+  night_left - @trail.return_time() - @caution
+}
+
+// A hippo that isn't out for the night is at home wherever it is.
+fn Hippo.potter(edit self, wish: Wish, terrain: Terrain) {
+  @begin(:standing, pause_ticks)
+  :move_in(to) = wish else return
+  if are_neighbors(@cell(), to) and (@activity == :wading or @fits(terrain, to)) {
+    @begin(:walking, terrain.step_time(@cell(), to))
+    @trail = Trail(to)
+  }
+}
+
+// A step costs its time twice, once now and once on the way back. If the hippo can't afford that,
+// it stands where it is.
+fn Hippo.forage(edit self, wish: Wish, night_left: Size, terrain: Terrain, edit pasture: Pasture) {
+  spare = @time_to_spare(night_left)
+  @begin(:standing, min(pause_ticks, spare))
+  (to, gait) = match wish {
+    :walk(cell) | :move_in(cell) => (cell, Gait.walking)
+    :graze(cell) => (cell, Gait.grazing)
+    :wait | :set_out => return
+  }
+
+  step = terrain.step_time(@cell(), to)
+  ticks = if gait == :grazing { step + chewing_ticks } else { step }
+  if not are_neighbors(@cell(), to) or ticks + step > spare { return }
+
+  @begin(gait, ticks)
+  if wish is :move_in(_) and @fits(terrain, to) {
+    @trail = Trail(to)
+  } else {
+    @trail.extend(to, terrain)
+  }
+
+  if gait == :grazing { @belly += crop_around(to, terrain, edit pasture) }
+}
+
+// It walks back at the pace that it remembers.
+fn Hippo.head_home(edit self) {
+  if @trail.return_time() == 0 { return @begin(:standing, 1) }
+  from = @cell()
+  ticks = @trail.retrace()
+  @move = Move { gait: :walking, from, ticks, ticks_left: ticks }
+}
+
+fn Hippo.begin(edit self, gait: Gait, ticks: Ticks) {
+  @move = Move { gait, from: @cell(), ticks, ticks_left: ticks }
+}
+
+fn crop_around(center: Cell, terrain: Terrain, edit pasture: Pasture) -> Size {
+  claim pasture.eaten == old pasture.eaten + result and pasture.dropped == old pasture.dropped
+
+  var meal: Size = 0
+  for offset in within_reach {
+    invariant pasture.eaten == old pasture.eaten + meal and pasture.dropped == old pasture.dropped
+
+    if grid.shifted(center, offset) is some(cell) { meal += pasture.bite(terrain, cell) }
+  }
+
+  meal
+}
+
+// It drops a sixth of what it's carrying, where it stands.
+pub fn Hippo.drop_dung(edit self, edit pasture: Pasture) {
+  claim @belly + pasture.dropped == old @belly + old pasture.dropped
+
+  amount = @belly.ceil_div(6)
+  @belly -= amount
+  pasture.drop_dung(@move.from, amount)
+}
