@@ -49,6 +49,14 @@ pub fn Landscape.remoteness(self, cell: Cell) -> F32 {
   smoothstep(0.3, 2.8, radii_from(@lagoons, center_of(cell)))
 }
 
+// Where the first hippos lie. They spiral out from the middle of each lagoon, like a sunflower's
+// seeds.
+pub fn Landscape.berths(self) -> List<Cell> {
+  @lagoons.flat_map(lagoon => List.filled_by((lagoon.radius * 1.1).to_int_clamped(0, 20), k => {
+    cell_under(lagoon.center + shading.direction(F32(k) * 2.4) * F32(k).sqrt() * 1.5)
+  }))
+}
+
 pub fn center_of(cell: Cell) -> Vec2 { vec2(F32(grid.column(cell)), F32(grid.row(cell))) + 0.5 }
 
 // Past an edge, this is the nearest cell inside.

@@ -1,0 +1,121 @@
+// What a hippo would like to do next. Nothing here can break a rule, since hippo.stet has the last
+// word on every wish.
+import shading
+import ./calendar { night_ticks }
+import ./dice { Dice }
+import ./grid { Cell, Offset }
+import ./hippo { Hippo, Wish }
+import ./landscape
+import ./pasture { Pasture }
+import ./survey { Route, Survey }
+import ./terrain { Terrain }
+
+// The squared distance, in cells, that a hippo likes to keep from the others in a pool.
+const elbow_room = 7
+
+// A hippo judges a patch of grass by these cells of it.
+const tasting: List<Offset> = [
+  Offset { x: 0, y: 0 },
+  Offset { x: 2, y: 1 },
+  Offset { x: -1, y: 2 },
+  Offset { x: -2, y: -1 },
+  Offset { x: 1, y: -2 },
+]
+
+// `others` has the home of every other hippo.
+pub data Surroundings {
+  terrain: read Terrain,
+  pasture: read Pasture,
+  others: List<Cell>,
+  night_left: Size,
+}
+
+pub type Instinct { dice: Dice, route: Route = [] }
+
+pub fn Instinct.new(seed: u32) -> Instinct { Instinct { dice: Dice(seed) } }
+
+pub fn Instinct.wish(edit self, hippo: Hippo, around: Surroundings) -> Wish {
+  if @route.last() == hippo.cell() { _ = @route.pop() }
+  if hippo.activity is :resting | :homeward { @route.clear() }
+  match hippo.activity {
+    :resting if around.night_left > night_ticks / 2 and @dice.below(2) == 0 =>
+      @set_out(hippo, around)
+    :resting => @wallow(hippo, around)
+    :foraging => @forage(hippo, around)
+    :homeward => :wait
+    :wading => @seek_water(hippo, around)
+  }
+}
+
+// Picks the night's pasture: thick grass, with plenty of time left over to eat it.
+fn Instinct.set_out(edit self, hippo: Hippo, around: Surroundings) -> Wish {
+  survey = Survey(around.terrain, [hippo.cell()], around.night_left / 2)
+  mood = shading.vec2(@dice.between(0, 100), @dice.between(0, 100))
+  goal = survey.reached.max_by(cell => {
+    grazing_time = around.night_left - 2 * survey.time_to(cell)
+    richness(cell, around.pasture).powi(3) * F32(grazing_time).sqrt() * fancy(cell, mood)
+  })
+
+  @route = survey.route_to(goal else hippo.cell())
+  :set_out
+}
+
+fn richness(center: Cell, pasture: Pasture) -> F32 {
+  F32(tasting.sum(offset => grid.shifted(center, offset).map(cell => pasture.appeal(cell)) else 0))
+}
+
+// Each hippo fancies different parts of the plain each night, or they'd all choose the same patch.
+fn fancy(cell: Cell, mood: shading.Vec2) -> F32 {
+  0.4 + shading.noise(landscape.center_of(cell) * 0.08 + mood)
+}
+
+// It follows its route to the end, and from there it follows its mouth.
+fn Instinct.forage(edit self, hippo: Hippo, around: Surroundings) -> Wish {
+  if @route.last() is some(next) {
+    is_free_berth = hippo.fits(around.terrain, next) and crowding(next, around) == 0
+    return if is_free_berth { :move_in(next) } else { :walk(next) }
+  }
+
+  :graze(@best_neighbor(hippo.cell(), 900, cell => richness(cell, around.pasture)))
+}
+
+// It mostly lies still, but shifts for a bit of room, or to keep clear of the shallows.
+fn Instinct.wallow(edit self, hippo: Hippo, around: Surroundings) -> Wish {
+  here = comfort(hippo.cell(), hippo, around)
+  next = @best_neighbor(hippo.cell(), 1, cell => comfort(cell, hippo, around))
+  restlessness: F32 = if @dice.below(6) == 0 { 0.5 } else { 0 }
+  if comfort(next, hippo, around) + restlessness > here { :move_in(next) } else { :wait }
+}
+
+fn comfort(cell: Cell, hippo: Hippo, around: Surroundings) -> F32 {
+  if not hippo.fits(around.terrain, cell) { return -1000 }
+  clearance = min(around.terrain.depth(cell) - hippo.height, 150)
+  F32(clearance) / 50 - F32(crowding(cell, around))
+}
+
+fn crowding(cell: Cell, around: Surroundings) -> Int {
+  around.others.sum(home => max(elbow_room - grid.distance_squared(cell, home), 0))
+}
+
+// It makes for the nearest place that would cover it with some to spare.
+fn Instinct.seek_water(edit self, hippo: Hippo, around: Surroundings) -> Wish {
+  if @route.is_empty() and not hippo.fits(around.terrain, hippo.cell()) {
+    survey = Survey(around.terrain, [hippo.cell()], grid.columns * terrain.slowest_step)
+    refuge = survey.reached.first_where(cell => comfort(cell, hippo, around) > 0)
+    @route = survey.route_to(refuge else hippo.cell())
+  }
+
+  if @route.last() is some(next) { :move_in(next) } else { :wait }
+}
+
+// The neighbor with the best score, after up to `luck` has been added to each.
+fn Instinct.best_neighbor(edit self, cell: Cell, luck: F32, score: fn(Cell) -> F32) -> Cell {
+  var best = cell, best_score = F32.min_value()
+  for offset in grid.neighbors {
+    next = grid.shifted(cell, offset) else continue
+    next_score = score(next) + @dice.between(0, luck)
+    if next_score > best_score { (best, best_score) = (next, next_score) }
+  }
+
+  best
+}

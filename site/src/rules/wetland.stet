@@ -1,0 +1,136 @@
+// The whole simulation. Other modules can only change it through the methods here, so its claims
+// hold at every tick, whatever the viewer does.
+import ./calendar { Calendar }
+import ./dice { Dice }
+import ./grid { Cell }
+import ./hippo { Hippo, Wish }
+import ./instinct { Instinct, Surroundings }
+import ./landscape { Landscape }
+import ./pasture { Pasture }
+import ./terrain { Terrain }
+
+// By day, the grass grows and the ground heals once in this many ticks.
+const growing_period = 80
+
+// A hippo that isn't resting drops dung about once in this many ticks.
+const dung_period = 160
+
+// Each hippo has the instinct at the same place in the other list.
+pub type Wetland {
+  pub readonly now: Calendar,
+  pub readonly terrain: Terrain,
+  pub readonly pasture: Pasture,
+  pub readonly hippos: List<Hippo> = [],
+  instincts: List<Instinct> = [],
+  dice: Dice,
+}
+  // Nutrients eaten on land equal those still in animals plus those dropped along the way.
+  claim @pasture.eaten == @hippos.sum(hippo => hippo.belly) + @pasture.dropped
+  // A hippo rests only in water that's deep enough to cover it.
+  claim every hippo in @hippos { hippo.rests_covered(@terrain) }
+  // A hippo that's out can always get home in time, so the sun never rises on one that's still out.
+  claim every hippo in @hippos { hippo.can_get_home(@terrain, @now.night_left()) }
+  claim every hippo in @hippos { @now.is_night() or hippo.activity is :resting | :wading }
+  claim @terrain.level == @now.water_level()
+
+// It begins a few seconds before the first dusk.
+pub fn Wetland.empty(take land: Landscape, seed: u32) -> Wetland {
+  now = Calendar { tick: calendar.daylight_ticks - 240 }
+  var terrain = Terrain(land)
+  terrain.level = now.water_level()
+  Wetland { now, pasture: Pasture(terrain), terrain, dice: Dice(seed) }
+}
+
+// A new plain, with a pod of hippos in each lagoon.
+pub fn Wetland.new(seed: u32) -> Wetland {
+  var wetland = Wetland.empty(Landscape(seed), seed)
+  for cell in wetland.terrain.land.berths() { wetland.add_hippo(cell, hippo.adult_height) }
+  wetland
+}
+
+pub fn Wetland.add_hippo(edit self, cell: Cell, height: hippo.Height) {
+  @hippos.push(Hippo(cell, height, 1 + @dice.below(60)))
+  @instincts.push(Instinct(u32(@dice.below(1_000_000))))
+}
+
+pub fn Wetland.tick(edit self) {
+  @wear_paths()
+  @pass_time()
+  @scatter_dung()
+}
+
+// Only commuting wears the ground. Hippos tread lightly while they graze or wallow.
+fn Wetland.wear_paths(edit self) {
+  for i in 0..@hippos.size {
+    (activity, move) = (@hippos[i].activity, @hippos[i].move)
+    is_commuting = activity is :foraging | :homeward and move.gait == :walking
+    if is_commuting and @hippos[i].is_ready() { @tread(move.from) }
+  }
+}
+
+fn Wetland.tread(edit self, cell: Cell) { @terrain.tread(cell) }
+
+fn Wetland.pass_time(edit self) {
+  if not @now.is_night() and @now.tick % growing_period == 0 {
+    @terrain.heal()
+    @pasture.grow(@terrain, @now.season().growth)
+  }
+
+  @now.advance()
+  @terrain.level = @now.water_level()
+  night_left = @now.night_left()
+  wishes = gather_wishes(@hippos, edit @instincts, night_left, @terrain, @pasture)
+  move_herd(edit @hippos, wishes, night_left, @terrain, edit @pasture)
+}
+
+fn gather_wishes(
+  hippos: [Hippo],
+  edit instincts: [Instinct],
+  night_left: Size,
+  terrain: Terrain,
+  pasture: Pasture,
+) -> List<Wish> {
+  var wishes = List.filled(hippos.size, Wish.wait)
+  for i, hippo in hippos {
+    if not hippo.is_ready() { continue }
+    var others = hippos.map(other => other.trail.home())
+    _ = others.swap_remove(i)
+    wishes[i] = instincts[i].wish(hippo, Surroundings { terrain, pasture, others, night_left })
+  }
+
+  wishes
+}
+
+fn move_herd(
+  edit hippos: List<Hippo>,
+  wishes: [Wish],
+  night_left: Size,
+  terrain: Terrain,
+  edit pasture: Pasture,
+) {
+  proved require every hippo in hippos { hippo.can_get_home(terrain, night_left + 1) }
+  spec unaccounted = old (pasture.eaten - hippos.sum(hippo => hippo.belly) - pasture.dropped)
+  claim pasture.eaten - hippos.sum(hippo => hippo.belly) - pasture.dropped == unaccounted
+  claim every hippo in hippos {
+    hippo.can_get_home(terrain, night_left) and hippo.rests_covered(terrain)
+  }
+
+  for i in 0..hippos.size {
+    invariant pasture.eaten - hippos.sum(hippo => hippo.belly) - pasture.dropped == unaccounted
+    invariant every k in 0..i {
+      hippos[k].can_get_home(terrain, night_left) and hippos[k].rests_covered(terrain)
+    }
+
+    invariant every k in i..hippos.size { hippos[k].can_get_home(terrain, night_left + 1) }
+
+    hippos[i].tick(wishes[i], night_left, terrain, edit pasture)
+  }
+}
+
+fn Wetland.scatter_dung(edit self) {
+  for i in 0..@hippos.size {
+    if @hippos[i].activity != :resting and @dice.below(dung_period) == 0 { @drop_dung(i) }
+  }
+}
+
+fn Wetland.drop_dung(edit self, i: Int) { @hippos[i].drop_dung(edit @pasture) }

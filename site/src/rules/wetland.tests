@@ -1,0 +1,43 @@
+import ./fixtures { at, lawn_with_pools }
+
+fn Wetland.run_to(edit self, day: Int, tick: Int = 0) {
+  while (@now.day, @now.tick) < (day, tick) { @tick() }
+}
+
+test "the herd grazes on land at midnight, and is under water again at sunrise" {
+  var wetland = Wetland(each(1, 2))
+  wetland.run_to(0, 1600)
+  expect wetland.hippos.size == 27
+  expect wetland.hippos.all(hippo => wetland.terrain.depth(hippo.cell()) < 0)
+
+  wetland.run_to(1)
+  expect wetland.hippos.all(hippo => wetland.terrain.depth(hippo.cell()) >= 1400)
+  expect wetland.hippos.all(hippo => hippo.activity == :resting and hippo.belly > 0)
+
+  carried = wetland.hippos.sum(hippo => hippo.belly)
+  expect wetland.pasture.dropped > 0 and wetland.pasture.eaten == carried + wetland.pasture.dropped
+}
+
+test "a hippo whose pool shrinks in the ebb walks to a deeper one" {
+  var land = lawn_with_pools([at(40, 50)])
+  land.heights[at(25, 50)] = -1300
+  var wetland = Wetland.empty(land, 1)
+  wetland.run_to(6)
+  wetland.add_hippo(at(25, 50), 1400)
+  wetland.run_to(6, 100)
+  expect wetland.hippos[0].activity == :resting
+
+  wetland.run_to(6, 400)
+  expect wetland.hippos[0].activity == :wading
+
+  wetland.run_to(6, 799)
+  expect wetland.hippos[0].activity == :resting
+  expect grid.distance_squared(wetland.hippos[0].cell(), at(40, 50)) <= 9
+}
+
+test "hippos that are piled up in a pool spread out" {
+  var wetland = Wetland.empty(lawn_with_pools([at(40, 50)]), 1)
+  for _ in 0..3 { wetland.add_hippo(at(40, 50), 1400) }
+  wetland.run_to(0, 799)
+  expect Set.of(wetland.hippos.map(hippo => hippo.cell())).size == 3
+}
