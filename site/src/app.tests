@@ -1,0 +1,36 @@
+// The page's world always begins the same way. So these tests run a twin of it, to learn where each
+// thing should be in the picture.
+import test_tabs { open_tab, wait }
+import ./looking { brightness, color_at, is_grass, is_water, open_plain, pass }
+import ./rules/grid
+import ./rules/landscape { center_of }
+import ./rules/wetland { Wetland }
+
+with test_tabs
+
+test "the lagoons are blue, the open plain is green, and night darkens both" {
+  set_time_limit(3m)
+  (tab, land) = (open_plain(), Wetland(1).terrain.land)
+  for lagoon in land.lagoons { expect is_water(color_at(tab, lagoon.center)) }
+
+  meadow = center_of(10 * grid.columns + 90)
+  by_day = color_at(tab, meadow)
+  expect is_grass(by_day)
+
+  pass(tab, 9s)
+  expect 60 < brightness(color_at(tab, meadow)) < brightness(by_day) * 3 / 4
+}
+
+test "the picture comes back after the GPU is lost" {
+  set_time_limit(3m)
+  tab = open_plain()
+  tab.lose_gpu(missing_for: 1s)
+  pass(tab, 3s)
+  expect is_water(color_at(tab, Wetland(1).terrain.land.lagoons[0].center))
+}
+
+test "a browser with no GPU is told so" {
+  tab = open_tab("/")
+  wait(100ms)
+  expect tab.is_visible("This page needs a browser with WebGPU.")
+}

@@ -1,0 +1,34 @@
+// How the page's tests open it, and look at its picture.
+import shading { Vec2 }
+import test_tabs { BrowserTab, TestColor, css, open_blank_tab, wait }
+
+// The window shows the whole plain, at this many pixels to a cell.
+const scale = 5.0
+
+pub fn open_plain() -> BrowserTab {
+  tab = open_blank_tab()
+  tab.add_gpu()
+  tab.resize(800, 500)
+  tab.set_frame_rate(10)
+  tab.visit("/")
+  wait(200ms)
+  tab
+}
+
+// Drawing in software is slow, so only the last two frames are drawn.
+pub fn pass(tab: BrowserTab, time: Duration) {
+  tab.set_gpu_drawing(false)
+  wait(time - 200ms)
+  tab.set_gpu_drawing(true)
+  wait(200ms)
+}
+
+pub fn color_at(tab: BrowserTab, place: Vec2) -> TestColor {
+  tab.color_at(css("canvas"), F64(place.x) * scale, F64(place.y) * scale)
+}
+
+pub fn is_water(color: TestColor) -> Bool { Int(color.b) > Int(color.r) + 50 and color.b > color.g }
+
+pub fn is_grass(color: TestColor) -> Bool { color.g > color.r and Int(color.g) > Int(color.b) + 30 }
+
+pub fn brightness(color: TestColor) -> Int { Int(color.r) + color.g + color.b }

@@ -1,0 +1,82 @@
+// The light and the weather. Everything is colored by the same sky, which makes it one place.
+import math { pi, tau }
+import shading { Rgb, Vec2, Vec3, cos, mix, noise, rgb, saturate, sin, smoothstep, vec2, vec3 }
+import ../rules/calendar { Calendar, daylight_ticks, night_ticks, ticks_per_day }
+
+const sunlight = rgb(0.74, 0.68, 0.52)
+const sunset = rgb(0.95, 0.46, 0.18)
+const moonlight = rgb(0.17, 0.25, 0.38)
+const day_shade = rgb(0.36, 0.44, 0.55)
+const dusk_shade = rgb(0.33, 0.29, 0.45)
+const night_shade = rgb(0.09, 0.15, 0.33)
+
+// `direct` comes from the sun or the moon, which is `toward_light`, and `ambient` reaches the
+// shadows too. `night` and `dryness` run from 0 to 1. `seconds` is for ripples and wind, and
+// `pixel` is the width of a pixel in cells.
+pub data Sky {
+  direct: Rgb,
+  ambient: Rgb,
+  toward_light: Vec3,
+  night: F32,
+  dryness: F32,
+  seconds: F32,
+  pixel: F32,
+}
+
+pub fn Sky.new(now: Calendar, seconds: F32, pixel: F32) -> Sky {
+  angle = sun_angle(now.tick)
+  (height, east) = (sin(angle), cos(angle))
+  (day, night) = (smoothstep(0.05, 0.6, height), smoothstep(0, -0.4, height))
+  Sky {
+    direct: sunset.mix(sunlight, day).mix(moonlight, night),
+    ambient: dusk_shade.mix(day_shade, day).mix(night_shade, night),
+    toward_light: vec3(east, -0.5, 0.6 + height.abs() * 0.5).normalize_or_zero(),
+    night,
+    dryness: nearness_to_day(now, 10.8),
+    seconds,
+    pixel,
+  }
+}
+
+// The sun rises at 0 and sets at pi.
+fn sun_angle(tick: Int) -> F32 {
+  by_day = F32(min(tick, daylight_ticks)) / daylight_ticks
+  by_night = F32(max(tick - daylight_ticks, 0)) / night_ticks
+  (by_day + by_night) * pi
+}
+
+// This swells to 1 on the given day of each year.
+fn nearness_to_day(now: Calendar, peak: F32) -> F32 {
+  day = F32(now.day % calendar.days_per_year) + F32(now.tick) / ticks_per_day
+  smoothstep(0.5, 1, cos((day - peak) / calendar.days_per_year * tau))
+}
+
+// The light on level ground.
+pub fn Sky.light(self, at: Vec2) -> Rgb { @ambient + @direct * @clearness(at) }
+
+// The light on a surface that faces along `normal`, where z is up.
+pub fn Sky.light_on(self, at: Vec2, normal: Vec3) -> Rgb {
+  facing = saturate(normal.normalize_or_zero().dot(@toward_light)) / (0.3 + 0.7 * @toward_light.z)
+  @ambient + @direct * facing * @clearness(at)
+}
+
+// The shadows of clouds drift over the plain.
+fn Sky.clearness(self, at: Vec2) -> F32 {
+  drifted = at * 0.022 - vec2(0.016, 0.006) * @seconds
+  mix(1, 0.5, smoothstep(0.55, 0.75, noise(drifted) * 0.75 + noise(drifted * 3.1) * 0.25))
+}
+
+// Where the shadow of something at this height falls, from the point below it.
+pub fn Sky.shadow_offset(self, height: F32) -> Vec2 {
+  @toward_light.xy() * (-height / @toward_light.z)
+}
+
+// A shadow, to be drawn over the ground.
+pub fn Sky.shadow(self, strength: F32) -> shading.Rgba {
+  (@ambient * 0.02).with_alpha(strength * 0.5)
+}
+
+// How much of a pixel is inside a shape, given its distance outside the shape's edge in cells.
+pub fn Sky.coverage(self, distance: F32) -> F32 {
+  smoothstep(@pixel * 0.7, @pixel * -0.7, distance)
+}
