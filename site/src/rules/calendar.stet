@@ -11,9 +11,9 @@ pub type Level = Int where -200 <= it <= 200
 
 // `level` is the water's as the season begins, and `growth` is how fast the grass grows in it.
 pub table Season | title: Str       | level: Level | growth: u8 {
-  rains          | "The rains"      | -60          | 5
-  flood          | "High water"     | 110          | 4
-  ebb            | "The ebb"        | 130          | 2
+  rains          | "The rains"      | -60          | 7
+  flood          | "High water"     | 110          | 6
+  ebb            | "The ebb"        | 130          | 3
   dry            | "The dry season" | -130         | 1
 }
 

@@ -41,6 +41,12 @@ pub fn disc(radius: Span) -> List<Offset> {
   square(radius).filter(offset => offset.length_squared() <= radius * radius + radius)
 }
 
+// The rim of a disc, in order round it.
+pub fn ring(radius: Span) -> List<Offset> {
+  rim = disc(radius).filter(offset => offset.length_squared() > radius * radius - radius)
+  rim.sorted_by(offset => F32(offset.y).atan2(F32(offset.x)))
+}
+
 fn square(radius: Span) -> List<Offset> {
   var offsets = List<Offset>()
   for y in -radius..=radius {

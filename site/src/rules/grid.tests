@@ -7,3 +7,9 @@ test "a step never wraps round an edge of the plain" (cell: Cell) {
     if shifted(cell, offset) is some(next) { expect are_neighbors(cell, next) }
   }
 }
+
+test "a ring has no gaps" {
+  cells = ring(3).filter_map(offset => shifted(8080, offset))
+  expect cells.size == 16
+  for i, cell in cells { expect are_neighbors(cell, cells[(i + 1) % cells.size]) }
+}

@@ -22,7 +22,7 @@ pub type Caution = Int where 1 <= it <= 60
 pub type Ticks = Int where 1 <= it <= 100
 
 const pause_ticks = 40
-const chewing_ticks = 24
+const chewing_ticks = 40
 const within_reach = grid.disc(1)
 
 // What a hippo is in the middle of. It takes `ticks` in all, of which `ticks_left` are to come.

@@ -31,8 +31,8 @@ test "a hippo that only wants to walk away turns back in time, and no sooner" {
     trial.tick(:walk(trial.hippo.cell() + 1))
   }
 
-  // That's three strokes, a step up the bank, and 23 over the grass.
-  expect remembered == 3 * 7 + 13 + 23 * 19
+  // That's three strokes, a step up the bank, and 28 over the grass.
+  expect remembered == 3 * 5 + 11 + 28 * 16
   expect trial.night_left == remembered + 10
 
   while trial.hippo.activity == :homeward { trial.tick(:walk(trial.hippo.cell() + 1)) }

@@ -13,6 +13,9 @@ import ./terrain { Terrain }
 // The squared distance, in cells, that a hippo likes to keep from the others in a pool.
 const elbow_room = 7
 
+// A hippo will go a long way for good grass, as long as it has this many ticks to eat it.
+const full_meal = 550
+
 // A hippo judges a patch of grass by these cells of it.
 const tasting: List<Offset> = [
   Offset { x: 0, y: 0 },
@@ -53,7 +56,7 @@ fn Instinct.set_out(edit self, hippo: Hippo, around: Surroundings) -> Wish {
   mood = shading.vec2(@dice.between(0, 100), @dice.between(0, 100))
   goal = survey.reached.max_by(cell => {
     grazing_time = around.night_left - 2 * survey.time_to(cell)
-    richness(cell, around.pasture).powi(3) * F32(grazing_time).sqrt() * fancy(cell, mood)
+    richness(cell, around.pasture).powi(3) * F32(min(grazing_time, full_meal)) * fancy(cell, mood)
   })
 
   @route = survey.route_to(goal else hippo.cell())

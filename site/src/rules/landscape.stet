@@ -113,7 +113,11 @@ fn height_at(at: Vec2, shift: Vec2, lagoons: [Patch], islands: [Patch]) -> Heigh
 // Paths wind between the rough patches, so these give the channels their bends.
 fn roughness_at(at: Vec2, shift: Vec2, islands: [Patch]) -> Roughness {
   turned = at.rotate(vec2(0.8, 0.6)) + shift
-  tussocks = smoothstep(0.25, 0.75, noise(turned * 0.17) * 0.75 + noise(turned * 0.4) * 0.25) * 45
+  tussocks = smoothstep(
+    0,
+    0.17,
+    min((noise(turned * 0.09) - 0.5).abs(), (noise(at * 0.11 - shift) - 0.5).abs()),
+  ) * 60
   thicket = smoothstep(1.6, 1, radii_from(islands, at)) * 100
   Roughness((tussocks + thicket).to_int_clamped(0, 100))
 }

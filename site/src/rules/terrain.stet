@@ -1,7 +1,7 @@
 // The ground as feet have shaped it. Water stands wherever the ground is below the water table, so
 // a path floods as soon as it's worn deep enough. Heights and depths are in millimeters.
 import ./calendar { Level }
-import ./grid { Cell, cell_count }
+import ./grid { Cell, Offset, cell_count }
 import ./landscape { Height, Landscape }
 
 // A path that's cut this deep is bare, and as quick as dry ground can be.
@@ -10,21 +10,39 @@ pub const bare_wear = 160
 // A hippo is afloat in this much water, though its back is still in the sun.
 pub const swimming_depth = 400
 
-// Swimmers' feet barely touch the bottom, so a lane gets no deeper than this.
-const lane_floor = -750
-const footprint_depth = 34
+// One passage lowers the cell at `offset` by `depth`, but not below `floor`.
+data Dent { offset: Offset, depth: Size, floor: Int }
+
+// Swimmers' feet barely touch the bottom, so a lane never gets deep enough to rest in.
+const footprint: List<Dent> = grid.disc(1).map(offset => match offset.length_squared() {
+  0 => Dent { offset, depth: 90, floor: -750 }
+  1 => Dent { offset, depth: 18, floor: -80 }
+  else => Dent { offset, depth: 4, floor: 150 }
+})
+
+const basin: List<Dent> = grid.disc(5).map(offset => {
+  distance = offset.length_squared()
+  Dent { offset, depth: 62 - distance * 2, floor: max(distance * 95 - 2800, -2000) }
+})
+
+const near_ring: List<Offset> = grid.ring(2)
+const far_ring: List<Offset> = grid.ring(3)
+
+const pool_spacing = 24
 
 // How many ticks a step from a cell to its neighbor can take.
 pub const slowest_step = 60
 pub type StepTime = Int where 1 <= it <= slowest_step
 
-const swimming_pace = 7
-const path_pace = 13
-const grass_pace = 19
+const swimming_pace = 5
+const path_pace = 9
+const grass_pace = 16
 
+// `junctions` has the middle of each basin that's been begun.
 pub type Terrain {
   pub readonly land: Landscape,
   pub readonly bed: List<Height>,
+  pub readonly junctions: List<Cell> = [],
   pub level: Level = 0,
 } where bed.size == cell_count
 
@@ -50,25 +68,58 @@ fn Terrain.pace(self, cell: Cell) -> Int {
   buoyancy = @depth(cell).clamp(0, swimming_depth)
   walking = grass_pace + (path_pace - grass_pace) * bareness / bare_wear
   moving = walking + (swimming_pace - walking) * buoyancy / swimming_depth
-  moving * (60 + Int(@land.roughness[cell])) / 60
+  moving * (40 + Int(@land.roughness[cell])) / 40
 }
 
-// A hippo passes over a cell, which deepens it and crumbles its banks.
+// A hippo passes over a cell, which deepens it and crumbles its banks. Where channels meet, hippos
+// turn and jostle, and churn out a whole basin.
 pub fn Terrain.tread(edit self, cell: Cell) {
   claim every other: Cell { @depth(other) >= (old self).depth(other) }
 
-  @dig(cell, footprint_depth, lane_floor)
-  for offset in grid.neighbors {
-    bank = grid.shifted(cell, offset) else continue
-    steepest = 250 + offset.length_squared() * 300
-    crumbled = footprint_depth / (2 * offset.length_squared())
-    @dig(bank, crumbled, lane_floor + steepest)
+  @press(cell, footprint)
+  if @has_room_for_pool(cell) and @is_junction(cell) { @junctions.push(cell) }
+  if @junctions.first_where(junction => grid.distance_squared(junction, cell) <= 2)
+      is some(center) {
+    @press(center, basin)
   }
 }
 
-// Lowers a cell by `amount`, but not below `floor`.
-fn Terrain.dig(edit self, cell: Cell, amount: Size, floor: Int) {
-  if @bed[cell] > floor { @bed[cell] = Height(max(Int(@bed[cell]) - amount, floor)) }
+// Without this, each pool would creep along its channels until the plain was one lake.
+fn Terrain.has_room_for_pool(self, cell: Cell) -> Bool {
+  @junctions.all(other => grid.distance_squared(other, cell) >= pool_spacing * pool_spacing)
+    and @land.remoteness(cell) > 0.9
+}
+
+// Whether three or more lanes meet here. The near ring finds the middle of a fork, and the far one
+// rules out a mere notch in a bank.
+fn Terrain.is_junction(self, cell: Cell) -> Bool {
+  @is_lane(cell) and @lanes_crossing(cell, near_ring) >= 3 and @lanes_crossing(cell, far_ring) >= 3
+}
+
+fn Terrain.lanes_crossing(self, center: Cell, ring: [Offset]) -> Int {
+  var lanes = 0, was_lane = @is_lane(grid.shifted(center, ring[ring.size - 1]))
+  for offset in ring {
+    is_lane = @is_lane(grid.shifted(center, offset))
+    if is_lane and not was_lane { lanes += 1 }
+    was_lane = is_lane
+  }
+
+  lanes
+}
+
+fn Terrain.is_lane(self, place: Cell?) -> Bool {
+  place is some(cell) and @depth(cell) >= swimming_depth
+}
+
+// Roots hold the banks together, so a dent spreads least where the ground is rough.
+fn Terrain.press(edit self, center: Cell, dents: [Dent]) {
+  for dent in dents {
+    cell = grid.shifted(center, dent.offset) else continue
+    floor = dent.floor + Int(@land.roughness[cell]) * dent.offset.length_squared()
+    if @bed[cell] > floor {
+      @bed[cell] = Height(max(Int(@bed[cell]) - dent.depth, floor))
+    }
+  }
 }
 
 // Paths that nobody uses grow over, and channels silt up, though much more slowly.
@@ -77,4 +128,6 @@ pub fn Terrain.heal(edit self) {
     rate: i16 = if @bed[cell] < 0 { 1 } else { 4 }
     @bed[cell] = min(@bed[cell] + rate, @land.heights[cell])
   }
+
+  @junctions = @junctions.filter(junction => @bed[junction] < 0)
 }

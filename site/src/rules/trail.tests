@@ -4,10 +4,10 @@ test "the way home takes as long as the way out" {
   terrain = Terrain(lawn())
   var trail = Trail(at(10, 10))
   for cell in [at(11, 10), at(12, 11), at(13, 11)] { trail.extend(cell, terrain) }
-  expect trail.return_time() == 19 + 27 + 19
+  expect trail.return_time() == 16 + 22 + 16
 
-  expect trail.retrace() == 19 and trail.end() == at(12, 11)
-  expect trail.retrace() == 27 and trail.retrace() == 19
+  expect trail.retrace() == 16 and trail.end() == at(12, 11)
+  expect trail.retrace() == 22 and trail.retrace() == 16
   expect trail.end() == at(10, 10) and trail.return_time() == 0
 }
 
@@ -19,5 +19,5 @@ test "a loop is forgotten" {
   }
 
   expect trail.marks.map(mark => mark.cell) == [at(10, 10), at(10, 11)]
-  expect trail.return_time() == 19
+  expect trail.return_time() == 16
 }

@@ -1,4 +1,5 @@
 import ./fixtures { at, lawn_with_pools }
+import ./survey { Survey }
 
 fn Wetland.run_to(edit self, day: Int, tick: Int = 0) {
   while (@now.day, @now.tick) < (day, tick) { @tick() }
@@ -40,4 +41,24 @@ test "hippos that are piled up in a pool spread out" {
   for _ in 0..3 { wetland.add_hippo(at(40, 50), 1400) }
   wetland.run_to(0, 799)
   expect Set.of(wetland.hippos.map(hippo => hippo.cell())).size == 3
+}
+
+// The cells that some hippo could get to in a quarter of a night.
+fn Wetland.range(self) -> Int {
+  Survey(@terrain, @hippos.map(hippo => hippo.cell()), 400).reached.size
+}
+
+test "two years of commuting open channels, new homes and new grass" {
+  set_time_limit(2m)
+  var wetland = Wetland(each(1, 2, 3))
+  first_range = wetland.range()
+  wetland.run_to(24)
+
+  terrain = wetland.terrain
+  lanes = List
+    .filled_by(grid.cell_count, cell => cell)
+    .count(cell => terrain.land.heights[cell] > 200 and terrain.depth(cell) >= 400)
+  expect 600 < lanes < 2400
+  expect wetland.hippos.count(hippo => terrain.land.heights[hippo.cell()] > 200) >= 5
+  expect wetland.range() > 2 * first_range
 }
