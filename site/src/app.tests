@@ -1,10 +1,10 @@
 // The page's world always begins the same way. So these tests run a twin of it, to learn where each
 // thing should be in the picture.
 import test_tabs { open_tab, wait }
-import ./looking { brightness, color_at, is_grass, is_water, open_plain, pass }
+import ./looking { brightness, color_at, is_earth, is_grass, is_water, open_plain, pass }
 import ./rules/grid
-import ./rules/landscape { center_of }
 import ./rules/wetland { Wetland }
+import ./scene/bends { middle_of }
 
 with test_tabs
 
@@ -13,12 +13,34 @@ test "the lagoons are blue, the open plain is green, and night darkens both" {
   (tab, land) = (open_plain(), Wetland(1).terrain.land)
   for lagoon in land.lagoons { expect is_water(color_at(tab, lagoon.center)) }
 
-  meadow = center_of(10 * grid.columns + 90)
+  meadow = middle_of(10 * grid.columns + 90)
   by_day = color_at(tab, meadow)
   expect is_grass(by_day)
 
   pass(tab, 9s)
   expect 60 < brightness(color_at(tab, meadow)) < brightness(by_day) * 3 / 4
+}
+
+fn twin_at(day: Int, tick: Int) -> Wetland {
+  var twin = Wetland(1)
+  while (twin.now.day, twin.now.tick) < (day, tick) { twin.tick() }
+  twin
+}
+
+test "two nights turn grass into bare paths and blue channels" {
+  set_time_limit(3m)
+  terrain = twin_at(2, 400).terrain
+  dry_land = List
+    .filled_by(grid.cell_count, cell => cell)
+    .filter(cell => terrain.land.remoteness(cell) > 0.5)
+  channel = dry_land.max_by(cell => terrain.depth(cell)) else panic("no land")
+  path = dry_land.filter(cell => terrain.depth(cell) < -100).max_by(cell => terrain.wear(cell))
+    else panic("no land")
+
+  tab = open_plain()
+  expect is_grass(color_at(tab, middle_of(channel))) and is_grass(color_at(tab, middle_of(path)))
+  pass(tab, 77s)
+  expect is_water(color_at(tab, middle_of(channel))) and is_earth(color_at(tab, middle_of(path)))
 }
 
 test "the picture comes back after the GPU is lost" {

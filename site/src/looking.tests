@@ -31,4 +31,6 @@ pub fn is_water(color: TestColor) -> Bool { Int(color.b) > Int(color.r) + 50 and
 
 pub fn is_grass(color: TestColor) -> Bool { color.g > color.r and Int(color.g) > Int(color.b) + 30 }
 
+pub fn is_earth(color: TestColor) -> Bool { color.r > color.g > color.b }
+
 pub fn brightness(color: TestColor) -> Int { Int(color.r) + color.g + color.b }

@@ -4,20 +4,18 @@ import ./layers { Spot }
 import ./patterns { askew, mottle }
 import ./sky { Sky }
 
-const lawn = srgb(0xa3c45a)
-const meadow = srgb(0x62a33c)
-const tussock = srgb(0x357f42)
+const lawn = srgb(0x9bbd5c)
+const meadow = srgb(0x6ca548)
+const tussock = srgb(0x43874a)
 const hay = srgb(0xc9b45c)
-const dust = srgb(0xd9bd84)
-const mud = srgb(0x8a6e48)
-const reed = srgb(0x1f6b3f)
-const reed_tip = srgb(0x7fbf4a)
+const dust = srgb(0xcdb47e)
+const mud = srgb(0x87714c)
 
 pub fn color(at: Vec2, spot: Spot, sky: Sky) -> Rgb {
   grain = mottle(at * 1.9)
-  bareness = smoothstep(0.1, 0.75, spot.wear * (0.7 + grain * 0.6))
+  bareness = smoothstep(0.15, 0.85, spot.wear * (0.6 + grain * 0.8))
   earth = dust.mix(mud, smoothstep(-0.2, 0, spot.depth)) * (0.85 + grain * 0.3)
-  with_reeds(grass_color(at, spot, sky, grain).mix(earth, bareness), at, spot, grain)
+  grass_color(at, spot, sky, grain).mix(earth, bareness)
 }
 
 fn grass_color(at: Vec2, spot: Spot, sky: Sky, grain: F32) -> Rgb {
@@ -38,11 +36,4 @@ fn sheen(at: Vec2, sky: Sky, grain: F32) -> F32 {
   combed = askew(at) + vec2(0, grain * 0.35 + gust * 0.1)
   blades = (noise(combed * vec2(3, 13)) - 0.5) * smoothstep(0.1, 0.03, sky.pixel)
   0.88 + grain * 0.16 + relief * 0.45 + blades * 0.4 + gust * 0.2
-}
-
-// Papyrus grows in clumps along the banks.
-fn with_reeds(ground: Rgb, at: Vec2, spot: Spot, grain: F32) -> Rgb {
-  dampness = smoothstep(-0.3, -0.08, spot.depth)
-  clump = smoothstep(0.42, 0.5, dampness * (noise(askew(at) * 0.35) * 0.65 + grain * 0.35))
-  ground.mix(reed.mix(reed_tip, smoothstep(0.4, 1, noise(askew(at) * 4.5))), clump)
 }

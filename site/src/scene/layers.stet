@@ -6,6 +6,7 @@ import ../rules/grid { Cell, cell_count, columns, rows }
 import ../rules/pasture { tallest_grass }
 import ../rules/terrain { bare_wear }
 import ../rules/wetland { Wetland }
+import ./bends
 
 pub const plain_size = vec2(columns, rows)
 
@@ -31,7 +32,7 @@ pub fn Layers.new(edit frame: Frame, wetland: Wetland) -> Layers {
 }
 
 pub fn Layers.spot(self, at: Vec2) -> Spot {
-  ground = sample_smoothly(@ground, at)
+  ground = sample_smoothly(@ground, bends.to_grid(at))
   Spot { depth: ground.r, wear: ground.g, grass: ground.b, roughness: ground.a }
 }
 
