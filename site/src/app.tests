@@ -1,23 +1,25 @@
 // The page's world always begins the same way. So these tests run a twin of it, to learn where each
 // thing should be in the picture.
+import shading { Vec2 }
 import test_tabs { open_tab, wait }
-import ./looking { brightness, color_at, is_earth, is_grass, is_water, open_plain, pass }
+import ./looking { brightness, color_at, is_earth, is_grass, is_hide, is_water, open_plain, pass }
 import ./rules/grid
 import ./rules/wetland { Wetland }
 import ./scene/bends { middle_of }
+import ./scene/figures { position_of }
 
 with test_tabs
 
 test "the lagoons are blue, the open plain is green, and night darkens both" {
   set_time_limit(3m)
-  (tab, land) = (open_plain(), Wetland(1).terrain.land)
-  for lagoon in land.lagoons { expect is_water(color_at(tab, lagoon.center)) }
+  tab = open_plain()
+  expect is_water(color_at(tab, open_water()))
 
   meadow = middle_of(10 * grid.columns + 90)
   by_day = color_at(tab, meadow)
   expect is_grass(by_day)
 
-  pass(tab, 9s)
+  pass(tab, 11s)
   expect 60 < brightness(color_at(tab, meadow)) < brightness(by_day) * 3 / 4
 }
 
@@ -25,6 +27,29 @@ fn twin_at(day: Int, tick: Int) -> Wetland {
   var twin = Wetland(1)
   while (twin.now.day, twin.now.tick) < (day, tick) { twin.tick() }
   twin
+}
+
+// The deep water that's farthest from any hippo as the page opens.
+fn open_water() -> Vec2 {
+  twin = Wetland(1)
+  deep = grid.all_cells().filter(cell => twin.terrain.depth(cell) > 1000)
+  clearest = deep.max_by(
+    cell => twin.hippos.map(hippo => grid.distance_squared(cell, hippo.cell())).min() else 0
+  )
+  middle_of(clearest else panic("no water"))
+}
+
+test "every hippo shows through the water by day, and stands on the grass at midnight" {
+  set_time_limit(3m)
+  tab = open_plain()
+  water = color_at(tab, open_water())
+  for hippo in twin_at(0, 446).hippos {
+    color = color_at(tab, position_of(hippo))
+    expect Int(color.r) > Int(water.r) + 20 and Int(color.b) > Int(color.r) + 15
+  }
+
+  pass(tab, 19.3s)
+  for hippo in twin_at(0, 1590).hippos { expect is_hide(color_at(tab, position_of(hippo))) }
 }
 
 test "two nights turn grass into bare paths and blue channels" {
@@ -39,7 +64,7 @@ test "two nights turn grass into bare paths and blue channels" {
 
   tab = open_plain()
   expect is_grass(color_at(tab, middle_of(channel))) and is_grass(color_at(tab, middle_of(path)))
-  pass(tab, 77s)
+  pass(tab, 79s)
   expect is_water(color_at(tab, middle_of(channel))) and is_earth(color_at(tab, middle_of(path)))
 }
 
@@ -48,7 +73,7 @@ test "the picture comes back after the GPU is lost" {
   tab = open_plain()
   tab.lose_gpu(missing_for: 1s)
   pass(tab, 3s)
-  expect is_water(color_at(tab, Wetland(1).terrain.land.lagoons[0].center))
+  expect is_water(color_at(tab, open_water()))
 }
 
 test "a browser with no GPU is told so" {

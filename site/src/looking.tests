@@ -33,4 +33,6 @@ pub fn is_grass(color: TestColor) -> Bool { color.g > color.r and Int(color.g) >
 
 pub fn is_earth(color: TestColor) -> Bool { color.r > color.g > color.b }
 
+pub fn is_hide(color: TestColor) -> Bool { color.r > color.g and color.b > color.g }
+
 pub fn brightness(color: TestColor) -> Int { Int(color.r) + color.g + color.b }

@@ -3,14 +3,16 @@ import browser
 import graphics { Frame }
 import shading { Camera2d, black, vec2 }
 import ./rules/wetland { Wetland }
+import ./scene/figures { Figure }
 import ./scene/ground
+import ./scene/hippos
 import ./scene/layers { Layers, plain_size }
 import ./scene/sky { Sky }
 
 const ticks_per_second = 60
 
 // `unspent` is the part of a tick that's left over from the last frame.
-pub type World { wetland: Wetland, seconds: F32 = 0, unspent: F32 = 0 }
+pub type World { wetland: Wetland, figures: List<Figure> = [], seconds: F32 = 0, unspent: F32 = 0 }
 
 pub fn World.new(seed: u32) -> World { World { wetland: Wetland(seed) } }
 
@@ -21,6 +23,8 @@ pub fn World.advance(edit self, seconds: F32) {
     @wetland.tick()
     @unspent -= 1
   }
+
+  figures.follow(edit @figures, @wetland, seconds * ticks_per_second)
 }
 
 pub fn World.draw(self, canvas: HTMLCanvasElement) {
@@ -32,5 +36,6 @@ pub fn World.draw(self, canvas: HTMLCanvasElement) {
   frame.render_to_screen(black, (edit pass) => {
     pass.camera = Camera2d { top_left: (plain_size - pixels * pixel) / 2, size: pixels * pixel }
     ground.draw(edit pass, layers, sky)
+    hippos.draw(edit pass, @figures, sky)
   })
 }

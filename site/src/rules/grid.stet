@@ -41,6 +41,13 @@ pub fn disc(radius: Span) -> List<Offset> {
   square(radius).filter(offset => offset.length_squared() <= radius * radius + radius)
 }
 
+// The cells of a round patch, as far as they're on the plain.
+pub fn around(center: Cell, radius: Span) -> List<Cell> {
+  disc(radius).filter_map(offset => shifted(center, offset))
+}
+
+pub fn all_cells() -> List<Cell> { List.filled_by(cell_count, cell => cell) }
+
 // The rim of a disc, in order round it.
 pub fn ring(radius: Span) -> List<Offset> {
   rim = disc(radius).filter(offset => offset.length_squared() > radius * radius - radius)

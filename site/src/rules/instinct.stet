@@ -11,7 +11,7 @@ import ./survey { Route, Survey }
 import ./terrain { Terrain }
 
 // The squared distance, in cells, that a hippo likes to keep from the others in a pool.
-const elbow_room = 7
+const elbow_room = 9
 
 // A hippo will go a long way for good grass, as long as it has this many ticks to eat it.
 const full_meal = 550
@@ -41,7 +41,7 @@ pub fn Instinct.wish(edit self, hippo: Hippo, around: Surroundings) -> Wish {
   if @route.last() == hippo.cell() { _ = @route.pop() }
   if hippo.activity is :resting | :homeward { @route.clear() }
   match hippo.activity {
-    :resting if around.night_left > night_ticks / 2 and @dice.below(2) == 0 =>
+    :resting if around.night_left > night_ticks / 2 and @dice.below(3) == 0 =>
       @set_out(hippo, around)
     :resting => @wallow(hippo, around)
     :foraging => @forage(hippo, around)

@@ -49,12 +49,17 @@ pub fn Landscape.remoteness(self, cell: Cell) -> F32 {
   smoothstep(0.3, 2.8, radii_from(@lagoons, center_of(cell)))
 }
 
-// Where the first hippos lie. They spiral out from the middle of each lagoon, like a sunflower's
-// seeds.
-pub fn Landscape.berths(self) -> List<Cell> {
-  @lagoons.flat_map(lagoon => List.filled_by((lagoon.radius * 1.1).to_int_clamped(0, 20), k => {
-    cell_under(lagoon.center + shading.direction(F32(k) * 2.4) * F32(k).sqrt() * 1.5)
-  }))
+// Places for this many hippos to lie, a body's length apart, from the deepest water outward.
+pub fn Landscape.berths(self, count: Size) -> List<Cell> {
+  var berths = List<Cell>()
+  for cell in grid.all_cells()
+      .filter(cell => @heights[cell] < 0)
+      .sorted_by(cell => @heights[cell]) {
+    has_room = berths.all(other => grid.distance_squared(cell, other) >= 10)
+    if has_room and berths.size < count { berths.push(cell) }
+  }
+
+  berths
 }
 
 pub fn center_of(cell: Cell) -> Vec2 { vec2(F32(grid.column(cell)), F32(grid.row(cell))) + 0.5 }

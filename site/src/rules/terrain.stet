@@ -25,8 +25,8 @@ const basin: List<Dent> = grid.disc(5).map(offset => {
   Dent { offset, depth: 62 - distance * 2, floor: max(distance * 95 - 2800, -2000) }
 })
 
-const near_ring: List<Offset> = grid.ring(2)
-const far_ring: List<Offset> = grid.ring(3)
+// The lanes that meet at a cell are counted where they cross this ring around it.
+const lookout: List<Offset> = grid.ring(3)
 
 const pool_spacing = 24
 
@@ -77,7 +77,7 @@ pub fn Terrain.tread(edit self, cell: Cell) {
   claim every other: Cell { @depth(other) >= (old self).depth(other) }
 
   @press(cell, footprint)
-  if @has_room_for_pool(cell) and @is_junction(cell) { @junctions.push(cell) }
+  if @has_room_for_pool(cell) and @is_junction(cell) { @junctions.push(@middle_of_fork(cell)) }
   if @junctions.first_where(junction => grid.distance_squared(junction, cell) <= 2)
       is some(center) {
     @press(center, basin)
@@ -90,21 +90,22 @@ fn Terrain.has_room_for_pool(self, cell: Cell) -> Bool {
     and @land.remoteness(cell) > 0.9
 }
 
-// Whether three or more lanes meet here. The near ring finds the middle of a fork, and the far one
-// rules out a mere notch in a bank.
+// Whether three or more swimming lanes lead away from here.
 fn Terrain.is_junction(self, cell: Cell) -> Bool {
-  @is_lane(cell) and @lanes_crossing(cell, near_ring) >= 3 and @lanes_crossing(cell, far_ring) >= 3
-}
-
-fn Terrain.lanes_crossing(self, center: Cell, ring: [Offset]) -> Int {
-  var lanes = 0, was_lane = @is_lane(grid.shifted(center, ring[ring.size - 1]))
-  for offset in ring {
-    is_lane = @is_lane(grid.shifted(center, offset))
+  var lanes = 0, was_lane = @is_lane(grid.shifted(cell, lookout[lookout.size - 1]))
+  for offset in lookout {
+    is_lane = @is_lane(grid.shifted(cell, offset))
     if is_lane and not was_lane { lanes += 1 }
     was_lane = is_lane
   }
 
-  lanes
+  @is_lane(cell) and lanes >= 3
+}
+
+// A fork can be seen from a little way up each of its arms. Its middle has the most water round it.
+fn Terrain.middle_of_fork(self, near: Cell) -> Cell {
+  grid.around(near, 2).max_by(cell => grid.around(cell, 1).count(other => @is_lane(other)))
+    else near
 }
 
 fn Terrain.is_lane(self, place: Cell?) -> Bool {

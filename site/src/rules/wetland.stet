@@ -9,6 +9,8 @@ import ./landscape { Landscape }
 import ./pasture { Pasture }
 import ./terrain { Terrain }
 
+pub const first_herd = 26
+
 // By day, the grass grows and the ground heals once in this many ticks.
 const growing_period = 80
 
@@ -35,7 +37,7 @@ pub type Wetland {
 
 // It begins a few seconds before the first dusk.
 pub fn Wetland.empty(take land: Landscape, seed: u32) -> Wetland {
-  now = Calendar { tick: calendar.daylight_ticks - 240 }
+  now = Calendar { tick: calendar.daylight_ticks - 360 }
   var terrain = Terrain(land)
   terrain.level = now.water_level()
   Wetland { now, pasture: Pasture(terrain), terrain, dice: Dice(seed) }
@@ -44,7 +46,10 @@ pub fn Wetland.empty(take land: Landscape, seed: u32) -> Wetland {
 // A new plain, with a pod of hippos in each lagoon.
 pub fn Wetland.new(seed: u32) -> Wetland {
   var wetland = Wetland.empty(Landscape(seed), seed)
-  for cell in wetland.terrain.land.berths() { wetland.add_hippo(cell, hippo.adult_height) }
+  for cell in wetland.terrain.land.berths(first_herd) {
+    wetland.add_hippo(cell, hippo.adult_height)
+  }
+
   wetland
 }
 

@@ -8,7 +8,7 @@ fn Wetland.run_to(edit self, day: Int, tick: Int = 0) {
 test "the herd grazes on land at midnight, and is under water again at sunrise" {
   var wetland = Wetland(each(1, 2))
   wetland.run_to(0, 1600)
-  expect wetland.hippos.size == 27
+  expect wetland.hippos.size == 26
   expect wetland.hippos.all(hippo => wetland.terrain.depth(hippo.cell()) < 0)
 
   wetland.run_to(1)

@@ -5,10 +5,10 @@ import ../rules/calendar { Calendar, daylight_ticks, night_ticks, ticks_per_day 
 
 const sunlight = rgb(0.74, 0.68, 0.52)
 const sunset = rgb(0.95, 0.46, 0.18)
-const moonlight = rgb(0.17, 0.25, 0.38)
+const moonlight = rgb(0.12, 0.2, 0.42)
 const day_shade = rgb(0.36, 0.44, 0.55)
 const dusk_shade = rgb(0.33, 0.29, 0.45)
-const night_shade = rgb(0.09, 0.15, 0.33)
+const night_shade = rgb(0.06, 0.15, 0.75)
 
 // `direct` comes from the sun or the moon, which is `toward_light`, and `ambient` reaches the
 // shadows too. `night` and `dryness` run from 0 to 1. `seconds` is for ripples and wind, and
@@ -32,7 +32,7 @@ pub fn Sky.new(now: Calendar, seconds: F32, pixel: F32) -> Sky {
     ambient: dusk_shade.mix(day_shade, day).mix(night_shade, night),
     toward_light: vec3(east, -0.5, 0.6 + height.abs() * 0.5).normalize_or_zero(),
     night,
-    dryness: nearness_to_day(now, 10.8),
+    dryness: nearness_to_day(now, 10.1),
     seconds,
     pixel,
   }

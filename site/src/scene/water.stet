@@ -1,5 +1,5 @@
 // The colors of pools and channels.
-import shading { Rgb, Vec2, noise, sin, smoothstep, srgb, vec2 }
+import shading { Rgb, Vec2, noise, rgb, sin, smoothstep, srgb, vec2 }
 import ./layers { Spot }
 import ./patterns { askew }
 import ./sky { Sky }
@@ -15,7 +15,9 @@ pub fn tint(depth: F32) -> Rgb {
 }
 
 // Water mirrors the sky, so it stays brighter than the land at night.
-pub fn light(at: Vec2, sky: Sky) -> Rgb { sky.light(at) + sky.direct * sky.night * 0.5 }
+pub fn light(at: Vec2, sky: Sky) -> Rgb {
+  sky.light(at).mix(rgb(0.5, 0.56, 0.64), sky.night * 0.85)
+}
 
 pub fn color(at: Vec2, spot: Spot, sky: Sky) -> Rgb {
   swell = noise(at * vec2(0.5, 0.9) + vec2(0.3, 0.2) * sky.seconds)
@@ -24,5 +26,6 @@ pub fn color(at: Vec2, spot: Spot, sky: Sky) -> Rgb {
   surface = tint(spot.depth).mix(foam, smoothstep(lapping, 0, spot.depth) * 0.4)
   breeze = smoothstep(0.4, 0.8, noise(at * 0.08 - vec2(0.1, 0.03) * sky.seconds))
   glint = smoothstep(0.55, 0.8, ripple * swell) * (0.06 + breeze * (0.35 + sky.night))
-  surface * (0.92 + ripple * 0.16) * light(at, sky) + sky.direct * (glint + 0.02)
+  surface * (0.92 + ripple * 0.16) * light(at, sky)
+    + sky.direct.mix(rgb(0.3, 0.4, 0.45), sky.night) * (glint + 0.02)
 }
