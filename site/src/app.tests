@@ -1,11 +1,11 @@
 // The page's world always begins the same way. So these tests run a twin of it, to learn where each
 // thing should be in the picture.
-import shading { Vec2 }
+import shading { Vec2, vec2 }
 import test_tabs { open_tab, wait }
 import ./looking { brightness, color_at, is_earth, is_grass, is_hide, is_water, open_plain, pass }
 import ./rules/grid
 import ./rules/wetland { Wetland }
-import ./scene/bends { middle_of }
+import ./scene/bends { cell_at, middle_of }
 import ./scene/figures { position_of }
 
 with test_tabs
@@ -66,6 +66,24 @@ test "two nights turn grass into bare paths and blue channels" {
   expect is_grass(color_at(tab, middle_of(channel))) and is_grass(color_at(tab, middle_of(path)))
   pass(tab, 79s)
   expect is_water(color_at(tab, middle_of(channel))) and is_earth(color_at(tab, middle_of(path)))
+}
+
+test "the + key doubles the picture about its middle, and 0 shows the whole plain again" {
+  set_time_limit(3m)
+  (tab, middle) = (open_plain(), vec2(80, 50))
+  terrain = Wetland(1).terrain
+  beside_lagoon = grid.all_cells().map(middle_of).first_where(at => {
+    terrain.depth(cell_at(at)) < -350 and 700 < terrain.depth(cell_at(at.mix(middle, 0.5))) < 900
+  })
+
+  at = beside_lagoon else panic("no lagoon")
+  tab.press("+")
+  wait(200ms)
+  expect is_water(color_at(tab, at))
+
+  tab.press("0")
+  wait(200ms)
+  expect is_grass(color_at(tab, at))
 }
 
 test "the picture comes back after the GPU is lost" {

@@ -1,7 +1,9 @@
 // The wetland as the viewer meets it: moving in real time, and drawn on a canvas.
 import browser
 import graphics { Frame }
-import shading { Camera2d, black, vec2 }
+import shading { Vec2, black }
+import extra/gestures { Motion }
+import ./camera { Camera }
 import ./rules/wetland { Wetland }
 import ./scene/figures { Figure }
 import ./scene/ground
@@ -11,10 +13,27 @@ import ./scene/sky { Sky }
 
 const ticks_per_second = 60
 
+// What the viewer can do.
+pub type Order = look(Motion)
+
 // `unspent` is the part of a tick that's left over from the last frame.
-pub type World { wetland: Wetland, figures: List<Figure> = [], seconds: F32 = 0, unspent: F32 = 0 }
+pub type World {
+  wetland: Wetland,
+  camera: Camera = Camera(),
+  figures: List<Figure> = [],
+  seconds: F32 = 0,
+  unspent: F32 = 0,
+}
 
 pub fn World.new(seed: u32) -> World { World { wetland: Wetland(seed) } }
+
+pub fn World.resize(edit self, window: Vec2) { @camera.resize(window) }
+
+pub fn World.obey(edit self, order: Order) {
+  match order {
+    :look(motion) => @camera.follow(motion)
+  }
+}
 
 pub fn World.advance(edit self, seconds: F32) {
   @seconds += seconds
@@ -29,12 +48,11 @@ pub fn World.advance(edit self, seconds: F32) {
 
 pub fn World.draw(self, canvas: HTMLCanvasElement) {
   var frame = Frame(canvas)
-  pixels = vec2(F32(frame.width), F32(frame.height))
-  pixel = min(plain_size.x / pixels.x, plain_size.y / pixels.y)
-  sky = Sky(@wetland.now, @seconds, pixel)
+  shown = @camera.rectangle()
+  sky = Sky(@wetland.now, @seconds, shown.size.y / F32(frame.height))
   layers = Layers(edit frame, @wetland)
   frame.render_to_screen(black, (edit pass) => {
-    pass.camera = Camera2d { top_left: (plain_size - pixels * pixel) / 2, size: pixels * pixel }
+    pass.camera = shown
     ground.draw(edit pass, layers, sky)
     hippos.draw(edit pass, @figures, sky)
   })

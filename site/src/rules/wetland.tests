@@ -55,9 +55,8 @@ test "two years of commuting open channels, new homes and new grass" {
   wetland.run_to(24)
 
   terrain = wetland.terrain
-  lanes = List
-    .filled_by(grid.cell_count, cell => cell)
-    .count(cell => terrain.land.heights[cell] > 200 and terrain.depth(cell) >= 400)
+  lanes =
+    grid.all_cells().count(cell => terrain.land.heights[cell] > 200 and terrain.depth(cell) >= 400)
   expect 600 < lanes < 2400
   expect wetland.hippos.count(hippo => terrain.land.heights[hippo.cell()] > 200) >= 5
   expect wetland.range() > 2 * first_range

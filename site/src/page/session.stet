@@ -1,0 +1,56 @@
+// The page's state, and the loop that moves the world on and draws it.
+import browser
+import gpu
+import graphics
+import shading { vec2 }
+import ../world { Order, World }
+
+// A hidden tab gets no frames, so the time between two is limited to this many seconds.
+const longest_frame = 0.1
+
+pub var has_gpu: Bool? = none
+pub var window = vec2(1, 1)
+
+var screen: HTMLCanvasElement? = none
+var orders: List<Order> = []
+
+pub fn draw_on(canvas: HTMLCanvasElement) { @screen = canvas }
+
+// The world obeys before its next frame.
+pub fn order(next: Order) {
+  if @has_gpu == true { @orders.push(next) }
+}
+
+// A browser may take its GPU away, as after a long sleep, and then have none for a while.
+task find_gpu {
+  loop {
+    @has_gpu = await gpu.start()
+    if @has_gpu == true {
+      await gpu.lost()
+      @has_gpu = none
+    }
+
+    await sleep(2s)
+  }
+}
+
+// The world keeps nothing on the GPU between frames, so its channels survive the loss of one.
+task play {
+  var world = World(1)
+  var last_frame = await Window.next_frame()
+  loop {
+    now = await Window.next_frame()
+    seconds = F32(min((now - last_frame) / 1000.0, longest_frame))
+    last_frame = now
+    if @has_gpu == true and @screen is some(canvas) { play_frame(edit world, canvas, seconds) }
+  }
+}
+
+fn play_frame(edit world: World, canvas: HTMLCanvasElement, seconds: F32) {
+  graphics.resize_to_display(canvas)
+  @window = vec2(F32(canvas.client_width), F32(canvas.client_height))
+  world.resize(@window)
+  for next in replace(edit @orders, []) { world.obey(next) }
+  world.advance(seconds)
+  world.draw(canvas)
+}
