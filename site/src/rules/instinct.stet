@@ -50,17 +50,33 @@ pub fn Instinct.wish(edit self, hippo: Hippo, around: Surroundings) -> Wish {
   }
 }
 
-// Picks the night's pasture: thick grass, with plenty of time left over to eat it.
 fn Instinct.set_out(edit self, hippo: Hippo, around: Surroundings) -> Wish {
-  survey = Survey(around.terrain, [hippo.cell()], around.night_left / 2)
   mood = shading.vec2(@dice.between(0, 100), @dice.between(0, 100))
+  has_sweet_tooth = @dice.below(3) > 0 and around.pasture.sweetness.any(sweetness => sweetness > 0)
+  scent = if has_sweet_tooth { follow_scent(hippo.cell(), around, mood) } else { none }
+  @route = scent else find_pasture(hippo.cell(), around, mood)
+  :set_out
+}
+
+// Sweet grass can be smelled from twice as far as a hippo can go and return. One that has to turn
+// back has still worn a path, which takes it farther the next night.
+fn follow_scent(start: Cell, around: Surroundings, mood: shading.Vec2) -> Route? {
+  survey = Survey(around.terrain, [start], around.night_left)
+  sweet = survey.reached.filter(cell => around.pasture.smells_sweet(cell))
+  survey.route_to(
+    try sweet.max_by(cell => fancy(cell, mood) / F32(survey.time_to(cell) + full_meal))
+  )
+}
+
+// Looks for thick grass, with time left over to eat it.
+fn find_pasture(start: Cell, around: Surroundings, mood: shading.Vec2) -> Route {
+  survey = Survey(around.terrain, [start], around.night_left / 2)
   goal = survey.reached.max_by(cell => {
-    grazing_time = around.night_left - 2 * survey.time_to(cell)
-    richness(cell, around.pasture).powi(3) * F32(min(grazing_time, full_meal)) * fancy(cell, mood)
+    grazing_time = min(around.night_left - 2 * survey.time_to(cell), full_meal)
+    richness(cell, around.pasture).powi(3) * F32(grazing_time) * fancy(cell, mood)
   })
 
-  @route = survey.route_to(goal else hippo.cell())
-  :set_out
+  survey.route_to(goal else start)
 }
 
 fn richness(center: Cell, pasture: Pasture) -> F32 {

@@ -8,14 +8,21 @@ pub type Grass = i16 where 0 <= it <= tallest_grass
 // A hippo's lips can't crop any closer than this.
 pub const stubble = 80
 
+// Sweet grass springs back overnight, but loses some sweetness with each bite, and a little with
+// age.
+pub const sweetest = 240
+const sweetness_per_bite = 36
+const sweet_growth = 100
+
 // `eaten`, `dropped` and `rotted` are totals since the world began.
 pub type Pasture {
   pub readonly grass: List<Grass>,
+  pub readonly sweetness: List<u8>,
   pub readonly dung: List<Size>,
   pub readonly eaten: Size = 0,
   pub readonly dropped: Size = 0,
   rotted: Size = 0,
-} where grass.size == cell_count and dung.size == cell_count
+} where grass.size == cell_count and sweetness.size == cell_count and dung.size == cell_count
   // Whatever was dropped is lying on the ground, or has rotted into it.
   claim @dropped == @dung.sum() + @rotted
 
@@ -27,7 +34,7 @@ pub fn Pasture.new(terrain: Terrain) -> Pasture {
     )
   })
 
-  Pasture { grass, dung: List.filled(cell_count, 0) }
+  Pasture { grass, sweetness: List.filled(cell_count, u8(0)), dung: List.filled(cell_count, 0) }
 }
 
 // Crops a cell to stubble, and returns what came off it. Hippos don't feed in the water.
@@ -39,6 +46,7 @@ pub fn Pasture.bite(edit self, terrain: Terrain, cell: Cell) -> Size {
   if terrain.depth(cell) > 0 or @grass[cell] <= stubble { return 0 }
   mouthful = Int(@grass[cell]) - stubble
   @grass[cell] = stubble
+  @sweetness[cell] -= min(@sweetness[cell], sweetness_per_bite)
   @eaten += mouthful
   mouthful
 }
@@ -51,8 +59,20 @@ pub fn Pasture.drop_dung(edit self, cell: Cell, amount: Size) {
   @dropped += amount
 }
 
+// Sweet grass comes up at once, but won't take in water or on a bare path.
+pub fn Pasture.sow(edit self, terrain: Terrain, cell: Cell) {
+  room = room_to_grow(terrain, cell)
+  if room > stubble { (@grass[cell], @sweetness[cell]) = (Grass(room), sweetest) }
+}
+
 // How much a hippo would like to graze a cell.
-pub fn Pasture.appeal(self, cell: Cell) -> Int { max(Int(@grass[cell]) - stubble, 0) }
+pub fn Pasture.appeal(self, cell: Cell) -> Int {
+  max(Int(@grass[cell]) - stubble, 0) * (if @sweetness[cell] > 0 { 2 } else { 1 })
+}
+
+pub fn Pasture.smells_sweet(self, cell: Cell) -> Bool {
+  @sweetness[cell] > 0 and @grass[cell] > stubble
+}
 
 // The grass grows by `growth`, and by whatever rots out of the dung on it.
 pub fn Pasture.grow(edit self, terrain: Terrain, growth: u8) {
@@ -64,7 +84,9 @@ pub fn Pasture.grow(edit self, terrain: Terrain, growth: u8) {
     manure = @dung[cell].ceil_div(40)
     @dung[cell] -= manure
     @rotted += manure
-    @grass[cell] = Grass(min(Int(@grass[cell]) + growth + manure, room_to_grow(terrain, cell)))
+    shoots = manure + (if @sweetness[cell] > 0 { sweet_growth } else { Int(growth) })
+    @grass[cell] = Grass(min(@grass[cell] + shoots, room_to_grow(terrain, cell)))
+    @sweetness[cell] -= min(@sweetness[cell], 1)
   }
 }
 

@@ -29,3 +29,19 @@ test "nothing grows in a pool or on a bare path" {
   expect pasture.grass[at(20, 20)] == 0 and pasture.grass[at(40, 40)] == 0
   expect pasture.grass[at(50, 50)] == tallest_grass
 }
+
+test "sweet grass is twice as tempting, is back in a day, and is used up in six meals" {
+  terrain = Terrain(lawn_with_pools([at(20, 20)]))
+  var pasture = Pasture(terrain)
+  pasture.sow(terrain, at(20, 20))
+  expect pasture.sweetness[at(20, 20)] == 0
+
+  pasture.sow(terrain, at(5, 5))
+  for _ in 0..6 {
+    expect pasture.appeal(at(5, 5)) == 1840
+    expect pasture.bite(terrain, at(5, 5)) == 920 and not pasture.smells_sweet(at(5, 5))
+    for _ in 0..10 { pasture.grow(terrain, 1) }
+  }
+
+  expect pasture.appeal(at(5, 5)) == 10
+}

@@ -10,6 +10,7 @@ import ./pasture { Pasture }
 import ./terrain { Terrain }
 
 pub const first_herd = 26
+pub const sowing_radius = 4
 
 // By day, the grass grows and the ground heals once in this many ticks.
 const growing_period = 80
@@ -56,6 +57,11 @@ pub fn Wetland.new(seed: u32) -> Wetland {
 pub fn Wetland.add_hippo(edit self, cell: Cell, height: hippo.Height) {
   @hippos.push(Hippo(cell, height, 1 + @dice.below(60)))
   @instincts.push(Instinct(u32(@dice.below(1_000_000))))
+}
+
+// Sows a round patch of sweet grass.
+pub fn Wetland.sow(edit self, center: Cell) {
+  for cell in grid.around(center, sowing_radius) { @pasture.sow(@terrain, cell) }
 }
 
 pub fn Wetland.tick(edit self) {

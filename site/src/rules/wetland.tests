@@ -61,3 +61,29 @@ test "two years of commuting open channels, new homes and new grass" {
   expect wetland.hippos.count(hippo => terrain.land.heights[hippo.cell()] > 200) >= 5
   expect wetland.range() > 2 * first_range
 }
+
+fn pod_on_a_lawn() -> Wetland {
+  var wetland = Wetland.empty(lawn_with_pools([at(40, 50)]), 1)
+  for x in 38..=42 { wetland.add_hippo(at(x, 50), 1400) }
+  wetland
+}
+
+test "sweet grass lures the whole pod, whichever side it's on" {
+  var wetland = pod_on_a_lawn()
+  patch = each(at(65, 50), at(25, 30))
+  wetland.sow(patch)
+  wetland.run_to(0, 1600)
+  expect wetland.hippos.all(hippo => grid.distance_squared(hippo.cell(), patch) < 100)
+}
+
+test "sweet grass that's out of reach comes within it, as the path toward it floods" {
+  var wetland = pod_on_a_lawn()
+  patch = at(120, 50)
+  wetland.sow(patch)
+  wetland.run_to(0, 1600)
+  expect wetland.hippos.all(hippo => grid.distance_squared(hippo.cell(), patch) > 400)
+
+  wetland.run_to(3, 1600)
+  expect wetland.hippos.any(hippo => grid.distance_squared(hippo.cell(), patch) < 100)
+  expect grid.around(at(70, 50), 5).any(cell => wetland.terrain.depth(cell) >= 400)
+}
