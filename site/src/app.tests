@@ -1,12 +1,13 @@
 // The page's world always begins the same way. So these tests run a twin of it, to learn where each
 // thing should be in the picture.
 import shading { Vec2, vec2 }
-import test_tabs { open_tab, wait }
+import test_tabs { BrowserTab, TestColor, open_tab, wait }
 import ./looking { brightness, color_at, is_earth, is_grass, is_hide, is_water, open_plain, pass }
 import ./rules/grid
 import ./rules/wetland { Wetland }
 import ./scene/bends { cell_at, middle_of }
 import ./scene/figures { position_of }
+import ./scene/plants
 
 with test_tabs
 
@@ -52,12 +53,26 @@ test "every hippo shows through the water by day, and stands on the grass at mid
   for hippo in twin_at(0, 1590).hippos { expect is_hide(color_at(tab, position_of(hippo))) }
 }
 
-test "two nights turn grass into bare paths and blue channels" {
+// How many of these cells have a plant of a certain color.
+fn count_plants(tab: BrowserTab, cells: [grid.Cell], matches: fn(TestColor) -> Bool) -> Int {
+  cells.count(cell => matches(color_at(tab, plants.site_in(cell))))
+}
+
+test "papyrus lines the banks, and lilies float in the shallows" {
   set_time_limit(3m)
-  terrain = twin_at(2, 400).terrain
-  dry_land = List
-    .filled_by(grid.cell_count, cell => cell)
-    .filter(cell => terrain.land.remoteness(cell) > 0.5)
+  (tab, terrain) = (open_plain(), Wetland(1).terrain)
+  banks = grid.all_cells().filter(cell => -250 < terrain.depth(cell) < -100)
+  shallows = grid.all_cells().filter(cell => 550 < terrain.depth(cell) < 800)
+  expect count_plants(tab, banks, color => color.g > color.b and brightness(color) < 230)
+    > banks.size / 6
+  expect shallows.size / 6 < count_plants(tab, shallows, is_grass) < shallows.size * 2 / 3
+}
+
+test "two nights turn grass into bare paths and blue channels, and leave dung about" {
+  set_time_limit(3m)
+  twin = twin_at(2, 400)
+  terrain = twin.terrain
+  dry_land = grid.all_cells().filter(cell => terrain.land.remoteness(cell) > 0.5)
   channel = dry_land.max_by(cell => terrain.depth(cell)) else panic("no land")
   path = dry_land.filter(cell => terrain.depth(cell) < -100).max_by(cell => terrain.wear(cell))
     else panic("no land")
@@ -66,6 +81,10 @@ test "two nights turn grass into bare paths and blue channels" {
   expect is_grass(color_at(tab, middle_of(channel))) and is_grass(color_at(tab, middle_of(path)))
   pass(tab, 79s)
   expect is_water(color_at(tab, middle_of(channel))) and is_earth(color_at(tab, middle_of(path)))
+
+  heaps = dry_land.filter(cell => twin.pasture.dung[cell] > 1500 and terrain.wear(cell) < 100)
+  expect count_plants(tab, heaps, color => is_earth(color) and brightness(color) < 260)
+    > heaps.size / 2
 }
 
 test "the + key doubles the picture about its middle, and 0 shows the whole plain again" {

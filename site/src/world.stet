@@ -9,6 +9,7 @@ import ./scene/figures { Figure }
 import ./scene/ground
 import ./scene/hippos
 import ./scene/layers { Layers, plain_size }
+import ./scene/plants { Plants }
 import ./scene/sky { Sky }
 
 const ticks_per_second = 60
@@ -51,9 +52,11 @@ pub fn World.draw(self, canvas: HTMLCanvasElement) {
   shown = @camera.rectangle()
   sky = Sky(@wetland.now, @seconds, shown.size.y / F32(frame.height))
   layers = Layers(edit frame, @wetland)
+  growth = Plants(layers)
   frame.render_to_screen(black, (edit pass) => {
     pass.camera = shown
     ground.draw(edit pass, layers, sky)
+    plants.draw(edit pass, growth, sky)
     hippos.draw(edit pass, @figures, sky)
   })
 }

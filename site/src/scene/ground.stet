@@ -15,7 +15,7 @@ fn color(at: Vec2, layers: Layers, sky: Sky) -> Rgb {
   spot = layers.spot(at)
 
   // A bank is bright if the ground falls away toward the light.
-  fall = layers.spot(at + sky.toward_light.xy() * 0.6).depth - spot.depth
+  fall = layers.depth(at + sky.toward_light.xy() * 0.6) - spot.depth
   dry = land.color(at, spot, sky) * sky.light(at) * (1 + clamp(fall * 2, -0.35, 0.25))
 
   ragged_depth = spot.depth + (mottle(at * 1.1) - 0.5) * 0.07

@@ -83,7 +83,7 @@ fn body(point: Vec2, figure: Figure, skin: Rgb, sky: Sky) -> Surface {
   wag = sin(sky.seconds * 7 + figure.luck * 30) * 0.08
   flank = skin.mix(blush, smoothstep(0.55, 1.05, side.y) * 0.55)
   lump(point - vec2(-0.6, 0), vec2(1.4, 1), 0.25, 0.96, flank)
-    .join(lump(point - vec2(0.35, 0), vec2(0.65, 0.74), 0.3, 0.86, flank))
+    .join(lump(point - vec2(0.35, 0), vec2(0.75, 0.8), 0.3, 0.86, flank))
     .join(lump(side - vec2(0.15 + swing, 0.78), vec2(0.3, 0.27), 0, 0.2, skin * 0.7))
     .join(lump(side - vec2(-1.25 - swing, 0.8), vec2(0.32, 0.28), 0, 0.2, skin * 0.7))
     .join(lump(point - vec2(-2.05, wag), vec2(0.27, 0.1), 0.4, 0.5, skin))
@@ -96,8 +96,8 @@ fn head(body_point: Vec2, figure: Figure, skin: Rgb, sky: Sky) -> Surface {
   side = vec2(point.x, point.y.abs())
   flick = smoothstep(0.9, 1, sin(phase * 1.3 + sign(point.y))) * sin(phase * 30) * 0.07
   muzzle = skin.mix(blush, smoothstep(0.7, 1.9, point.x) * 0.6)
-  lump(point - vec2(0.5, 0), vec2(0.68, 0.56), 0.55, 1.14, skin)
-    .join(lump(point - vec2(1.25, 0), vec2(0.52, 0.6), 0.6, 1.14, muzzle))
+  lump(point - vec2(0.5, 0), vec2(0.78, 0.6), 0.55, 1.14, skin)
+    .join(lump(point - vec2(1.25, 0), vec2(0.52, 0.66), 0.6, 1.14, muzzle))
     .join(lump(side - vec2(0.08 + flick, 0.53), vec2(0.15, 0.19), 1.1, 1.25, skin))
     .join(lump(side - vec2(0.12 + flick, 0.55), vec2(0.08, 0.12), 1.25, 1.3, blush))
     .join(lump(side - vec2(0.55, 0.35), vec2(0.18, 0.16), 1.1, 1.3, skin.mix(blush, 0.6)))

@@ -7,6 +7,7 @@ import ./sky { Sky }
 const lawn = srgb(0x9bbd5c)
 const meadow = srgb(0x6ca548)
 const tussock = srgb(0x43874a)
+const sweet_grass = srgb(0xb4d83c)
 const hay = srgb(0xc9b45c)
 const dust = srgb(0xcdb47e)
 const mud = srgb(0x87714c)
@@ -25,7 +26,8 @@ fn grass_color(at: Vec2, spot: Spot, sky: Sky, grain: F32) -> Rgb {
 
   // The ground near water stays green through the dry season.
   parched = (sky.dryness * 0.7 + 0.16 * (1 - patches)) * smoothstep(-0.2, -0.55, spot.depth)
-  lawn.mix(tall, tallness).mix(hay * (1.1 - spot.roughness * 0.7), parched)
+  green = lawn.mix(tall, tallness).mix(hay * (1.1 - spot.roughness * 0.7), parched)
+  green.mix(sweet_grass, saturate(spot.sweetness * 2) * 0.8)
     * mix(0.92 + grain * 0.16, sheen(at, sky, grain), tallness)
 }
 

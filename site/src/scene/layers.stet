@@ -3,18 +3,18 @@ import gpu
 import graphics { Frame, Texture }
 import shading { Rgba, Vec2, floor, rgba, transparent, vec2 }
 import ../rules/grid { Cell, cell_count, columns, rows }
-import ../rules/pasture { tallest_grass }
+import ../rules/pasture { sweetest, tallest_grass }
 import ../rules/terrain { bare_wear }
 import ../rules/wetland { Wetland }
 import ./bends
 
 pub const plain_size = vec2(columns, rows)
 
-// `depth` is in meters, and is negative on land. The rest run from 0 to 1, though `wear` goes on
-// to 2.
-pub data Spot { depth: F32, wear: F32, grass: F32, roughness: F32 }
+// `depth` is in meters, and is negative on land. `dung` is in kilograms. The rest run from 0 to 1,
+// though `wear` goes on to 2.
+pub data Spot { depth: F32, wear: F32, grass: F32, roughness: F32, sweetness: F32, dung: F32 }
 
-pub type Layers { ground: Texture }
+pub type Layers { ground: Texture, richness: Texture }
 
 pub fn Layers.new(edit frame: Frame, wetland: Wetland) -> Layers {
   (terrain, pasture) = (wetland.terrain, wetland.pasture)
@@ -28,13 +28,21 @@ pub fn Layers.new(edit frame: Frame, wetland: Wetland) -> Layers {
     ),
   )
 
-  Layers { ground }
+  richness = paint_cells(edit frame, cell => {
+    rgba(F32(pasture.sweetness[cell]) / sweetest, F32(pasture.dung[cell]) / 1000, 0, 0)
+  })
+
+  Layers { ground, richness }
 }
 
 pub fn Layers.spot(self, at: Vec2) -> Spot {
-  ground = sample_smoothly(@ground, bends.to_grid(at))
-  Spot { depth: ground.r, wear: ground.g, grass: ground.b, roughness: ground.a }
+  place = bends.to_grid(at)
+  Rgba { r: depth, g: wear, b: grass, a: roughness } = sample_smoothly(@ground, place)
+  richness = sample_smoothly(@richness, place)
+  Spot { depth, wear, grass, roughness, sweetness: richness.r, dung: richness.g }
 }
+
+pub fn Layers.depth(self, at: Vec2) -> F32 { sample_smoothly(@ground, bends.to_grid(at)).r }
 
 // A texture with a pixel for each cell.
 pub fn paint_cells(edit frame: Frame, color: fn(Cell) -> Rgba) -> Texture {

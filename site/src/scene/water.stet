@@ -21,7 +21,7 @@ pub fn light(at: Vec2, sky: Sky) -> Rgb {
 
 pub fn color(at: Vec2, spot: Spot, sky: Sky) -> Rgb {
   swell = noise(at * vec2(0.5, 0.9) + vec2(0.3, 0.2) * sky.seconds)
-  ripple = noise(askew(at) * vec2(1.1, 2.6) + swell * 1.4 - vec2(0.2, 0.7) * sky.seconds)
+  ripple = noise(askew(at) * vec2(1.2, 4.2) + swell * 2 - vec2(0.2, 0.7) * sky.seconds)
   lapping = 0.035 + 0.02 * sin(sky.seconds * 1.3 + swell * 6)
   surface = tint(spot.depth).mix(foam, smoothstep(lapping, 0, spot.depth) * 0.4)
   breeze = smoothstep(0.4, 0.8, noise(at * 0.08 - vec2(0.1, 0.03) * sky.seconds))
