@@ -1,8 +1,11 @@
 // The page's world always begins the same way. So these tests run a twin of it, to learn where each
 // thing should be in the picture.
 import shading { Vec2, vec2 }
-import test_tabs { BrowserTab, TestColor, open_tab, wait }
-import ./looking { brightness, color_at, is_earth, is_grass, is_hide, is_water, open_plain, pass }
+import test_tabs { BrowserTab, TestColor, css, open_tab, wait }
+import ./looking {
+  brightness, color_at, is_earth, is_golden, is_grass, is_hide, is_water, open_plain, pass,
+  point_at, tap,
+}
 import ./rules/grid
 import ./rules/wetland { Wetland }
 import ./scene/bends { cell_at, middle_of }
@@ -85,6 +88,41 @@ test "two nights turn grass into bare paths and blue channels, and leave dung ab
   heaps = dry_land.filter(cell => twin.pasture.dung[cell] > 1500 and terrain.wear(cell) < 100)
   expect count_plants(tab, heaps, color => is_earth(color) and brightness(color) < 260)
     > heaps.size / 2
+}
+
+fn count_flowers(tab: BrowserTab, at: Vec2) -> Int {
+  count_plants(tab, grid.around(cell_at(at), 1), is_golden)
+}
+
+test "a tap sows a patch of sweet grass, and a drag sows a strip" {
+  set_time_limit(3m)
+  tab = open_plain()
+  expect count_flowers(tab, vec2(110, 25)) == 0
+
+  tap(tab, vec2(110, 25))
+  point_at(tab, vec2(30, 68))
+  tab.pointer_down()
+  point_at(tab, vec2(90, 68))
+  tab.pointer_up()
+  wait(200ms)
+  expect [vec2(110, 25), vec2(30, 68), vec2(60, 68)].all(at => count_flowers(tab, at) >= 7)
+  expect count_flowers(tab, vec2(60, 59)) == 0
+}
+
+test "two fingers zoom, and sow nothing" {
+  set_time_limit(3m)
+  (tab, water) = (open_plain(), open_water())
+  tab.finger_down(css("canvas"), 550.0, 125.0, finger: 1)
+  tab.finger_down(css("canvas"), 570.0, 125.0, finger: 2)
+  tab.finger_move(css("canvas"), 670.0, 125.0, finger: 2)
+  tab.finger_up(finger: 2)
+  tab.finger_up(finger: 1)
+  wait(200ms)
+  expect not is_water(color_at(tab, water))
+
+  tab.press("0")
+  wait(200ms)
+  expect is_water(color_at(tab, water)) and count_flowers(tab, vec2(112, 25)) == 0
 }
 
 test "the + key doubles the picture about its middle, and 0 shows the whole plain again" {

@@ -27,6 +27,18 @@ pub fn color_at(tab: BrowserTab, place: Vec2) -> TestColor {
   tab.color_at(css("canvas"), F64(place.x) * scale, F64(place.y) * scale)
 }
 
+pub fn point_at(tab: BrowserTab, place: Vec2) {
+  tab.point_at(css("canvas"), F64(place.x) * scale, F64(place.y) * scale)
+}
+
+pub fn tap(tab: BrowserTab, place: Vec2) {
+  point_at(tab, place)
+  tab.pointer_down()
+  tab.pointer_up()
+}
+
+pub fn is_golden(color: TestColor) -> Bool { color.r > 170 and Int(color.r) > Int(color.b) + 110 }
+
 pub fn is_water(color: TestColor) -> Bool { Int(color.b) > Int(color.r) + 50 and color.b > color.g }
 
 pub fn is_grass(color: TestColor) -> Bool { color.g > color.r and Int(color.g) > Int(color.b) + 30 }

@@ -5,6 +5,7 @@ import shading { Vec2, black }
 import extra/gestures { Motion }
 import ./camera { Camera }
 import ./rules/wetland { Wetland }
+import ./scene/bends
 import ./scene/figures { Figure }
 import ./scene/ground
 import ./scene/hippos
@@ -14,8 +15,8 @@ import ./scene/sky { Sky }
 
 const ticks_per_second = 60
 
-// What the viewer can do.
-pub type Order = look(Motion)
+// What the viewer can do. Points are in the window's pixels.
+pub type Order = look(Motion) | sow(from: Vec2, to: Vec2)
 
 // `unspent` is the part of a tick that's left over from the last frame.
 pub type World {
@@ -33,6 +34,15 @@ pub fn World.resize(edit self, window: Vec2) { @camera.resize(window) }
 pub fn World.obey(edit self, order: Order) {
   match order {
     :look(motion) => @camera.follow(motion)
+    :sow(from, to) => @sow(@camera.point_under(from), @camera.point_under(to))
+  }
+}
+
+// Sows all along a stroke, so that a quick one leaves no gaps.
+fn World.sow(edit self, from: Vec2, to: Vec2) {
+  handfuls = ((to - from).length() / 2).to_int_clamped(1, 100)
+  for k in 0..=handfuls {
+    @wetland.sow(bends.cell_at(from.mix(to, F32(k) / F32(handfuls))))
   }
 }
 
