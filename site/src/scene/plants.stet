@@ -26,12 +26,25 @@ type Kind = tuft | papyrus | lily | sweet_flower | dung
 // `radius` is in cells, and is 0 if there's nothing to see.
 data Plant { kind: Kind, at: Vec2, radius: F32, luck: F32 }
 
+// The two triangles of a square.
+const corners: [Vec2; _] = [
+  vec2(-1, -1), vec2(1, -1), vec2(-1, 1), vec2(-1, 1), vec2(1, -1), vec2(1, 1),
+]
+
+// The plants are one long list of triangles, since some GPUs are slow with so many tiny instances.
 pub fn draw(edit pass: RenderPass, plants: Plants, sky: Sky) {
-  pass.draw_quads(
-    plants.all,
+  camera = pass.camera
+  pass.draw(
+    :triangles,
+    cell_count * corners.size,
+    1,
     :alpha,
-    plant => Quad.square(plant.at, plant.radius * 1.4),
-    (pixel, plant) => plant.color(pixel.position_2d(), sky),
+    (number, _) => {
+      plant = plants.all.items()[u32.wrap(number) / 6]
+      at = plant.at + corners[u32.wrap(number) % 6] * plant.radius * 1.4
+      (camera.project(at), (at, plant))
+    },
+    (_, (at, plant), _) => plant.color(at, sky),
   )
 }
 
