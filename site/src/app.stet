@@ -1,5 +1,6 @@
 // The page: the floodplain, with its panels laid over it.
 import extra/gestures
+import ./page/almanac { Almanac }
 import ./page/plain { Plain }
 import ./page/session
 
@@ -10,8 +11,11 @@ fn press(event: KeyEvent) {
 }
 
 view Page() {
-  <main on.keydown={press(event)}>
+  <main class="dark" on.keydown={press(event)}>
     <Plain/>
-    if session.has_gpu == false { <p role="alert">"This page needs a browser with WebGPU."</p> }
+    if session.latest_census is some(census) { <Almanac census={census}/> }
+    if session.has_gpu == false {
+      <p class="panel" role="alert">"This page needs a browser with WebGPU."</p>
+    }
   </main>
 }

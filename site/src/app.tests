@@ -6,6 +6,7 @@ import ./looking {
   brightness, color_at, is_earth, is_golden, is_grass, is_hide, is_water, open_plain, pass,
   point_at, tap,
 }
+import ./rules/census { Census }
 import ./rules/grid
 import ./rules/wetland { Wetland }
 import ./scene/bends { cell_at, middle_of }
@@ -141,6 +142,20 @@ test "the + key doubles the picture about its middle, and 0 shows the whole plai
   tab.press("0")
   wait(200ms)
   expect is_grass(color_at(tab, at))
+}
+
+test "the almanac gives the date, the tallies, and nutrients that add up" {
+  set_time_limit(3m)
+  tab = open_plain()
+  expect tab.texts(css(".today")) == ["Day 1 · The rains · Year 1"]
+  expect tab.texts(css(".tallies li")) == ["26 hippos", "0 m² of channels", "0 new pools"]
+
+  // Nothing is eaten or dropped while the herd rests, so the exact tick doesn't matter.
+  pass(tab, 34s)
+  Census { eaten, carried, dropped, .. } = Census(twin_at(1, 80))
+  expect tab.texts(css(".today")) == ["Day 2 · The rains · Year 1"]
+  expect tab.texts(css(".ledger")) == ["{eaten} kg eaten = {carried} in hippos + {dropped} dropped"]
+  expect carried > 0 and dropped > 0 and carried != dropped
 }
 
 test "the picture comes back after the GPU is lost" {

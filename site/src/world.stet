@@ -20,7 +20,7 @@ pub type Order = look(Motion) | sow(from: Vec2, to: Vec2)
 
 // `unspent` is the part of a tick that's left over from the last frame.
 pub type World {
-  wetland: Wetland,
+  pub readonly wetland: Wetland,
   camera: Camera = Camera(),
   figures: List<Figure> = [],
   seconds: F32 = 0,

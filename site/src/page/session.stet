@@ -3,12 +3,14 @@ import browser
 import gpu
 import graphics
 import shading { vec2 }
+import ../rules/census { Census }
 import ../world { Order, World }
 
 // A hidden tab gets no frames, so the time between two is limited to this many seconds.
 const longest_frame = 0.1
 
 pub var has_gpu: Bool? = none
+pub var latest_census: Census? = none
 pub var window = vec2(1, 1)
 
 var screen: HTMLCanvasElement? = none
@@ -53,4 +55,5 @@ fn play_frame(edit world: World, canvas: HTMLCanvasElement, seconds: F32) {
   for next in replace(edit @orders, []) { world.obey(next) }
   world.advance(seconds)
   world.draw(canvas)
+  @latest_census = Census(world.wetland)
 }
