@@ -37,6 +37,9 @@ canvas { position: fixed; inset: 0; width: 100%; height: 100%; touch-action: non
 .tallies b { display: block; font-size: 1rem; font-weight: 600; color: white; }
 .ledger { font-size: 0.68rem; color: var(--faint); }
 
+.toolbar { bottom: 0.75rem; left: 50%; translate: -50%; display: flex; align-items: center; gap: 0.15rem; padding: 0.3rem; }
+.hint { bottom: 4.75rem; left: 50%; translate: -50%; width: max-content; max-width: 90vw; padding-block: 0.4rem; color: var(--gold); text-align: center; pointer-events: none; }
+
 @media (max-width: 44rem) {
   .almanac { right: 0.75rem; width: auto; }
 }

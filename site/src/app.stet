@@ -1,21 +1,28 @@
 // The page: the floodplain, with its panels laid over it.
-import extra/gestures
+import widgets/dialog { ConfirmDialog }
+import widgets/tooltips { Tooltips }
 import ./page/almanac { Almanac }
+import ./page/commands
+import ./page/guide { Guide }
 import ./page/plain { Plain }
 import ./page/session
-
-fn press(event: KeyEvent) {
-  if gestures.key(event, F64(session.window.x), F64(session.window.y)) is some(motion) {
-    session.order(:look(motion))
-  }
-}
+import ./page/toolbar { Toolbar }
 
 view Page() {
-  <main class="dark" on.keydown={press(event)}>
+  <main class="dark" on.keydown={commands.press(event)}>
     <Plain/>
-    if session.latest_census is some(census) { <Almanac census={census}/> }
+    if session.latest_census is some(census) {
+      <Almanac census={census}/>
+      <Toolbar/>
+      if not session.has_sown {
+        <p class="panel hint">"Tap or drag to sow sweet grass. The hippos come for it at dusk."</p>
+      }
+    }
     if session.has_gpu == false {
       <p class="panel" role="alert">"This page needs a browser with WebGPU."</p>
     }
+    if commands.shows_guide { <Guide on.close={commands.run(:help)}/> }
+    <ConfirmDialog/>
+    <Tooltips/>
   </main>
 }

@@ -98,7 +98,7 @@ fn count_flowers(tab: BrowserTab, at: Vec2) -> Int {
 test "a tap sows a patch of sweet grass, and a drag sows a strip" {
   set_time_limit(3m)
   tab = open_plain()
-  expect count_flowers(tab, vec2(110, 25)) == 0
+  expect count_flowers(tab, vec2(110, 25)) == 0 and tab.has_text(css(".hint"), "sow sweet grass")
 
   tap(tab, vec2(110, 25))
   point_at(tab, vec2(30, 68))
@@ -107,7 +107,7 @@ test "a tap sows a patch of sweet grass, and a drag sows a strip" {
   tab.pointer_up()
   wait(200ms)
   expect [vec2(110, 25), vec2(30, 68), vec2(60, 68)].all(at => count_flowers(tab, at) >= 7)
-  expect count_flowers(tab, vec2(60, 59)) == 0
+  expect count_flowers(tab, vec2(60, 59)) == 0 and tab.count(css(".hint")) == 0
 }
 
 test "two fingers zoom, and sow nothing" {
@@ -156,6 +156,47 @@ test "the almanac gives the date, the tallies, and nutrients that add up" {
   expect tab.texts(css(".today")) == ["Day 2 · The rains · Year 1"]
   expect tab.texts(css(".ledger")) == ["{eaten} kg eaten = {carried} in hippos + {dropped} dropped"]
   expect carried > 0 and dropped > 0 and carried != dropped
+}
+
+test "the buttons and keys pause the world and hurry it, and a time lapse has no nights" {
+  set_time_limit(3m)
+  (tab, meadow) = (open_plain(), vec2(150, 10))
+  by_day = brightness(color_at(tab, meadow))
+  tab.click("Pause")
+  pass(tab, 7s)
+  expect tab.texts(css(".today")) == ["Day 1 · The rains · Year 1"]
+
+  tab.click("4×")
+  pass(tab, 2s)
+  expect tab.texts(css(".today")) == ["Night 1 · The rains · Year 1"]
+
+  tab.press("3")
+  pass(tab, 8s)
+  expect tab.texts(css(".today")) == ["Night 4 · High water · Year 1"]
+  expect brightness(color_at(tab, meadow)) > by_day * 3 / 4 and is_grass(color_at(tab, meadow))
+}
+
+test "a new floodplain has to be confirmed, and starts from the first day" {
+  set_time_limit(3m)
+  tab = open_plain()
+  tab.set_gpu_drawing(false)
+  tab.press("3")
+  wait(1s)
+  tab.press("p")
+  tab.click("New floodplain")
+  tab.press("escape")
+  wait(200ms)
+  expect tab.texts(css(".today")) == ["Night 1 · The rains · Year 1"]
+
+  tab.click("New floodplain")
+  tab.click("Move")
+  wait(300ms)
+  expect tab.texts(css(".today")) == ["Day 1 · The rains · Year 1"]
+
+  tab.click("Field guide")
+  expect tab.is_visible("Pause or go on")
+  tab.click("Back to the hippos")
+  expect not tab.is_visible("Pause or go on")
 }
 
 test "the picture comes back after the GPU is lost" {

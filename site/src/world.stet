@@ -1,7 +1,7 @@
 // The wetland as the viewer meets it: moving in real time, and drawn on a canvas.
 import browser
 import graphics { Frame }
-import shading { Vec2, black }
+import shading { Vec2, black, saturate }
 import extra/gestures { Motion }
 import ./camera { Camera }
 import ./rules/wetland { Wetland }
@@ -15,15 +15,23 @@ import ./scene/sky { Sky }
 
 const ticks_per_second = 60
 
+pub table Speed | times: u8 {
+  ambling       | 1
+  trotting      | 4
+  galloping     | 16
+}
+
 // What the viewer can do. Points are in the window's pixels.
 pub type Order = look(Motion) | sow(from: Vec2, to: Vec2)
 
-// `unspent` is the part of a tick that's left over from the last frame.
+// `unspent` is the part of a tick that's left over from the last frame. `time_lapse` goes from 0 to
+// 1 as the light is held at noon, since day and night would flicker at the highest speed.
 pub type World {
   pub readonly wetland: Wetland,
   camera: Camera = Camera(),
   figures: List<Figure> = [],
-  seconds: F32 = 0,
+  seconds: F64 = 0.0,
+  time_lapse: F32 = 0,
   unspent: F32 = 0,
 }
 
@@ -46,21 +54,26 @@ fn World.sow(edit self, from: Vec2, to: Vec2) {
   }
 }
 
-pub fn World.advance(edit self, seconds: F32) {
-  @seconds += seconds
-  @unspent += seconds * ticks_per_second
+// The speed is none while the world is paused.
+pub fn World.advance(edit self, seconds: F32, speed: Speed?) {
+  ticks = seconds * ticks_per_second * F32(speed?.times else 0)
+  @unspent += ticks
   while @unspent >= 1 {
     @wetland.tick()
     @unspent -= 1
   }
 
-  figures.follow(edit @figures, @wetland, seconds * ticks_per_second)
+  figures.follow(edit @figures, @wetland, ticks)
+  if speed is not none {
+    @seconds += seconds
+    @time_lapse = saturate(@time_lapse + (if speed == :galloping { seconds } else { -seconds }))
+  }
 }
 
 pub fn World.draw(self, canvas: HTMLCanvasElement) {
   var frame = Frame(canvas)
   shown = @camera.rectangle()
-  sky = Sky(@wetland.now, @seconds, shown.size.y / F32(frame.height))
+  sky = Sky(@wetland.now, @time_lapse, F32(@seconds), shown.size.y / F32(frame.height))
   layers = Layers(edit frame, @wetland)
   growth = Plants(layers)
   frame.render_to_screen(black, (edit pass) => {

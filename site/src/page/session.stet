@@ -4,15 +4,19 @@ import gpu
 import graphics
 import shading { vec2 }
 import ../rules/census { Census }
-import ../world { Order, World }
+import ../world { Order, Speed, World }
 
 // A hidden tab gets no frames, so the time between two is limited to this many seconds.
 const longest_frame = 0.1
 
 pub var has_gpu: Bool? = none
 pub var latest_census: Census? = none
+pub var speed = Speed.ambling
+pub var is_paused = false
+pub var has_sown = false
 pub var window = vec2(1, 1)
 
+var seed: u32 = 1
 var screen: HTMLCanvasElement? = none
 var orders: List<Order> = []
 
@@ -22,6 +26,12 @@ pub fn draw_on(canvas: HTMLCanvasElement) { @screen = canvas }
 pub fn order(next: Order) {
   if @has_gpu == true { @orders.push(next) }
 }
+
+pub fn toggle_pause() { @is_paused = not @is_paused }
+
+pub fn run_at(chosen: Speed) { (@speed, @is_paused) = (chosen, false) }
+
+pub fn start_over() { @seed = @seed +% u32(1 + Random.below(1_000_000)) }
 
 // A browser may take its GPU away, as after a long sleep, and then have none for a while.
 task find_gpu {
@@ -38,7 +48,9 @@ task find_gpu {
 
 // The world keeps nothing on the GPU between frames, so its channels survive the loss of one.
 task play {
-  var world = World(1)
+  restart on @seed
+
+  var world = World(@seed)
   var last_frame = await Window.next_frame()
   loop {
     now = await Window.next_frame()
@@ -53,7 +65,8 @@ fn play_frame(edit world: World, canvas: HTMLCanvasElement, seconds: F32) {
   @window = vec2(F32(canvas.client_width), F32(canvas.client_height))
   world.resize(@window)
   for next in replace(edit @orders, []) { world.obey(next) }
-  world.advance(seconds)
+  world.advance(seconds, if @is_paused { none } else { @speed })
   world.draw(canvas)
   @latest_census = Census(world.wetland)
+  @has_sown = @has_sown or world.wetland.pasture.has_sweet_grass()
 }

@@ -52,7 +52,7 @@ pub fn Instinct.wish(edit self, hippo: Hippo, around: Surroundings) -> Wish {
 
 fn Instinct.set_out(edit self, hippo: Hippo, around: Surroundings) -> Wish {
   mood = shading.vec2(@dice.between(0, 100), @dice.between(0, 100))
-  has_sweet_tooth = @dice.below(3) > 0 and around.pasture.sweetness.any(sweetness => sweetness > 0)
+  has_sweet_tooth = @dice.below(3) > 0 and around.pasture.has_sweet_grass()
   scent = if has_sweet_tooth { follow_scent(hippo.cell(), around, mood) } else { none }
   @route = scent else find_pasture(hippo.cell(), around, mood)
   :set_out

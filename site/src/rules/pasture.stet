@@ -70,6 +70,8 @@ pub fn Pasture.appeal(self, cell: Cell) -> Int {
   max(Int(@grass[cell]) - stubble, 0) * (if @sweetness[cell] > 0 { 2 } else { 1 })
 }
 
+pub fn Pasture.has_sweet_grass(self) -> Bool { @sweetness.any(sweetness => sweetness > 0) }
+
 pub fn Pasture.smells_sweet(self, cell: Cell) -> Bool {
   @sweetness[cell] > 0 and @grass[cell] > stubble
 }

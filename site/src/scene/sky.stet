@@ -23,9 +23,10 @@ pub data Sky {
   pixel: F32,
 }
 
-pub fn Sky.new(now: Calendar, seconds: F32, pixel: F32) -> Sky {
+// As `time_lapse` goes from 0 to 1, the sun comes to rest high in the sky.
+pub fn Sky.new(now: Calendar, time_lapse: F32, seconds: F32, pixel: F32) -> Sky {
   angle = sun_angle(now.tick)
-  (height, east) = (sin(angle), cos(angle))
+  (height, east) = (mix(sin(angle), 0.9, time_lapse), mix(cos(angle), -0.45, time_lapse))
   (day, night) = (smoothstep(0.05, 0.6, height), smoothstep(0, -0.4, height))
   Sky {
     direct: sunset.mix(sunlight, day).mix(moonlight, night),

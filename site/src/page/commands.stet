@@ -1,0 +1,45 @@
+// What the toolbar's buttons and the keyboard can do.
+import extra/gestures
+import widgets/dialog
+import widgets/shortcuts { Command, Listener }
+import ../world { Speed }
+import ./session
+
+pub type Action = pause | run(Speed) | sow | start_over | help
+
+pub live all: List<Command<Action>> = [
+  Command { id: :pause, label: "Pause or go on", keys: "p" },
+  Command { id: :run(:ambling), label: "Watch a night", keys: "1" },
+  Command { id: :run(:trotting), label: "Watch a season", keys: "2" },
+  Command { id: :run(:galloping), label: "Watch the years", keys: "3" },
+  Command { id: :sow, label: "Sow in the middle of the picture", keys: "s" },
+  Command { id: :help, label: "Show this guide", keys: "?" },
+]
+
+pub var shows_guide = false
+var listener = Listener()
+
+pub fn run(chosen: Action) {
+  match chosen {
+    :pause => session.toggle_pause()
+    :run(speed) => session.run_at(speed)
+    :sow => session.order(:sow(session.window / 2, session.window / 2))
+    :start_over => start_over()
+    :help => @shows_guide = not @shows_guide
+  }
+}
+
+pub fn press(event: KeyEvent) {
+  if @listener.press(event, @all) is some(chosen) { return run(chosen) }
+  motion = gestures.key(event, F64(session.window.x), F64(session.window.y)) else return
+  session.order(:look(motion))
+}
+
+action start_over() {
+  skip if running
+
+  detail = "The channels that these hippos have made will be lost."
+  if await dialog.confirm("Move to a new floodplain?", detail, accept: "Move") {
+    session.start_over()
+  }
+}

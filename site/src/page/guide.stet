@@ -1,0 +1,25 @@
+// The dialog that says what to look for, and what the keys do.
+import widgets/dialog { Dialog }
+import widgets/shortcuts
+import ./commands
+
+pub view Guide(on.close) {
+  <Dialog aria-label="A field guide" on.close={on.close()}>
+    <h2 tabindex="-1" autofocus>"A field guide"</h2>
+    <p>
+      "Hippos lie in deep water by day, and walk out to graze at dusk. Each turns back when the "
+      "night that's left only just covers its way home."
+    </p>
+    <p>
+      "Their feet wear paths, and the paths flood. Swimming is quick, so a channel brings new grass "
+      "within reach, and a busy fork becomes a pool to spend the day in."
+    </p>
+    <p>
+      <b>"Tap or drag to sow sweet grass. "</b>
+      "Try some that's too far away, and watch them get nearer each night. Scroll or pinch to zoom. "
+      "To move about, drag with Shift or two fingers, or use the arrow keys."
+    </p>
+    <shortcuts.Sheet commands={commands.all}/>
+    <footer><button class="primary" on.click={on.close()}>"Back to the hippos"</button></footer>
+  </Dialog>
+}

@@ -1,0 +1,28 @@
+// The buttons along the bottom of the window.
+import icons { Icon }
+import ../world { Speed }
+import ./commands { Action }
+import ./session
+
+pub view Toolbar() {
+  <div class="panel toolbar" role="group" aria-label="Controls">
+    <Tool does={:pause} label={if session.is_paused { "Go on" } else { "Pause" }}>
+      <Icon name={if session.is_paused { icons.play } else { icons.pause }}/>
+    </Tool>
+    <div class="segmented" role="group" aria-label="Speed">
+      for speed in Speed.all {
+        <button aria-pressed={session.speed == speed} on.click={commands.run(:run(speed))}>
+          "{speed.times}×"
+        </button>
+      }
+    </div>
+    <Tool does={:start_over} label="New floodplain"><Icon name={icons.rotate_ccw}/></Tool>
+    <Tool does={:help} label="Field guide"><Icon name={icons.book_open}/></Tool>
+  </div>
+}
+
+view Tool(does: Action, label: Str, children: view()) {
+  <button class="ghost icon" aria-label={label} data-tip={label} on.click={commands.run(does)}>
+    children()
+  </button>
+}
