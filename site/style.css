@@ -40,6 +40,14 @@ canvas { position: fixed; inset: 0; width: 100%; height: 100%; touch-action: non
 .toolbar { bottom: 0.75rem; left: 50%; translate: -50%; display: flex; align-items: center; gap: 0.15rem; padding: 0.3rem; }
 .hint { bottom: 4.75rem; left: 50%; translate: -50%; width: max-content; max-width: 90vw; padding-block: 0.4rem; color: var(--gold); text-align: center; pointer-events: none; }
 
+.portrait { top: 0.75rem; right: 0.75rem; display: grid; gap: 0.25rem; width: 16rem; }
+.portrait header { display: flex; justify-content: space-between; align-items: center; }
+.portrait small { color: var(--faint); }
+.gauge { display: grid; grid-template-columns: 4.6rem 1fr 3.2rem; align-items: center; font-size: 0.75rem; }
+.gauge div { height: 6px; border-radius: 3px; background-color: rgb(255 255 255 / 12%); }
+.gauge b { text-align: end; font-weight: 500; font-variant-numeric: tabular-nums; }
+
 @media (max-width: 44rem) {
+  .portrait { top: auto; bottom: 4.75rem; left: 0.75rem; width: auto; }
   .almanac { right: 0.75rem; width: auto; }
 }

@@ -2,6 +2,7 @@
 import widgets/dialog { ConfirmDialog }
 import widgets/tooltips { Tooltips }
 import ./page/almanac { Almanac }
+import ./page/card { Card }
 import ./page/commands
 import ./page/guide { Guide }
 import ./page/plain { Plain }
@@ -14,7 +15,9 @@ view Page() {
     if session.latest_census is some(census) {
       <Almanac census={census}/>
       <Toolbar/>
-      if not session.has_sown {
+      if session.portrait is some(portrait) {
+        <Card portrait={portrait} on.close={commands.run(:stop_following)}/>
+      } else if not session.has_sown {
         <p class="panel hint">"Tap or drag to sow sweet grass. The hippos come for it at dusk."</p>
       }
     }

@@ -199,6 +199,38 @@ test "a new floodplain has to be confirmed, and starts from the first day" {
   expect not tab.is_visible("Pause or go on")
 }
 
+test "a tap on a hippo follows it, and shows the way home that it remembers" {
+  set_time_limit(3m)
+  tab = open_plain()
+  tap(tab, position_of(Wetland(1).hippos[14]))
+  pass(tab, 3s)
+  expect tab.texts(css(".portrait h2")) == ["Lesedi"]
+    and tab.has_text(css(".portrait p"), "Resting in")
+  expect tab.count(css(".gauge")) == 0
+
+  // This hippo stays clear of the edges, so the camera can keep it in the middle of the window.
+  pass(tab, 16.3s)
+  expect is_hide(color_at(tab, vec2(80, 50)))
+
+  tab.press("p")
+  tab.press("0")
+  wait(200ms)
+  trail = twin_at(0, 1610).hippos[14].trail
+  way_home = (F64(trail.return_time()) / 60.0).to_fixed(1)
+  expect tab.texts(css(".gauge span")) == ["Night left", "Way home"]
+  expect tab.texts(css(".gauge b")) == ["13.2 s", "{way_home} s"]
+  expect trail.marks.count(mark => color_at(tab, middle_of(mark.cell)).r > 170)
+    > trail.marks.size / 2
+
+  tab.click("Follow a hippo")
+  wait(200ms)
+  expect tab.texts(css(".portrait h2")) == ["Barrel"]
+
+  tab.press("escape")
+  wait(200ms)
+  expect tab.count(css(".portrait")) == 0
+}
+
 test "the picture comes back after the GPU is lost" {
   set_time_limit(3m)
   tab = open_plain()

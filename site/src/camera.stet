@@ -1,15 +1,19 @@
 // Which part of the plain the window shows. The plain always fills the window.
-import shading { Camera2d, Vec2, vec2 }
+import shading { Camera2d, Vec2, exp, mix, vec2 }
 import extra/gestures { Motion }
 import ./scene/layers { plain_size }
 
 const closest_zoom = 6
+const following_zoom = 2.4
 
-// `center` is in cells, and `window` is in the page's pixels.
+// `center` is in cells, and `window` is in the page's pixels. The camera glides to `wanted_zoom`,
+// and after its subject while it `is_tracking`, until a gesture takes over.
 pub type Camera {
   pub readonly center: Vec2 = plain_size / 2,
   pub readonly zoom: F32 = 1,
   window: Vec2 = plain_size,
+  wanted_zoom: F32 = 1,
+  is_tracking: Bool = false,
 }
 
 pub fn Camera.new() -> Camera { Camera {} }
@@ -31,6 +35,20 @@ pub fn Camera.follow(edit self, motion: Motion) {
   held = @point_under(pointer - vec2(F32(motion.dx), F32(motion.dy)))
   @look_at(@center, @zoom * F32(motion.scale))
   @look_at(@center + held - @point_under(pointer), @zoom)
+  @wanted_zoom = @zoom
+  if motion.dx != 0.0 or motion.dy != 0.0 { @is_tracking = false }
+}
+
+pub fn Camera.close_in(edit self) {
+  (@wanted_zoom, @is_tracking) = (max(@zoom, following_zoom), true)
+}
+
+pub fn Camera.back_off(edit self) { @wanted_zoom = 1 }
+
+pub fn Camera.glide(edit self, subject: Vec2?, seconds: F32) {
+  ease = 1 - exp(seconds * -2.5)
+  goal = if @is_tracking { subject else @center } else { @center }
+  @look_at(@center.mix(goal, ease), mix(@zoom, @wanted_zoom, ease))
 }
 
 pub fn Camera.point_under(self, pointer: Vec2) -> Vec2 {

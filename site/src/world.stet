@@ -4,6 +4,7 @@ import graphics { Frame }
 import shading { Vec2, black, saturate }
 import extra/gestures { Motion }
 import ./camera { Camera }
+import ./companion { Portrait }
 import ./rules/wetland { Wetland }
 import ./scene/bends
 import ./scene/figures { Figure }
@@ -11,9 +12,10 @@ import ./scene/ground
 import ./scene/hippos
 import ./scene/layers { Layers, plain_size }
 import ./scene/plants { Plants }
+import ./scene/rings
 import ./scene/sky { Sky }
 
-const ticks_per_second = 60
+pub const ticks_per_second = 60
 
 pub table Speed | times: u8 {
   ambling       | 1
@@ -22,7 +24,7 @@ pub table Speed | times: u8 {
 }
 
 // What the viewer can do. Points are in the window's pixels.
-pub type Order = look(Motion) | sow(from: Vec2, to: Vec2)
+pub type Order = look(Motion) | sow(from: Vec2, to: Vec2) | tap(Vec2) | follow_next | stop_following
 
 // `unspent` is the part of a tick that's left over from the last frame. `time_lapse` goes from 0 to
 // 1 as the light is held at noon, since day and night would flicker at the highest speed.
@@ -30,6 +32,7 @@ pub type World {
   pub readonly wetland: Wetland,
   camera: Camera = Camera(),
   figures: List<Figure> = [],
+  followed: Size? = none,
   seconds: F64 = 0.0,
   time_lapse: F32 = 0,
   unspent: F32 = 0,
@@ -43,8 +46,22 @@ pub fn World.obey(edit self, order: Order) {
   match order {
     :look(motion) => @camera.follow(motion)
     :sow(from, to) => @sow(@camera.point_under(from), @camera.point_under(to))
+    :tap(pointer) => @tap(@camera.point_under(pointer))
+    :follow_next => @follow(@followed.map(last => (last + 1) % @wetland.hippos.size) else 0)
+    :stop_following => @follow(none)
   }
 }
+
+fn World.tap(edit self, at: Vec2) {
+  if companion.hippo_at(at, @figures) is some(number) { @follow(number) } else { @sow(at, at) }
+}
+
+fn World.follow(edit self, number: Size?) {
+  @followed = number
+  if number is none { @camera.back_off() } else { @camera.close_in() }
+}
+
+pub fn World.portrait(self) -> Portrait? { Portrait(@wetland, try @followed) }
 
 // Sows all along a stroke, so that a quick one leaves no gaps.
 fn World.sow(edit self, from: Vec2, to: Vec2) {
@@ -64,6 +81,7 @@ pub fn World.advance(edit self, seconds: F32, speed: Speed?) {
   }
 
   figures.follow(edit @figures, @wetland, ticks)
+  @camera.glide(@followed.map(number => @figures[number].at()), seconds)
   if speed is not none {
     @seconds += seconds
     @time_lapse = saturate(@time_lapse + (if speed == :galloping { seconds } else { -seconds }))
@@ -80,6 +98,10 @@ pub fn World.draw(self, canvas: HTMLCanvasElement) {
     pass.camera = shown
     ground.draw(edit pass, layers, sky)
     plants.draw(edit pass, growth, sky)
+    if @followed is some(number) {
+      rings.draw(edit pass, companion.markers(@wetland.hippos[number], @figures[number]), sky)
+    }
+
     hippos.draw(edit pass, @figures, sky)
   })
 }

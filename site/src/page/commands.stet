@@ -5,7 +5,7 @@ import widgets/shortcuts { Command, Listener }
 import ../world { Speed }
 import ./session
 
-pub type Action = pause | run(Speed) | sow | start_over | help
+pub type Action = pause | run(Speed) | sow | follow | stop_following | start_over | help
 
 pub live all: List<Command<Action>> = [
   Command { id: :pause, label: "Pause or go on", keys: "p" },
@@ -13,6 +13,8 @@ pub live all: List<Command<Action>> = [
   Command { id: :run(:trotting), label: "Watch a season", keys: "2" },
   Command { id: :run(:galloping), label: "Watch the years", keys: "3" },
   Command { id: :sow, label: "Sow in the middle of the picture", keys: "s" },
+  Command { id: :follow, label: "Follow the next hippo", keys: "f" },
+  Command { id: :stop_following, label: "Stop following", keys: "escape" },
   Command { id: :help, label: "Show this guide", keys: "?" },
 ]
 
@@ -24,6 +26,8 @@ pub fn run(chosen: Action) {
     :pause => session.toggle_pause()
     :run(speed) => session.run_at(speed)
     :sow => session.order(:sow(session.window / 2, session.window / 2))
+    :follow => session.order(:follow_next)
+    :stop_following => session.order(:stop_following)
     :start_over => start_over()
     :help => @shows_guide = not @shows_guide
   }

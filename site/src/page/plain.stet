@@ -25,8 +25,7 @@ pub view Plain() {
   }
 
   fn lift(event: PointerEvent) {
-    at = point(event.x, event.y)
-    if @pointers.lift(event) and not @is_panning { session.order(:sow(at, at)) }
+    if @pointers.lift(event) and not @is_panning { session.order(:tap(point(event.x, event.y))) }
   }
 
   <canvas

@@ -3,6 +3,7 @@ import browser
 import gpu
 import graphics
 import shading { vec2 }
+import ../companion { Portrait }
 import ../rules/census { Census }
 import ../world { Order, Speed, World }
 
@@ -11,6 +12,7 @@ const longest_frame = 0.1
 
 pub var has_gpu: Bool? = none
 pub var latest_census: Census? = none
+pub var portrait: Portrait? = none
 pub var speed = Speed.ambling
 pub var is_paused = false
 pub var has_sown = false
@@ -68,5 +70,6 @@ fn play_frame(edit world: World, canvas: HTMLCanvasElement, seconds: F32) {
   world.advance(seconds, if @is_paused { none } else { @speed })
   world.draw(canvas)
   @latest_census = Census(world.wetland)
+  @portrait = world.portrait()
   @has_sown = @has_sown or world.wetland.pasture.has_sweet_grass()
 }

@@ -16,6 +16,7 @@ pub view Toolbar() {
         </button>
       }
     </div>
+    <Tool does={:follow} label="Follow a hippo"><Icon name={icons.binoculars}/></Tool>
     <Tool does={:start_over} label="New floodplain"><Icon name={icons.rotate_ccw}/></Tool>
     <Tool does={:help} label="Field guide"><Icon name={icons.book_open}/></Tool>
   </div>
