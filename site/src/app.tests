@@ -12,6 +12,7 @@ import ./rules/wetland { Wetland }
 import ./scene/bends { cell_at, middle_of }
 import ./scene/figures { position_of }
 import ./scene/plants
+import ./scene/trees
 
 with test_tabs
 
@@ -70,6 +71,14 @@ test "papyrus lines the banks, and lilies float in the shallows" {
   expect count_plants(tab, banks, color => color.g > color.b and brightness(color) < 230)
     > banks.size / 6
   expect shallows.size / 6 < count_plants(tab, shallows, is_grass) < shallows.size * 2 / 3
+}
+
+test "the flame trees on the islands are in flower" {
+  set_time_limit(3m)
+  tab = open_plain()
+  groves = trees.plant(Wetland(1).terrain.land.islands, 1)
+  crowns = groves.filter(tree => tree.blooms).flat_map(tree => grid.around(cell_at(tree.at), 1))
+  expect count_plants(tab, crowns, color => Int(color.r) > Int(color.g) + 40) > crowns.size / 5
 }
 
 test "two nights turn grass into bare paths and blue channels, and leave dung about" {

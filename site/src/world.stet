@@ -14,6 +14,7 @@ import ./scene/layers { Layers, plain_size }
 import ./scene/plants { Plants }
 import ./scene/rings
 import ./scene/sky { Sky }
+import ./scene/trees { Tree }
 
 pub const ticks_per_second = 60
 
@@ -30,6 +31,7 @@ pub type Order = look(Motion) | sow(from: Vec2, to: Vec2) | tap(Vec2) | follow_n
 // 1 as the light is held at noon, since day and night would flicker at the highest speed.
 pub type World {
   pub readonly wetland: Wetland,
+  groves: List<Tree>,
   camera: Camera = Camera(),
   figures: List<Figure> = [],
   followed: Size? = none,
@@ -38,7 +40,10 @@ pub type World {
   unspent: F32 = 0,
 }
 
-pub fn World.new(seed: u32) -> World { World { wetland: Wetland(seed) } }
+pub fn World.new(seed: u32) -> World {
+  wetland = Wetland(seed)
+  World { groves: trees.plant(wetland.terrain.land.islands, seed), wetland }
+}
 
 pub fn World.resize(edit self, window: Vec2) { @camera.resize(window) }
 
@@ -103,5 +108,6 @@ pub fn World.draw(self, canvas: HTMLCanvasElement) {
     }
 
     hippos.draw(edit pass, @figures, sky)
+    trees.draw(edit pass, @groves, sky)
   })
 }

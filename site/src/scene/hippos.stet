@@ -46,7 +46,8 @@ fn own_point(at: Vec2, figure: Figure) -> Vec2 {
 
 fn shadow(at: Vec2, figure: Figure, sky: Sky) -> Rgba {
   point = own_point(at - sky.shadow_offset(0.4 * figure.size), figure)
-  sky.shadow(smoothstep(1.15, 0.75, (point / vec2(2.2, 1)).length()) * (1.1 - figure.sunk * 0.6))
+  darkness = smoothstep(1.15, 0.75, (point / vec2(2.2, 1)).length())
+  shading.black.with_alpha(darkness * (0.55 - figure.sunk * 0.3))
 }
 
 fn color(at: Vec2, figure: Figure, sky: Sky) -> Rgba {

@@ -8,7 +8,7 @@ import shading {
 import ../rules/grid { cell_count, columns }
 import ./bends
 import ./layers { Layers, Spot }
-import ./sky { Sky }
+import ./sky { Sky, over_shadow }
 
 const blade_root = srgb(0x3f7c40)
 const blade_tip = srgb(0x8fc05c)
@@ -111,8 +111,8 @@ fn Plant.color(self, at: Vec2, sky: Sky) -> Rgba {
   glow = if @kind == :sweet_flower { rgb(0.65, 0.5, 0) * sky.night } else { rgb(0, 0, 0) }
   leaf = @tint(point.length(), sky) * (sky.light(at) + glow)
   shade = smoothstep(0.95, 0.3, (offset - sky.shadow_offset(0.25)).length()) * 0.25
-  alpha = cover + shade * (1 - cover)
-  (leaf * (cover / max(alpha, 0.001))).with_alpha(alpha * (if @kind == :tuft { 0.7 } else { 1 }))
+  solidity: F32 = if @kind == :tuft { 0.7 } else { 1 }
+  over_shadow(leaf, cover * solidity, shade * solidity)
 }
 
 // How far the plant reaches at an angle, as a share of its radius.

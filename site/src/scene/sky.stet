@@ -1,6 +1,8 @@
 // The light and the weather. Everything is colored by the same sky, which makes it one place.
 import math { pi, tau }
-import shading { Rgb, Vec2, Vec3, cos, mix, noise, rgb, saturate, sin, smoothstep, vec2, vec3 }
+import shading {
+  Rgb, Rgba, Vec2, Vec3, cos, mix, noise, rgb, saturate, sin, smoothstep, vec2, vec3,
+}
 import ../rules/calendar { Calendar, daylight_ticks, night_ticks, ticks_per_day }
 
 const sunlight = rgb(0.74, 0.68, 0.52)
@@ -72,9 +74,10 @@ pub fn Sky.shadow_offset(self, height: F32) -> Vec2 {
   @toward_light.xy() * (-height / @toward_light.z)
 }
 
-// A shadow, to be drawn over the ground.
-pub fn Sky.shadow(self, strength: F32) -> shading.Rgba {
-  (@ambient * 0.02).with_alpha(strength * 0.5)
+// Something that covers part of a pixel, with the shadow that it casts on the rest.
+pub fn over_shadow(color: Rgb, cover: F32, shadow: F32) -> Rgba {
+  alpha = cover + shadow * (1 - cover)
+  (color * (cover / max(alpha, 0.001))).with_alpha(alpha)
 }
 
 // How much of a pixel is inside a shape, given its distance outside the shape's edge in cells.
