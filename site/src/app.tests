@@ -1,6 +1,6 @@
 // The page's world always begins the same way. So these tests run a twin of it, to learn where each
 // thing should be in the picture.
-import shading { Vec2, vec2 }
+import shading { Vec2, direction, vec2 }
 import test_tabs { BrowserTab, TestColor, css, open_tab, wait }
 import ./looking {
   brightness, color_at, is_earth, is_golden, is_grass, is_hide, is_water, open_plain, pass,
@@ -117,6 +117,22 @@ test "a tap sows a patch of sweet grass, and a drag sows a strip" {
   wait(200ms)
   expect [vec2(110, 25), vec2(30, 68), vec2(60, 68)].all(at => count_flowers(tab, at) >= 7)
   expect count_flowers(tab, vec2(60, 59)) == 0 and tab.count(css(".hint")) == 0
+}
+
+test "a tap sends out a ring, even on water, where nothing can be sown" {
+  set_time_limit(3m)
+  (tab, water) = (open_plain(), open_water())
+  tab.press("p")
+
+  // Lilies and hippos float over the ring, so this looks only where the water is clear.
+  rim = List
+    .filled_by(8, k => water + direction(F32(k) * 0.8) * 3)
+    .filter(at => color_at(tab, at).r < 70 and is_water(color_at(tab, at)))
+  before = rim.map(at => color_at(tab, at).r)
+  tap(tab, water)
+  wait(200ms)
+  expect rim.size >= 3
+  for k, at in rim { expect color_at(tab, at).r > before[k] }
 }
 
 test "two fingers zoom, and sow nothing" {

@@ -13,6 +13,7 @@ import ./scene/hippos
 import ./scene/layers { Layers, plain_size }
 import ./scene/plants { Plants }
 import ./scene/rings
+import ./scene/ripples { Ripples }
 import ./scene/sky { Sky }
 import ./scene/trees { Tree }
 
@@ -34,6 +35,7 @@ pub type World {
   groves: List<Tree>,
   camera: Camera = Camera(),
   figures: List<Figure> = [],
+  ripples: Ripples = Ripples(),
   followed: Size? = none,
   seconds: F64 = 0.0,
   time_lapse: F32 = 0,
@@ -70,6 +72,7 @@ pub fn World.portrait(self) -> Portrait? { Portrait(@wetland, try @followed) }
 
 // Sows all along a stroke, so that a quick one leaves no gaps.
 fn World.sow(edit self, from: Vec2, to: Vec2) {
+  @ripples.sow(to)
   handfuls = ((to - from).length() / 2).to_int_clamped(1, 100)
   for k in 0..=handfuls {
     @wetland.sow(bends.cell_at(from.mix(to, F32(k) / F32(handfuls))))
@@ -87,7 +90,9 @@ pub fn World.advance(edit self, seconds: F32, speed: Speed?) {
 
   figures.follow(edit @figures, @wetland, ticks)
   @camera.glide(@followed.map(number => @figures[number].at()), seconds)
+  @ripples.spread(seconds)
   if speed is not none {
+    @ripples.stir(@figures, F32(@seconds), F32(@seconds + seconds))
     @seconds += seconds
     @time_lapse = saturate(@time_lapse + (if speed == :galloping { seconds } else { -seconds }))
   }
@@ -102,6 +107,7 @@ pub fn World.draw(self, canvas: HTMLCanvasElement) {
   frame.render_to_screen(black, (edit pass) => {
     pass.camera = shown
     ground.draw(edit pass, layers, sky)
+    @ripples.draw(edit pass, layers, sky)
     plants.draw(edit pass, growth, sky)
     if @followed is some(number) {
       rings.draw(edit pass, companion.markers(@wetland.hippos[number], @figures[number]), sky)

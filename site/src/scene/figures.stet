@@ -5,8 +5,9 @@ import ../rules/hippo { Hippo, adult_height }
 import ../rules/wetland { Wetland }
 import ./bends
 
-// `size` is 1 for the largest hippos, `walked` counts cells, and `sunk` is 1 when the water covers
-// its back. `grazing` and `yawn` run from 0 to 1, as does `luck`, which tells hippos apart.
+// `size` is 1 for the largest hippos, `walked` counts cells, `pace` is in cells a tick, and `sunk`
+// is 1 when the water covers its back. `grazing` and `yawn` run from 0 to 1, as does `luck`, which
+// tells hippos apart.
 pub data Figure {
   anchor: Vec2,
   angle: F32,
@@ -14,6 +15,7 @@ pub data Figure {
   lean: Vec2 = Vec2.zero(),
   size: F32 = 1,
   walked: F32 = 0,
+  pace: F32 = 0,
   sunk: F32 = 1,
   grazing: F32 = 0,
   yawn: F32 = 0,
@@ -49,6 +51,7 @@ fn Figure.glide(edit self, goal: Vec2, ticks: F32) {
   stride = (goal - @anchor) * easing(ticks, 9)
   @anchor += stride
   @walked += stride.length()
+  if ticks > 0 { @pace = stride.length() / ticks }
   if stride.length() > 0 {
     heading = direction(@angle)
     @angle += heading.cross(stride).atan2(heading.dot(stride)) * easing(stride.length(), 1)
