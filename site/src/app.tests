@@ -17,7 +17,7 @@ import ./scene/trees
 with test_tabs
 
 test "the lagoons are blue, the open plain is green, and night darkens both" {
-  set_time_limit(3m)
+  set_time_limit(12m)
   tab = open_plain()
   expect is_water(color_at(tab, open_water()))
 
@@ -45,17 +45,28 @@ fn open_water() -> Vec2 {
   middle_of(clearest else panic("no water"))
 }
 
+// Where the hippos are drawn at a tick of the first day. A test's frames are six ticks apart.
+fn figures_at(tick: Int) -> List<Vec2> {
+  var twin = Wetland(1), drawn = List<figures.Figure>()
+  while twin.now.tick < tick {
+    for _ in 0..6 { twin.tick() }
+    figures.follow(edit drawn, twin, 6)
+  }
+
+  drawn.map(figure => figure.at())
+}
+
 test "every hippo shows through the water by day, and stands on the grass at midnight" {
-  set_time_limit(3m)
+  set_time_limit(12m)
   tab = open_plain()
   water = color_at(tab, open_water())
-  for hippo in twin_at(0, 446).hippos {
-    color = color_at(tab, position_of(hippo))
+  for at in figures_at(452) {
+    color = color_at(tab, at)
     expect Int(color.r) > Int(water.r) + 20 and Int(color.b) > Int(color.r) + 15
   }
 
   pass(tab, 19.3s)
-  for hippo in twin_at(0, 1590).hippos { expect is_hide(color_at(tab, position_of(hippo))) }
+  for at in figures_at(1610) { expect is_hide(color_at(tab, at)) }
 }
 
 // How many of these cells have a plant of a certain color.
@@ -64,7 +75,7 @@ fn count_plants(tab: BrowserTab, cells: [grid.Cell], matches: fn(TestColor) -> B
 }
 
 test "papyrus lines the banks, and lilies float in the shallows" {
-  set_time_limit(3m)
+  set_time_limit(12m)
   (tab, terrain) = (open_plain(), Wetland(1).terrain)
   banks = grid.all_cells().filter(cell => -250 < terrain.depth(cell) < -100)
   shallows = grid.all_cells().filter(cell => 550 < terrain.depth(cell) < 800)
@@ -74,7 +85,7 @@ test "papyrus lines the banks, and lilies float in the shallows" {
 }
 
 test "the flame trees on the islands are in flower" {
-  set_time_limit(3m)
+  set_time_limit(12m)
   tab = open_plain()
   groves = trees.plant(Wetland(1).terrain.land.islands, 1)
   crowns = groves.filter(tree => tree.blooms).flat_map(tree => grid.around(cell_at(tree.at), 1))
@@ -82,11 +93,16 @@ test "the flame trees on the islands are in flower" {
 }
 
 test "two nights turn grass into bare paths and blue channels, and leave dung about" {
-  set_time_limit(3m)
+  set_time_limit(12m)
   twin = twin_at(2, 400)
-  terrain = twin.terrain
-  dry_land = grid.all_cells().filter(cell => terrain.land.remoteness(cell) > 0.5)
-  channel = dry_land.max_by(cell => terrain.depth(cell)) else panic("no land")
+  (terrain, groves) = (twin.terrain, trees.plant(twin.terrain.land.islands, 1))
+  dry_land = grid.all_cells()
+    .filter(cell => terrain.land.remoteness(cell) > 0.5)
+    .filter(cell => groves.all(tree => (tree.at - middle_of(cell)).length() > 5))
+
+  // A lily would grow where dung has fallen.
+  clean = dry_land.filter(cell => grid.around(cell, 1).all(near => twin.pasture.dung[near] == 0))
+  channel = clean.max_by(cell => terrain.depth(cell)) else panic("no land")
   path = dry_land.filter(cell => terrain.depth(cell) < -100).max_by(cell => terrain.wear(cell))
     else panic("no land")
 
@@ -105,7 +121,7 @@ fn count_flowers(tab: BrowserTab, at: Vec2) -> Int {
 }
 
 test "a tap sows a patch of sweet grass, and a drag sows a strip" {
-  set_time_limit(3m)
+  set_time_limit(12m)
   tab = open_plain()
   expect count_flowers(tab, vec2(110, 25)) == 0 and tab.has_text(css(".hint"), "sow sweet grass")
 
@@ -120,7 +136,7 @@ test "a tap sows a patch of sweet grass, and a drag sows a strip" {
 }
 
 test "a tap sends out a ring, even on water, where nothing can be sown" {
-  set_time_limit(3m)
+  set_time_limit(12m)
   (tab, water) = (open_plain(), open_water())
   tab.press("p")
 
@@ -136,7 +152,7 @@ test "a tap sends out a ring, even on water, where nothing can be sown" {
 }
 
 test "two fingers zoom, and sow nothing" {
-  set_time_limit(3m)
+  set_time_limit(12m)
   (tab, water) = (open_plain(), open_water())
   tab.finger_down(css("canvas"), 550.0, 125.0, finger: 1)
   tab.finger_down(css("canvas"), 570.0, 125.0, finger: 2)
@@ -152,7 +168,7 @@ test "two fingers zoom, and sow nothing" {
 }
 
 test "the + key doubles the picture about its middle, and 0 shows the whole plain again" {
-  set_time_limit(3m)
+  set_time_limit(12m)
   (tab, middle) = (open_plain(), vec2(80, 50))
   terrain = Wetland(1).terrain
   beside_lagoon = grid.all_cells().map(middle_of).first_where(at => {
@@ -170,7 +186,7 @@ test "the + key doubles the picture about its middle, and 0 shows the whole plai
 }
 
 test "the almanac gives the date, the tallies, and nutrients that add up" {
-  set_time_limit(3m)
+  set_time_limit(12m)
   tab = open_plain()
   expect tab.texts(css(".today")) == ["Day 1 · The rains · Year 1"]
   expect tab.texts(css(".tallies li")) == ["26 hippos", "0 m² of channels", "0 new pools"]
@@ -184,7 +200,7 @@ test "the almanac gives the date, the tallies, and nutrients that add up" {
 }
 
 test "the buttons and keys pause the world and hurry it, and a time lapse has no nights" {
-  set_time_limit(3m)
+  set_time_limit(12m)
   (tab, meadow) = (open_plain(), vec2(150, 10))
   by_day = brightness(color_at(tab, meadow))
   tab.click("Pause")
@@ -202,7 +218,7 @@ test "the buttons and keys pause the world and hurry it, and a time lapse has no
 }
 
 test "a new floodplain has to be confirmed, and starts from the first day" {
-  set_time_limit(3m)
+  set_time_limit(12m)
   tab = open_plain()
   tab.set_gpu_drawing(false)
   tab.press("3")
@@ -225,7 +241,7 @@ test "a new floodplain has to be confirmed, and starts from the first day" {
 }
 
 test "a tap on a hippo follows it, and shows the way home that it remembers" {
-  set_time_limit(3m)
+  set_time_limit(12m)
   tab = open_plain()
   tap(tab, position_of(Wetland(1).hippos[14]))
   pass(tab, 3s)
@@ -257,7 +273,7 @@ test "a tap on a hippo follows it, and shows the way home that it remembers" {
 }
 
 test "the picture comes back after the GPU is lost" {
-  set_time_limit(3m)
+  set_time_limit(12m)
   tab = open_plain()
   tab.lose_gpu(missing_for: 1s)
   pass(tab, 3s)

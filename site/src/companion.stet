@@ -18,18 +18,21 @@ const gold = srgb(0xffe28a)
 
 // What the page says of a hippo. `times` has the ticks of night that are left, and of its way home,
 // and is none unless it's out. `belly` is in grams.
-pub data Portrait { name: Text, doing: Text, times: (Int, Int)?, belly: Int }
+pub data Portrait { name: Text, mother: Text?, doing: Text, times: (Int, Int)?, belly: Int }
 
 pub fn Portrait.new(wetland: Wetland, number: Size) -> Portrait {
   hippo = wetland.hippos[number]
   is_out = hippo.activity is :foraging | :homeward
   Portrait {
-    name: names[number % names.size],
+    name: name_of(number),
+    mother: wetland.mother_of(number).map(name_of),
     doing: describe(hippo, wetland.terrain.depth(hippo.cell())),
     times: if is_out { (wetland.now.night_left(), hippo.trail.return_time()) } else { none },
     belly: hippo.belly,
   }
 }
+
+pub fn name_of(number: Size) -> Text { names[number % names.size] }
 
 fn describe(hippo: Hippo, depth: Int) -> Text {
   going = if depth >= swimming_depth { "Swimming" } else { "Walking" }

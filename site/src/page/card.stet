@@ -17,7 +17,10 @@ pub view Card(portrait: Portrait, on.close) {
       <Gauge label="Night left" ticks={night_left} color="var(--moonlit)"/>
       <Gauge label="Way home" ticks={way_home} color="var(--gold)"/>
     }
-    <small>"Carrying {portrait.belly / 1000} kg"</small>
+    <small>
+      "Carrying {portrait.belly / 1000} kg"
+      if portrait.mother is some(mother) { " · Born to {mother}" }
+    </small>
   </aside>
 }
 

@@ -1,7 +1,6 @@
 // The figures that the page shows about the wetland.
 import ./calendar { Calendar }
 import ./grid { cell_count }
-import ./hippo { adult_height }
 import ./terrain { Terrain }
 import ./wetland { Wetland }
 
@@ -27,7 +26,7 @@ pub fn Census.new(wetland: Wetland) -> Census {
     now: wetland.now,
     hippos: wetland.hippos.size,
     channel_area: flooded_by_feet(terrain),
-    new_pools: terrain.junctions.count(cell => terrain.depth(cell) >= adult_height),
+    new_pools: wetland.new_pools().size,
     eaten: pasture.eaten / 1000,
     carried: carried / 1000,
     dropped: pasture.dropped / 1000,

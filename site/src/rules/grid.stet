@@ -26,6 +26,10 @@ pub fn shifted(cell: Cell, offset: Offset) -> Cell? {
   cell_at(column(cell) + offset.x, row(cell) + offset.y)
 }
 
+pub fn neighbors_of(cell: Cell) -> List<Cell> {
+  neighbors.filter_map(offset => shifted(cell, offset))
+}
+
 pub fn distance_squared(a: Cell, b: Cell) -> Int {
   Offset { x: column(a) - column(b), y: row(a) - row(b) }.length_squared()
 }

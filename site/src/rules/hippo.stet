@@ -14,13 +14,15 @@ pub type Wish = wait | set_out | walk(Cell) | move_in(Cell) | graze(Cell)
 
 // The millimeters of water that it takes to cover a hippo.
 pub const adult_height = 1400
-pub type Height = Int where 1 <= it <= adult_height
+pub const newborn_height = 900
+pub type Height = Int where newborn_height <= it <= adult_height
 
 // The ticks that a hippo likes to have in hand when it gets home. It's never more than a second.
 pub type Caution = Int where 1 <= it <= 60
 
 pub type Ticks = Int where 1 <= it <= 100
 
+const daily_growth = 15
 const pause_ticks = 40
 const chewing_ticks = 40
 const within_reach = grid.disc(1)
@@ -47,6 +49,8 @@ pub fn Hippo.new(cell: Cell, height: Height, caution: Caution) -> Hippo {
 pub fn Hippo.cell(self) -> Cell { @trail.end() }
 
 pub fn Hippo.fits(self, terrain: Terrain, cell: Cell) -> Bool { terrain.depth(cell) >= @height }
+
+pub fn Hippo.is_grown(self) -> Bool { @height == adult_height }
 
 // Whether its next tick will act on a wish.
 pub fn Hippo.is_ready(self) -> Bool { @move.ticks_left == 1 }
@@ -190,4 +194,11 @@ pub fn Hippo.drop_dung(edit self, edit pasture: Pasture) {
   amount = @belly.ceil_div(6)
   @belly -= amount
   pasture.drop_dung(@move.from, amount)
+}
+
+// A calf grows in its sleep, if the water is deep enough to go on covering it.
+pub fn Hippo.grow(edit self, terrain: Terrain) {
+  taller = min(@height + daily_growth, adult_height)
+  has_room = min(terrain.depth(@cell()), terrain.depth(@move.from)) >= taller
+  if @activity == :resting and has_room { @height = taller }
 }

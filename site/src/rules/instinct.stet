@@ -25,7 +25,7 @@ const tasting: List<Offset> = [
   Offset { x: 1, y: -2 },
 ]
 
-// `others` has the home of every other hippo.
+// `others` has the home of every other grown hippo.
 pub data Surroundings {
   terrain: read Terrain,
   pasture: read Pasture,
@@ -33,9 +33,10 @@ pub data Surroundings {
   night_left: Size,
 }
 
-pub type Instinct { dice: Dice, route: Route = [] }
+// `mother` is her number in the herd.
+pub type Instinct { pub readonly mother: Size?, dice: Dice, route: Route = [] }
 
-pub fn Instinct.new(seed: u32) -> Instinct { Instinct { dice: Dice(seed) } }
+pub fn Instinct.new(seed: u32, mother: Size?) -> Instinct { Instinct { mother, dice: Dice(seed) } }
 
 pub fn Instinct.wish(edit self, hippo: Hippo, around: Surroundings) -> Wish {
   if @route.last() == hippo.cell() { _ = @route.pop() }
@@ -52,7 +53,7 @@ pub fn Instinct.wish(edit self, hippo: Hippo, around: Surroundings) -> Wish {
 
 fn Instinct.set_out(edit self, hippo: Hippo, around: Surroundings) -> Wish {
   mood = shading.vec2(@dice.between(0, 100), @dice.between(0, 100))
-  has_sweet_tooth = @dice.below(3) > 0 and around.pasture.has_sweet_grass()
+  has_sweet_tooth = @dice.below(2) == 0 and around.pasture.has_sweet_grass()
   scent = if has_sweet_tooth { follow_scent(hippo.cell(), around, mood) } else { none }
   @route = scent else find_pasture(hippo.cell(), around, mood)
   :set_out
@@ -130,8 +131,7 @@ fn Instinct.seek_water(edit self, hippo: Hippo, around: Surroundings) -> Wish {
 // The neighbor with the best score, after up to `luck` has been added to each.
 fn Instinct.best_neighbor(edit self, cell: Cell, luck: F32, score: fn(Cell) -> F32) -> Cell {
   var best = cell, best_score = F32.min_value()
-  for offset in grid.neighbors {
-    next = grid.shifted(cell, offset) else continue
+  for next in grid.neighbors_of(cell) {
     next_score = score(next) + @dice.between(0, luck)
     if next_score > best_score { (best, best_score) = (next, next_score) }
   }

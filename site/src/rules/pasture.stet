@@ -92,8 +92,10 @@ pub fn Pasture.grow(edit self, terrain: Terrain, growth: u8) {
   }
 }
 
-// Grass drowns under water, and is kept short by feet.
+// Grass drowns under water, is kept short by feet, and thins out in the shade of the islands.
 fn room_to_grow(terrain: Terrain, cell: Cell) -> Int {
   if terrain.depth(cell) > 0 { return 0 }
-  tallest_grass - terrain.wear(cell).clamp(0, bare_wear) * tallest_grass / bare_wear
+  untrodden = tallest_grass - terrain.wear(cell).clamp(0, bare_wear) * tallest_grass / bare_wear
+  sunlit = 400 + (100 - Int(terrain.land.roughness[cell])) * 15
+  min(untrodden, sunlit)
 }

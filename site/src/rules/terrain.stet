@@ -126,7 +126,7 @@ fn Terrain.press(edit self, center: Cell, dents: [Dent]) {
 // Paths that nobody uses grow over, and channels silt up, though much more slowly.
 pub fn Terrain.heal(edit self) {
   for cell in 0..cell_count {
-    rate: i16 = if @bed[cell] < 0 { 1 } else { 4 }
+    rate: i16 = if @bed[cell] < -100 { 2 } else { 6 }
     @bed[cell] = min(@bed[cell] + rate, @land.heights[cell])
   }
 

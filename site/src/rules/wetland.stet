@@ -1,6 +1,7 @@
 // The whole simulation. Other modules can only change it through the methods here, so its claims
 // hold at every tick, whatever the viewer does.
 import ./calendar { Calendar }
+import ./calf
 import ./dice { Dice }
 import ./grid { Cell }
 import ./hippo { Hippo, Wish }
@@ -9,7 +10,13 @@ import ./landscape { Landscape }
 import ./pasture { Pasture }
 import ./terrain { Terrain }
 
-pub const first_herd = 26
+// The herd grows as new pools make room for it.
+const first_adults = 22
+const first_calves = 4
+const calves_per_pool = 2
+const largest_herd = 40
+const noon = calendar.daylight_ticks / 2
+
 pub const sowing_radius = 4
 
 // By day, the grass grows and the ground heals once in this many ticks.
@@ -47,17 +54,24 @@ pub fn Wetland.empty(take land: Landscape, seed: u32) -> Wetland {
 // A new plain, with a pod of hippos in each lagoon.
 pub fn Wetland.new(seed: u32) -> Wetland {
   var wetland = Wetland.empty(Landscape(seed), seed)
-  for cell in wetland.terrain.land.berths(first_herd) {
-    wetland.add_hippo(cell, hippo.adult_height)
-  }
-
+  for cell in wetland.terrain.land.berths(first_adults) { wetland.add_hippo(cell) }
+  for _ in 0..first_calves { wetland.bear_calf() }
   wetland
 }
 
-pub fn Wetland.add_hippo(edit self, cell: Cell, height: hippo.Height) {
+fn Wetland.add_hippo(edit self, cell: Cell, mother: Size? = none) {
+  height = if mother is none { hippo.adult_height } else { hippo.newborn_height }
   @hippos.push(Hippo(cell, height, 1 + @dice.below(60)))
-  @instincts.push(Instinct(u32(@dice.below(1_000_000))))
+  @instincts.push(Instinct(u32(@dice.below(1_000_000)), mother))
 }
+
+// The first adults take turns to be mothers. Skipping along the list mixes up the lagoons.
+fn Wetland.bear_calf(edit self) {
+  mother = @instincts.count(instinct => instinct.mother is not none) * 7 % first_adults
+  @add_hippo(@hippos[mother].cell(), mother)
+}
+
+pub fn Wetland.mother_of(self, number: Size) -> Size? { @instincts[number].mother }
 
 // Sows a round patch of sweet grass.
 pub fn Wetland.sow(edit self, center: Cell) {
@@ -68,6 +82,20 @@ pub fn Wetland.tick(edit self) {
   @wear_paths()
   @pass_time()
   @scatter_dung()
+  if @now.tick == noon { @raise_calves() }
+}
+
+fn Wetland.raise_calves(edit self) {
+  for i in 0..@hippos.size { @grow(i) }
+  room = first_adults + first_calves + @new_pools().size * calves_per_pool
+  if first_adults <= @hippos.size < min(room, largest_herd) { @bear_calf() }
+}
+
+fn Wetland.grow(edit self, i: Int) { @hippos[i].grow(@terrain) }
+
+// The junctions that are deep enough to cover a grown hippo.
+pub fn Wetland.new_pools(self) -> List<Cell> {
+  @terrain.junctions.filter(cell => @terrain.depth(cell) >= hippo.adult_height)
 }
 
 // Only commuting wears the ground. Hippos tread lightly while they graze or wallow.
@@ -104,12 +132,24 @@ fn gather_wishes(
   var wishes = List.filled(hippos.size, Wish.wait)
   for i, hippo in hippos {
     if not hippo.is_ready() { continue }
-    var others = hippos.map(other => other.trail.home())
-    _ = others.swap_remove(i)
-    wishes[i] = instincts[i].wish(hippo, Surroundings { terrain, pasture, others, night_left })
+    wishes[i] = if instincts[i].mother is some(mother) and not hippo.is_grown() {
+      calf.wish(hippo, hippos[mother], terrain, pasture)
+    } else {
+      others = homes_of_others(hippos, i)
+      instincts[i].wish(hippo, Surroundings { terrain, pasture, others, night_left })
+    }
   }
 
   wishes
+}
+
+fn homes_of_others(hippos: [Hippo], number: Size) -> List<Cell> {
+  var homes = List<Cell>()
+  for i, other in hippos {
+    if i != number and other.is_grown() { homes.push(other.trail.home()) }
+  }
+
+  homes
 }
 
 fn move_herd(

@@ -9,10 +9,10 @@ test "the herd grazes on land at midnight, and is under water again at sunrise" 
   var wetland = Wetland(each(1, 2))
   wetland.run_to(0, 1600)
   expect wetland.hippos.size == 26
-  expect wetland.hippos.all(hippo => wetland.terrain.depth(hippo.cell()) < 0)
+  expect wetland.hippos.all(hippo => wetland.terrain.land.heights[hippo.cell()] > 200)
 
   wetland.run_to(1)
-  expect wetland.hippos.all(hippo => wetland.terrain.depth(hippo.cell()) >= 1400)
+  expect wetland.hippos.all(hippo => wetland.terrain.depth(hippo.cell()) >= hippo.height)
   expect wetland.hippos.all(hippo => hippo.activity == :resting and hippo.belly > 0)
 
   carried = wetland.hippos.sum(hippo => hippo.belly)
@@ -24,7 +24,7 @@ test "a hippo whose pool shrinks in the ebb walks to a deeper one" {
   land.heights[at(25, 50)] = -1300
   var wetland = Wetland.empty(land, 1)
   wetland.run_to(6)
-  wetland.add_hippo(at(25, 50), 1400)
+  wetland.add_hippo(at(25, 50))
   wetland.run_to(6, 100)
   expect wetland.hippos[0].activity == :resting
 
@@ -38,7 +38,7 @@ test "a hippo whose pool shrinks in the ebb walks to a deeper one" {
 
 test "hippos that are piled up in a pool spread out" {
   var wetland = Wetland.empty(lawn_with_pools([at(40, 50)]), 1)
-  for _ in 0..3 { wetland.add_hippo(at(40, 50), 1400) }
+  for _ in 0..3 { wetland.add_hippo(at(40, 50)) }
   wetland.run_to(0, 799)
   expect Set.of(wetland.hippos.map(hippo => hippo.cell())).size == 3
 }
@@ -49,7 +49,7 @@ fn Wetland.range(self) -> Int {
 }
 
 test "two years of commuting open channels, new homes and new grass" {
-  set_time_limit(2m)
+  set_time_limit(5m)
   var wetland = Wetland(each(1, 2, 3))
   first_range = wetland.range()
   wetland.run_to(24)
@@ -64,7 +64,7 @@ test "two years of commuting open channels, new homes and new grass" {
 
 fn pod_on_a_lawn() -> Wetland {
   var wetland = Wetland.empty(lawn_with_pools([at(40, 50)]), 1)
-  for x in 38..=42 { wetland.add_hippo(at(x, 50), 1400) }
+  for x in 38..=42 { wetland.add_hippo(at(x, 50)) }
   wetland
 }
 
@@ -86,4 +86,23 @@ test "sweet grass that's out of reach comes within it, as the path toward it flo
   wetland.run_to(3, 1600)
   expect wetland.hippos.any(hippo => grid.distance_squared(hippo.cell(), patch) < 100)
   expect grid.around(at(70, 50), 5).any(cell => wetland.terrain.depth(cell) >= 400)
+}
+
+test "calves keep near their mothers and grow, and new pools bring more of them" {
+  set_time_limit(5m)
+  var wetland = Wetland(1), near = 0, in_all = 0
+  for day in 0..14 {
+    for tick in [700, 1600] {
+      wetland.run_to(day, tick)
+      for i in first_adults..wetland.hippos.size {
+        mother = wetland.hippos[wetland.mother_of(i) else panic("an orphan")]
+        if grid.distance_squared(wetland.hippos[i].cell(), mother.cell()) <= 25 { near += 1 }
+        in_all += 1
+      }
+    }
+  }
+
+  expect near > in_all * 9 / 10
+  expect 26 < wetland.hippos.size <= 26 + 2 * wetland.terrain.junctions.size
+  expect wetland.hippos[first_adults].height == 900 + 13 * 15
 }

@@ -62,7 +62,7 @@ fn Figure.pose(edit self, hippo: Hippo, wetland: Wetland, ticks: F32) {
   depth = wetland.terrain.depth(bends.cell_at(@anchor))
   is_sleepy = hippo.activity == :resting and sin(F32(wetland.now.tick) / 130 + @luck * 90) > 0.93
   ease = easing(ticks, 14)
-  @size = F32(hippo.height) / adult_height * (0.88 + @luck * 0.12)
+  @size = (F32(hippo.height) / adult_height).pow(1.3) * (0.88 + @luck * 0.12)
   @sunk = mix(@sunk, saturate(F32(depth) / F32(hippo.height)), ease)
   @grazing = mix(@grazing, if hippo.move.gait == :grazing { 1 } else { 0 }, ease)
   @yawn = mix(@yawn, if is_sleepy { 1 } else { 0 }, ease)

@@ -71,7 +71,7 @@ fn color(at: Vec2, figure: Figure, sky: Sky) -> Rgba {
 fn seen_through_water(lit: Rgb, z: F32, at: Vec2, figure: Figure, sky: Sky) -> Rgb {
   below = sqrt(figure.sunk) * 1.03 - z
   is_afloat = smoothstep(0.02, 0.1, figure.sunk)
-  murk = smoothstep(0, 0.04, below) * (0.34 + below * 0.5)
+  murk = smoothstep(0, 0.04, below) * (0.34 + below * 0.4)
   waterline = smoothstep(0.05, 0, below.abs()) * 0.14
   light = water.light(at, sky)
   lit.mix(water.tint(figure.sunk * 1.5) * light, murk * is_afloat) + light * (waterline * is_afloat)

@@ -1,0 +1,46 @@
+// A calf has just one wish, which is to be with its mother. It still keeps its own trail, and turns
+// for home by its own reckoning.
+import ./grid { Cell, are_neighbors, distance_squared }
+import ./hippo { Hippo, Wish }
+import ./pasture { Pasture }
+import ./terrain { Terrain }
+
+// The squared distance, in cells, that counts as being at her side.
+const close = 5
+
+pub fn wish(calf: Hippo, mother: Hippo, terrain: Terrain, pasture: Pasture) -> Wish {
+  is_close = distance_squared(calf.cell(), mother.cell()) <= close
+  match calf.activity {
+    :resting if mother.activity == :foraging => :set_out
+    :resting if is_close => :wait
+    :resting | :wading => :move_in(step_toward(mother.trail.home(), calf.cell(), terrain))
+    :foraging if is_close and mother.move.gait == :grazing => graze_beside(calf, mother, pasture)
+    :foraging if is_close and mother.move.gait == :standing => :wait
+    :foraging => tag_along(calf, mother, terrain)
+    :homeward => :wait
+  }
+}
+
+fn graze_beside(calf: Hippo, mother: Hippo, pasture: Pasture) -> Wish {
+  beside_her =
+    grid.neighbors_of(calf.cell()).filter(cell => distance_squared(cell, mother.cell()) <= close)
+  if beside_her.max_by(cell => pasture.appeal(cell)) is some(cell) { :graze(cell) } else { :wait }
+}
+
+// It walks in her footsteps, and makes for the nearest of them if it has strayed.
+fn tag_along(calf: Hippo, mother: Hippo, terrain: Terrain) -> Wish {
+  footsteps = mother.trail.marks.map(mark => mark.cell)
+  nearest = footsteps.min_by(cell => distance_squared(cell, calf.cell())) else mother.cell()
+  next = footsteps.last_where(cell => are_neighbors(cell, calf.cell()))
+    else step_toward(nearest, calf.cell(), terrain)
+
+  if distance_squared(next, mother.trail.home()) <= close { :move_in(next) } else { :walk(next) }
+}
+
+// It goes a little out of its way for easier going.
+fn step_toward(goal: Cell, from: Cell, terrain: Terrain) -> Cell {
+  choices = grid.neighbors_of(from)
+  choices.min_by(
+    to => F32(distance_squared(to, goal)).sqrt() + F32(terrain.step_time(from, to)) / 80
+  ) else from
+}
