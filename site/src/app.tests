@@ -3,15 +3,18 @@
 import shading { Vec2, direction, vec2 }
 import test_tabs { BrowserTab, TestColor, css, open_tab, wait }
 import ./looking {
-  brightness, color_at, is_earth, is_golden, is_grass, is_hide, is_water, open_plain, pass,
-  point_at, tap,
+  brightness, color_at, is_earth, is_golden, is_grass, is_hide, is_in_view, is_water, open_plain,
+  pass, point_at, tap,
 }
 import ./rules/census { Census }
 import ./rules/grid
 import ./rules/wetland { Wetland }
 import ./scene/bends { cell_at, middle_of }
+import ./scene/egrets
 import ./scene/figures { position_of }
+import ./scene/fireflies
 import ./scene/plants
+import ./scene/sky { Sky }
 import ./scene/trees
 
 with test_tabs
@@ -90,6 +93,29 @@ test "the flame trees on the islands are in flower" {
   groves = trees.plant(Wetland(1).terrain.land.islands, 1)
   crowns = groves.filter(tree => tree.blooms).flat_map(tree => grid.around(cell_at(tree.at), 1))
   expect count_plants(tab, crowns, color => Int(color.r) > Int(color.g) + 40) > crowns.size / 5
+}
+
+// Grass has little blue in it, so a streak of rain stands out along a row of pixels.
+fn is_raining(tab: BrowserTab) -> Bool {
+  blues = List.filled_by(150, k => Int(color_at(tab, vec2(110 + F32(k) * 0.2, 21)).b)).sorted()
+  blues[149] > blues[75] + 25
+}
+
+test "egrets fly by day, fireflies by night, and the second day brings rain" {
+  set_time_limit(12m)
+  tab = open_plain()
+  expect not is_raining(tab)
+  birds = egrets.flock(0.2).filter(egret => is_in_view(egret.at))
+  expect birds.size > 6 and birds.all(egret => brightness(color_at(tab, egret.at)) > 550)
+
+  pass(tab, 19.3s)
+  twin = twin_at(0, 1610)
+  lights = fireflies.lights(twin.terrain, Sky(twin.now, 0, 19.5, 0.2))
+    .filter(light => light.color.a == 1 and is_in_view(light.at))
+  expect lights.size > 3 and lights.all(light => color_at(tab, light.at).g > 150)
+
+  pass(tab, 25s)
+  expect is_raining(tab)
 }
 
 test "two nights turn grass into bare paths and blue channels, and leave dung about" {

@@ -23,6 +23,8 @@ pub fn pass(tab: BrowserTab, time: Duration) {
   wait(200ms)
 }
 
+pub fn is_in_view(place: Vec2) -> Bool { 0 <= place.x < 160 and 0 <= place.y < 100 }
+
 pub fn color_at(tab: BrowserTab, place: Vec2) -> TestColor {
   tab.color_at(css("canvas"), F64(place.x) * scale, F64(place.y) * scale)
 }

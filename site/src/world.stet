@@ -7,11 +7,14 @@ import ./camera { Camera }
 import ./companion { Portrait }
 import ./rules/wetland { Wetland }
 import ./scene/bends
+import ./scene/egrets
 import ./scene/figures { Figure }
+import ./scene/fireflies
 import ./scene/ground
 import ./scene/hippos
 import ./scene/layers { Layers, plain_size }
 import ./scene/plants { Plants }
+import ./scene/rain
 import ./scene/rings
 import ./scene/ripples { Ripples }
 import ./scene/sky { Sky }
@@ -115,5 +118,8 @@ pub fn World.draw(self, canvas: HTMLCanvasElement) {
 
     hippos.draw(edit pass, @figures, sky)
     trees.draw(edit pass, @groves, sky)
+    rings.draw(edit pass, fireflies.lights(@wetland.terrain, sky), sky)
+    egrets.draw(edit pass, sky)
+    rain.draw(edit pass, sky)
   })
 }

@@ -3,7 +3,7 @@ import math { pi, tau }
 import shading {
   Rgb, Rgba, Vec2, Vec3, cos, mix, noise, rgb, saturate, sin, smoothstep, vec2, vec3,
 }
-import ../rules/calendar { Calendar, daylight_ticks, night_ticks, ticks_per_day }
+import ../rules/calendar { Calendar, daylight_ticks, days_per_year, night_ticks, ticks_per_day }
 
 const sunlight = rgb(0.74, 0.68, 0.52)
 const sunset = rgb(0.95, 0.46, 0.18)
@@ -12,15 +12,18 @@ const day_shade = rgb(0.36, 0.44, 0.55)
 const dusk_shade = rgb(0.33, 0.29, 0.45)
 const night_shade = rgb(0.06, 0.15, 0.75)
 
+const driest_day = 10.1
+
 // `direct` comes from the sun or the moon, which is `toward_light`, and `ambient` reaches the
-// shadows too. `night` and `dryness` run from 0 to 1. `seconds` is for ripples and wind, and
-// `pixel` is the width of a pixel in cells.
+// shadows too. `night`, `dryness` and `rain` run from 0 to 1. `seconds` is for ripples and wind,
+// and `pixel` is the width of a pixel in cells.
 pub data Sky {
   direct: Rgb,
   ambient: Rgb,
   toward_light: Vec3,
   night: F32,
   dryness: F32,
+  rain: F32,
   seconds: F32,
   pixel: F32,
 }
@@ -30,12 +33,14 @@ pub fn Sky.new(now: Calendar, time_lapse: F32, seconds: F32, pixel: F32) -> Sky 
   angle = sun_angle(now.tick)
   (height, east) = (mix(sin(angle), 0.9, time_lapse), mix(cos(angle), -0.45, time_lapse))
   (day, night) = (smoothstep(0.05, 0.6, height), smoothstep(0, -0.4, height))
+  rain = rainfall(now) * (1 - time_lapse * 0.6)
   Sky {
-    direct: sunset.mix(sunlight, day).mix(moonlight, night),
+    direct: sunset.mix(sunlight, day).mix(moonlight, night) * (1 - rain * 0.35),
     ambient: dusk_shade.mix(day_shade, day).mix(night_shade, night),
     toward_light: vec3(east, -0.5, 0.6 + height.abs() * 0.5).normalize_or_zero(),
     night,
-    dryness: nearness_to_day(now, 10.1),
+    dryness: smoothstep(0.5, 1, cos((day_of_year(now) - driest_day) / days_per_year * tau)),
+    rain,
     seconds,
     pixel,
   }
@@ -48,10 +53,14 @@ fn sun_angle(tick: Int) -> F32 {
   (by_day + by_night) * pi
 }
 
-// This swells to 1 on the given day of each year.
-fn nearness_to_day(now: Calendar, peak: F32) -> F32 {
-  day = F32(now.day % calendar.days_per_year) + F32(now.tick) / ticks_per_day
-  smoothstep(0.5, 1, cos((day - peak) / calendar.days_per_year * tau))
+fn day_of_year(now: Calendar) -> F32 {
+  F32(now.day % days_per_year) + F32(now.tick) / ticks_per_day
+}
+
+// The rains bring two showers, one by day and one by night.
+fn rainfall(now: Calendar) -> F32 {
+  day = day_of_year(now)
+  smoothstep(0.25, 0.12, min((day - 1.3).abs(), (day - 2.65).abs()))
 }
 
 // The light on level ground.

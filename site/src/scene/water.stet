@@ -2,6 +2,7 @@
 import shading { Rgb, Vec2, noise, rgb, sin, smoothstep, srgb, vec2 }
 import ./layers { Spot }
 import ./patterns { askew }
+import ./rain
 import ./sky { Sky }
 
 const shallows = srgb(0x7fd3c8)
@@ -27,5 +28,5 @@ pub fn color(at: Vec2, spot: Spot, sky: Sky) -> Rgb {
   breeze = smoothstep(0.4, 0.8, noise(at * 0.08 - vec2(0.1, 0.03) * sky.seconds))
   glint = smoothstep(0.55, 0.8, ripple * swell) * (0.06 + breeze * (0.35 + sky.night))
   surface * (0.92 + ripple * 0.16) * light(at, sky)
-    + sky.direct.mix(rgb(0.3, 0.4, 0.45), sky.night) * (glint + 0.02)
+    + sky.direct.mix(rgb(0.3, 0.4, 0.45), sky.night) * (glint + rain.splashes(at, sky) + 0.02)
 }
