@@ -40,6 +40,8 @@ canvas { position: fixed; inset: 0; width: 100%; height: 100%; touch-action: non
 .toolbar { bottom: 0.75rem; left: 50%; translate: -50%; display: flex; align-items: center; gap: 0.15rem; padding: 0.3rem; }
 .hint { bottom: 4.75rem; left: 50%; translate: -50%; width: max-content; max-width: 90vw; padding-block: 0.4rem; color: var(--gold); text-align: center; pointer-events: none; }
 
+.timeline { bottom: 4.5rem; left: 50%; translate: -50%; grid-template-columns: 4.2rem 1fr; align-items: center; width: min(26rem, 90vw); padding-block: 0.4rem; }
+
 .portrait { top: 0.75rem; right: 0.75rem; display: grid; gap: 0.25rem; width: 16rem; }
 .portrait header { display: flex; justify-content: space-between; align-items: center; }
 .portrait small { color: var(--faint); }

@@ -7,6 +7,7 @@ import ./page/commands
 import ./page/guide { Guide }
 import ./page/plain { Plain }
 import ./page/session
+import ./page/timeline { Timeline }
 import ./page/toolbar { Toolbar }
 
 view Page() {
@@ -15,7 +16,9 @@ view Page() {
     if session.latest_census is some(census) {
       <Almanac census={census}/>
       <Toolbar/>
-      if session.portrait is some(portrait) {
+      if session.shows_map {
+        <Timeline today={census.now.day}/>
+      } else if session.portrait is some(portrait) {
         <Card portrait={portrait} on.close={commands.run(:stop_following)}/>
       } else if not session.has_sown {
         <p class="panel hint">"Tap or drag to sow sweet grass. The hippos come for it at dusk."</p>

@@ -298,6 +298,29 @@ test "a tap on a hippo follows it, and shows the way home that it remembers" {
   expect tab.count(css(".portrait")) == 0
 }
 
+test "the map shows today's channels and hippos, and looks back to before there were any" {
+  set_time_limit(12m)
+  tab = open_plain()
+  tab.click("Show the map")
+  tab.press("3")
+  pass(tab, 5s)
+
+  twin = twin_at(2, 452)
+  channel = grid.all_cells()
+    .filter(cell => twin.terrain.land.remoteness(cell) > 0.5)
+    .max_by(cell => twin.terrain.depth(cell))
+  at = middle_of(channel else panic("no land"))
+  expect is_water(color_at(tab, at)) and tab.texts(css(".timeline span")) == ["Today"]
+
+  // A hippo is a red dot, which leans off its own cell if it has close neighbors.
+  expect twin.hippos.count(hippo => color_at(tab, position_of(hippo)).r > 180) > 5
+
+  tab.type("Look back", "0")
+  wait(200ms)
+  expect brightness(color_at(tab, at)) > 550 and tab.texts(css(".timeline span")) == ["Day 1"]
+  expect twin.hippos.all(hippo => is_water(color_at(tab, position_of(hippo))))
+}
+
 test "the picture comes back after the GPU is lost" {
   set_time_limit(12m)
   tab = open_plain()

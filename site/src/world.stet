@@ -3,10 +3,12 @@ import browser
 import graphics { Frame }
 import shading { Vec2, black, saturate }
 import extra/gestures { Motion }
+import ./album { Album }
 import ./camera { Camera }
 import ./companion { Portrait }
 import ./rules/wetland { Wetland }
 import ./scene/bends
+import ./scene/chart { Sheet }
 import ./scene/egrets
 import ./scene/figures { Figure }
 import ./scene/fireflies
@@ -36,6 +38,7 @@ pub type Order = look(Motion) | sow(from: Vec2, to: Vec2) | tap(Vec2) | follow_n
 pub type World {
   pub readonly wetland: Wetland,
   groves: List<Tree>,
+  pub readonly album: Album = Album(),
   camera: Camera = Camera(),
   figures: List<Figure> = [],
   ripples: Ripples = Ripples(),
@@ -91,6 +94,7 @@ pub fn World.advance(edit self, seconds: F32, speed: Speed?) {
     @unspent -= 1
   }
 
+  @album.record(@wetland.now.day, @wetland.terrain.bed)
   figures.follow(edit @figures, @wetland, ticks)
   @camera.glide(@followed.map(number => @figures[number].at()), seconds)
   @ripples.spread(seconds)
@@ -103,12 +107,11 @@ pub fn World.advance(edit self, seconds: F32, speed: Speed?) {
 
 pub fn World.draw(self, canvas: HTMLCanvasElement) {
   var frame = Frame(canvas)
-  shown = @camera.rectangle()
-  sky = Sky(@wetland.now, @time_lapse, F32(@seconds), shown.size.y / F32(frame.height))
+  sky = @sky(frame)
   layers = Layers(edit frame, @wetland)
   growth = Plants(layers)
   frame.render_to_screen(black, (edit pass) => {
-    pass.camera = shown
+    pass.camera = @camera.rectangle()
     ground.draw(edit pass, layers, sky)
     @ripples.draw(edit pass, layers, sky)
     plants.draw(edit pass, growth, sky)
@@ -122,4 +125,26 @@ pub fn World.draw(self, canvas: HTMLCanvasElement) {
     egrets.draw(edit pass, sky)
     rain.draw(edit pass, sky)
   })
+}
+
+// Draws the map as it was on a past day, or as it is now.
+pub fn World.draw_map(self, canvas: HTMLCanvasElement, past_day: Size?) {
+  (frame, terrain) = (Frame(canvas), @wetland.terrain)
+  sky = @sky(frame)
+  sheet = if past_day is some(day) and @album.page(day) is some(page) {
+    Sheet { land: terrain.land, bed: page.bed }
+  } else {
+    Sheet {
+      land: terrain.land,
+      bed: terrain.bed,
+      sweetness: @wetland.pasture.sweetness,
+      hippos: @figures,
+    }
+  }
+
+  chart.draw(frame, sheet, @camera.rectangle(), sky)
+}
+
+fn World.sky(self, frame: Frame) -> Sky {
+  Sky(@wetland.now, @time_lapse, F32(@seconds), @camera.rectangle().size.y / F32(frame.height))
 }

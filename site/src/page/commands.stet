@@ -5,7 +5,7 @@ import widgets/shortcuts { Command, Listener }
 import ../world { Speed }
 import ./session
 
-pub type Action = pause | run(Speed) | sow | follow | stop_following | start_over | help
+pub type Action = pause | run(Speed) | sow | follow | stop_following | map | start_over | help
 
 pub live all: List<Command<Action>> = [
   Command { id: :pause, label: "Pause or go on", keys: "p" },
@@ -15,6 +15,7 @@ pub live all: List<Command<Action>> = [
   Command { id: :sow, label: "Sow in the middle of the picture", keys: "s" },
   Command { id: :follow, label: "Follow the next hippo", keys: "f" },
   Command { id: :stop_following, label: "Stop following", keys: "escape" },
+  Command { id: :map, label: "Show or hide the map", keys: "m" },
   Command { id: :help, label: "Show this guide", keys: "?" },
 ]
 
@@ -28,6 +29,7 @@ pub fn run(chosen: Action) {
     :sow => session.order(:sow(session.window / 2, session.window / 2))
     :follow => session.order(:follow_next)
     :stop_following => session.order(:stop_following)
+    :map => session.toggle_map()
     :start_over => start_over()
     :help => @shows_guide = not @shows_guide
   }

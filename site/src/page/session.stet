@@ -16,7 +16,12 @@ pub var portrait: Portrait? = none
 pub var speed = Speed.ambling
 pub var is_paused = false
 pub var has_sown = false
+pub var shows_map = false
 pub var window = vec2(1, 1)
+
+// The day that the map is asked for, and the nearest that the album has. Both are none for today.
+pub var past_day: Size? = none
+pub var mapped_day: Size? = none
 
 var seed: u32 = 1
 var screen: HTMLCanvasElement? = none
@@ -33,7 +38,13 @@ pub fn toggle_pause() { @is_paused = not @is_paused }
 
 pub fn run_at(chosen: Speed) { (@speed, @is_paused) = (chosen, false) }
 
-pub fn start_over() { @seed = @seed +% u32(1 + Random.below(1_000_000)) }
+pub fn toggle_map() { (@shows_map, @past_day) = (not @shows_map, none) }
+
+pub fn look_back(day: Size?) { @past_day = day }
+
+pub fn start_over() {
+  (@seed, @past_day) = (@seed +% u32(1 + Random.below(1_000_000)), none)
+}
 
 // A browser may take its GPU away, as after a long sleep, and then have none for a while.
 task find_gpu {
@@ -68,7 +79,13 @@ fn play_frame(edit world: World, canvas: HTMLCanvasElement, seconds: F32) {
   world.resize(@window)
   for next in replace(edit @orders, []) { world.obey(next) }
   world.advance(seconds, if @is_paused { none } else { @speed })
-  world.draw(canvas)
+  if @shows_map { world.draw_map(canvas, @past_day) } else { world.draw(canvas) }
+  report(world)
+}
+
+// Copies out what the panels show.
+fn report(world: World) {
+  @mapped_day = if @past_day is some(day) { world.album.page(day)?.day } else { none }
   @latest_census = Census(world.wetland)
   @portrait = world.portrait()
   @has_sown = @has_sown or world.wetland.pasture.has_sweet_grass()

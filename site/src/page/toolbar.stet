@@ -17,6 +17,9 @@ pub view Toolbar() {
       }
     </div>
     <Tool does={:follow} label="Follow a hippo"><Icon name={icons.binoculars}/></Tool>
+    <Tool does={:map} label={if session.shows_map { "Hide the map" } else { "Show the map" }}>
+      <Icon name={icons.map}/>
+    </Tool>
     <Tool does={:start_over} label="New floodplain"><Icon name={icons.rotate_ccw}/></Tool>
     <Tool does={:help} label="Field guide"><Icon name={icons.book_open}/></Tool>
   </div>

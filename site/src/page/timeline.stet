@@ -1,0 +1,23 @@
+// The slider that takes the map back to earlier days.
+import ./session
+
+pub view Timeline(today: Size) {
+  fn slide_to(position: Str) {
+    day = position.to_int() else return
+    session.look_back(if 0 <= day < today { day } else { none })
+  }
+
+  <label class="panel timeline">
+    <span>
+      if session.mapped_day is some(day) { "Day {day + 1}" } else { "Today" }
+    </span>
+    <input
+      type="range"
+      aria-label="Look back"
+      min="0"
+      max={today}
+      value="{session.past_day else today}"
+      on.input={slide_to(value)}
+    />
+  </label>
+}

@@ -1,0 +1,77 @@
+// The plain as a surveyor would draw it, in ink and wash. It always shows high water, so that one
+// day can be compared with another.
+import graphics { Frame }
+import shading { Camera2d, Rgb, Rgba, Vec2, fract, noise, rgba, smoothstep, srgb }
+import ../rules/calendar { Season }
+import ../rules/landscape { Height, Landscape }
+import ../rules/terrain { bare_wear }
+import ./bends
+import ./figures { Figure }
+import ./layers { paint_cells, sample_smoothly }
+import ./patterns { askew, mottle, speck_near }
+import ./rings { Ring }
+import ./sky { Sky }
+
+const paper = srgb(0xf1ebd0)
+const lowland = srgb(0xcfdcab)
+const woodland = srgb(0x94b781)
+const sepia = srgb(0x9a7b4f)
+const pale_wash = srgb(0x92cfe6)
+const deep_wash = srgb(0x2f76b8)
+const blue_ink = srgb(0x1f4f86)
+const red_ink = srgb(0xd6455d)
+const gold_ink = srgb(0xf2c230)
+
+// What one sheet shows. A sheet of the past has no sweet grass and no hippos.
+pub data Sheet { land: read Landscape, bed: [Height], sweetness: [u8] = [], hippos: [Figure] = [] }
+
+pub fn draw(take frame: Frame, sheet: Sheet, camera: Camera2d, sky: Sky) {
+  cells = paint_cells(
+    edit frame,
+    cell => rgba(
+      F32(Season.flood.level - sheet.bed[cell]) / 1000,
+      F32(sheet.land.heights[cell] - sheet.bed[cell]) / bare_wear,
+      F32(sheet.land.heights[cell]) / 1000,
+      if sheet.sweetness.get(cell) is some(1..=255) { 1 } else { 0 },
+    ),
+  )
+
+  dots = sheet.hippos.map(hippo => Ring {
+    at: hippo.at(),
+    color: red_ink.opaque(),
+    width: hippo.size * 0.55,
+  })
+
+  frame.render_to_screen(paper, (edit pass) => {
+    pass.camera = camera
+    pass.fill(pixel => {
+      at = pixel.position_2d()
+      color(at, sample_smoothly(cells, bends.to_grid(at)), sky)
+    })
+
+    rings.draw(edit pass, dots, sky)
+  })
+}
+
+fn color(at: Vec2, cell: Rgba, sky: Sky) -> Rgb {
+  Rgba { r: depth, g: wear, b: height, a: sweetness } = cell
+  stipple = sky.coverage((speck_near(askew(at) * 2, 0.25).offset.length() - 0.2) / 2)
+  land = lowland
+    .mix(paper, smoothstep(0.2, 0.5, height))
+    .mix(woodland * (1 - stipple * 0.5), smoothstep(0.6, 0.63, height))
+    .mix(gold_ink, smoothstep(0.3, 0.5, sweetness) * 0.8)
+    .mix(sepia, smoothstep(0.2, 0.8, wear) * (0.2 + stipple * 0.7))
+
+  wash =
+    pale_wash.mix(deep_wash, smoothstep(0, 0.7, depth) * 0.5 + smoothstep(1.35, 1.45, depth) * 0.45)
+  shore = smoothstep(0.45, 0.15, depth.abs() / sky.pixel)
+  inked =
+    (if depth > 0 { wash } else { land }).mix(blue_ink, shore).mix(sepia, graticule(at, sky) * 0.2)
+  inked * (0.93 + mottle(at * 0.3) * 0.07 + noise(at * 5) * 0.04)
+}
+
+// Faint lines, twenty meters apart.
+fn graticule(at: Vec2, sky: Sky) -> F32 {
+  from_line = ((at / 20 + 0.5).map(fract) - 0.5).abs() * 20
+  sky.coverage(min(from_line.x, from_line.y) - sky.pixel * 0.5)
+}
