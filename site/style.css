@@ -42,6 +42,9 @@ canvas { position: fixed; inset: 0; width: 100%; height: 100%; touch-action: non
 
 .timeline { bottom: 4.5rem; left: 50%; translate: -50%; grid-template-columns: 4.2rem 1fr; align-items: center; width: min(26rem, 90vw); padding-block: 0.4rem; }
 
+.toasts { --toasts-inset: auto 0.75rem 4.5rem auto; }
+.toast { border: 0; background: var(--glass); }
+
 .portrait { top: 0.75rem; right: 0.75rem; display: grid; gap: 0.25rem; width: 16rem; }
 .portrait header { display: flex; justify-content: space-between; align-items: center; }
 .portrait small { color: var(--faint); }

@@ -1,5 +1,6 @@
 // The page: the floodplain, with its panels laid over it.
 import widgets/dialog { ConfirmDialog }
+import widgets/toasts { ToastList }
 import widgets/tooltips { Tooltips }
 import ./page/almanac { Almanac }
 import ./page/card { Card }
@@ -29,6 +30,7 @@ view Page() {
     }
     if commands.shows_guide { <Guide on.close={commands.run(:help)}/> }
     <ConfirmDialog/>
+    <ToastList/>
     <Tooltips/>
   </main>
 }

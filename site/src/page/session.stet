@@ -3,7 +3,9 @@ import browser
 import gpu
 import graphics
 import shading { vec2 }
+import widgets/toasts
 import ../companion { Portrait }
+import ../news { News }
 import ../rules/census { Census }
 import ../world { Order, Speed, World }
 
@@ -64,12 +66,14 @@ task play {
   restart on @seed
 
   var world = World(@seed)
+  var news = News(world.wetland)
   var last_frame = await Window.next_frame()
   loop {
     now = await Window.next_frame()
     seconds = F32(min((now - last_frame) / 1000.0, longest_frame))
     last_frame = now
     if @has_gpu == true and @screen is some(canvas) { play_frame(edit world, canvas, seconds) }
+    for line in news.latest(world.wetland) { toasts.show(line) }
   }
 }
 
