@@ -13,7 +13,14 @@
 }
 
 html, body { height: 100%; margin: 0; overflow: hidden; background: #2f5d3a; }
-canvas { position: fixed; inset: 0; width: 100%; height: 100%; touch-action: none; cursor: crosshair; }
+canvas {
+  position: fixed;
+  inset: 0;
+  width: 100%;
+  height: 100%;
+  touch-action: none;
+  cursor: crosshair;
+}
 
 .panel {
   position: fixed;
@@ -29,18 +36,76 @@ canvas { position: fixed; inset: 0; width: 100%; height: 100%; touch-action: non
 .panel[role="alert"] { top: 50%; left: 50%; translate: -50% -50%; }
 
 /* The almanac lets the pointer through, so that the ground under it can be sown. */
-.almanac { top: 0.75rem; left: 0.75rem; display: grid; gap: 0.4rem; width: 19.5rem; pointer-events: none; font-variant-numeric: tabular-nums; }
+.almanac {
+  top: 0.75rem;
+  left: 0.75rem;
+  display: grid;
+  gap: 0.4rem;
+  width: 19.5rem;
+  pointer-events: none;
+  font-variant-numeric: tabular-nums;
+}
 .today { display: flex; align-items: center; gap: 0.4rem; font-size: 0.8rem; }
-.day-bar { position: relative; height: 3px; border-radius: 2px; background: linear-gradient(90deg, var(--gold) 31%, var(--moonlit) 35%); }
-.day-bar span { position: absolute; top: -3px; width: 9px; height: 9px; border-radius: 50%; background: white; translate: -50%; }
-.tallies { display: flex; justify-content: space-between; padding: 0; list-style: none; font-size: 0.72rem; line-height: 1.3; color: var(--faint); }
+.day-bar {
+  position: relative;
+  height: 3px;
+  border-radius: 2px;
+  background: linear-gradient(90deg, var(--gold) 31%, var(--moonlit) 35%);
+}
+.day-bar span {
+  position: absolute;
+  top: -3px;
+  width: 9px;
+  height: 9px;
+  border-radius: 50%;
+  background: white;
+  translate: -50%;
+}
+.tallies {
+  display: flex;
+  justify-content: space-between;
+  padding: 0;
+  list-style: none;
+  font-size: 0.72rem;
+  line-height: 1.3;
+  color: var(--faint);
+}
 .tallies b { display: block; font-size: 1rem; font-weight: 600; color: white; }
 .ledger { font-size: 0.68rem; color: var(--faint); }
 
-.toolbar { bottom: 0.75rem; left: 50%; translate: -50%; display: flex; align-items: center; gap: 0.15rem; padding: 0.3rem; }
-.hint { bottom: 4.75rem; left: 50%; translate: -50%; width: max-content; max-width: 90vw; padding-block: 0.4rem; color: var(--gold); text-align: center; pointer-events: none; }
+.toolbar {
+  bottom: 0.75rem;
+  left: 50%;
+  translate: -50%;
+  display: flex;
+  align-items: center;
+  gap: 0.15rem;
+  padding: 0.3rem;
+}
+.hint {
+  bottom: 4.75rem;
+  left: 50%;
+  translate: -50%;
+  width: max-content;
+  max-width: 90vw;
+  padding-block: 0.4rem;
+  color: var(--gold);
+  text-align: center;
+  pointer-events: none;
+}
 
-.timeline { bottom: 4.5rem; left: 50%; translate: -50%; grid-template-columns: 4.2rem 1fr; align-items: center; width: min(26rem, 90vw); padding-block: 0.4rem; }
+.timeline {
+  bottom: 4.5rem;
+  left: 50%;
+  translate: -50%;
+  display: grid;
+  grid-template-columns: 4.2rem 1fr;
+  align-items: center;
+  width: min(26rem, 90vw);
+  padding-block: 0.4rem;
+}
+
+dialog p { color: inherit; }
 
 .toasts { --toasts-inset: auto 0.75rem 4.5rem auto; }
 .toast { border: 0; background: var(--glass); }
@@ -48,7 +113,12 @@ canvas { position: fixed; inset: 0; width: 100%; height: 100%; touch-action: non
 .portrait { top: 0.75rem; right: 0.75rem; display: grid; gap: 0.25rem; width: 16rem; }
 .portrait header { display: flex; justify-content: space-between; align-items: center; }
 .portrait small { color: var(--faint); }
-.gauge { display: grid; grid-template-columns: 4.6rem 1fr 3.2rem; align-items: center; font-size: 0.75rem; }
+.gauge {
+  display: grid;
+  grid-template-columns: 4.6rem 1fr 3.2rem;
+  align-items: center;
+  font-size: 0.75rem;
+}
 .gauge div { height: 6px; border-radius: 3px; background-color: rgb(255 255 255 / 12%); }
 .gauge b { text-align: end; font-weight: 500; font-variant-numeric: tabular-nums; }
 

@@ -21,7 +21,7 @@ view Page() {
         <Timeline today={census.now.day}/>
       } else if session.portrait is some(portrait) {
         <Card portrait={portrait} on.close={commands.run(:stop_following)}/>
-      } else if not session.has_sown {
+      } else if census.now.day < 3 and not session.has_sown {
         <p class="panel hint">"Tap or drag to sow sweet grass. The hippos come for it at dusk."</p>
       }
     }

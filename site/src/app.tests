@@ -137,7 +137,7 @@ test "two nights turn grass into bare paths and blue channels, and leave dung ab
   pass(tab, 79s)
   expect is_water(color_at(tab, middle_of(channel))) and is_earth(color_at(tab, middle_of(path)))
 
-  heaps = dry_land.filter(cell => twin.pasture.dung[cell] > 1500 and terrain.wear(cell) < 100)
+  heaps = dry_land.filter(cell => twin.pasture.dung[cell] > 2200 and terrain.wear(cell) < 100)
   expect count_plants(tab, heaps, color => is_earth(color) and brightness(color) < 260)
     > heaps.size / 2
 }

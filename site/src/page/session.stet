@@ -73,7 +73,9 @@ task play {
     seconds = F32(min((now - last_frame) / 1000.0, longest_frame))
     last_frame = now
     if @has_gpu == true and @screen is some(canvas) { play_frame(edit world, canvas, seconds) }
-    for line in news.latest(world.wetland) { toasts.show(line) }
+    for line in news.latest(world.wetland) {
+      toasts.show(line, duration: if @speed == :galloping { 2s } else { 5s })
+    }
   }
 }
 

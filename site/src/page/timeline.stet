@@ -7,7 +7,7 @@ pub view Timeline(today: Size) {
     session.look_back(if 0 <= day < today { day } else { none })
   }
 
-  <label class="panel timeline">
+  <div class="panel timeline">
     <span>
       if session.mapped_day is some(day) { "Day {day + 1}" } else { "Today" }
     </span>
@@ -19,5 +19,5 @@ pub view Timeline(today: Size) {
       value="{session.past_day else today}"
       on.input={slide_to(value)}
     />
-  </label>
+  </div>
 }

@@ -46,7 +46,9 @@ pub fn draw(take frame: Frame, sheet: Sheet, camera: Camera2d, sky: Sky) {
     pass.camera = camera
     pass.fill(pixel => {
       at = pixel.position_2d()
-      color(at, sample_smoothly(cells, bends.to_grid(at)), sky)
+      cell = sample_smoothly(cells, bends.to_grid(at))
+      pixels_from_shore = cell.r.abs() / max(pixel.width_of(_ => cell.r), 0.0001)
+      color(at, cell, sky).mix(blue_ink, smoothstep(1.2, 0.4, pixels_from_shore))
     })
 
     rings.draw(edit pass, dots, sky)
@@ -64,9 +66,7 @@ fn color(at: Vec2, cell: Rgba, sky: Sky) -> Rgb {
 
   wash =
     pale_wash.mix(deep_wash, smoothstep(0, 0.7, depth) * 0.5 + smoothstep(1.35, 1.45, depth) * 0.45)
-  shore = smoothstep(0.45, 0.15, depth.abs() / sky.pixel)
-  inked =
-    (if depth > 0 { wash } else { land }).mix(blue_ink, shore).mix(sepia, graticule(at, sky) * 0.2)
+  inked = (if depth > 0 { wash } else { land }).mix(sepia, graticule(at, sky) * 0.2)
   inked * (0.93 + mottle(at * 0.3) * 0.07 + noise(at * 5) * 0.04)
 }
 

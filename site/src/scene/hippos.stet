@@ -59,8 +59,9 @@ fn color(at: Vec2, figure: Figure, sky: Sky) -> Rgba {
   normal = vec3(slope.x, slope.y, 1.15 - saturate(slope.length_squared())).normalize_or_zero()
   gloss = saturate(normal.dot((sky.toward_light + vec3(0, 0, 1)).normalize_or_zero())).powi(24)
 
-  // Hippos get more than their share of the moonlight, so that they're easy to watch.
-  light = sky.light_on(at, normal) + shading.rgb(0.8, 0.66, 0.1) * (sky.night * normal.z)
+  // Whatever light the sky lacks is made up from above, so that hippos are always easy to watch.
+  light = sky.light_on(at, normal)
+    + (shading.white - sky.ambient - sky.direct).max(shading.black) * normal.z
   lit = top.color * light * mix(1, 0.5, smoothstep(-0.1, 0, top.outside))
     + sky.direct * gloss * 0.16
   seen_through_water(lit, top.z, at, figure, sky)

@@ -1,5 +1,5 @@
 // The colors of grass, paths and banks.
-import shading { Rgb, Vec2, mix, noise, saturate, smoothstep, srgb, vec2 }
+import shading { Rgb, Vec2, mix, noise, rgb, saturate, smoothstep, srgb, vec2, white }
 import ./layers { Spot }
 import ./patterns { askew, mottle }
 import ./sky { Sky }
@@ -12,10 +12,14 @@ const hay = srgb(0xc9b45c)
 const dust = srgb(0xcdb47e)
 const mud = srgb(0x87714c)
 
+// Moonlight would turn the paths purple without this.
+const warmth = rgb(1.6, 1.15, 0.6)
+
 pub fn color(at: Vec2, spot: Spot, sky: Sky) -> Rgb {
   grain = mottle(at * 1.9)
   bareness = smoothstep(0.15, 0.85, spot.wear * (0.6 + grain * 0.8))
   earth = dust.mix(mud, smoothstep(-0.2, 0, spot.depth)) * (0.85 + grain * 0.3)
+    * white.mix(warmth, sky.night)
   grass_color(at, spot, sky, grain).mix(earth, bareness)
 }
 
@@ -25,7 +29,7 @@ fn grass_color(at: Vec2, spot: Spot, sky: Sky, grain: F32) -> Rgb {
   tall = meadow.mix(tussock, saturate(spot.roughness * 1.1 + patches * 0.9 - 0.35))
 
   // The ground near water stays green through the dry season.
-  parched = (sky.dryness * 0.7 + 0.16 * (1 - patches)) * smoothstep(-0.2, -0.55, spot.depth)
+  parched = (sky.dryness * 0.55 + 0.16 * (1 - patches)) * smoothstep(-0.2, -0.55, spot.depth)
   green = lawn.mix(tall, tallness).mix(hay * (1.1 - spot.roughness * 0.7), parched)
   green.mix(sweet_grass, saturate(spot.sweetness * 2) * 0.8)
     * mix(0.92 + grain * 0.16, sheen(at, sky, grain), tallness)

@@ -19,7 +19,7 @@ const lily_pad = srgb(0x5cb565)
 const lily_bloom = srgb(0xffd9ee)
 const petal = srgb(0xffd83d)
 const pollen = srgb(0xf08a24)
-const droppings = srgb(0x5b4426)
+const droppings = srgb(0x6b542c)
 
 type Kind = tuft | papyrus | lily | sweet_flower | dung
 
@@ -82,7 +82,7 @@ fn choose(spot: Spot, reeds: F32, at: Vec2, luck: F32) -> (Kind, F32) {
     )
   }
 
-  if spot.dung > 0.2 { return (:dung, smoothstep(0.2, 0.6, spot.dung) * 0.3) }
+  if spot.dung > 0.35 { return (:dung, smoothstep(0.35, 0.8, spot.dung) * 0.28) }
   (
     :tuft,
     smoothstep(0.3, 0.9, spot.grass) * smoothstep(0.9, 1.3, luck + spot.roughness * 0.6) * 0.8,
