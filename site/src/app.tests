@@ -321,6 +321,24 @@ test "the map shows today's channels and hippos, and looks back to before there 
   expect twin.hippos.all(hippo => is_water(color_at(tab, position_of(hippo))))
 }
 
+test "the first new pool is announced, counted, and drawn as wide water" {
+  set_time_limit(12m)
+  var twin = Wetland(1), frames = 0
+  while twin.new_pools().is_empty() {
+    for _ in 0..96 { twin.tick() }
+    frames += 1
+  }
+
+  tab = open_plain()
+  tab.press("3")
+  pass(tab, 100ms * (frames + 1))
+  expect tab.has_text(css(".toast"), "has become a pool.")
+  expect tab.texts(css(".tallies li"))[2] == "1 new pool"
+
+  pool = grid.around(twin.new_pools()[0], 2)
+  expect pool.count(cell => is_water(color_at(tab, middle_of(cell)))) > pool.size / 2
+}
+
 test "the picture comes back after the GPU is lost" {
   set_time_limit(12m)
   tab = open_plain()

@@ -52,6 +52,13 @@ test "two years of commuting open channels, new homes and new grass" {
   set_time_limit(5m)
   var wetland = Wetland(each(1, 2, 3))
   first_range = wetland.range()
+
+  // However the pools shrink, nobody is left out in the sun.
+  for day in 0..24 {
+    wetland.run_to(day, noon)
+    expect wetland.hippos.all(hippo => wetland.terrain.depth(hippo.cell()) > 0)
+  }
+
   wetland.run_to(24)
 
   terrain = wetland.terrain
@@ -105,4 +112,40 @@ test "calves keep near their mothers and grow, and new pools bring more of them"
   expect near > in_all * 9 / 10
   expect 26 < wetland.hippos.size <= 26 + 2 * wetland.terrain.junctions.size
   expect wetland.hippos[first_adults].height == 900 + 13 * 15
+}
+
+test "in a herd, each hippo turns back by the real clock, and is home in the night's last second" {
+  set_time_limit(5m)
+  var wetland = Wetland(each(4, 4_000_000_000)), turns = 0, arrivals = 0
+
+  // These tempt them to the very corners, and far beyond their reach.
+  for cell in [at(0, 0), at(159, 99), at(80, 0)] { wetland.sow(cell) }
+  while wetland.now.day < 2 {
+    before = wetland.hippos.map(hippo => (hippo.activity, hippo.trail.return_time()))
+    wetland.tick()
+    to_sunrise = 2400 - wetland.now.tick
+    for i, (activity, return_time) in before {
+      match (activity, wetland.hippos[i].activity) {
+        (:foraging, :homeward) => {
+          expect 0 < to_sunrise - return_time <= 60
+          turns += 1
+        }
+        (:homeward, :resting) => {
+          expect to_sunrise <= 60
+          arrivals += 1
+        }
+        else => {}
+      }
+    }
+  }
+
+  expect turns == 2 * 26 and arrivals == turns
+}
+
+test "with no hippos, a year of seasons and sowing leaves the ground as it was" {
+  set_time_limit(5m)
+  var wetland = Wetland.empty(Landscape(1), 1)
+  wetland.sow(at(100, 20))
+  wetland.run_to(12)
+  expect wetland.terrain.bed == Landscape(1).heights and wetland.pasture.eaten == 0
 }
