@@ -89,7 +89,9 @@ pub fn Hippo.tick(
     @activity == (if is_time { :homeward } else { :foraging })
   }
 
-  claim if old @activity == :homeward { @activity is :homeward | :resting }
+  claim if old @activity == :homeward and @activity != :homeward {
+    @activity == :resting and old @cell() == old @trail.home()
+  }
 
   // It gets home on its own feet, and carries just what it has eaten.
   claim @cell() == old @cell() or are_neighbors(@cell(), old @cell())
