@@ -124,5 +124,6 @@ dialog p { color: inherit; }
 
 @media (max-width: 44rem) {
   .portrait { top: auto; bottom: 4.75rem; left: 0.75rem; width: auto; }
+  .timeline ~ .portrait { bottom: 7.75rem; }
   .almanac { right: 0.75rem; width: auto; }
 }

@@ -17,11 +17,10 @@ view Page() {
     if session.latest_census is some(census) {
       <Almanac census={census}/>
       <Toolbar/>
-      if session.shows_map {
-        <Timeline today={census.now.day}/>
-      } else if session.portrait is some(portrait) {
+      if session.shows_map { <Timeline today={census.now.day}/> }
+      if session.portrait is some(portrait) {
         <Card portrait={portrait} on.close={commands.run(:stop_following)}/>
-      } else if census.now.day < 3 and not session.has_sown {
+      } else if census.now.day < 3 and not session.has_sown and not session.shows_map {
         <p class="panel hint">"Tap or drag to sow sweet grass. The hippos come for it at dusk."</p>
       }
     }

@@ -319,6 +319,11 @@ test "the map shows today's channels and hippos, and looks back to before there 
   wait(200ms)
   expect brightness(color_at(tab, at)) > 550 and tab.texts(css(".timeline span")) == ["Day 1"]
   expect twin.hippos.all(hippo => is_water(color_at(tab, position_of(hippo))))
+
+  // A hippo that's followed on the map has its panel too, which is how a finger lets go of it.
+  tab.click("Follow a hippo")
+  wait(200ms)
+  expect tab.is_visible("Stop following")
 }
 
 test "the first new pool is announced, counted, and drawn as wide water" {

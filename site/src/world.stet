@@ -61,7 +61,7 @@ pub fn World.obey(edit self, order: Order) {
     :sow(from, to) => @sow(@camera.point_under(from), @camera.point_under(to))
     :tap(pointer) => @tap(@camera.point_under(pointer))
     :follow_next => @follow(@followed.map(last => (last + 1) % @wetland.hippos.size) else 0)
-    :stop_following => @follow(none)
+    :stop_following => if @followed.take() is not none { @camera.back_off() }
   }
 }
 
@@ -69,9 +69,9 @@ fn World.tap(edit self, at: Vec2) {
   if companion.hippo_at(at, @figures) is some(number) { @follow(number) } else { @sow(at, at) }
 }
 
-fn World.follow(edit self, number: Size?) {
+fn World.follow(edit self, number: Size) {
   @followed = number
-  if number is none { @camera.back_off() } else { @camera.close_in() }
+  @camera.close_in()
 }
 
 pub fn World.portrait(self) -> Portrait? { Portrait(@wetland, try @followed) }
