@@ -181,8 +181,6 @@ fn crop_around(center: Cell, terrain: Terrain, edit pasture: Pasture) -> Size {
 
   var meal: Size = 0
   for offset in within_reach {
-    invariant pasture.eaten == old pasture.eaten + meal and pasture.dropped == old pasture.dropped
-
     if grid.shifted(center, offset) is some(cell) { meal += pasture.bite(terrain, cell) }
   }
 

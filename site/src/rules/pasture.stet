@@ -81,8 +81,6 @@ pub fn Pasture.grow(edit self, terrain: Terrain, growth: u8) {
   claim @dropped == old @dropped and @eaten == old @eaten
 
   for cell in 0..cell_count {
-    invariant @dropped == @dung.sum() + @rotted
-
     manure = @dung[cell].ceil_div(40)
     @dung[cell] -= manure
     @rotted += manure

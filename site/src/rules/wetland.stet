@@ -166,16 +166,7 @@ fn move_herd(
     hippo.can_get_home(terrain, night_left) and hippo.rests_covered(terrain)
   }
 
-  for i in 0..hippos.size {
-    invariant pasture.eaten - hippos.sum(hippo => hippo.belly) - pasture.dropped == unaccounted
-    invariant every k in 0..i {
-      hippos[k].can_get_home(terrain, night_left) and hippos[k].rests_covered(terrain)
-    }
-
-    invariant every k in i..hippos.size { hippos[k].can_get_home(terrain, night_left + 1) }
-
-    hippos[i].tick(wishes[i], night_left, terrain, edit pasture)
-  }
+  for i in 0..hippos.size { hippos[i].tick(wishes[i], night_left, terrain, edit pasture) }
 }
 
 fn Wetland.scatter_dung(edit self) {
