@@ -14,7 +14,7 @@ import ./scene/figures { Figure }
 import ./scene/fireflies
 import ./scene/ground
 import ./scene/hippos
-import ./scene/layers { Layers, plain_size }
+import ./scene/layers { Layers }
 import ./scene/plants { Plants }
 import ./scene/rain
 import ./scene/rings

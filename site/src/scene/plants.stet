@@ -3,7 +3,7 @@ import gpu
 import graphics { RenderPass }
 import math { tau }
 import shading {
-  Quad, Rgb, Rgba, Vec2, cos, direction, noise, random, rgb, saturate, sin, smoothstep, srgb, vec2,
+  Rgb, Rgba, Vec2, cos, direction, noise, random, rgb, saturate, sin, smoothstep, srgb, vec2,
 }
 import ../rules/grid { cell_count, columns }
 import ./bends

@@ -1,7 +1,7 @@
 // Rings that spread and fade: behind a swimmer, round a sleeper, and where seed has been sown.
 import gpu
 import graphics { RenderPass }
-import shading { Rgba, Vec2, floor, smoothstep, srgb }
+import shading { Vec2, floor, smoothstep, srgb }
 import ./figures { Figure }
 import ./layers { Layers }
 import ./rings { Ring }

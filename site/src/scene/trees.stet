@@ -1,9 +1,7 @@
 // The groves on the islands. They're only scenery, but they show why the paths bend.
 import gpu
 import graphics { RenderPass }
-import shading {
-  Quad, Rgb, Rgba, Vec2, direction, mix, saturate, sin, smoothstep, srgb, vec2, vec3,
-}
+import shading { Quad, Rgb, Rgba, Vec2, direction, mix, sin, smoothstep, srgb, vec2, vec3 }
 import ../rules/dice { Dice }
 import ../rules/landscape { Patch }
 import ./bends
