@@ -49,27 +49,40 @@ fn open_water() -> Vec2 {
 }
 
 // Where the hippos are drawn at a tick of the first day. A test's frames are six ticks apart.
-fn figures_at(tick: Int) -> List<Vec2> {
+fn figures_at(tick: Int) -> List<figures.Figure> {
   var twin = Wetland(1), drawn = List<figures.Figure>()
   while twin.now.tick < tick {
     for _ in 0..6 { twin.tick() }
     figures.follow(edit drawn, twin, 6)
   }
 
-  drawn.map(figure => figure.at())
+  drawn
+}
+
+// How many figures show their hide at a point that's this far ahead of them and to one side.
+fn count_hide(tab: BrowserTab, herd: [figures.Figure], offset: Vec2) -> Int {
+  herd.count(figure => {
+    is_hide(color_at(tab, figure.at() + offset.rotate(direction(figure.angle)) * figure.size))
+  })
 }
 
 test "every hippo shows through the water by day, and stands on the grass at midnight" {
   set_time_limit(12m)
   tab = open_plain()
   water = color_at(tab, open_water())
-  for at in figures_at(452) {
-    color = color_at(tab, at)
+  for figure in figures_at(452) {
+    color = color_at(tab, figure.at())
     expect Int(color.r) > Int(water.r) + 20 and Int(color.b) > Int(color.r) + 15
   }
 
   pass(tab, 19.3s)
-  for at in figures_at(1610) { expect is_hide(color_at(tab, at)) }
+  herd = figures_at(1610)
+  for figure in herd { expect is_hide(color_at(tab, figure.at())) }
+
+  // A hippo is broader at the hips than at the cheeks, which shows which way it's drawn.
+  (hips, cheeks) =
+    (count_hide(tab, herd, vec2(-0.92, 0.72)), count_hide(tab, herd, vec2(0.92, 0.72)))
+  expect cheeks < herd.size / 2 < hips
 }
 
 // How many of these cells have a plant of a certain color.
