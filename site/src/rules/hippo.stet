@@ -39,6 +39,8 @@ pub type Hippo {
   pub readonly move: Move,
   pub readonly belly: Size = 0,
 }
+  // One that isn't out for the night is at home.
+  claim if @activity is :resting | :wading { @trail.marks.size == 1 }
 
 pub fn Hippo.new(cell: Cell, height: Height, caution: Caution) -> Hippo {
   move = Move { gait: :standing, from: cell, ticks: 1, ticks_left: 1 }
@@ -62,12 +64,13 @@ pub spec fn Hippo.rests_covered(self, terrain: Terrain) -> Bool {
 }
 
 // A hippo that's out has a home that will cover it, and enough of the night left to get there.
+// Once it has turned back, it has no more to spare than its caution.
 pub spec fn Hippo.can_get_home(self, terrain: Terrain, night_left: Int) -> Bool {
   needed = @move.ticks_left + @trail.return_time()
   has_home = terrain.depth(@trail.home()) >= @height
   match @activity {
     :foraging => has_home and needed + @caution <= night_left
-    :homeward => has_home and needed <= night_left
+    :homeward => has_home and needed <= night_left <= needed + @caution
     :resting | :wading => true
   }
 }
@@ -93,8 +96,31 @@ pub fn Hippo.tick(
     @activity == :resting and old @cell() == old @trail.home()
   }
 
-  // It gets home on its own feet, and carries just what it has eaten.
+  // It goes on its own feet, and finishes each move before it begins another.
   claim @cell() == old @cell() or are_neighbors(@cell(), old @cell())
+  claim if old @is_ready() {
+    @move.from == old @cell()
+      and @move.ticks_left == @move.ticks
+      and (@move.gait == :standing) == (@cell() == old @cell())
+  } else {
+    @move == Move { ..old @move, ticks_left: old @move.ticks_left - 1 } and @trail == old @trail
+  }
+
+  // A step out takes what the ground asks, and is remembered as that, unless it's to a new home.
+  claim if @activity == :foraging and @trail != old @trail {
+    chewing = if @move.gait == :grazing { chewing_ticks } else { 0 }
+    @move.ticks == terrain.step_time(old @cell(), @cell()) + chewing
+      and (@trail.marks.size == 1 or @trail.is_step_on_from(old @trail, terrain))
+  }
+
+  // A step back is the last that it remembers, and takes just as long as it remembers.
+  claim if @activity == :homeward and old @is_ready() and old @trail.return_time() > 0 {
+    @trail.is_start_of(old @trail)
+      and @trail.marks.size == old @trail.marks.size - 1
+      and @move.ticks == old @trail.return_time() - @trail.return_time()
+  }
+
+  // It carries just what it has eaten.
   claim @belly - old @belly == pasture.eaten - old pasture.eaten
   claim pasture.dropped == old pasture.dropped
 
@@ -142,6 +168,8 @@ fn Hippo.potter(edit self, wish: Wish, terrain: Terrain) {
 // A step costs its time twice, once now and once on the way back. If the hippo can't afford that,
 // it stands where it is.
 fn Hippo.forage(edit self, wish: Wish, night_left: Size, terrain: Terrain, edit pasture: Pasture) {
+  proved require @activity == :foraging
+
   spare = @time_to_spare(night_left)
   @begin(:standing, min(pause_ticks, spare))
   (to, gait) = match wish {

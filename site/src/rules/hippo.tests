@@ -83,3 +83,23 @@ test "grazing fills the belly, and dung empties it" {
   trial.hippo.drop_dung(edit trial.pasture)
   expect trial.hippo.belly == 6900 and trial.pasture.dung[at(29, 50)] == 1380
 }
+
+test "a hippo walks home at the pace that it remembers, though the path has flooded since" {
+  var trial = Trial(1000)
+  trial.act(:set_out)
+  for x in 21..=30 { trial.act(:walk(at(x, 50))) }
+  for _ in 0..20 {
+    for x in 24..=30 { trial.terrain.tread(at(x, 50)) }
+  }
+
+  var steps = List<Int>()
+  while trial.hippo.activity != :resting {
+    trial.tick(:wait)
+    if trial.hippo.activity == :homeward and trial.hippo.is_ready() {
+      steps.push(trial.hippo.move.ticks)
+    }
+  }
+
+  expect trial.terrain.step_time(at(30, 50), at(29, 50)) == 5
+  expect steps == [16, 16, 16, 16, 16, 16, 11, 5, 5, 5] and trial.night_left == 10
+}

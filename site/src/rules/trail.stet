@@ -10,9 +10,24 @@ pub type Trail { pub readonly marks: List<Mark> } where marks.size > 0
   claim @marks[0].time == 0
   // The trail has no gaps, and every step of it takes time.
   claim every i in 1..@marks.size { is_one_step(@marks[i - 1], @marks[i]) }
+  claim every i, mark in @marks { i <= mark.time <= i * slowest_step }
 
 spec fn is_one_step(near: Mark, far: Mark) -> Bool {
   are_neighbors(near.cell, far.cell) and 1 <= far.time - near.time <= slowest_step
+}
+
+// This trail is `earlier`, or the start of it, with every time as it was.
+pub spec fn Trail.is_start_of(self, earlier: Trail) -> Bool {
+  @marks.size <= earlier.marks.size and every i, mark in @marks { mark == earlier.marks[i] }
+}
+
+// This trail is the start of `earlier` and one new step, which takes just what the ground asks.
+pub spec fn Trail.is_step_on_from(self, earlier: Trail, terrain: Terrain) -> Bool {
+  last = @marks.size - 1
+  1 <= last <= earlier.marks.size
+    and every i in 0..last { @marks[i] == earlier.marks[i] }
+    and @marks[last].time
+      == @marks[last - 1].time + terrain.step_time(@marks[last - 1].cell, @end())
 }
 
 pub fn Trail.new(home: Cell) -> Trail { Trail { marks: [Mark { cell: home, time: 0 }] } }
@@ -27,6 +42,7 @@ pub fn Trail.return_time(self) -> Size { @marks[@marks.size - 1].time }
 pub fn Trail.extend(edit self, to: Cell, terrain: Terrain) {
   require are_neighbors(@end(), to)
   claim @end() == to and @home() == old @home()
+  claim @is_step_on_from(old self, terrain)
   claim @return_time() <= old @return_time() + terrain.step_time(old @end(), to)
 
   var joint = @marks.size - 1
@@ -50,6 +66,7 @@ pub fn Trail.retrace(edit self) -> StepTime {
   proved require @return_time() > 0
   claim @return_time() == old @return_time() - result
   claim are_neighbors(@end(), old @end()) and @home() == old @home()
+  claim @is_start_of(old self) and @marks.size == old @marks.size - 1
 
   before = @return_time()
   @marks.truncate(@marks.size - 1)

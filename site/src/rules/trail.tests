@@ -21,3 +21,15 @@ test "a loop is forgotten" {
   expect trail.marks.map(mark => mark.cell) == [at(10, 10), at(10, 11)]
   expect trail.return_time() == 16
 }
+
+test "a step is remembered at the ground's pace that night, and a later change doesn't touch it" {
+  var terrain = Terrain(lawn())
+  var trail = Trail(at(10, 10))
+  trail.extend(at(11, 10), terrain)
+  for _ in 0..20 {
+    for x in 10..=12 { terrain.tread(at(x, 10)) }
+  }
+
+  trail.extend(at(12, 10), terrain)
+  expect trail.marks.map(mark => mark.time) == [0, 16, 16 + 5]
+}
