@@ -120,6 +120,8 @@ pub fn Hippo.tick(
       and @move.ticks == old @trail.return_time() - @trail.return_time()
   }
 
+  claim if old @trail.can_be_walked(terrain) { @trail.can_be_walked(terrain) }
+
   // It carries just what it has eaten.
   claim @belly - old @belly == pasture.eaten - old pasture.eaten
   claim pasture.dropped == old pasture.dropped

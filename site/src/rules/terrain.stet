@@ -61,6 +61,30 @@ pub fn Terrain.step_time(self, from: Cell, to: Cell) -> StepTime {
   (((@pace(from) + @pace(to)) * fifths + 5) / 10).clamp(1, slowest_step)
 }
 
+// This is the same plain as `earlier`, with the water as high, and the ground nowhere higher.
+pub spec fn Terrain.is_worn_from(self, earlier: Terrain) -> Bool {
+  identical(@land, earlier.land)
+    and @level == earlier.level
+    and every cell: Cell { @bed[cell] <= earlier.bed[cell] }
+}
+
+// Wear never slows a step.
+pub proof fn wear_never_slows(earlier: Terrain, later: Terrain, from: Cell, to: Cell) {
+  require later.is_worn_from(earlier)
+  claim later.step_time(from, to) <= earlier.step_time(from, to)
+
+  wear_never_slows_pace(earlier, later, from)
+  wear_never_slows_pace(earlier, later, to)
+}
+
+proof fn wear_never_slows_pace(earlier: Terrain, later: Terrain, cell: Cell) {
+  require later.is_worn_from(earlier)
+  claim later.pace(cell) <= earlier.pace(cell)
+
+  prove later.wear(cell) >= earlier.wear(cell) and later.depth(cell) >= earlier.depth(cell)
+  prove later.land.roughness[cell] == earlier.land.roughness[cell]
+}
+
 // The ticks that it takes to cross a cell. Roots and tussocks slow even a swimmer a little, which
 // stops the channels from straightening as they age.
 fn Terrain.pace(self, cell: Cell) -> Int {
@@ -74,7 +98,7 @@ fn Terrain.pace(self, cell: Cell) -> Int {
 // A hippo passes over a cell, which deepens it and crumbles its banks. Where channels meet, hippos
 // turn and jostle, and churn out a whole basin.
 pub fn Terrain.tread(edit self, cell: Cell) {
-  claim every other: Cell { @depth(other) >= (old self).depth(other) }
+  claim @is_worn_from(old self)
 
   @press(cell, footprint)
   if @has_room_for_pool(cell) and @is_junction(cell) { @junctions.push(@middle_of_fork(cell)) }

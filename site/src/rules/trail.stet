@@ -30,6 +30,25 @@ pub spec fn Trail.is_step_on_from(self, earlier: Trail, terrain: Terrain) -> Boo
       == @marks[last - 1].time + terrain.step_time(@marks[last - 1].cell, @end())
 }
 
+// No step back is remembered as quicker than the ground now allows.
+pub spec fn Trail.can_be_walked(self, terrain: Terrain) -> Bool {
+  every i in 1..@marks.size {
+    terrain.step_time(@marks[i].cell, @marks[i - 1].cell) <= @marks[i].time - @marks[i - 1].time
+  }
+}
+
+pub proof fn stays_walkable(trail: Trail, earlier: Terrain, later: Terrain) {
+  require trail.can_be_walked(earlier) and later.is_worn_from(earlier)
+  claim trail.can_be_walked(later)
+
+  prove every i in 1..trail.marks.size {
+    (far, near) = (trail.marks[i], trail.marks[i - 1])
+    later.step_time(far.cell, near.cell) <= far.time - near.time
+  } by {
+    terrain.wear_never_slows(earlier, later, trail.marks[i].cell, trail.marks[i - 1].cell)
+  }
+}
+
 pub fn Trail.new(home: Cell) -> Trail { Trail { marks: [Mark { cell: home, time: 0 }] } }
 
 pub fn Trail.home(self) -> Cell { @marks[0].cell }

@@ -9,6 +9,7 @@ import ./instinct { Instinct, Surroundings }
 import ./landscape { Landscape }
 import ./pasture { Pasture }
 import ./terrain { Terrain }
+import ./trail
 
 // The herd grows as new pools make room for it.
 const first_adults = 22
@@ -41,6 +42,8 @@ pub type Wetland {
   // A hippo that's out can always get home in time, so the sun never rises on one that's still out.
   claim every hippo in @hippos { hippo.can_get_home(@terrain, @now.night_left()) }
   claim every hippo in @hippos { @now.is_night() or hippo.activity is :resting | :wading }
+  // No hippo counts on getting home faster than the ground allows.
+  claim every hippo in @hippos { hippo.trail.can_be_walked(@terrain) }
   claim @terrain.level == @now.water_level()
 
 // It begins a few seconds before the first dusk.
@@ -107,7 +110,12 @@ fn Wetland.wear_paths(edit self) {
   }
 }
 
-fn Wetland.tread(edit self, cell: Cell) { @terrain.tread(cell) }
+fn Wetland.tread(edit self, cell: Cell) {
+  @terrain.tread(cell)
+  prove every hippo in @hippos { hippo.trail.can_be_walked(@terrain) } by {
+    trail.stays_walkable(hippo.trail, old @terrain, @terrain)
+  }
+}
 
 fn Wetland.pass_time(edit self) {
   if not @now.is_night() and @now.tick % growing_period == 0 {
@@ -160,10 +168,13 @@ fn move_herd(
   edit pasture: Pasture,
 ) {
   proved require every hippo in hippos { hippo.can_get_home(terrain, night_left + 1) }
+  proved require every hippo in hippos { hippo.trail.can_be_walked(terrain) }
   spec unaccounted = old (pasture.eaten - hippos.sum(hippo => hippo.belly) - pasture.dropped)
   claim pasture.eaten - hippos.sum(hippo => hippo.belly) - pasture.dropped == unaccounted
   claim every hippo in hippos {
-    hippo.can_get_home(terrain, night_left) and hippo.rests_covered(terrain)
+    hippo.can_get_home(terrain, night_left)
+      and hippo.rests_covered(terrain)
+      and hippo.trail.can_be_walked(terrain)
   }
 
   for i in 0..hippos.size { hippos[i].tick(wishes[i], night_left, terrain, edit pasture) }
