@@ -23,6 +23,8 @@ pub fn cell_at(x: Int, y: Int) -> Cell? {
 
 // This is none past the edge of the plain.
 pub fn shifted(cell: Cell, offset: Offset) -> Cell? {
+  claim if result is some(other) { distance_squared(other, cell) == offset.length_squared() }
+
   cell_at(column(cell) + offset.x, row(cell) + offset.y)
 }
 

@@ -10,12 +10,16 @@ pub const bare_wear = 160
 // A hippo is afloat in this much water, though its back is still in the sun.
 pub const swimming_depth = 400
 
+// A passage cuts this far into the cell underfoot, until that's as low as the bed of a lane.
+const tread_depth = 90
+const lane_bed = -750
+
 // One passage lowers the cell at `offset` by `depth`, but not below `floor`.
 data Dent { offset: Offset, depth: Size, floor: Int }
 
 // Swimmers' feet barely touch the bottom, so a lane never gets deep enough to rest in.
 const footprint: List<Dent> = grid.disc(1).map(offset => match offset.length_squared() {
-  0 => Dent { offset, depth: 90, floor: -750 }
+  0 => Dent { offset, depth: tread_depth, floor: lane_bed }
   1 => Dent { offset, depth: 18, floor: -80 }
   else => Dent { offset, depth: 4, floor: 150 }
 })
@@ -45,6 +49,12 @@ pub type Terrain {
   pub readonly junctions: List<Cell> = [],
   pub level: Level = 0,
 } where bed.size == cell_count
+  // Feet only ever cut down, and healing stops at the natural ground.
+  claim every cell: Cell { @bed[cell] <= @land.heights[cell] }
+  // Nothing but a tread digs.
+  claim every method except [tread, press] {
+    identical(@land, old @land) and every cell: Cell { @bed[cell] >= old @bed[cell] }
+  }
 
 pub fn Terrain.new(take land: Landscape) -> Terrain { Terrain { bed: land.heights, land } }
 
@@ -66,6 +76,18 @@ pub spec fn Terrain.is_worn_from(self, earlier: Terrain) -> Bool {
   identical(@land, earlier.land)
     and @level == earlier.level
     and every cell: Cell { @bed[cell] <= earlier.bed[cell] }
+}
+
+// A passage crumbles the cells beside it, and at a junction, the basin around that.
+pub spec fn Terrain.is_within_reach(self, cell: Cell, underfoot: Cell) -> Bool {
+  grid.distance_squared(cell, underfoot) <= 2 or any center in @junctions {
+    grid.distance_squared(center, underfoot) <= 2 and grid.distance_squared(cell, center) <= 30
+  }
+}
+
+// Since `earlier`, this cell has been cut by at least one passage.
+pub spec fn Terrain.is_trodden_since(self, earlier: Terrain, cell: Cell) -> Bool {
+  @bed[cell] <= max(earlier.bed[cell] - tread_depth, lane_bed)
 }
 
 // Wear never slows a step.
@@ -98,8 +120,16 @@ fn Terrain.pace(self, cell: Cell) -> Int {
 // A hippo passes over a cell, which deepens it and crumbles its banks. Where channels meet, hippos
 // turn and jostle, and churn out a whole basin.
 pub fn Terrain.tread(edit self, cell: Cell) {
-  claim @is_worn_from(old self)
+  claim @is_worn_from(old self) and @is_trodden_since(old self, cell)
+  claim every other: Cell {
+    @bed[other] == old @bed[other] or @is_within_reach(other, cell)
+  }
 
+  claim every center in old @junctions { @junctions.has(center) }
+
+  prove footprint.has(Dent { offset: Offset { x: 0, y: 0 }, depth: tread_depth, floor: lane_bed })
+  prove every dent in footprint { dent.offset.length_squared() <= 2 }
+  prove every dent in basin { dent.offset.length_squared() <= 30 }
   @press(cell, footprint)
   if @has_room_for_pool(cell) and @is_junction(cell) { @junctions.push(@middle_of_fork(cell)) }
   if @junctions.first_where(junction => grid.distance_squared(junction, cell) <= 2)
@@ -138,6 +168,17 @@ fn Terrain.is_lane(self, place: Cell?) -> Bool {
 
 // Roots hold the banks together, so a dent spreads least where the ground is rough.
 fn Terrain.press(edit self, center: Cell, dents: [Dent]) {
+  claim @is_worn_from(old self) and @junctions == old @junctions
+  claim every dent in dents {
+    if dent.offset == Offset { x: 0, y: 0 } {
+      @bed[center] <= max(old @bed[center] - dent.depth, dent.floor)
+    }
+  }
+
+  claim every cell: Cell {
+    @bed[cell] == old @bed[cell] or any dent in dents { grid.shifted(center, dent.offset) == cell }
+  }
+
   for dent in dents {
     cell = grid.shifted(center, dent.offset) else continue
     floor = dent.floor + Int(@land.roughness[cell]) * dent.offset.length_squared()

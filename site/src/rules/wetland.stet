@@ -45,9 +45,38 @@ pub type Wetland {
   // No hippo counts on getting home faster than the ground allows.
   claim every hippo in @hippos { hippo.trail.can_be_walked(@terrain) }
   claim @terrain.level == @now.water_level()
+  // The channels are made entirely by commuting, whatever is asked of the wetland.
+  claim every pub method {
+    identical(@terrain.land, old @terrain.land) and is_dug_by(old @hippos, old @terrain, @terrain)
+  }
+
+// It's finishing a step on its way out to graze, or on its way home.
+spec fn is_commuter(hippo: Hippo) -> Bool {
+  (hippo.activity == :foraging or hippo.activity == :homeward)
+    and hippo.move.gait == :walking
+    and hippo.move.ticks_left == 1
+}
+
+// The ground has only sunk within reach of a commuter's feet.
+spec fn is_dug_by(hippos: [Hippo], earlier: Terrain, later: Terrain) -> Bool {
+  every cell: Cell {
+    later.bed[cell] >= earlier.bed[cell] or any hippo in hippos {
+      is_commuter(hippo) and later.is_within_reach(cell, hippo.move.from)
+    }
+  }
+}
+
+// Each commuter has cut the cell that it stepped from.
+spec fn is_trodden_by(hippos: [Hippo], earlier: Terrain, later: Terrain) -> Bool {
+  every hippo in hippos {
+    if is_commuter(hippo) { later.is_trodden_since(earlier, hippo.move.from) }
+  }
+}
 
 // It begins a few seconds before the first dusk.
 pub fn Wetland.empty(take land: Landscape, seed: u32) -> Wetland {
+  claim result.terrain.bed == result.terrain.land.heights
+
   now = Calendar { tick: calendar.daylight_ticks - 360 }
   var terrain = Terrain(land)
   terrain.level = now.water_level()
@@ -56,6 +85,8 @@ pub fn Wetland.empty(take land: Landscape, seed: u32) -> Wetland {
 
 // A new plain, with a pod of hippos in each lagoon.
 pub fn Wetland.new(seed: u32) -> Wetland {
+  claim result.terrain.bed == result.terrain.land.heights
+
   var wetland = Wetland.empty(Landscape(seed), seed)
   for cell in wetland.terrain.land.berths(first_adults) { wetland.add_hippo(cell) }
   for _ in 0..first_calves { wetland.bear_calf() }
@@ -82,6 +113,13 @@ pub fn Wetland.sow(edit self, center: Cell) {
 }
 
 pub fn Wetland.tick(edit self) {
+  claim is_trodden_by(old @hippos, old @terrain, @terrain)
+
+  // Nothing is dug by day, whatever counts as commuting.
+  claim if not old @now.is_night() {
+    every cell: Cell { @terrain.bed[cell] >= old @terrain.bed[cell] }
+  }
+
   @wear_paths()
   @pass_time()
   @scatter_dung()
@@ -103,7 +141,15 @@ pub fn Wetland.new_pools(self) -> List<Cell> {
 
 // Only commuting wears the ground. Hippos tread lightly while they graze or wallow.
 fn Wetland.wear_paths(edit self) {
+  claim is_dug_by(@hippos, old @terrain, @terrain)
+    and is_trodden_by(@hippos, old @terrain, @terrain)
+  claim @terrain.is_worn_from(old @terrain)
+
   for i in 0..@hippos.size {
+    invariant @terrain.is_worn_from(old @terrain)
+    invariant is_dug_by(@hippos, old @terrain, @terrain)
+    invariant is_trodden_by(@hippos[..i], old @terrain, @terrain)
+
     (activity, move) = (@hippos[i].activity, @hippos[i].move)
     is_commuting = activity is :foraging | :homeward and move.gait == :walking
     if is_commuting and @hippos[i].is_ready() { @tread(move.from) }

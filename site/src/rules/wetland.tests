@@ -149,3 +149,37 @@ test "with no hippos, a year of seasons and sowing leaves the ground as it was" 
   wetland.run_to(12)
   expect wetland.terrain.bed == Landscape(1).heights and wetland.pasture.eaten == 0
 }
+
+test "a hippo that wades over dry land to a pool, and wallows there, digs nothing" {
+  land = lawn_with_pools([at(40, 50)])
+  var wetland = Wetland.empty(land, 1)
+  wetland.add_hippo(at(30, 50))
+  wetland.run_to(0, 799)
+  expect wetland.hippos[0].activity == :resting and wetland.terrain.bed == land.heights
+}
+
+test "a herd's first night wears the cells that it walked over, and none where it only grazed" {
+  var wetland = Wetland(1), walked = Set<Cell>(), grazed = Set<Cell>()
+  while wetland.now.day == 0 {
+    for hippo in wetland.hippos.filter(hippo => hippo.activity is :foraging | :homeward) {
+      if hippo.move.gait == :grazing { grazed.add(hippo.move.from) }
+      if hippo.move.gait == :walking { walked.add(hippo.move.from) }
+    }
+
+    wetland.tick()
+  }
+
+  terrain = wetland.terrain
+  basins = terrain.junctions.flat_map(junction => grid.around(junction, 5))
+  var untouched = 0
+  for cell in grid.all_cells().filter(cell => terrain.land.heights[cell] > 0) {
+    if walked.has(cell) {
+      expect terrain.wear(cell) >= 90
+    } else if not grid.neighbors_of(cell).any(near => walked.has(near)) and not basins.has(cell) {
+      expect terrain.wear(cell) == 0
+      if grazed.has(cell) { untouched += 1 }
+    }
+  }
+
+  expect walked.size > 500 and untouched > 0
+}
