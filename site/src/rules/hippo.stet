@@ -124,7 +124,7 @@ pub fn Hippo.tick(
 
   // It carries just what it has eaten.
   claim @belly - old @belly == pasture.eaten - old pasture.eaten
-  claim pasture.dropped == old pasture.dropped
+  claim pasture.dropped == old pasture.dropped and pasture.dung == old pasture.dung
 
   if @is_ready() {
     @activity = @next_activity(wish, night_left, terrain)
@@ -208,6 +208,7 @@ fn Hippo.begin(edit self, gait: Gait, ticks: Ticks) {
 
 fn crop_around(center: Cell, terrain: Terrain, edit pasture: Pasture) -> Size {
   claim pasture.eaten == old pasture.eaten + result and pasture.dropped == old pasture.dropped
+  claim pasture.dung == old pasture.dung
 
   var meal: Size = 0
   for offset in within_reach {
@@ -220,6 +221,11 @@ fn crop_around(center: Cell, terrain: Terrain, edit pasture: Pasture) -> Size {
 // It drops a sixth of what it's carrying, where it stands.
 pub fn Hippo.drop_dung(edit self, edit pasture: Pasture) {
   claim @belly + pasture.dropped == old @belly + old pasture.dropped
+  claim if old @belly > 0 { @belly < old @belly }
+  claim every cell: Cell {
+    pasture.dung[cell] - old pasture.dung[cell]
+      == (if cell == @move.from { old @belly - @belly } else { 0 })
+  }
 
   amount = @belly.ceil_div(6)
   @belly -= amount

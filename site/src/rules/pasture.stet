@@ -25,6 +25,10 @@ pub type Pasture {
 } where grass.size == cell_count and sweetness.size == cell_count and dung.size == cell_count
   // Whatever was dropped is lying on the ground, or has rotted into it.
   claim @dropped == @dung.sum() + @rotted
+  // Dung comes from nowhere but a hippo.
+  claim every method except [drop_dung] {
+    @dropped == old @dropped and every cell: Cell { @dung[cell] <= old @dung[cell] }
+  }
 
 // The banks of the lagoons begin short, since the hippos have been grazing those already.
 pub fn Pasture.new(terrain: Terrain) -> Pasture {
@@ -52,7 +56,10 @@ pub fn Pasture.bite(edit self, terrain: Terrain, cell: Cell) -> Size {
 }
 
 pub fn Pasture.drop_dung(edit self, cell: Cell, amount: Size) {
-  claim @dung[cell] == old @dung[cell] + amount
+  claim every other: Cell {
+    @dung[other] == old @dung[other] + (if other == cell { amount } else { 0 })
+  }
+
   claim @dropped == old @dropped + amount and @eaten == old @eaten
 
   @dung[cell] += amount

@@ -49,6 +49,8 @@ pub type Wetland {
   claim every pub method {
     identical(@terrain.land, old @terrain.land) and is_dug_by(old @hippos, old @terrain, @terrain)
   }
+  // Dung is dropped along the way, and appears nowhere else.
+  claim every pub method { is_dunged_by(@hippos, old @pasture, @pasture) }
 
 // It's finishing a step on its way out to graze, or on its way home.
 spec fn is_commuter(hippo: Hippo) -> Bool {
@@ -70,6 +72,14 @@ spec fn is_dug_by(hippos: [Hippo], earlier: Terrain, later: Terrain) -> Bool {
 spec fn is_trodden_by(hippos: [Hippo], earlier: Terrain, later: Terrain) -> Bool {
   every hippo in hippos {
     if is_commuter(hippo) { later.is_trodden_since(earlier, hippo.move.from) }
+  }
+}
+
+// There's only fresh dung under a hippo that's up and about.
+spec fn is_dunged_by(hippos: [Hippo], earlier: Pasture, later: Pasture) -> Bool {
+  every cell: Cell {
+    later.dung[cell] <= earlier.dung[cell]
+      or any hippo in hippos { hippo.activity != :resting and hippo.move.from == cell }
   }
 }
 
@@ -123,10 +133,18 @@ pub fn Wetland.tick(edit self) {
   @wear_paths()
   @pass_time()
   @scatter_dung()
+  prove is_dunged_by(@hippos, old @pasture, @pasture)
   if @now.tick == noon { @raise_calves() }
 }
 
 fn Wetland.raise_calves(edit self) {
+  claim @hippos.size >= old @hippos.size
+  claim every i, hippo in old @hippos {
+    @hippos[i].activity == hippo.activity
+      and @hippos[i].move == hippo.move
+      and @hippos[i].trail == hippo.trail
+  }
+
   for i in 0..@hippos.size { @grow(i) }
   room = first_adults + first_calves + @new_pools().size * calves_per_pool
   if first_adults <= @hippos.size < min(room, largest_herd) { @bear_calf() }
@@ -164,6 +182,8 @@ fn Wetland.tread(edit self, cell: Cell) {
 }
 
 fn Wetland.pass_time(edit self) {
+  claim every cell: Cell { @pasture.dung[cell] <= old @pasture.dung[cell] }
+
   if not @now.is_night() and @now.tick % growing_period == 0 {
     @terrain.heal()
     @pasture.grow(@terrain, @now.season().growth)
@@ -217,6 +237,7 @@ fn move_herd(
   proved require every hippo in hippos { hippo.trail.can_be_walked(terrain) }
   spec unaccounted = old (pasture.eaten - hippos.sum(hippo => hippo.belly) - pasture.dropped)
   claim pasture.eaten - hippos.sum(hippo => hippo.belly) - pasture.dropped == unaccounted
+  claim pasture.dung == old pasture.dung
   claim every hippo in hippos {
     hippo.can_get_home(terrain, night_left)
       and hippo.rests_covered(terrain)
@@ -227,6 +248,15 @@ fn move_herd(
 }
 
 fn Wetland.scatter_dung(edit self) {
+  claim is_dunged_by(@hippos, old @pasture, @pasture)
+
+  // Every hippo that's up has the same chance, whatever it's doing, and a lucky roll is never
+  // wasted.
+  claim Dice.below.calls.size == old @hippos.count(hippo => hippo.activity != :resting)
+  claim before Dice.below(_, count) { count == dung_period }
+  claim after Dice.below returned 0 { Hippo.drop_dung called }
+  claim before Hippo.drop_dung { last Dice.below returned 0 }
+
   for i in 0..@hippos.size {
     if @hippos[i].activity != :resting and @dice.below(dung_period) == 0 { @drop_dung(i) }
   }

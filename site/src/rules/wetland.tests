@@ -183,3 +183,35 @@ test "a herd's first night wears the cells that it walked over, and none where i
 
   expect walked.size > 500 and untouched > 0
 }
+
+test "dung falls underfoot on the way out, at pasture and on the way home, and never at rest" {
+  set_time_limit(5m)
+  var wetland = Wetland(1)
+  var ticks = Map<(hippo.Activity, hippo.Gait), Int>(), drops = copy ticks
+  while wetland.now.day < 3 {
+    bellies = wetland.hippos.map(hippo => hippo.belly)
+    wetland.tick()
+    for i, belly in bellies {
+      hippo = wetland.hippos[i]
+      if belly > 0 {
+        ticks.get_or_insert((hippo.activity, hippo.move.gait), 0) += 1
+      }
+
+      if hippo.belly < belly {
+        expect hippo.activity != :resting
+        expect wetland.pasture.dung[hippo.move.from] >= belly - hippo.belly
+        drops.get_or_insert((hippo.activity, hippo.move.gait), 0) += 1
+      }
+    }
+  }
+
+  // That's about once in 160 ticks, for a hippo that has anything to drop.
+  for doing in [
+    (hippo.Activity.foraging, hippo.Gait.walking),
+    (:foraging, :grazing),
+    (:homeward, :walking),
+  ] {
+    count = drops.get(doing) else 0
+    expect count > 100 and 130 < (ticks.get(doing) else 0) / count < 200
+  }
+}
