@@ -22,8 +22,14 @@ pub type TickOfDay = Int where 0 <= it < ticks_per_day
 // A day begins at sunrise, and the first is day 0.
 pub data Calendar { day: Size = 0, tick: TickOfDay = 0 }
 
+pub spec fn Calendar.ticks_so_far(self) -> Int { @day * ticks_per_day + @tick }
+
 pub fn Calendar.advance(edit self) {
+  claim @ticks_so_far() == old @ticks_so_far() + 1
+
+  // The night counts down a tick at a time, and runs out just as the next day begins.
   claim if old @is_night() { @night_left() == old @night_left() - 1 }
+  claim (@day != old @day) == (old @night_left() == 1)
 
   if @tick + 1 < ticks_per_day { @tick += 1 } else { (@day, @tick) = (@day + 1, 0) }
 }

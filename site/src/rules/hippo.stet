@@ -96,6 +96,19 @@ pub fn Hippo.tick(
     @activity == :resting and old @cell() == old @trail.home()
   }
 
+  // No rule is kept by doing nothing. A covered hippo comes to rest, and sets out if it likes, and
+  // one that's out takes any step that it has the time for.
+  claim if old @is_ready() and old @activity is :resting | :wading and old @fits(terrain, @cell()) {
+    sets_out = old @activity == :resting and wish == :set_out and night_left > @caution
+    @activity == (if sets_out { :foraging } else { :resting })
+  }
+
+  claim if old @is_ready() and @activity == :foraging and wish is :walk(to) {
+    has_time =
+      old @trail.return_time() + 2 * terrain.step_time(old @cell(), to) + @caution <= night_left
+    if are_neighbors(old @cell(), to) and has_time { @cell() == to and @move.gait == :walking }
+  }
+
   // It goes on its own feet, and finishes each move before it begins another.
   claim @cell() == old @cell() or are_neighbors(@cell(), old @cell())
   claim if old @is_ready() {
@@ -122,7 +135,9 @@ pub fn Hippo.tick(
 
   claim if old @trail.can_be_walked(terrain) { @trail.can_be_walked(terrain) }
 
-  // It carries just what it has eaten.
+  // It carries just what it has eaten, and only eats while it grazes.
+  claim @belly == old @belly or (@activity == :foraging and @move.gait == :grazing)
+  claim pasture.eaten - old pasture.eaten == old pasture.grass.sum() - pasture.grass.sum()
   claim @belly - old @belly == pasture.eaten - old pasture.eaten
   claim pasture.dropped == old pasture.dropped and pasture.dung == old pasture.dung
 
@@ -208,6 +223,7 @@ fn Hippo.begin(edit self, gait: Gait, ticks: Ticks) {
 
 fn crop_around(center: Cell, terrain: Terrain, edit pasture: Pasture) -> Size {
   claim pasture.eaten == old pasture.eaten + result and pasture.dropped == old pasture.dropped
+  claim result == old pasture.grass.sum() - pasture.grass.sum()
   claim pasture.dung == old pasture.dung
 
   var meal: Size = 0

@@ -25,6 +25,8 @@ pub type Pasture {
 } where grass.size == cell_count and sweetness.size == cell_count and dung.size == cell_count
   // Whatever was dropped is lying on the ground, or has rotted into it.
   claim @dropped == @dung.sum() + @rotted
+  // Nothing counts as eaten but a bite.
+  claim every method except [bite] { @eaten == old @eaten }
   // Dung comes from nowhere but a hippo.
   claim every method except [drop_dung] {
     @dropped == old @dropped and every cell: Cell { @dung[cell] <= old @dung[cell] }

@@ -83,6 +83,27 @@ spec fn is_dunged_by(hippos: [Hippo], earlier: Pasture, later: Pasture) -> Bool 
   }
 }
 
+// Each hippo has gone a cell at most. One that was foraging has turned back if the night only just
+// covers its way home, and one that was homeward has stopped nowhere but there.
+spec fn keeps_time(earlier: [Hippo], later: [Hippo], night_left: Int) -> Bool {
+  earlier.size <= later.size and every i, was in earlier {
+    is_time = night_left == was.trail.return_time() + was.caution
+    (later[i].cell() == was.cell() or grid.are_neighbors(later[i].cell(), was.cell()))
+      and match was.activity {
+        :foraging => later[i].activity == (if is_time { :homeward } else { :foraging })
+        :homeward => later[i].activity == :homeward
+          or (later[i].activity == :resting and was.cell() == was.trail.home())
+        :resting | :wading => later[i].activity != :homeward
+      }
+  }
+}
+
+spec fn stay_put(earlier: [Hippo], later: [Hippo]) -> Bool {
+  earlier.size <= later.size and every i, was in earlier {
+    later[i].activity == was.activity and later[i].move == was.move and later[i].trail == was.trail
+  }
+}
+
 // It begins a few seconds before the first dusk.
 pub fn Wetland.empty(take land: Landscape, seed: u32) -> Wetland {
   claim result.terrain.bed == result.terrain.land.heights
@@ -123,6 +144,8 @@ pub fn Wetland.sow(edit self, center: Cell) {
 }
 
 pub fn Wetland.tick(edit self) {
+  claim @now.ticks_so_far() == old @now.ticks_so_far() + 1
+  claim keeps_time(old @hippos, @hippos, @now.night_left())
   claim is_trodden_by(old @hippos, old @terrain, @terrain)
 
   // Nothing is dug by day, whatever counts as commuting.
@@ -138,12 +161,7 @@ pub fn Wetland.tick(edit self) {
 }
 
 fn Wetland.raise_calves(edit self) {
-  claim @hippos.size >= old @hippos.size
-  claim every i, hippo in old @hippos {
-    @hippos[i].activity == hippo.activity
-      and @hippos[i].move == hippo.move
-      and @hippos[i].trail == hippo.trail
-  }
+  claim stay_put(old @hippos, @hippos)
 
   for i in 0..@hippos.size { @grow(i) }
   room = first_adults + first_calves + @new_pools().size * calves_per_pool
@@ -182,6 +200,7 @@ fn Wetland.tread(edit self, cell: Cell) {
 }
 
 fn Wetland.pass_time(edit self) {
+  claim keeps_time(old @hippos, @hippos, @now.night_left())
   claim every cell: Cell { @pasture.dung[cell] <= old @pasture.dung[cell] }
 
   if not @now.is_night() and @now.tick % growing_period == 0 {
@@ -237,6 +256,7 @@ fn move_herd(
   proved require every hippo in hippos { hippo.trail.can_be_walked(terrain) }
   spec unaccounted = old (pasture.eaten - hippos.sum(hippo => hippo.belly) - pasture.dropped)
   claim pasture.eaten - hippos.sum(hippo => hippo.belly) - pasture.dropped == unaccounted
+  claim keeps_time(old hippos, hippos, night_left)
   claim pasture.dung == old pasture.dung
   claim every hippo in hippos {
     hippo.can_get_home(terrain, night_left)
@@ -248,6 +268,7 @@ fn move_herd(
 }
 
 fn Wetland.scatter_dung(edit self) {
+  claim stay_put(old @hippos, @hippos)
   claim is_dunged_by(@hippos, old @pasture, @pasture)
 
   // Every hippo that's up has the same chance, whatever it's doing, and a lucky roll is never
