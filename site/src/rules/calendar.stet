@@ -1,4 +1,5 @@
 // Time on the floodplain, in ticks. At the ordinary speed there are 60 to a second.
+import ./total
 
 pub const daylight_ticks = 800
 pub const night_ticks = 1600
@@ -19,6 +20,8 @@ pub table Season | title: Str       | level: Level | growth: u8 {
 
 pub type TickOfDay = Int where 0 <= it < ticks_per_day
 
+pub type NightLeft = Int where 0 <= it <= night_ticks
+
 // A day begins at sunrise, and the first is day 0.
 pub data Calendar { day: Size = 0, tick: TickOfDay = 0 }
 
@@ -31,13 +34,13 @@ pub fn Calendar.advance(edit self) {
   claim if old @is_night() { @night_left() == old @night_left() - 1 }
   claim (@day != old @day) == (old @night_left() == 1)
 
-  if @tick + 1 < ticks_per_day { @tick += 1 } else { (@day, @tick) = (@day + 1, 0) }
+  if @tick + 1 < ticks_per_day { @tick += 1 } else { (@day, @tick) = (total.add(@day, 1), 0) }
 }
 
 pub fn Calendar.is_night(self) -> Bool { @tick >= daylight_ticks }
 
 // The ticks until sunrise, or 0 if the sun is up.
-pub fn Calendar.night_left(self) -> Size {
+pub fn Calendar.night_left(self) -> NightLeft {
   if @is_night() { ticks_per_day - @tick } else { 0 }
 }
 

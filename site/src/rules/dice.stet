@@ -15,6 +15,7 @@ pub fn Dice.between(edit self, low: F32, high: F32) -> F32 { low + (high - low) 
 
 pub fn Dice.below(edit self, count: Size) -> Size {
   require count > 0
+  claim result < count
 
   (@fraction() * F32(count)).to_int_clamped(0, count - 1)
 }

@@ -1,8 +1,10 @@
 // A hippo, and the rules that it lives by. Something else chooses what it would like to do, and
 // this module decides whether it may. So the claims here hold whatever is wished for.
+import ./calendar { NightLeft }
 import ./grid { Cell, are_neighbors }
 import ./pasture { Pasture }
 import ./terrain { Terrain }
+import ./total
 import ./trail { Trail }
 
 // A hippo wades when its pool has become too shallow, until it finds deeper water.
@@ -78,11 +80,12 @@ pub spec fn Hippo.can_get_home(self, terrain: Terrain, night_left: Int) -> Bool 
 pub fn Hippo.tick(
   edit self,
   wish: Wish,
-  night_left: Size,
+  night_left: NightLeft,
   terrain: Terrain,
   edit pasture: Pasture,
 ) {
   proved require @can_get_home(terrain, night_left + 1)
+  claim never panics except [total.add]
   claim @can_get_home(terrain, night_left) and @rests_covered(terrain)
 
   // It heads back at the very tick when the night only just covers the return time that it
@@ -155,7 +158,7 @@ pub fn Hippo.tick(
   }
 }
 
-fn Hippo.next_activity(self, wish: Wish, night_left: Size, terrain: Terrain) -> Activity {
+fn Hippo.next_activity(self, wish: Wish, night_left: NightLeft, terrain: Terrain) -> Activity {
   match @activity {
     :foraging => if @time_to_spare(night_left) > 0 { :foraging } else { :homeward }
     :homeward if @trail.return_time() > 0 => :homeward
@@ -164,11 +167,11 @@ fn Hippo.next_activity(self, wish: Wish, night_left: Size, terrain: Terrain) -> 
   }
 }
 
-fn Hippo.can_set_out(self, night_left: Size, terrain: Terrain) -> Bool {
+fn Hippo.can_set_out(self, night_left: NightLeft, terrain: Terrain) -> Bool {
   @time_to_spare(night_left) > 0 and @fits(terrain, @trail.home())
 }
 
-fn Hippo.time_to_spare(self, night_left: Size) -> Int {
+fn Hippo.time_to_spare(self, night_left: NightLeft) -> Int {
   night_left - @trail.return_time() - @caution
 }
 
@@ -184,8 +187,14 @@ fn Hippo.potter(edit self, wish: Wish, terrain: Terrain) {
 
 // A step costs its time twice, once now and once on the way back. If the hippo can't afford that,
 // it stands where it is.
-fn Hippo.forage(edit self, wish: Wish, night_left: Size, terrain: Terrain, edit pasture: Pasture) {
-  proved require @activity == :foraging
+fn Hippo.forage(
+  edit self,
+  wish: Wish,
+  night_left: NightLeft,
+  terrain: Terrain,
+  edit pasture: Pasture,
+) {
+  proved require @activity == :foraging and @time_to_spare(night_left) > 0
 
   spare = @time_to_spare(night_left)
   @begin(:standing, min(pause_ticks, spare))
@@ -206,7 +215,9 @@ fn Hippo.forage(edit self, wish: Wish, night_left: Size, terrain: Terrain, edit 
     @trail.extend(to, terrain)
   }
 
-  if gait == :grazing { @belly += crop_around(to, terrain, edit pasture) }
+  if gait == :grazing {
+    @belly = total.add(@belly, crop_around(to, terrain, edit pasture))
+  }
 }
 
 // It walks back at the pace that it remembers.

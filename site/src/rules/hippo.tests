@@ -3,9 +3,9 @@ import ./fixtures { at, lawn_with_pools }
 const pool = at(20, 50)
 
 // One hippo, resting in the middle of a pool on a lawn.
-type Trial { hippo: Hippo, terrain: Terrain, pasture: Pasture, night_left: Size }
+type Trial { hippo: Hippo, terrain: Terrain, pasture: Pasture, night_left: NightLeft }
 
-fn Trial.new(night_left: Size) -> Trial {
+fn Trial.new(night_left: NightLeft) -> Trial {
   terrain = Terrain(lawn_with_pools([pool, at(20, 70)]))
   hippo = Hippo { ..Hippo(pool, adult_height, 10), activity: :resting }
   Trial { hippo, pasture: Pasture(terrain), terrain, night_left }

@@ -1,7 +1,7 @@
 // What a hippo would like to do next. Nothing here can break a rule, since hippo.stet has the last
 // word on every wish.
 import shading
-import ./calendar { night_ticks }
+import ./calendar { NightLeft, night_ticks }
 import ./dice { Dice }
 import ./grid { Cell, Offset }
 import ./hippo { Hippo, Wish }
@@ -30,7 +30,7 @@ pub data Surroundings {
   terrain: read Terrain,
   pasture: read Pasture,
   others: List<Cell>,
-  night_left: Size,
+  night_left: NightLeft,
 }
 
 // `mother` is her number in the herd.
@@ -39,6 +39,9 @@ pub type Instinct { pub readonly mother: Size?, dice: Dice, route: Route = [] }
 pub fn Instinct.new(seed: u32, mother: Size?) -> Instinct { Instinct { mother, dice: Dice(seed) } }
 
 pub fn Instinct.wish(edit self, hippo: Hippo, around: Surroundings) -> Wish {
+  claim never panics
+  claim terminates
+
   if @route.last() == hippo.cell() { _ = @route.pop() }
   if hippo.activity is :resting | :homeward { @route.clear() }
   match hippo.activity {

@@ -1,6 +1,7 @@
 // The grass, and the dung that feeds it. Both are measured in grams of nutrients.
 import ./grid { Cell, cell_count }
 import ./terrain { Terrain, bare_wear }
+import ./total
 
 pub const tallest_grass = 1000
 pub type Grass = i16 where 0 <= it <= tallest_grass
@@ -53,7 +54,7 @@ pub fn Pasture.bite(edit self, terrain: Terrain, cell: Cell) -> Size {
   mouthful = Int(@grass[cell]) - stubble
   @grass[cell] = stubble
   @sweetness[cell] -= min(@sweetness[cell], sweetness_per_bite)
-  @eaten += mouthful
+  @eaten = total.add(@eaten, mouthful)
   mouthful
 }
 
@@ -64,8 +65,8 @@ pub fn Pasture.drop_dung(edit self, cell: Cell, amount: Size) {
 
   claim @dropped == old @dropped + amount and @eaten == old @eaten
 
+  @dropped = total.add(@dropped, amount)
   @dung[cell] += amount
-  @dropped += amount
 }
 
 // Sweet grass comes up at once, but won't take in water or on a bare path.

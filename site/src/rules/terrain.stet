@@ -15,7 +15,7 @@ const tread_depth = 90
 const lane_bed = -750
 
 // One passage lowers the cell at `offset` by `depth`, but not below `floor`.
-data Dent { offset: Offset, depth: Size, floor: Int }
+data Dent { offset: Offset, depth: Size, floor: Height }
 
 // Swimmers' feet barely touch the bottom, so a lane never gets deep enough to rest in.
 const footprint: List<Dent> = grid.disc(1).map(offset => match offset.length_squared() {
@@ -26,7 +26,7 @@ const footprint: List<Dent> = grid.disc(1).map(offset => match offset.length_squ
 
 const basin: List<Dent> = grid.disc(5).map(offset => {
   distance = offset.length_squared()
-  Dent { offset, depth: 62 - distance * 2, floor: max(distance * 95 - 2800, -2000) }
+  Dent { offset, depth: 62 - distance * 2, floor: Height(max(distance * 95 - 2800, -2000)) }
 })
 
 // The lanes that meet at a cell are counted where they cross this ring around it.
@@ -181,7 +181,7 @@ fn Terrain.press(edit self, center: Cell, dents: [Dent]) {
 
   for dent in dents {
     cell = grid.shifted(center, dent.offset) else continue
-    floor = dent.floor + Int(@land.roughness[cell]) * dent.offset.length_squared()
+    floor = Int(dent.floor) + Int(@land.roughness[cell]) * dent.offset.length_squared()
     if @bed[cell] > floor {
       @bed[cell] = Height(max(Int(@bed[cell]) - dent.depth, floor))
     }

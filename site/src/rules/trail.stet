@@ -1,4 +1,5 @@
 // What a hippo remembers of its way home.
+import ./calendar { night_ticks }
 import ./grid { Cell, are_neighbors }
 import ./terrain { StepTime, Terrain, slowest_step }
 
@@ -60,6 +61,7 @@ pub fn Trail.return_time(self) -> Size { @marks[@marks.size - 1].time }
 // Adds a step. If that comes back beside an earlier part of the trail, the detour is forgotten.
 pub fn Trail.extend(edit self, to: Cell, terrain: Terrain) {
   require are_neighbors(@end(), to)
+  proved require @return_time() <= night_ticks
   claim @end() == to and @home() == old @home()
   claim @is_step_on_from(old self, terrain)
   claim @return_time() <= old @return_time() + terrain.step_time(old @end(), to)

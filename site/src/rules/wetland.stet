@@ -1,6 +1,6 @@
 // The whole simulation. Other modules can only change it through the methods here, so its claims
 // hold at every tick, whatever the viewer does.
-import ./calendar { Calendar }
+import ./calendar { Calendar, NightLeft }
 import ./calf
 import ./dice { Dice }
 import ./grid { Cell }
@@ -9,6 +9,7 @@ import ./instinct { Instinct, Surroundings }
 import ./landscape { Landscape }
 import ./pasture { Pasture }
 import ./terrain { Terrain }
+import ./total
 import ./trail
 
 // The herd grows as new pools make room for it.
@@ -26,7 +27,6 @@ const growing_period = 80
 // A hippo that isn't resting drops dung about once in this many ticks.
 const dung_period = 160
 
-// Each hippo has the instinct at the same place in the other list.
 pub type Wetland {
   pub readonly now: Calendar,
   pub readonly terrain: Terrain,
@@ -45,12 +45,20 @@ pub type Wetland {
   // No hippo counts on getting home faster than the ground allows.
   claim every hippo in @hippos { hippo.trail.can_be_walked(@terrain) }
   claim @terrain.level == @now.water_level()
+  claim are_paired(@hippos, @instincts)
   // The channels are made entirely by commuting, whatever is asked of the wetland.
   claim every pub method {
     identical(@terrain.land, old @terrain.land) and is_dug_by(old @hippos, old @terrain, @terrain)
   }
   // Dung is dropped along the way, and appears nowhere else.
   claim every pub method { is_dunged_by(@hippos, old @pasture, @pasture) }
+
+// Each hippo has the instinct at the same place in the other list, and any mother is in the herd.
+spec fn are_paired(hippos: [Hippo], instincts: [Instinct]) -> Bool {
+  instincts.size == hippos.size and every instinct in instincts {
+    if instinct.mother is some(mother) { mother < hippos.size }
+  }
+}
 
 // It's finishing a step on its way out to graze, or on its way home.
 spec fn is_commuter(hippo: Hippo) -> Bool {
@@ -118,6 +126,9 @@ pub fn Wetland.empty(take land: Landscape, seed: u32) -> Wetland {
 pub fn Wetland.new(seed: u32) -> Wetland {
   claim result.terrain.bed == result.terrain.land.heights
 
+  claim never panics
+  claim terminates
+
   var wetland = Wetland.empty(Landscape(seed), seed)
   for cell in wetland.terrain.land.berths(first_adults) { wetland.add_hippo(cell) }
   for _ in 0..first_calves { wetland.bear_calf() }
@@ -125,6 +136,8 @@ pub fn Wetland.new(seed: u32) -> Wetland {
 }
 
 fn Wetland.add_hippo(edit self, cell: Cell, mother: Size? = none) {
+  proved require if mother is some(number) { number < @hippos.size }
+
   height = if mother is none { hippo.adult_height } else { hippo.newborn_height }
   @hippos.push(Hippo(cell, height, 1 + @dice.below(60)))
   @instincts.push(Instinct(u32(@dice.below(1_000_000)), mother))
@@ -132,6 +145,7 @@ fn Wetland.add_hippo(edit self, cell: Cell, mother: Size? = none) {
 
 // The first adults take turns to be mothers. Skipping along the list mixes up the lagoons.
 fn Wetland.bear_calf(edit self) {
+  if @hippos.size < first_adults { return }
   mother = @instincts.count(instinct => instinct.mother is not none) * 7 % first_adults
   @add_hippo(@hippos[mother].cell(), mother)
 }
@@ -140,10 +154,15 @@ pub fn Wetland.mother_of(self, number: Size) -> Size? { @instincts[number].mothe
 
 // Sows a round patch of sweet grass.
 pub fn Wetland.sow(edit self, center: Cell) {
+  claim never panics
+  claim terminates
+
   for cell in grid.around(center, sowing_radius) { @pasture.sow(@terrain, cell) }
 }
 
 pub fn Wetland.tick(edit self) {
+  claim never panics except [total.add]
+  claim terminates
   claim @now.ticks_so_far() == old @now.ticks_so_far() + 1
   claim keeps_time(old @hippos, @hippos, @now.night_left())
   claim is_trodden_by(old @hippos, old @terrain, @terrain)
@@ -165,7 +184,7 @@ fn Wetland.raise_calves(edit self) {
 
   for i in 0..@hippos.size { @grow(i) }
   room = first_adults + first_calves + @new_pools().size * calves_per_pool
-  if first_adults <= @hippos.size < min(room, largest_herd) { @bear_calf() }
+  if @hippos.size < min(room, largest_herd) { @bear_calf() }
 }
 
 fn Wetland.grow(edit self, i: Int) { @hippos[i].grow(@terrain) }
@@ -218,10 +237,13 @@ fn Wetland.pass_time(edit self) {
 fn gather_wishes(
   hippos: [Hippo],
   edit instincts: [Instinct],
-  night_left: Size,
+  night_left: NightLeft,
   terrain: Terrain,
   pasture: Pasture,
 ) -> List<Wish> {
+  proved require are_paired(hippos, instincts)
+  claim are_paired(hippos, instincts) and result.size == hippos.size
+
   var wishes = List.filled(hippos.size, Wish.wait)
   for i, hippo in hippos {
     if not hippo.is_ready() { continue }
@@ -248,10 +270,11 @@ fn homes_of_others(hippos: [Hippo], number: Size) -> List<Cell> {
 fn move_herd(
   edit hippos: List<Hippo>,
   wishes: [Wish],
-  night_left: Size,
+  night_left: NightLeft,
   terrain: Terrain,
   edit pasture: Pasture,
 ) {
+  proved require wishes.size == hippos.size
   proved require every hippo in hippos { hippo.can_get_home(terrain, night_left + 1) }
   proved require every hippo in hippos { hippo.trail.can_be_walked(terrain) }
   spec unaccounted = old (pasture.eaten - hippos.sum(hippo => hippo.belly) - pasture.dropped)
