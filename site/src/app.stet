@@ -1,4 +1,9 @@
 // The page: the floodplain, with its panels laid over it.
+
+// A panic would cost the viewer the whole plain, so every index, sum and range has to be proved, in
+// all the modules that this one leads to.
+must only panic explicitly
+
 import widgets/dialog { ConfirmDialog }
 import widgets/toasts { ToastList }
 import widgets/tooltips { Tooltips }

@@ -18,9 +18,11 @@ const gold = srgb(0xffe28a)
 
 // What the page says of a hippo. `times` has the ticks of night that are left, and of its way home,
 // and is none unless it's out. `belly` is in grams.
-pub data Portrait { name: Text, mother: Text?, doing: Text, times: (Int, Int)?, belly: Int }
+pub data Portrait { name: Text, mother: Text?, doing: Text, times: (Size, Size)?, belly: Int }
 
 pub fn Portrait.new(wetland: Wetland, number: Size) -> Portrait {
+  require number < wetland.hippos.size
+
   hippo = wetland.hippos[number]
   is_out = hippo.activity is :foraging | :homeward
   Portrait {
@@ -48,6 +50,8 @@ fn describe(hippo: Hippo, depth: Int) -> Text {
 
 // The number of the hippo that a tap here was meant for, if any.
 pub fn hippo_at(at: Vec2, figures: [Figure]) -> Size? {
+  claim if result is some(number) { number < figures.size }
+
   nearest = try figures.min_by(figure => (figure.at() - at).length())
   if (nearest.at() - at).length() < 2.5 { figures.find(nearest) } else { none }
 }

@@ -6,6 +6,7 @@ import extra/gestures { Motion }
 import ./album { Album }
 import ./camera { Camera }
 import ./companion { Portrait }
+import ./rules/total
 import ./rules/wetland { Wetland }
 import ./scene/bends
 import ./scene/chart { Sheet }
@@ -47,8 +48,12 @@ pub type World {
   time_lapse: F32 = 0,
   unspent: F32 = 0,
 }
+  claim @figures.size <= @wetland.hippos.size
+  claim if @followed is some(number) { number < @figures.size }
 
 pub fn World.new(seed: u32) -> World {
+  claim never panics
+
   wetland = Wetland(seed)
   World { groves: trees.plant(wetland.terrain.land.islands, seed), wetland }
 }
@@ -56,11 +61,13 @@ pub fn World.new(seed: u32) -> World {
 pub fn World.resize(edit self, window: Vec2) { @camera.resize(window) }
 
 pub fn World.obey(edit self, order: Order) {
+  claim never panics
+
   match order {
     :look(motion) => @camera.follow(motion)
     :sow(from, to) => @sow(@camera.point_under(from), @camera.point_under(to))
     :tap(pointer) => @tap(@camera.point_under(pointer))
-    :follow_next => @follow(@followed.map(last => (last + 1) % @wetland.hippos.size) else 0)
+    :follow_next => @follow_next()
     :stop_following => if @followed.take() is not none { @camera.back_off() }
   }
 }
@@ -69,7 +76,15 @@ fn World.tap(edit self, at: Vec2) {
   if companion.hippo_at(at, @figures) is some(number) { @follow(number) } else { @sow(at, at) }
 }
 
+// There are no figures until the first frame.
+fn World.follow_next(edit self) {
+  if @figures.is_empty() { return }
+  @follow(@followed.map(last => (last + 1) % @figures.size) else 0)
+}
+
 fn World.follow(edit self, number: Size) {
+  proved require number < @figures.size
+
   @followed = number
   @camera.close_in()
 }
@@ -87,6 +102,8 @@ fn World.sow(edit self, from: Vec2, to: Vec2) {
 
 // The speed is none while the world is paused.
 pub fn World.advance(edit self, seconds: F32, speed: Speed?) {
+  claim never panics except [total.add]
+
   ticks = seconds * ticks_per_second * F32(speed?.times else 0)
   @unspent += ticks
   while @unspent >= 1 {

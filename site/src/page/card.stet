@@ -25,7 +25,7 @@ pub view Card(portrait: Portrait, on.close) {
 }
 
 // Both gauges have the same scale, so the hippo can be seen to turn back as they meet.
-view Gauge(label: Str, ticks: Int, color: Literal) {
+view Gauge(label: Str, ticks: Size, color: Literal) {
   <div class="gauge">
     <span>{label}</span>
     <div><div style.width="{ticks * 100 / night_ticks}%" style.background-color={color}></div></div>

@@ -18,10 +18,23 @@ pub data Census {
 pub fn Census.new(wetland: Wetland) -> Census {
   claim result.eaten == result.carried + result.dropped
 
+  // Each figure is within a kilogram of the truth.
+  spec in_bellies = wetland.hippos.sum(hippo => hippo.belly)
+  claim 0 <= wetland.pasture.eaten - result.eaten * 1000 < 1000
+  claim 0 <= wetland.pasture.dropped - result.dropped * 1000 < 1000
+  claim -1000 < in_bellies - result.carried * 1000 < 1000
+
   (terrain, pasture) = (wetland.terrain, wetland.pasture)
 
   // The odd grams of dung are rounded in with the bellies, so that the kilograms add up too.
-  carried = wetland.hippos.sum(hippo => hippo.belly) + pasture.dropped % 1000
+  var carried = pasture.dropped % 1000
+  for i, hippo in wetland.hippos {
+    invariant carried + wetland.hippos[i..].sum(other => other.belly)
+      == in_bellies + pasture.dropped % 1000
+
+    carried += hippo.belly
+  }
+
   Census {
     now: wetland.now,
     hippos: wetland.hippos.size,

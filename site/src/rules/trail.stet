@@ -79,6 +79,8 @@ pub fn Trail.extend(edit self, to: Cell, terrain: Terrain) {
 }
 
 fn Mark.next(self, to: Cell, terrain: Terrain) -> Mark {
+  proved require @time <= night_ticks * slowest_step
+
   Mark { cell: to, time: @time + terrain.step_time(@cell, to) }
 }
 

@@ -150,7 +150,11 @@ fn Wetland.bear_calf(edit self) {
   @add_hippo(@hippos[mother].cell(), mother)
 }
 
-pub fn Wetland.mother_of(self, number: Size) -> Size? { @instincts[number].mother }
+pub fn Wetland.mother_of(self, number: Size) -> Size? {
+  require number < @hippos.size
+
+  @instincts[number].mother
+}
 
 // Sows a round patch of sweet grass.
 pub fn Wetland.sow(edit self, center: Cell) {

@@ -3,6 +3,7 @@
 import graphics { Frame }
 import shading { Camera2d, Rgb, Rgba, Vec2, fract, noise, rgba, smoothstep, srgb }
 import ../rules/calendar { Season }
+import ../rules/grid { cell_count }
 import ../rules/landscape { Height, Landscape }
 import ../rules/terrain { bare_wear }
 import ./bends
@@ -24,6 +25,7 @@ const gold_ink = srgb(0xf2c230)
 
 // What one sheet shows. A sheet of the past has no sweet grass and no hippos.
 pub data Sheet { land: read Landscape, bed: [Height], sweetness: [u8] = [], hippos: [Figure] = [] }
+  where bed.size == cell_count
 
 pub fn draw(take frame: Frame, sheet: Sheet, camera: Camera2d, sky: Sky) {
   cells = paint_cells(

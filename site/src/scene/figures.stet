@@ -23,6 +23,8 @@ pub data Figure {
 
 // Brings the figures up to date, after the wetland has moved on by `ticks`.
 pub fn follow(edit figures: List<Figure>, wetland: Wetland, ticks: F32) {
+  claim figures.size == max(old figures.size, wetland.hippos.size)
+
   for i, hippo in wetland.hippos {
     if i == figures.size {
       figures.push(Figure {

@@ -57,8 +57,12 @@ pub fn paint_cells(edit frame: Frame, color: fn(Cell) -> Rgba) -> Texture {
   sent = gpu.Buffer.of(numbers)
   frame.render_to_texture(columns, rows, transparent, (edit pass) => {
     pass.fill_with_alpha(:replace, pixel => {
-      first = (pixel.row() * columns + pixel.column()) * 4
-      items = sent.items()
+      (row, column, items) = (pixel.row(), pixel.column(), sent.items())
+      if row >= rows or column >= columns or items.size < cell_count * 4 {
+        panic("the texture has a pixel for each cell")
+      }
+
+      first = (row * columns + column) * 4
       rgba(items[first], items[first + 1], items[first + 2], items[first + 3])
     })
   })

@@ -40,7 +40,7 @@ pub fn draw(edit pass: RenderPass, plants: Plants, sky: Sky) {
     1,
     :alpha,
     (number, _) => {
-      plant = plants.all.items()[u32.wrap(number) / 6]
+      plant = plants.all.items().get(u32.wrap(number) / 6) else panic("each cell has a plant")
       at = plant.at + corners[u32.wrap(number) % 6] * plant.radius * 1.4
       (camera.project(at), (at, plant))
     },

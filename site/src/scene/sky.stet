@@ -47,7 +47,7 @@ pub fn Sky.new(now: Calendar, time_lapse: F32, seconds: F32, pixel: F32) -> Sky 
 }
 
 // The sun rises at 0 and sets at pi.
-fn sun_angle(tick: Int) -> F32 {
+fn sun_angle(tick: Size) -> F32 {
   by_day = F32(min(tick, daylight_ticks)) / daylight_ticks
   by_night = F32(max(tick - daylight_ticks, 0)) / night_ticks
   (by_day + by_night) * pi

@@ -1,0 +1,64 @@
+import shading { vec2 }
+
+// A pointer can be dragged far outside the window, and a window can have no size.
+data Point { x: i16, y: i16 }
+
+type Step =
+  | tap(Point)
+  | drag(Point, Point)
+  | pinch(Point, scale: u8)
+  | follow_next
+  | stop_following
+  | resize(width: u16, height: u16)
+  | frame(Speed?)
+
+type Steps = List<Step> where it.size <= 24
+
+fn Point.at(self) -> Vec2 { vec2(F32(@x), F32(@y)) }
+
+fn World.act(edit self, step: Step) {
+  match step {
+    :tap(point) => @obey(:tap(point.at()))
+    :drag(from, to) => @obey(:sow(from.at(), to.at()))
+    :pinch(point, scale) =>
+      @obey(:look(Motion { x: F64(point.x), y: F64(point.y), scale: F64(scale) / 50.0 }))
+    :follow_next => @obey(:follow_next)
+    :stop_following => @obey(:stop_following)
+    :resize(width, height) => @resize(vec2(F32(width), F32(height)))
+    :frame(speed) => @advance(0.125, speed)
+  }
+}
+
+test "whatever the viewer does, the wetland keeps time, and only its hippos dig" (steps: Steps) {
+  set_time_limit(5m)
+  var world = World(1), half_ticks = 0
+  for step in steps {
+    bed = copy world.wetland.terrain.bed
+    world.act(step)
+
+    // An eighth of a second is seven and a half ticks.
+    if step is :frame(some(speed)) {
+      half_ticks += 15 * Int(speed.times)
+    } else {
+      expect world.wetland.terrain.bed == bed
+    }
+
+    now = world.wetland.now
+    expect now.day * 2400 + now.tick == 440 + half_ticks / 2
+    expect 0 <= world.camera.center.x <= 160.01 and 0 <= world.camera.center.y <= 100.01
+  }
+}
+
+test "following goes round the whole herd, once there's been a frame to show it" {
+  var world = World(1), names = List<Text>()
+  world.obey(:follow_next)
+  expect world.portrait() is none
+
+  world.advance(0.1, none)
+  for _ in 0..27 {
+    world.obey(:follow_next)
+    names.push(world.portrait()?.name else "nobody")
+  }
+
+  expect Set.of(names).size == 26 and names[0] == "Huberta" and names[26] == "Huberta"
+}
