@@ -44,9 +44,11 @@ pub fn Instinct.wish(edit self, hippo: Hippo, around: Surroundings) -> Wish {
 
   if @route.last() == hippo.cell() { _ = @route.pop() }
   if hippo.activity is :resting | :homeward { @route.clear() }
+
+  // One that the water has just uncovered is about to wade, and mustn't take a route to pasture.
+  can_leave = around.night_left > night_ticks / 2 and hippo.fits(around.terrain, hippo.cell())
   match hippo.activity {
-    :resting if around.night_left > night_ticks / 2 and @dice.below(3) == 0 =>
-      @set_out(hippo, around)
+    :resting if can_leave and @dice.below(3) == 0 => @set_out(hippo, around)
     :resting => @wallow(hippo, around)
     :foraging => @forage(hippo, around)
     :homeward => :wait

@@ -215,3 +215,22 @@ test "dung falls underfoot on the way out, at pasture and on the way home, and n
     expect count > 100 and 130 < (ticks.get(doing) else 0) / count < 200
   }
 }
+
+test "a hippo that's uncovered just as it would set out makes for water, and not for grass" {
+  var land = lawn_with_pools([at(40, 50)])
+  land.heights[at(30, 50)] = -1529
+  var wetland = Wetland.empty(land, u32(each(0..12)))
+
+  // The ebb's last millimeter goes at dusk, on the very tick when this hippo's pause ends.
+  wetland.now = Calendar { day: 8, tick: 759 }
+  wetland.terrain.level = wetland.now.water_level()
+  wetland.add_hippo(at(30, 50))
+  wetland.run_to(8, 799)
+  expect wetland.hippos[0].activity == :resting
+
+  wetland.tick()
+  expect wetland.hippos[0].activity == :wading
+
+  while wetland.hippos[0].activity == :wading { wetland.tick() }
+  expect wetland.now.day == 8 and wetland.now.tick < 1000
+}
