@@ -1,0 +1,76 @@
+// What a plain comes to over many years, and on seeds that nobody has looked at.
+import ./calendar { days_per_year, ticks_per_day }
+import ./dice { Dice }
+import ./grid { cell_count }
+import ./wetland { Wetland }
+
+fn check_first_day(seed: u32) {
+  var wetland = Wetland(seed)
+  expect wetland.hippos.size == 26
+  expect wetland.hippos.all(hippo => wetland.terrain.depth(hippo.cell()) > 0)
+
+  while wetland.now.day == 0 { wetland.tick() }
+  expect wetland.hippos.all(hippo => hippo.activity == :resting)
+}
+
+test "every new plain has a full herd in its lagoons, and at rest by sunrise" (seed: u32) {
+  set_time_limit(5m)
+  check_first_day(seed)
+}
+
+// On the second of these plains, three find no room in their lagoon, and cross to another.
+test "hippos that begin in the shallows settle too" { check_first_day(each(11, 284_991)) }
+
+// What one hippo has been seen to do. `wading` is the ticks for which it has been doing that.
+data Diary { meals: Int = 0, nights: Int = 0, wading: Int = 0 }
+
+fn pass_day(edit wetland: Wetland, edit diaries: [Diary]) {
+  var fed = Set<Int>()
+  today = wetland.now.day
+  while wetland.now.day == today {
+    wetland.tick()
+    for i, hippo in wetland.hippos {
+      if hippo.move.gait == :grazing { fed.add(i) }
+      diaries[i].wading = if hippo.activity == :wading { diaries[i].wading + 1 } else { 0 }
+      expect diaries[i].wading < ticks_per_day / 2
+    }
+  }
+
+  for i in fed { diaries[i].meals += 1 }
+  for i in 0..wetland.hippos.size { diaries[i].nights += 1 }
+}
+
+// Sows patches at random each morning.
+fn after_ten_years(seed: u32, patches_a_day: Int) -> Wetland {
+  var wetland = Wetland(seed), dice = Dice(seed +% 1), diaries = List.filled(40, Diary {})
+  for _ in 0..10 * days_per_year {
+    for _ in 0..patches_a_day { wetland.sow(dice.below(cell_count)) }
+    pass_day(edit wetland, edit diaries)
+  }
+
+  // One that's lured too far may go without for a night.
+  expect diaries.all(diary => diary.meals >= diary.nights * 3 / 4)
+
+  // The channels have spread, but the plain is far from being one lake.
+  terrain = wetland.terrain
+  expect 1500 < grid.all_cells().count(cell => terrain.depth(cell) > 0) < cell_count / 4
+  for i, pool in terrain.junctions {
+    expect terrain.junctions[..i].all(other => grid.distance_squared(pool, other) > 21 * 21)
+  }
+
+  wetland
+}
+
+test "ten years left alone, or with a patch sown each day, fill the herd and raise its calves" {
+  set_time_limit(12m)
+  (seed, patches_a_day) = each((1, 0), (2, 1))
+  wetland = after_ten_years(u32(seed), patches_a_day)
+  expect wetland.new_pools().size >= 7
+  expect wetland.hippos.size == 40 and wetland.hippos.all(hippo => hippo.is_grown())
+}
+
+test "ten years of sowing everywhere still make channels and pools" {
+  set_time_limit(12m)
+  wetland = after_ten_years(4_000_000_000, 60)
+  expect wetland.new_pools().size > 0 and wetland.hippos.size > 26
+}
