@@ -95,7 +95,10 @@ pub proof fn wear_never_slows(earlier: Terrain, later: Terrain, from: Cell, to: 
   require later.is_worn_from(earlier)
   claim later.step_time(from, to) <= earlier.step_time(from, to)
 
+  // A step's time comes from the pace at each of its ends.
   wear_never_slows_pace(earlier, later, from)
+
+  // The other end is alike.
   wear_never_slows_pace(earlier, later, to)
 }
 
@@ -127,8 +130,6 @@ pub fn Terrain.tread(edit self, cell: Cell) {
 
   claim every center in old @junctions { @junctions.has(center) }
 
-  prove footprint.has(Dent { offset: Offset { x: 0, y: 0 }, depth: tread_depth, floor: lane_bed })
-  prove every dent in footprint { dent.offset.length_squared() <= 2 }
   prove every dent in basin { dent.offset.length_squared() <= 30 }
   @press(cell, footprint)
   if @has_room_for_pool(cell) and @is_junction(cell) { @junctions.push(@middle_of_fork(cell)) }

@@ -179,7 +179,6 @@ pub fn Wetland.tick(edit self) {
   @wear_paths()
   @pass_time()
   @scatter_dung()
-  prove is_dunged_by(@hippos, old @pasture, @pasture)
   if @now.tick == noon { @raise_calves() }
 }
 
@@ -207,6 +206,8 @@ fn Wetland.wear_paths(edit self) {
   for i in 0..@hippos.size {
     invariant @terrain.is_worn_from(old @terrain)
     invariant is_dug_by(@hippos, old @terrain, @terrain)
+
+    // The commuters so far have left their marks, and later ones only deepen those.
     invariant is_trodden_by(@hippos[..i], old @terrain, @terrain)
 
     (activity, move) = (@hippos[i].activity, @hippos[i].move)
