@@ -1,4 +1,5 @@
 import ./fixtures { at, lawn }
+import ./landscape
 
 fn walk_east(edit terrain: Terrain, times: Int) {
   for _ in 0..times {
@@ -67,4 +68,12 @@ test "a busy junction becomes a pool that covers a hippo, and its arms don't" {
 
   for _ in 0..2100 { terrain.heal() }
   expect terrain.junctions.is_empty() and terrain.bed == lawn().heights
+}
+
+test "a fork beside a lagoon makes no pool" {
+  var land = lawn()
+  land.lagoons = [landscape.Patch { center: landscape.center_of(at(40, 62)), radius: 7.5 }]
+  var terrain = Terrain(land)
+  walk_fork(edit terrain, 40)
+  expect terrain.junctions.is_empty() and terrain.depth(at(40, 50)) == 750
 }

@@ -106,6 +106,7 @@ spec fn keeps_time(earlier: [Hippo], later: [Hippo], night_left: Int) -> Bool {
   }
 }
 
+// Calves may have been born, but no hippo has moved or changed what it's doing.
 spec fn stay_put(earlier: [Hippo], later: [Hippo]) -> Bool {
   earlier.size <= later.size and every i, was in earlier {
     later[i].activity == was.activity and later[i].move == was.move and later[i].trail == was.trail
@@ -125,7 +126,6 @@ pub fn Wetland.empty(take land: Landscape, seed: u32) -> Wetland {
 // A new plain, with a pod of hippos in each lagoon.
 pub fn Wetland.new(seed: u32) -> Wetland {
   claim result.terrain.bed == result.terrain.land.heights
-
   claim never panics
   claim terminates
 
@@ -170,6 +170,7 @@ pub fn Wetland.tick(edit self) {
   claim @now.ticks_so_far() == old @now.ticks_so_far() + 1
   claim keeps_time(old @hippos, @hippos, @now.night_left())
   claim is_trodden_by(old @hippos, old @terrain, @terrain)
+  claim Wetland.scatter_dung.calls.size == 1
 
   // Nothing is dug by day, whatever counts as commuting.
   claim if not old @now.is_night() {
@@ -226,6 +227,11 @@ fn Wetland.tread(edit self, cell: Cell) {
 fn Wetland.pass_time(edit self) {
   claim keeps_time(old @hippos, @hippos, @now.night_left())
   claim every cell: Cell { @pasture.dung[cell] <= old @pasture.dung[cell] }
+  claim identical(@terrain.land, old @terrain.land)
+  claim every cell: Cell { @terrain.bed[cell] >= old @terrain.bed[cell] }
+  claim if old @now.is_night() {
+    @terrain.bed == old @terrain.bed and @terrain.junctions == old @terrain.junctions
+  }
 
   if not @now.is_night() and @now.tick % growing_period == 0 {
     @terrain.heal()

@@ -234,3 +234,25 @@ test "a hippo that's uncovered just as it would set out makes for water, and not
   while wetland.hippos[0].activity == :wading { wetland.tick() }
   expect wetland.now.day == 8 and wetland.now.tick < 1000
 }
+
+test "each day heals a path a little, and grass grows back by the season" {
+  var wetland = Wetland.empty(lawn_with_pools([]), 1)
+  (day, growth) = each((1, 70), (4, 60), (7, 30), (10, 10))
+  wetland.run_to(day)
+  wetland.tread(at(20, 20))
+  _ = wetland.pasture.bite(wetland.terrain, at(60, 60))
+  expect wetland.terrain.wear(at(20, 20)) == 90 and wetland.pasture.grass[at(60, 60)] == 80
+
+  wetland.run_to(day + 1)
+  expect wetland.terrain.wear(at(20, 20)) == 30
+  expect wetland.pasture.grass[at(60, 60)] == 80 + growth
+}
+
+test "a handful sows a round patch, which stops at the edge of the plain" {
+  var wetland = Wetland.empty(lawn_with_pools([]), 1)
+  center = each(at(80, 50), at(159, 50), at(0, 0))
+  wetland.sow(center)
+  for cell in grid.all_cells() {
+    expect wetland.pasture.smells_sweet(cell) == (grid.distance_squared(cell, center) <= 20)
+  }
+}
