@@ -305,16 +305,22 @@ fn Wetland.scatter_dung(edit self) {
   claim stay_put(old @hippos, @hippos)
   claim is_dunged_by(@hippos, old @pasture, @pasture)
 
-  // Every hippo that's up has the same chance, whatever it's doing, and a lucky roll is never
-  // wasted.
-  claim Dice.below.calls.size == old @hippos.count(hippo => hippo.activity != :resting)
-  claim before Dice.below(_, count) { count == dung_period }
-  claim after Dice.below returned 0 { Hippo.drop_dung called }
-  claim before Hippo.drop_dung { last Dice.below returned 0 }
+  // Every hippo that's up has one chance, whatever it's doing.
+  claim every number, hippo in old @hippos {
+    Wetland.roll_for_dung(i: number).calls.size == (if hippo.activity == :resting { 0 } else { 1 })
+  }
 
   for i in 0..@hippos.size {
-    if @hippos[i].activity != :resting and @dice.below(dung_period) == 0 { @drop_dung(i) }
+    if @hippos[i].activity != :resting { @roll_for_dung(i) }
   }
 }
 
-fn Wetland.drop_dung(edit self, i: Int) { @hippos[i].drop_dung(edit @pasture) }
+fn Wetland.roll_for_dung(edit self, i: Int) {
+  proved require 0 <= i < @hippos.size
+  claim before Dice.below(_, count) { count == dung_period }
+  claim Dice.below.calls.size == 1
+  claim (@hippos[i].belly < old @hippos[i].belly)
+    == (Dice.below returned 0 and old @hippos[i].belly > 0)
+
+  if @dice.below(dung_period) == 0 { @hippos[i].drop_dung(edit @pasture) }
+}
