@@ -13,3 +13,10 @@ test "a ring has no gaps" {
   expect cells.size == 16
   for i, cell in cells { expect are_neighbors(cell, cells[(i + 1) % cells.size]) }
 }
+
+expect distance_squared(323, 323 + 4 * columns - 3) == 25
+  and distance_squared(159, 160) == 159 * 159 + 1
+
+test "a cell's neighbors are the eight around it, and no others" (cell: Cell) {
+  expect all_cells().filter(other => are_neighbors(cell, other)) == neighbors_of(cell)
+}
