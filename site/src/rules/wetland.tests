@@ -256,3 +256,26 @@ test "a handful sows a round patch, which stops at the edge of the plain" {
     expect wetland.pasture.smells_sweet(cell) == (grid.distance_squared(cell, center) <= 20)
   }
 }
+
+test "a hippo that's uncovered in a crowded pool squeezes in, and doesn't cross the land by day" {
+  var land = lawn_with_pools([at(40, 50), at(100, 50)])
+  land.heights[at(44, 50)] = -800
+  var wetland = Wetland.empty(land, 1)
+  for offset in grid.disc(3).filter(offset => offset.x % 2 == 0 and offset.y % 2 == 0) {
+    wetland.add_hippo(at(40 + offset.x, 50 + offset.y))
+  }
+
+  wetland.add_hippo(at(44, 50))
+  wetland.run_to(0, 500)
+  expect wetland.hippos.all(hippo => hippo.activity == :resting)
+}
+
+test "a calf that's uncovered takes the water beside it, though its mother is in another pool" {
+  var land = lawn_with_pools([at(40, 50), at(100, 50)])
+  land.heights[at(44, 50)] = -800
+  var wetland = Wetland.empty(land, 1)
+  wetland.add_hippo(at(100, 50))
+  wetland.add_hippo(at(44, 50), mother: 0)
+  wetland.run_to(0, 500)
+  expect wetland.hippos[1].activity == :resting
+}
