@@ -279,3 +279,27 @@ test "a calf that's uncovered takes the water beside it, though its mother is in
   wetland.run_to(0, 500)
   expect wetland.hippos[1].activity == :resting
 }
+
+// Cells across and down from the middle of a pool: those that are in it, and those round about.
+type Across = Int where -2 <= it <= 2
+type Crowd = List<(Across, Across)> where it.size <= 12
+type Astray = Int where -8 <= it <= 8
+
+test "whoever else is there, a hippo that's uncovered is covered again as soon as it can be" (
+  crowd: Crowd,
+  x: Astray,
+  y: Astray,
+  is_calf: Bool,
+) {
+  var wetland = Wetland.empty(lawn_with_pools([at(40, 50), at(55, 50), at(100, 50)]), 1)
+  wetland.add_hippo(at(100, 50))
+  start = at(40 + x, 50 + y)
+  wetland.add_hippo(start, mother: if is_calf { 0 } else { none })
+  for (across, down) in crowd { wetland.add_hippo(at(40 + across, 50 + down)) }
+
+  survey = Survey(wetland.terrain, [start], 300)
+  pools = grid.all_cells().filter(cell => wetland.terrain.depth(cell) > 0)
+  soonest = pools.map(cell => survey.time_to(cell)).min() else panic("no water")
+  for _ in 0..=soonest { wetland.tick() }
+  expect wetland.hippos[1].activity == :resting
+}

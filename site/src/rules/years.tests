@@ -9,7 +9,8 @@ fn check_first_day(seed: u32) {
   expect wetland.hippos.size == 26
   expect wetland.hippos.all(hippo => wetland.terrain.depth(hippo.cell()) > 0)
 
-  while wetland.now.day == 0 { wetland.tick() }
+  var diaries = List.filled(26, Diary {})
+  pass_day(edit wetland, edit diaries)
   expect wetland.hippos.all(hippo => hippo.activity == :resting)
 }
 
@@ -18,11 +19,12 @@ test "every new plain has a full herd in its lagoons, and at rest by sunrise" (s
   check_first_day(seed)
 }
 
-// On the second of these plains, three find no room in their lagoon, and cross to another.
+// On the second of these plains, three begin at the edge of a lagoon that's full.
 test "hippos that begin in the shallows settle too" { check_first_day(each(11, 284_991)) }
 
-// What one hippo has been seen to do. `wading` is the ticks for which it has been doing that.
-data Diary { meals: Int = 0, nights: Int = 0, wading: Int = 0 }
+// What one hippo has been seen to do. `wading` is the ticks for which it has been doing that, and
+// `had_cover_near` is whether there was water to cover it in its own pool when it began.
+data Diary { meals: Int = 0, nights: Int = 0, wading: Int = 0, had_cover_near: Bool = false }
 
 fn pass_day(edit wetland: Wetland, edit diaries: [Diary]) {
   var fed = Set<Int>()
@@ -33,6 +35,15 @@ fn pass_day(edit wetland: Wetland, edit diaries: [Diary]) {
       if hippo.move.gait == :grazing { fed.add(i) }
       diaries[i].wading = if hippo.activity == :wading { diaries[i].wading + 1 } else { 0 }
       expect diaries[i].wading < ticks_per_day / 2
+
+      if diaries[i].wading == 1 {
+        diaries[i].had_cover_near =
+          grid.around(hippo.cell(), 6).any(cell => wetland.terrain.depth(cell) >= hippo.height + 50)
+      }
+
+      if hippo.activity == :wading and diaries[i].had_cover_near {
+        expect wetland.terrain.depth(hippo.cell()) > 0
+      }
     }
   }
 
