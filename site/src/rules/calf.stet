@@ -8,16 +8,18 @@ import ./terrain { Terrain }
 // The squared distance, in cells, that counts as being at her side.
 const close = 5
 
-pub fn wish(calf: Hippo, mother: Hippo, terrain: Terrain, pasture: Pasture) -> Wish {
+// This is none when it has to fend for itself, as a grown hippo would.
+pub fn wish(calf: Hippo, mother: Hippo, terrain: Terrain, pasture: Pasture) -> Wish? {
   is_close = distance_squared(calf.cell(), mother.cell()) <= close
   match calf.activity {
     :resting if mother.activity == :foraging => :set_out
     :resting if is_close => :wait
-    :resting | :wading => :move_in(step_toward(mother.trail.home(), calf.cell(), terrain))
+    :resting => :move_in(step_toward(mother.trail.home(), calf.cell(), terrain))
     :foraging if is_close and mother.move.gait == :grazing => graze_beside(calf, mother, pasture)
     :foraging if is_close and mother.move.gait == :standing => :wait
     :foraging => tag_along(calf, mother, terrain)
     :homeward => :wait
+    :wading => none
   }
 }
 

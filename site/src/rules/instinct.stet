@@ -2,6 +2,7 @@
 // word on every wish.
 import shading
 import ./calendar { NightLeft, night_ticks }
+import ./calf
 import ./dice { Dice }
 import ./grid { Cell, Offset }
 import ./hippo { Hippo, Wish }
@@ -25,11 +26,12 @@ const tasting: List<Offset> = [
   Offset { x: 1, y: -2 },
 ]
 
-// `others` has the home of every other grown hippo.
+// `others` has the home of every other grown hippo, and `mother` is none once a hippo is grown.
 pub data Surroundings {
   terrain: read Terrain,
   pasture: read Pasture,
   others: List<Cell>,
+  mother: read Hippo?,
   night_left: NightLeft,
 }
 
@@ -44,6 +46,10 @@ pub fn Instinct.wish(edit self, hippo: Hippo, around: Surroundings) -> Wish {
 
   if @route.last() == hippo.cell() { _ = @route.pop() }
   if hippo.activity is :resting | :homeward { @route.clear() }
+  if around.mother is some(mother)
+      and calf.wish(hippo, mother, around.terrain, around.pasture) is some(wish) {
+    return wish
+  }
 
   // One that the water has just uncovered is about to wade, and mustn't take a route to pasture.
   can_leave = around.night_left > night_ticks / 2 and hippo.fits(around.terrain, hippo.cell())
@@ -122,11 +128,11 @@ fn crowding(cell: Cell, around: Surroundings) -> Int {
   around.others.sum(home => max(elbow_room - grid.distance_squared(cell, home), 0))
 }
 
-// It makes for the nearest place that would cover it with some to spare.
+// It makes for the nearest place that would cover it, however crowded, and looks for room later.
 fn Instinct.seek_water(edit self, hippo: Hippo, around: Surroundings) -> Wish {
   if @route.is_empty() and not hippo.fits(around.terrain, hippo.cell()) {
     survey = Survey(around.terrain, [hippo.cell()], grid.columns * terrain.slowest_step)
-    refuge = survey.reached.first_where(cell => comfort(cell, hippo, around) > 0)
+    refuge = survey.reached.first_where(cell => hippo.fits(around.terrain, cell))
     @route = survey.route_to(refuge else hippo.cell())
   }
 

@@ -1,7 +1,6 @@
 // The whole simulation. Other modules can only change it through the methods here, so its claims
 // hold at every tick, whatever the viewer does.
 import ./calendar { Calendar, NightLeft }
-import ./calf
 import ./dice { Dice }
 import ./grid { Cell }
 import ./hippo { Hippo, Wish }
@@ -258,12 +257,15 @@ fn gather_wishes(
   var wishes = List.filled(hippos.size, Wish.wait)
   for i, hippo in hippos {
     if not hippo.is_ready() { continue }
-    wishes[i] = if instincts[i].mother is some(mother) and not hippo.is_grown() {
-      calf.wish(hippo, hippos[mother], terrain, pasture)
+    others = homes_of_others(hippos, i)
+    mother: read Hippo? = if instincts[i].mother is some(number) and not hippo.is_grown() {
+      hippos[number]
     } else {
-      others = homes_of_others(hippos, i)
-      instincts[i].wish(hippo, Surroundings { terrain, pasture, others, night_left })
+      none
     }
+
+    wishes[i] =
+      instincts[i].wish(hippo, Surroundings { terrain, pasture, others, mother, night_left })
   }
 
   wishes
