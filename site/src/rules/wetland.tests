@@ -303,3 +303,24 @@ test "whoever else is there, a hippo that's uncovered is covered again as soon a
   for _ in 0..=soonest { wetland.tick() }
   expect wetland.hippos[1].activity == :resting
 }
+
+// The first hippo is the mother of the second, and they begin in different pools.
+fn parted_pair(calf_pool: Cell, mother_pool: Cell, seed: u32 = 1) -> Wetland {
+  var wetland = Wetland.empty(lawn_with_pools([calf_pool, mother_pool]), seed)
+  wetland.add_hippo(mother_pool)
+  wetland.add_hippo(calf_pool, mother: 0)
+  wetland
+}
+
+test "a calf that's been left a night's walk from its mother joins her in her pool" {
+  var wetland = parted_pair(at(40, 50), at(80, 50))
+  wetland.sow(at(70, 25))
+  wetland.run_to(1, 700)
+  expect grid.distance_squared(wetland.hippos[1].cell(), wetland.hippos[0].cell()) <= 25
+}
+
+test "a calf that can't reach its mother tonight still eats" {
+  var wetland = parted_pair(at(20, 50), at(140, 50))
+  wetland.run_to(1)
+  expect wetland.hippos[1].belly > 0
+}
