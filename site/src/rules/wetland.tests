@@ -324,3 +324,22 @@ test "a calf that can't reach its mother tonight still eats" {
   wetland.run_to(1)
   expect wetland.hippos[1].belly > 0
 }
+
+test "wherever its mother is, a calf eats while it looks for her, and finds her if it can" (
+  mother_pool: Cell,
+  seed: u32,
+) {
+  set_time_limit(5m)
+  var wetland = parted_pair(at(60, 40), mother_pool, seed), last_meal = -1, is_found = false
+  while wetland.now.day < 12 and not is_found {
+    belly = wetland.hippos[1].belly
+    wetland.tick()
+    (mother, calf) = (wetland.hippos[0], wetland.hippos[1])
+    if calf.belly > belly { last_meal = wetland.now.day }
+    expect wetland.now.day - last_meal <= 3
+    is_found = wetland.now.tick == 700 and grid.distance_squared(calf.cell(), mother.cell()) <= 25
+  }
+
+  // On a bare path, a hippo can go about 80 m and return in a night.
+  expect is_found or grid.distance_squared(at(60, 40), mother_pool) > 80 * 80
+}
