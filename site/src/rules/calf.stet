@@ -1,5 +1,6 @@
 // A calf has just one wish, which is to be with its mother. It still keeps its own trail, and turns
 // for home by its own reckoning.
+import ./calendar { NightLeft }
 import ./grid { Cell, are_neighbors, distance_squared }
 import ./hippo { Hippo, Wish }
 import ./pasture { Pasture }
@@ -8,18 +9,47 @@ import ./terrain { Terrain }
 // The squared distance, in cells, that counts as being at her side.
 const close = 5
 
+// Two homes are in different pools if the squared distance between them is more than this.
+const same_pool = 100
+
+// A calf that can't get to its mother's pool tonight keeps this many ticks for eating.
+const supper_ticks = 200
+
 // This is none when it has to fend for itself, as a grown hippo would.
-pub fn wish(calf: Hippo, mother: Hippo, terrain: Terrain, pasture: Pasture) -> Wish? {
+pub fn wish(
+  calf: Hippo,
+  mother: Hippo,
+  night_left: NightLeft,
+  terrain: Terrain,
+  pasture: Pasture,
+) -> Wish? {
   is_close = distance_squared(calf.cell(), mother.cell()) <= close
+  is_parted = distance_squared(calf.trail.home(), mother.trail.home()) > same_pool
   match calf.activity {
     :resting if mother.activity == :foraging => :set_out
     :resting if is_close => :wait
     :resting => :move_in(step_toward(mother.trail.home(), calf.cell(), terrain))
+    :foraging if is_parted => rejoin(calf, mother, night_left, terrain)
     :foraging if is_close and mother.move.gait == :grazing => graze_beside(calf, mother, pasture)
     :foraging if is_close and mother.move.gait == :standing => :wait
     :foraging => tag_along(calf, mother, terrain)
     :homeward => :wait
     :wading => none
+  }
+}
+
+// It makes for her pool, and moves into any on the way. If it has to stop short, it has still worn
+// a path, which takes it farther the next night.
+fn rejoin(calf: Hippo, mother: Hippo, night_left: NightLeft, terrain: Terrain) -> Wish? {
+  next = step_toward(mother.trail.home(), calf.cell(), terrain)
+  steps = F32(distance_squared(next, mother.trail.home())).sqrt()
+
+  // Until it's there, each step costs its time twice.
+  needed = 2 * steps * F32(terrain.step_time(calf.cell(), next))
+  if F32(calf.time_to_spare(night_left)) > min(needed, supper_ticks) {
+    :move_in(next)
+  } else {
+    none
   }
 }
 

@@ -171,7 +171,8 @@ fn Hippo.can_set_out(self, night_left: NightLeft, terrain: Terrain) -> Bool {
   @time_to_spare(night_left) > 0 and @fits(terrain, @trail.home())
 }
 
-fn Hippo.time_to_spare(self, night_left: NightLeft) -> Int {
+// The ticks until it would have to turn back from where it is.
+pub fn Hippo.time_to_spare(self, night_left: NightLeft) -> Int {
   night_left - @trail.return_time() - @caution
 }
 

@@ -47,7 +47,8 @@ pub fn Instinct.wish(edit self, hippo: Hippo, around: Surroundings) -> Wish {
   if @route.last() == hippo.cell() { _ = @route.pop() }
   if hippo.activity is :resting | :homeward { @route.clear() }
   if around.mother is some(mother)
-      and calf.wish(hippo, mother, around.terrain, around.pasture) is some(wish) {
+      and calf.wish(hippo, mother, around.night_left, around.terrain, around.pasture)
+        is some(wish) {
     return wish
   }
 
