@@ -24,15 +24,23 @@ test "hippos that begin in the shallows settle too" { check_first_day(each(11, 2
 
 // What one hippo has been seen to do. `wading` is the ticks for which it has been doing that, and
 // `had_cover_near` is whether there was water to cover it in its own pool when it began.
-data Diary { meals: Int = 0, nights: Int = 0, wading: Int = 0, had_cover_near: Bool = false }
+data Diary {
+  outings: Int = 0,
+  meals: Int = 0,
+  nights: Int = 0,
+  wading: Int = 0,
+  had_cover_near: Bool = false,
+}
 
 fn pass_day(edit wetland: Wetland, edit diaries: [Diary]) {
-  var fed = Set<Int>()
+  var grazed = Set<Int>(), fed = Set<Int>()
   today = wetland.now.day
   while wetland.now.day == today {
+    bellies = wetland.hippos.map(hippo => hippo.belly)
     wetland.tick()
     for i, hippo in wetland.hippos {
-      if hippo.move.gait == :grazing { fed.add(i) }
+      if hippo.move.gait == :grazing { grazed.add(i) }
+      if hippo.belly > (bellies.get(i) else 0) { fed.add(i) }
       diaries[i].wading = if hippo.activity == :wading { diaries[i].wading + 1 } else { 0 }
       expect diaries[i].wading < ticks_per_day / 2
 
@@ -47,6 +55,7 @@ fn pass_day(edit wetland: Wetland, edit diaries: [Diary]) {
     }
   }
 
+  for i in grazed { diaries[i].outings += 1 }
   for i in fed { diaries[i].meals += 1 }
   for i in 0..wetland.hippos.size { diaries[i].nights += 1 }
 }
@@ -59,8 +68,9 @@ fn after_ten_years(seed: u32, patches_a_day: Int) -> Wetland {
     pass_day(edit wetland, edit diaries)
   }
 
-  // One that's lured too far may go without for a night.
-  expect diaries.all(diary => diary.meals >= diary.nights * 3 / 4)
+  // One that's lured too far may not get to graze, and one that does may find only stubble.
+  expect diaries.all(diary => diary.outings >= diary.nights * 3 / 4)
+  expect diaries.all(diary => diary.meals >= diary.nights * 2 / 3)
 
   // The channels have spread, but the plain is far from being one lake.
   terrain = wetland.terrain
