@@ -206,15 +206,20 @@ test "two fingers zoom, and sow nothing" {
   expect is_water(color_at(tab, water)) and count_flowers(tab, vec2(112, 25)) == 0
 }
 
-test "the + key doubles the picture about its middle, and 0 shows the whole plain again" {
-  set_time_limit(12m)
-  (tab, middle) = (open_plain(), vec2(80, 50))
+// This is grass while the whole plain shows, and water once that's doubled about its middle.
+fn beside_lagoon() -> Vec2 {
   terrain = Wetland(1).terrain
-  beside_lagoon = grid.all_cells().map(middle_of).first_where(at => {
-    terrain.depth(cell_at(at)) < -350 and 700 < terrain.depth(cell_at(at.mix(middle, 0.5))) < 900
+  found = grid.all_cells().map(middle_of).first_where(at => {
+    terrain.depth(cell_at(at)) < -350
+      and 700 < terrain.depth(cell_at(at.mix(vec2(80, 50), 0.5))) < 900
   })
 
-  at = beside_lagoon else panic("no lagoon")
+  found else panic("no lagoon")
+}
+
+test "the + key doubles the picture about its middle, and 0 shows the whole plain again" {
+  set_time_limit(12m)
+  (tab, at) = (open_plain(), beside_lagoon())
   tab.press("+")
   wait(200ms)
   expect is_water(color_at(tab, at))
@@ -222,6 +227,15 @@ test "the + key doubles the picture about its middle, and 0 shows the whole plai
   tab.press("0")
   wait(200ms)
   expect is_grass(color_at(tab, at))
+}
+
+test "the + key still zooms after a button has been pressed" {
+  set_time_limit(12m)
+  tab = open_plain()
+  tab.click("Pause")
+  tab.press("+")
+  wait(200ms)
+  expect is_water(color_at(tab, beside_lagoon()))
 }
 
 test "the almanac gives the date, the tallies, and nutrients that add up" {
