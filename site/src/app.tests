@@ -238,6 +238,31 @@ test "the + key still zooms after a button has been pressed" {
   expect is_water(color_at(tab, beside_lagoon()))
 }
 
+test "the zoom keys work from every control, and the slider keeps its arrows" {
+  set_time_limit(12m)
+  (tab, at) = (open_plain(), beside_lagoon())
+  tab.press("m")
+  tab.press("3")
+  pass(tab, 3s)
+  tab.press("p")
+  for k in 0..tab.count(css("button, input")) {
+    tab.press("tab")
+    tab.press(if k % 2 == 0 { "+" } else { "0" })
+    wait(200ms)
+    expect is_water(color_at(tab, at)) == (k % 2 == 0)
+  }
+
+  tab.press("0")
+  tab.press("+")
+  tab.press_in("Look back", "left")
+  wait(200ms)
+  expect tab.texts(css(".timeline span")) == ["Day 1"] and is_water(color_at(tab, at))
+
+  tab.press_in("Field guide", "left")
+  wait(200ms)
+  expect not is_water(color_at(tab, at))
+}
+
 test "the almanac gives the date, the tallies, and nutrients that add up" {
   set_time_limit(12m)
   tab = open_plain()
