@@ -254,11 +254,11 @@ test "the zoom keys work from every control, and the slider keeps its arrows" {
 
   tab.press("0")
   tab.press("+")
-  tab.press_in("Look back", "left")
+  for _ in 0..3 { tab.press_in("Look back", "left") }
   wait(200ms)
   expect tab.texts(css(".timeline span")) == ["Day 1"] and is_water(color_at(tab, at))
 
-  tab.press_in("Field guide", "left")
+  for _ in 0..3 { tab.press_in("Field guide", "left") }
   wait(200ms)
   expect not is_water(color_at(tab, at))
 }

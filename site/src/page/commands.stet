@@ -37,7 +37,10 @@ pub fn run(chosen: Action) {
 
 pub fn press(event: KeyEvent) {
   if @listener.press(event, @all) is some(chosen) { return run(chosen) }
-  motion = gestures.key(event, F64(session.window.x), F64(session.window.y)) else return
+
+  // The picture is the whole page, so these keys are meant for it even if a button has the focus.
+  on_picture = KeyEvent { ..event, target_is_self: true }
+  motion = gestures.key(on_picture, F64(session.window.x), F64(session.window.y)) else return
   session.order(:look(motion))
 }
 

@@ -18,6 +18,7 @@ pub view Timeline(today: Size) {
       max={today}
       value="{session.past_day else today}"
       on.input={slide_to(value)}
+      on.keydown={if event.key.starts_with("Arrow") { event.stop_propagation() }}
     />
   </div>
 }
