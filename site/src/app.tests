@@ -174,6 +174,18 @@ test "a tap sows a patch of sweet grass, and a drag sows a strip" {
   expect count_flowers(tab, vec2(60, 59)) == 0 and tab.count(css(".hint")) == 0
 }
 
+test "the keys can sow at the edge of the plain, as a tap can" {
+  set_time_limit(12m)
+  tab = open_plain()
+  tab.set_gpu_drawing(false)
+  for _ in 0..3 { tab.press("+") }
+  for _ in 0..40 { tab.press("right") }
+  tab.press("s")
+  tab.press("0")
+  pass(tab, 300ms)
+  expect count_flowers(tab, vec2(157, 50)) >= 7
+}
+
 test "a tap sends out a ring, even on water, where nothing can be sown" {
   set_time_limit(12m)
   (tab, water) = (open_plain(), open_water())
