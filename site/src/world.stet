@@ -31,8 +31,15 @@ pub table Speed | times: u8 {
   galloping     | 16
 }
 
-// What the viewer can do. Points are in the window's pixels.
-pub type Order = look(Motion) | sow(from: Vec2, to: Vec2) | tap(Vec2) | follow_next | stop_following
+// What the viewer can do. Points are in the window's pixels. The keys `steer` and `sow_at_aim`.
+pub type Order =
+  | look(Motion)
+  | sow(from: Vec2, to: Vec2)
+  | tap(Vec2)
+  | steer(Motion)
+  | sow_at_aim
+  | follow_next
+  | stop_following
 
 // `unspent` is the part of a tick that's left over from the last frame. `time_lapse` goes from 0 to
 // 1 as the light is held at noon, since day and night would flicker at the highest speed.
@@ -67,6 +74,8 @@ pub fn World.obey(edit self, order: Order) {
     :look(motion) => @camera.follow(motion)
     :sow(from, to) => @sow(@camera.point_under(from), @camera.point_under(to))
     :tap(pointer) => @tap(@camera.point_under(pointer))
+    :steer(motion) => @camera.follow(motion)
+    :sow_at_aim => @sow(@camera.center, @camera.center)
     :follow_next => @follow_next()
     :stop_following => if @followed.take() is not none { @camera.back_off() }
   }

@@ -1,4 +1,5 @@
 import shading { vec2 }
+import ./rules/grid { Cell }
 
 // A pointer can be dragged far outside the window, and a window can have no size.
 data Point { x: i16, y: i16 }
@@ -61,4 +62,42 @@ test "following goes round the whole herd, once there's been a frame to show it"
   }
 
   expect Set.of(names).size == 26 and names[0] == "Huberta" and names[26] == "Huberta"
+}
+
+type Pixels = Int where 300 <= it <= 4000
+
+test "in any window, the keys can sow any cell that a tap can" (
+  cell: Cell,
+  width: Pixels,
+  height: Pixels,
+) {
+  set_time_limit(5m)
+  var tapped = World(1)
+  tapped.resize(vec2(F32(width), F32(height)))
+  var keyed = copy tapped
+  at = bends.middle_of(cell).max(Vec2.zero()).min(layers.plain_size)
+  tapped.sow(at, at)
+
+  // Zoom right in, and go to the top left corner. Each arrow is a tenth of the window.
+  keyed.obey(:steer(Motion { x: F64(width) / 2, y: F64(height) / 2, scale: 8.0 }))
+  (left, up) = (
+    Motion { x: 0.0, y: 0.0, dx: F64(width) / 10 },
+    Motion { x: 0.0, y: 0.0, dy: F64(height) / 10 },
+  )
+  for _ in 0..1000 {
+    keyed.obey(:steer(left))
+    keyed.obey(:steer(up))
+  }
+
+  presses = at / (keyed.camera.rectangle().size / 10)
+  for _ in 0..presses.x.round().to_int_clamped(0, 1000) {
+    keyed.obey(:steer(Motion { ..left, dx: -left.dx }))
+  }
+
+  for _ in 0..presses.y.round().to_int_clamped(0, 1000) {
+    keyed.obey(:steer(Motion { ..up, dy: -up.dy }))
+  }
+
+  keyed.obey(:sow_at_aim)
+  expect keyed.wetland.pasture.sweetness[cell] == tapped.wetland.pasture.sweetness[cell]
 }

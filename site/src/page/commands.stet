@@ -26,7 +26,7 @@ pub fn run(chosen: Action) {
   match chosen {
     :pause => session.toggle_pause()
     :run(speed) => session.run_at(speed)
-    :sow => session.order(:sow(session.window / 2, session.window / 2))
+    :sow => session.order(:sow_at_aim)
     :follow => session.order(:follow_next)
     :stop_following => session.order(:stop_following)
     :map => session.toggle_map()
@@ -41,7 +41,7 @@ pub fn press(event: KeyEvent) {
   // The picture is the whole page, so these keys are meant for it even if a button has the focus.
   on_picture = KeyEvent { ..event, target_is_self: true }
   motion = gestures.key(on_picture, F64(session.window.x), F64(session.window.y)) else return
-  session.order(:look(motion))
+  session.order(:steer(motion))
 }
 
 action start_over() {
