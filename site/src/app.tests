@@ -180,10 +180,20 @@ test "the keys can sow at the edge of the plain, as a tap can" {
   tab.set_gpu_drawing(false)
   for _ in 0..3 { tab.press("+") }
   for _ in 0..40 { tab.press("right") }
+  for _ in 0..9 { tab.press("up") }
   tab.press("s")
   tab.press("0")
   pass(tab, 300ms)
-  expect count_flowers(tab, vec2(157, 50)) >= 7
+  expect count_flowers(tab, vec2(157, 35)) >= 7
+
+  // The ring moves a tenth of the picture, and Escape puts it away.
+  tab.press("left")
+  wait(200ms)
+  expect brightness(color_at(tab, vec2(140, 35))) > 500
+
+  tab.press("escape")
+  wait(200ms)
+  expect is_grass(color_at(tab, vec2(140, 35)))
 }
 
 test "a tap sends out a ring, even on water, where nothing can be sown" {

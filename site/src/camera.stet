@@ -7,10 +7,12 @@ const closest_zoom = 6
 const following_zoom = 2.4
 
 // `center` is in cells, and `window` is in the page's pixels. The camera glides to `wanted_zoom`,
-// and after its subject while it `is_tracking`, until a gesture takes over.
+// and after its subject while it `is_tracking`, until a gesture takes over. `aim` is where the
+// arrow keys have got to, which can be nearer an edge than the middle of the picture can.
 pub type Camera {
   pub readonly center: Vec2 = plain_size / 2,
   pub readonly zoom: F32 = 1,
+  pub readonly aim: Vec2? = none,
   window: Vec2 = plain_size,
   wanted_zoom: F32 = 1,
   is_tracking: Bool = false,
@@ -35,19 +37,33 @@ pub fn Camera.follow(edit self, motion: Motion) {
   held = @point_under(pointer - vec2(F32(motion.dx), F32(motion.dy)))
   @look_at(@center, @zoom * F32(motion.scale))
   @look_at(@center + held - @point_under(pointer), @zoom)
-  @wanted_zoom = @zoom
+  (@wanted_zoom, @aim) = (@zoom, none)
   if motion.dx != 0.0 or motion.dy != 0.0 { @is_tracking = false }
 }
 
+// An arrow key moves the aim, and the picture keeps as near to that as it can.
+pub fn Camera.steer(edit self, motion: Motion) {
+  step = vec2(F32(motion.dx), F32(motion.dy)) * @cells_per_pixel()
+  aim = if step == Vec2.zero() { @aim } else { (@target() - step).max(Vec2.zero()).min(plain_size) }
+  @follow(motion)
+  @aim = aim
+  @look_at(@target(), @zoom)
+}
+
+// Where the keys would sow.
+pub fn Camera.target(self) -> Vec2 { @aim else @center }
+
+pub fn Camera.drop_aim(edit self) { @aim = none }
+
 pub fn Camera.close_in(edit self) {
-  (@wanted_zoom, @is_tracking) = (max(@zoom, following_zoom), true)
+  (@wanted_zoom, @is_tracking, @aim) = (max(@zoom, following_zoom), true, none)
 }
 
 pub fn Camera.back_off(edit self) { @wanted_zoom = 1 }
 
 pub fn Camera.glide(edit self, subject: Vec2?, seconds: F32) {
   ease = 1 - exp(seconds * -2.5)
-  goal = if @is_tracking { subject else @center } else { @center }
+  goal = if @is_tracking { subject else @center } else { @target() }
   @look_at(@center.mix(goal, ease), mix(@zoom, @wanted_zoom, ease))
 }
 

@@ -1,7 +1,7 @@
 // The wetland as the viewer meets it: moving in real time, and drawn on a canvas.
 import browser
 import graphics { Frame }
-import shading { Vec2, black, saturate }
+import shading { Vec2, black, saturate, white }
 import extra/gestures { Motion }
 import ./album { Album }
 import ./camera { Camera }
@@ -18,7 +18,7 @@ import ./scene/hippos
 import ./scene/layers { Layers }
 import ./scene/plants { Plants }
 import ./scene/rain
-import ./scene/rings
+import ./scene/rings { Ring }
 import ./scene/ripples { Ripples }
 import ./scene/sky { Sky }
 import ./scene/trees { Tree }
@@ -74,10 +74,13 @@ pub fn World.obey(edit self, order: Order) {
     :look(motion) => @camera.follow(motion)
     :sow(from, to) => @sow(@camera.point_under(from), @camera.point_under(to))
     :tap(pointer) => @tap(@camera.point_under(pointer))
-    :steer(motion) => @camera.follow(motion)
-    :sow_at_aim => @sow(@camera.center, @camera.center)
+    :steer(motion) => @camera.steer(motion)
+    :sow_at_aim => @sow(@camera.target(), @camera.target())
     :follow_next => @follow_next()
-    :stop_following => if @followed.take() is not none { @camera.back_off() }
+    :stop_following => {
+      @camera.drop_aim()
+      if @followed.take() is not none { @camera.back_off() }
+    }
   }
 }
 
@@ -150,6 +153,7 @@ pub fn World.draw(self, canvas: HTMLCanvasElement) {
     rings.draw(edit pass, fireflies.lights(@wetland.terrain, sky), sky)
     egrets.draw(edit pass, sky)
     rain.draw(edit pass, sky)
+    rings.draw(edit pass, @aim_marker(), sky)
   })
 }
 
@@ -168,7 +172,14 @@ pub fn World.draw_map(self, canvas: HTMLCanvasElement, past_day: Size?) {
     }
   }
 
-  chart.draw(frame, sheet, @camera.rectangle(), sky)
+  chart.draw(frame, sheet, @aim_marker(), @camera.rectangle(), sky)
+}
+
+// A ring round the patch that the keys would sow. Its dark edge shows on the map's paper.
+fn World.aim_marker(self) -> List<Ring> {
+  at = @camera.aim else return []
+  rim = Ring { at, color: white.opaque(), radius: wetland.sowing_radius, width: 0.15 }
+  [Ring { ..rim, color: black.with_alpha(0.5), width: 0.35 }, rim]
 }
 
 fn World.sky(self, frame: Frame) -> Sky {

@@ -8,6 +8,8 @@ type Step =
   | tap(Point)
   | drag(Point, Point)
   | pinch(Point, scale: u8)
+  | key(Point, scale: u8)
+  | sow_at_aim
   | follow_next
   | stop_following
   | resize(width: u16, height: u16)
@@ -23,6 +25,14 @@ fn World.act(edit self, step: Step) {
     :drag(from, to) => @obey(:sow(from.at(), to.at()))
     :pinch(point, scale) =>
       @obey(:look(Motion { x: F64(point.x), y: F64(point.y), scale: F64(scale) / 50.0 }))
+    :key(step_by, scale) => @obey(:steer(Motion {
+      x: 0.0,
+      y: 0.0,
+      dx: F64(step_by.x),
+      dy: F64(step_by.y),
+      scale: F64(scale) / 50.0,
+    }))
+    :sow_at_aim => @obey(:sow_at_aim)
     :follow_next => @obey(:follow_next)
     :stop_following => @obey(:stop_following)
     :resize(width, height) => @resize(vec2(F32(width), F32(height)))
@@ -84,17 +94,17 @@ test "in any window, the keys can sow any cell that a tap can" (
     Motion { x: 0.0, y: 0.0, dx: F64(width) / 10 },
     Motion { x: 0.0, y: 0.0, dy: F64(height) / 10 },
   )
-  for _ in 0..1000 {
+  for _ in 0..2000 {
     keyed.obey(:steer(left))
     keyed.obey(:steer(up))
   }
 
   presses = at / (keyed.camera.rectangle().size / 10)
-  for _ in 0..presses.x.round().to_int_clamped(0, 1000) {
+  for _ in 0..presses.x.round().to_int_clamped(0, 2000) {
     keyed.obey(:steer(Motion { ..left, dx: -left.dx }))
   }
 
-  for _ in 0..presses.y.round().to_int_clamped(0, 1000) {
+  for _ in 0..presses.y.round().to_int_clamped(0, 2000) {
     keyed.obey(:steer(Motion { ..up, dy: -up.dy }))
   }
 

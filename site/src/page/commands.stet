@@ -12,9 +12,9 @@ pub live all: List<Command<Action>> = [
   Command { id: :run(:ambling), label: "Watch a night", keys: "1" },
   Command { id: :run(:trotting), label: "Watch a season", keys: "2" },
   Command { id: :run(:galloping), label: "Watch the years", keys: "3" },
-  Command { id: :sow, label: "Sow in the middle of the picture", keys: "s" },
+  Command { id: :sow, label: "Sow at the ring, or in the middle", keys: "s" },
   Command { id: :follow, label: "Follow the next hippo", keys: "f" },
-  Command { id: :stop_following, label: "Stop following", keys: "escape" },
+  Command { id: :stop_following, label: "Stop following or aiming", keys: "escape" },
   Command { id: :map, label: "Show or hide the map", keys: "m" },
   Command { id: :help, label: "Show this guide", keys: "?" },
 ]

@@ -17,7 +17,11 @@ pub view Guide(on.close) {
     <p>
       <b>"Tap or drag to sow sweet grass. "</b>
       "Try some that's too far away, and watch them get nearer each night. Scroll or pinch to zoom. "
-      "To move about, drag with Shift or two fingers, or use the arrow keys."
+      "To move about, drag with Shift or two fingers."
+    </p>
+    <p>
+      "The arrow keys move about too, with a ring that shows where S will sow. Press + or - to zoom, "
+      "and 0 to zoom right out."
     </p>
     <shortcuts.Sheet commands={commands.all}/>
     <footer><button class="primary" on.click={on.close()}>"Back to the hippos"</button></footer>

@@ -27,7 +27,7 @@ const gold_ink = srgb(0xf2c230)
 pub data Sheet { land: read Landscape, bed: [Height], sweetness: [u8] = [], hippos: [Figure] = [] }
   where bed.size == cell_count
 
-pub fn draw(take frame: Frame, sheet: Sheet, camera: Camera2d, sky: Sky) {
+pub fn draw(take frame: Frame, sheet: Sheet, markers: [Ring], camera: Camera2d, sky: Sky) {
   cells = paint_cells(
     edit frame,
     cell => rgba(
@@ -53,7 +53,7 @@ pub fn draw(take frame: Frame, sheet: Sheet, camera: Camera2d, sky: Sky) {
       color(at, cell, sky).mix(blue_ink, smoothstep(1.2, 0.4, pixels_from_shore))
     })
 
-    rings.draw(edit pass, dots, sky)
+    rings.draw(edit pass, dots + markers, sky)
   })
 }
 
