@@ -426,6 +426,27 @@ test "the picture comes back after the GPU is lost" {
   expect is_water(color_at(tab, open_water()))
 }
 
+test "the browser asks before a reload, once there's something to lose" {
+  set_time_limit(12m)
+  tab = open_plain()
+  tab.set_gpu_drawing(false)
+  tab.press("p")
+  tab.reload()
+  wait(200ms)
+  expect tab.browser_messages().is_empty()
+
+  if each(true, false) {
+    tap(tab, vec2(110, 25))
+  } else {
+    tab.press("3")
+    wait(3s)
+  }
+
+  wait(200ms)
+  tab.reload()
+  expect tab.browser_messages() == ["Leave site?"]
+}
+
 test "a browser with no GPU is told so" {
   tab = open_tab("/")
   wait(100ms)
