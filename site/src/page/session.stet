@@ -2,6 +2,7 @@
 import browser
 import gpu
 import graphics
+import router
 import shading { vec2 }
 import widgets/toasts
 import ../companion { Portrait }
@@ -46,6 +47,13 @@ pub fn look_back(day: Size?) { @past_day = day }
 
 pub fn start_over() {
   (@seed, @past_day) = (@seed +% u32(1 + Random.below(1_000_000)), none)
+}
+
+// Nothing is saved, so leaving the page loses the plain.
+task guard_plain {
+  run while @has_sown or (@latest_census?.channel_area else 0) > 0
+
+  await router.ask_before_leaving("Leave this floodplain? Its channels will be lost.")
 }
 
 // A browser may take its GPU away, as after a long sleep, and then have none for a while.
