@@ -426,6 +426,15 @@ test "the picture comes back after the GPU is lost" {
   expect is_water(color_at(tab, open_water()))
 }
 
+test "a browser that has lost its GPU for a while isn't told that it's the wrong browser" {
+  set_time_limit(12m)
+  tab = open_plain()
+  tab.set_gpu_drawing(false)
+  tab.lose_gpu(missing_for: 6s)
+  wait(3s)
+  expect not tab.is_visible("This page needs a browser with WebGPU.")
+}
+
 test "the browser asks before a reload, once there's something to lose" {
   set_time_limit(12m)
   tab = open_plain()
