@@ -435,6 +435,28 @@ test "a browser that has lost its GPU for a while isn't told that it's the wrong
   expect not tab.is_visible("This page needs a browser with WebGPU.")
 }
 
+test "however often and however long the GPU is away, the page says to wait, and keeps the plain" {
+  set_time_limit(12m)
+  tab = open_plain()
+  tab.set_gpu_drawing(false)
+  tab.press("3")
+  wait(3s)
+  tab.press("p")
+  wait(200ms)
+  almanac = tab.texts(css(".almanac"))
+  for seconds in [0, 1, 3, 7] {
+    tab.lose_gpu(missing_for: 1s * seconds)
+    for _ in 0..seconds {
+      wait(900ms)
+      expect tab.texts(css("[role=alert]"))
+        == ["Waiting for the GPU. Your floodplain is still here."]
+    }
+
+    wait(3s)
+    expect tab.count(css("[role=alert]")) == 0 and tab.texts(css(".almanac")) == almanac
+  }
+}
+
 test "the browser asks before a reload, once there's something to lose" {
   set_time_limit(12m)
   tab = open_plain()
