@@ -29,8 +29,10 @@ view Page() {
         <p class="panel hint">"Tap or drag to sow sweet grass. The hippos come for it at dusk."</p>
       }
     }
-    if session.has_gpu == false {
+    if session.gpu_state == :missing {
       <p class="panel" role="alert">"This page needs a browser with WebGPU."</p>
+    } else if session.gpu_state == :away {
+      <p class="panel" role="alert">"Waiting for the GPU. Your floodplain is still here."</p>
     }
     if commands.shows_guide { <Guide on.close={commands.run(:help)}/> }
     <ConfirmDialog/>

@@ -13,7 +13,10 @@ import ../world { Order, Speed, World }
 // A hidden tab gets no frames, so the time between two is limited to this many seconds.
 const longest_frame = 0.1
 
-pub var has_gpu: Bool? = none
+// A GPU that's `away` has been here before, and one that's `missing` never has.
+pub type GpuState = sought | ready | away | missing
+
+pub var gpu_state = GpuState.sought
 pub var latest_census: Census? = none
 pub var portrait: Portrait? = none
 pub var speed = Speed.ambling
@@ -34,7 +37,7 @@ pub fn draw_on(canvas: HTMLCanvasElement) { @screen = canvas }
 
 // The world obeys before its next frame.
 pub fn order(next: Order) {
-  if @has_gpu == true { @orders.push(next) }
+  if @gpu_state == :ready { @orders.push(next) }
 }
 
 pub fn toggle_pause() { @is_paused = not @is_paused }
@@ -59,10 +62,12 @@ task guard_plain {
 // A browser may take its GPU away, as after a long sleep, and then have none for a while.
 task find_gpu {
   loop {
-    @has_gpu = await gpu.start()
-    if @has_gpu == true {
+    if await gpu.start() {
+      @gpu_state = :ready
       await gpu.lost()
-      @has_gpu = none
+      @gpu_state = :away
+    } else if @gpu_state == :sought {
+      @gpu_state = :missing
     }
 
     await sleep(2s)
@@ -80,7 +85,7 @@ task play {
     now = await Window.next_frame()
     seconds = F32(min((now - last_frame) / 1000.0, longest_frame))
     last_frame = now
-    if @has_gpu == true and @screen is some(canvas) { play_frame(edit world, canvas, seconds) }
+    if @gpu_state == :ready and @screen is some(canvas) { play_frame(edit world, canvas, seconds) }
     for line in news.latest(world.wetland) {
       toasts.show(line, duration: if @speed == :galloping { 2s } else { 5s })
     }
