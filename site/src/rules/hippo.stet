@@ -77,6 +77,19 @@ pub spec fn Hippo.can_get_home(self, terrain: Terrain, night_left: Int) -> Bool 
   }
 }
 
+// The grass has only changed on dry land, in this cell and the eight beside it.
+spec fn is_cropped_around(
+  center: Cell,
+  terrain: Terrain,
+  earlier: Pasture,
+  later: Pasture,
+) -> Bool {
+  every cell: Cell {
+    later.grass[cell] == earlier.grass[cell]
+      or (terrain.depth(cell) <= 0 and grid.distance_squared(cell, center) <= 2)
+  }
+}
+
 pub fn Hippo.tick(
   edit self,
   wish: Wish,
@@ -143,6 +156,7 @@ pub fn Hippo.tick(
   claim pasture.eaten - old pasture.eaten == old pasture.grass.sum() - pasture.grass.sum()
   claim @belly - old @belly == pasture.eaten - old pasture.eaten
   claim pasture.dropped == old pasture.dropped and pasture.dung == old pasture.dung
+  claim is_cropped_around(@cell(), terrain, old pasture, pasture)
 
   if @is_ready() {
     @activity = @next_activity(wish, night_left, terrain)
@@ -237,6 +251,7 @@ fn crop_around(center: Cell, terrain: Terrain, edit pasture: Pasture) -> Size {
   claim pasture.eaten == old pasture.eaten + result and pasture.dropped == old pasture.dropped
   claim result == old pasture.grass.sum() - pasture.grass.sum()
   claim pasture.dung == old pasture.dung
+  claim is_cropped_around(center, terrain, old pasture, pasture)
 
   var meal: Size = 0
   for offset in within_reach {

@@ -48,7 +48,10 @@ pub fn Pasture.new(terrain: Terrain) -> Pasture {
 pub fn Pasture.bite(edit self, terrain: Terrain, cell: Cell) -> Size {
   claim result == old @grass.sum() - @grass.sum()
   claim @eaten == old @eaten + result and @dropped == old @dropped
-  claim if terrain.depth(cell) > 0 { result == 0 }
+  claim (result > 0) == (terrain.depth(cell) <= 0 and old @grass[cell] > stubble)
+  claim every other: Cell {
+    @grass[other] == old @grass[other] or (other == cell and result > 0)
+  }
 
   if terrain.depth(cell) > 0 or @grass[cell] <= stubble { return 0 }
   mouthful = Int(@grass[cell]) - stubble

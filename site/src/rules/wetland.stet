@@ -105,6 +105,20 @@ spec fn keeps_time(earlier: [Hippo], later: [Hippo], night_left: Int) -> Bool {
   }
 }
 
+// Each hippo is one tick further through its move, or has begun the next. One that was wading has
+// then come to rest if the water covers it.
+spec fn moves_on(earlier: [Hippo], later: [Hippo], terrain: Terrain) -> Bool {
+  earlier.size <= later.size and every i, was in earlier {
+    if was.is_ready() {
+      is_covered = was.activity == :wading and terrain.depth(was.cell()) >= was.height
+      later[i].move.ticks_left == later[i].move.ticks
+        and (not is_covered or later[i].activity == :resting)
+    } else {
+      later[i].move.ticks_left == was.move.ticks_left - 1
+    }
+  }
+}
+
 // Calves may have been born, but no hippo has moved or changed what it's doing.
 spec fn stay_put(earlier: [Hippo], later: [Hippo]) -> Bool {
   earlier.size <= later.size and every i, was in earlier {
@@ -168,6 +182,7 @@ pub fn Wetland.tick(edit self) {
   claim terminates
   claim @now.ticks_so_far() == old @now.ticks_so_far() + 1
   claim keeps_time(old @hippos, @hippos, @now.night_left())
+  claim moves_on(old @hippos, @hippos, @terrain)
   claim is_trodden_by(old @hippos, old @terrain, @terrain)
   claim Wetland.scatter_dung.calls.size == 1
 
@@ -225,6 +240,7 @@ fn Wetland.tread(edit self, cell: Cell) {
 
 fn Wetland.pass_time(edit self) {
   claim keeps_time(old @hippos, @hippos, @now.night_left())
+  claim moves_on(old @hippos, @hippos, @terrain)
   claim every cell: Cell { @pasture.dung[cell] <= old @pasture.dung[cell] }
   claim identical(@terrain.land, old @terrain.land)
   claim every cell: Cell { @terrain.bed[cell] >= old @terrain.bed[cell] }
@@ -293,6 +309,7 @@ fn move_herd(
   spec unaccounted = old (pasture.eaten - hippos.sum(hippo => hippo.belly) - pasture.dropped)
   claim pasture.eaten - hippos.sum(hippo => hippo.belly) - pasture.dropped == unaccounted
   claim keeps_time(old hippos, hippos, night_left)
+  claim moves_on(old hippos, hippos, terrain)
   claim pasture.dung == old pasture.dung
   claim every hippo in hippos {
     hippo.can_get_home(terrain, night_left)
