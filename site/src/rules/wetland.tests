@@ -325,11 +325,7 @@ test "a calf that can't reach its mother tonight still eats" {
   expect wetland.hippos[1].belly > 0
 }
 
-test "wherever its mother is, a calf eats while it looks for her, and finds her if it can" (
-  mother_pool: Cell,
-  seed: u32,
-) {
-  set_time_limit(5m)
+fn check_parted_calf(mother_pool: Cell, seed: u32) {
   var wetland = parted_pair(at(60, 40), mother_pool, seed), last_meal = -1, is_found = false
   while wetland.now.day < 12 and not is_found {
     belly = wetland.hippos[1].belly
@@ -342,4 +338,16 @@ test "wherever its mother is, a calf eats while it looks for her, and finds her 
 
   // On a bare path, a hippo can go about 80 m and return in a night.
   expect is_found or grid.distance_squared(at(60, 40), mother_pool) > 80 * 80
+}
+
+test "wherever its mother is, a calf eats while it looks for her, and finds her if it can" (
+  mother_pool: Cell,
+  seed: u32,
+) {
+  set_time_limit(5m)
+  check_parted_calf(mother_pool, seed)
+}
+
+test "a calf doesn't give up its supper for a pool that's just out of reach" {
+  check_parted_calf(at(6, 0), 16_711_688)
 }
