@@ -41,16 +41,23 @@ pub fn wish(
 // It makes for her pool, and moves into any on the way. If it has to stop short, it has still worn
 // a path, which takes it farther the next night.
 fn rejoin(calf: Hippo, mother: Hippo, night_left: NightLeft, terrain: Terrain) -> Wish? {
-  next = step_toward(mother.trail.home(), calf.cell(), terrain)
-  steps = F32(distance_squared(next, mother.trail.home())).sqrt()
+  (pool, spare) = (mother.trail.home(), calf.time_to_spare(night_left))
+  goes_on = spare > supper_ticks or can_reach(pool, calf.cell(), spare, terrain)
+  if goes_on { :move_in(step_toward(pool, calf.cell(), terrain)) } else { none }
+}
 
-  // Until it's there, each step costs its time twice.
-  needed = 2 * steps * F32(terrain.step_time(calf.cell(), next))
-  if F32(calf.time_to_spare(night_left)) > min(needed, supper_ticks) {
-    :move_in(next)
-  } else {
-    none
+// Until it's there, each step costs its time twice.
+fn can_reach(goal: Cell, from: Cell, ticks: Int, terrain: Terrain) -> Bool {
+  var cell = from, left = ticks
+  while left >= 0 {
+    decreases left
+
+    if cell == goal { return true }
+    next = step_toward(goal, cell, terrain)
+    (cell, left) = (next, left - 2 * terrain.step_time(cell, next))
   }
+
+  false
 }
 
 fn graze_beside(calf: Hippo, mother: Hippo, pasture: Pasture) -> Wish {
