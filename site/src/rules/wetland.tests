@@ -351,3 +351,80 @@ test "wherever its mother is, a calf eats while it looks for her, and finds her 
 test "a calf doesn't give up its supper for a pool that's just out of reach" {
   check_parted_calf(at(6, 0), 16_711_688)
 }
+
+// The first hippo makes one whole move that the test has chosen for it.
+fn Wetland.lead(edit self, wish: Wish) {
+  loop {
+    @now.advance()
+    @hippos[0].tick(wish, @now.night_left(), @terrain, edit @pasture)
+    if @hippos[0].is_ready() { return }
+  }
+}
+
+// A lone hippo has left its pool at dusk, and got to its patch at (50, 50).
+fn at_its_patch(seed: u32) -> Wetland {
+  var wetland = Wetland.empty(lawn_with_pools([at(40, 50)]), seed)
+  wetland.add_hippo(at(40, 50))
+  while not wetland.now.is_night() { wetland.lead(:wait) }
+  wetland.lead(:set_out)
+  for x in 41..=50 { wetland.lead(:walk(at(x, 50))) }
+  wetland
+}
+
+fn Wetland.mow(edit self, is_stubble: fn(Cell) -> Bool) {
+  for cell in grid.all_cells().filter(is_stubble) { _ = @pasture.bite(@terrain, cell) }
+}
+
+// Runs until the first hippo has eaten or turned back, and says which.
+fn Wetland.gets_a_meal(edit self) -> Bool {
+  eaten = @pasture.eaten
+  while @pasture.eaten == eaten and @hippos[0].activity == :foraging { @tick() }
+  @pasture.eaten > eaten
+}
+
+fn Wetland.expect_home_on_time(edit self) {
+  var way_home = 0
+  while @hippos[0].activity == :foraging {
+    way_home = @hippos[0].trail.return_time()
+    @tick()
+  }
+
+  expect @now.night_left() == way_home + @hippos[0].caution
+
+  @run_to(1)
+  expect @hippos[0].activity == :resting and @terrain.depth(@hippos[0].cell()) >= 1400
+}
+
+test "a hippo in the middle of a bare spot, 3 m by 4 m, eats within 4 seconds" {
+  var wetland = at_its_patch(u32(each(0..20)))
+  wetland.mow(cell => 49 <= grid.column(cell) <= 51 and 49 <= grid.row(cell) <= 52)
+  start = wetland.now.tick
+  expect wetland.gets_a_meal() and wetland.now.tick - start <= 4 * 60
+}
+
+test "a hippo that finds only stubble walks on to grass 10 m away, and wears a path there" {
+  var wetland = at_its_patch(u32(each(0..4)))
+  wetland.mow(cell => grid.row(cell) < 60)
+  expect wetland.gets_a_meal()
+
+  // Its last step was a grazing one.
+  for y in 50..=57 {
+    expect wetland.hippos[0].trail.marks.any(mark => mark.cell == at(50, y))
+    expect wetland.terrain.wear(at(50, y)) >= 90
+  }
+
+  wetland.expect_home_on_time()
+}
+
+test "a hippo that can't get to any grass and home again waits, and turns back at its usual time" {
+  var wetland = at_its_patch(u32(each(0..4)))
+  wetland.mow(cell => grid.column(cell) < 100)
+  eaten = wetland.pasture.eaten
+  while wetland.hippos[0].time_to_spare(wetland.now.night_left()) > 1 {
+    wetland.tick()
+    expect wetland.hippos[0].cell() == at(50, 50)
+  }
+
+  wetland.expect_home_on_time()
+  expect wetland.pasture.eaten == eaten
+}

@@ -23,11 +23,14 @@ test "every new plain has a full herd in its lagoons, and at rest by sunrise" (s
 test "hippos that begin in the shallows settle too" { check_first_day(each(11, 284_991)) }
 
 // What one hippo has been seen to do. `wading` is the ticks for which it has been doing that, and
-// `had_cover_near` is whether there was water to cover it in its own pool when it began.
+// `had_cover_near` is whether there was water to cover it in its own pool when it began. It ate
+// nothing on `grown_fasts` of the `grown_nights` since it grew up.
 data Diary {
   outings: Int = 0,
   meals: Int = 0,
   nights: Int = 0,
+  grown_nights: Int = 0,
+  grown_fasts: Int = 0,
   wading: Int = 0,
   had_cover_near: Bool = false,
 }
@@ -57,7 +60,11 @@ fn pass_day(edit wetland: Wetland, edit diaries: [Diary]) {
 
   for i in grazed { diaries[i].outings += 1 }
   for i in fed { diaries[i].meals += 1 }
-  for i in 0..wetland.hippos.size { diaries[i].nights += 1 }
+  for i, hippo in wetland.hippos {
+    diaries[i].nights += 1
+    if hippo.is_grown() { diaries[i].grown_nights += 1 }
+    if hippo.is_grown() and not fed.has(i) { diaries[i].grown_fasts += 1 }
+  }
 }
 
 // Sows patches at random each morning.
@@ -68,9 +75,13 @@ fn after_ten_years(seed: u32, patches_a_day: Int) -> Wetland {
     pass_day(edit wetland, edit diaries)
   }
 
-  // One that's lured too far may not get to graze, and one that does may find only stubble.
+  // One that's lured too far may not get to graze.
   expect diaries.all(diary => diary.outings >= diary.nights * 3 / 4)
   expect diaries.all(diary => diary.meals >= diary.nights * 2 / 3)
+
+  percent = if patches_a_day == 0 { 2 } else { 6 }
+  expect diaries.sum(diary => diary.grown_fasts) * 100
+    < diaries.sum(diary => diary.grown_nights) * percent
 
   // The channels have spread, but the plain is far from being one lake.
   terrain = wetland.terrain
@@ -84,7 +95,7 @@ fn after_ten_years(seed: u32, patches_a_day: Int) -> Wetland {
 
 test "ten years left alone, or with a patch sown each day, fill the herd and raise its calves" {
   set_time_limit(12m)
-  (seed, patches_a_day) = each((1, 0), (2, 1))
+  (seed, patches_a_day) = each((1, 0), (1, 1), (2, 1))
   wetland = after_ten_years(u32(seed), patches_a_day)
   expect wetland.new_pools().size >= 7
   expect wetland.hippos.size == 40 and wetland.hippos.all(hippo => hippo.is_grown())
