@@ -2,7 +2,7 @@
 // this module decides whether it may. So the claims here hold whatever is wished for.
 import ./calendar { NightLeft }
 import ./grid { Cell, are_neighbors }
-import ./pasture { Pasture }
+import ./pasture { Pasture, stubble }
 import ./terrain { Terrain }
 import ./total
 import ./trail { Trail }
@@ -90,6 +90,22 @@ spec fn is_cropped_around(
   }
 }
 
+// There's more than stubble on dry land, in this cell or the eight beside it.
+pub spec fn has_grass_around(center: Cell, terrain: Terrain, pasture: Pasture) -> Bool {
+  any offset in within_reach {
+    grid.shifted(center, offset) is some(cell)
+      and terrain.depth(cell) <= 0
+      and pasture.grass[cell] > stubble
+  }
+}
+
+// It can step to this cell, chew, and step back again before it has to turn for home.
+pub spec fn Hippo.has_time_to_graze(self, to: Cell, night_left: Int, terrain: Terrain) -> Bool {
+  are_neighbors(@cell(), to)
+    and @trail.return_time() + 2 * terrain.step_time(@cell(), to) + chewing_ticks + @caution
+      <= night_left
+}
+
 pub fn Hippo.tick(
   edit self,
   wish: Wish,
@@ -123,6 +139,12 @@ pub fn Hippo.tick(
     has_time =
       old @trail.return_time() + 2 * terrain.step_time(old @cell(), to) + @caution <= night_left
     if are_neighbors(old @cell(), to) and has_time { @cell() == to and @move.gait == :walking }
+  }
+
+  // One that grazes where there's grass, with the time for it, does eat.
+  claim if old @is_ready() and old @activity == :foraging and wish is :graze(to) {
+    has_time = (old self).has_time_to_graze(to, night_left, terrain)
+    if has_time and has_grass_around(to, terrain, old pasture) { @belly > old @belly }
   }
 
   // It goes on its own feet, and finishes each move before it begins another.
@@ -252,6 +274,7 @@ fn crop_around(center: Cell, terrain: Terrain, edit pasture: Pasture) -> Size {
   claim result == old pasture.grass.sum() - pasture.grass.sum()
   claim pasture.dung == old pasture.dung
   claim is_cropped_around(center, terrain, old pasture, pasture)
+  claim if has_grass_around(center, terrain, old pasture) { result > 0 }
 
   var meal: Size = 0
   for offset in within_reach {

@@ -5,7 +5,7 @@ import ./calendar { NightLeft, night_ticks }
 import ./calf
 import ./dice { Dice }
 import ./grid { Cell, Offset }
-import ./hippo { Hippo, Wish }
+import ./hippo { Hippo, Wish, has_grass_around }
 import ./landscape
 import ./pasture { Pasture }
 import ./survey { Route, Survey }
@@ -43,6 +43,23 @@ pub fn Instinct.new(seed: u32, mother: Size?) -> Instinct { Instinct { mother, d
 pub fn Instinct.wish(edit self, hippo: Hippo, around: Surroundings) -> Wish {
   claim never panics
   claim terminates
+
+  // No hippo, grown or not, wishes to chew on nothing.
+  claim if result is :graze(cell) {
+    has_grass_around(cell, around.terrain, around.pasture)
+      and hippo.has_time_to_graze(cell, around.night_left, around.terrain)
+  }
+
+  // A grown one that's out, and isn't on its way somewhere, grazes if there's grass a step away.
+  spec can_eat = any cell in grid.neighbors_of(hippo.cell()) {
+    has_grass_around(cell, around.terrain, around.pasture)
+      and hippo.has_time_to_graze(cell, around.night_left, around.terrain)
+  }
+
+  spec has_arrived = old @route.is_empty() or old @route == [hippo.cell()]
+  claim if hippo.activity == :foraging and around.mother is none and has_arrived and can_eat {
+    result is :graze(_)
+  }
 
   if @route.last() == hippo.cell() { _ = @route.pop() }
   if hippo.activity is :resting | :homeward { @route.clear() }

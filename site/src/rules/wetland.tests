@@ -428,3 +428,42 @@ test "a hippo that can't get to any grass and home again waits, and turns back a
   wetland.expect_home_on_time()
   expect wetland.pasture.eaten == eaten
 }
+
+// The ticks that it takes to cross the unworn lawn, where a step is 16, or 22 on the diagonal.
+fn lawn_time(from: Cell, to: Cell) -> Int {
+  across = (grid.column(from) - grid.column(to)).abs()
+  down = (grid.row(from) - grid.row(to)).abs()
+  16 * max(across, down) + 6 * min(across, down)
+}
+
+type Afield = Int where -30 <= it <= 30
+type Tufts = List<(Afield, Afield)> where it.size <= 3
+type Pauses = Int where 0 <= it <= 30
+
+test "wherever the last tufts are, a hippo eats if it can get to one and still be home in time" (
+  tufts: Tufts,
+  detour: Astray,
+  pauses: Pauses,
+  seed: u32,
+) {
+  set_time_limit(5m)
+  var wetland = at_its_patch(seed)
+  for k in 1..=detour.abs() { wetland.lead(:walk(at(50, 50 + k * detour.clamp(-1, 1)))) }
+  for _ in 0..pauses {
+    if wetland.hippos[0].time_to_spare(wetland.now.night_left()) > 50 { wetland.lead(:wait) }
+  }
+
+  left = tufts.map(((x, y)) => at(50 + x, 50 + y)).filter(cell => wetland.terrain.depth(cell) <= 0)
+  wetland.mow(cell => not left.has(cell))
+
+  // It can leave the way that it came at any point, and chews for 40 ticks beside the tuft.
+  spare = wetland.hippos[0].time_to_spare(wetland.now.night_left() - 1)
+  can_eat = wetland.hippos[0].trail.marks.any(mark => {
+    left.flat_map(grid.neighbors_of).any(cell => {
+      cell != mark.cell and 2 * lawn_time(mark.cell, cell) + 40 <= spare
+    })
+  })
+
+  if can_eat { expect wetland.gets_a_meal() }
+  wetland.expect_home_on_time()
+}
