@@ -2,7 +2,7 @@
 // for home by its own reckoning.
 import ./calendar { NightLeft }
 import ./grid { Cell, are_neighbors, distance_squared }
-import ./hippo { Hippo, Wish }
+import ./hippo { Hippo, Wish, mouthful }
 import ./pasture { Pasture }
 import ./terrain { Terrain }
 
@@ -23,6 +23,8 @@ pub fn wish(
   terrain: Terrain,
   pasture: Pasture,
 ) -> Wish? {
+  claim if result is some(:graze(cell)) { calf.can_graze(cell, night_left, terrain, pasture) }
+
   is_close = distance_squared(calf.cell(), mother.cell()) <= close
   is_parted = distance_squared(calf.trail.home(), mother.trail.home()) > same_pool
   match calf.activity {
@@ -30,7 +32,8 @@ pub fn wish(
     :resting if is_close => :wait
     :resting => :move_in(step_toward(mother.trail.home(), calf.cell(), terrain))
     :foraging if is_parted => rejoin(calf, mother, night_left, terrain)
-    :foraging if is_close and mother.move.gait == :grazing => graze_beside(calf, mother, pasture)
+    :foraging if is_close and mother.move.gait == :grazing =>
+      graze_beside(calf, mother, night_left, terrain, pasture)
     :foraging if is_close and mother.move.gait == :standing => :wait
     :foraging => tag_along(calf, mother, terrain)
     :homeward => :wait
@@ -60,10 +63,19 @@ fn can_reach(goal: Cell, from: Cell, ticks: Int, terrain: Terrain) -> Bool {
   false
 }
 
-fn graze_beside(calf: Hippo, mother: Hippo, pasture: Pasture) -> Wish {
-  beside_her =
-    grid.neighbors_of(calf.cell()).filter(cell => distance_squared(cell, mother.cell()) <= close)
-  if beside_her.max_by(cell => pasture.appeal(cell)) is some(cell) { :graze(cell) } else { :wait }
+// It takes the best mouthful at her side, or else any that's a step away.
+fn graze_beside(
+  calf: Hippo,
+  mother: Hippo,
+  night_left: NightLeft,
+  terrain: Terrain,
+  pasture: Pasture,
+) -> Wish {
+  best = calf.places_to_graze(night_left, terrain, pasture).max_by(cell => {
+    (distance_squared(cell, mother.cell()) <= close, mouthful(cell, terrain, pasture))
+  })
+
+  if best is some(cell) { :graze(cell) } else { :wait }
 }
 
 // It walks in her footsteps, and makes for the nearest of them if it has strayed.

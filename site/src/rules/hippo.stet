@@ -26,7 +26,7 @@ pub type Ticks = Int where 1 <= it <= 100
 
 const daily_growth = 15
 const pause_ticks = 40
-const chewing_ticks = 40
+pub const chewing_ticks = 40
 const within_reach = grid.disc(1)
 
 // What a hippo is in the middle of. It takes `ticks` in all, of which `ticks_left` are to come.
@@ -91,7 +91,7 @@ spec fn is_cropped_around(
 }
 
 // There's more than stubble on dry land, in this cell or the eight beside it.
-pub spec fn has_grass_around(center: Cell, terrain: Terrain, pasture: Pasture) -> Bool {
+spec fn has_grass_around(center: Cell, terrain: Terrain, pasture: Pasture) -> Bool {
   any offset in within_reach {
     grid.shifted(center, offset) is some(cell)
       and terrain.depth(cell) <= 0
@@ -99,9 +99,16 @@ pub spec fn has_grass_around(center: Cell, terrain: Terrain, pasture: Pasture) -
   }
 }
 
-// It can step to this cell, chew, and step back again before it has to turn for home.
-pub spec fn Hippo.has_time_to_graze(self, to: Cell, night_left: Int, terrain: Terrain) -> Bool {
+// There's grass a step away here, and the time to step, chew and step back before it has to turn.
+pub spec fn Hippo.can_graze(
+  self,
+  to: Cell,
+  night_left: Int,
+  terrain: Terrain,
+  pasture: Pasture,
+) -> Bool {
   are_neighbors(@cell(), to)
+    and has_grass_around(to, terrain, pasture)
     and @trail.return_time() + 2 * terrain.step_time(@cell(), to) + chewing_ticks + @caution
       <= night_left
 }
@@ -141,10 +148,10 @@ pub fn Hippo.tick(
     if are_neighbors(old @cell(), to) and has_time { @cell() == to and @move.gait == :walking }
   }
 
-  // One that grazes where there's grass, with the time for it, does eat.
+  // It never chews on nothing, and does eat if it wishes to graze where it can.
+  claim if old @is_ready() and @move.gait == :grazing { @belly > old @belly }
   claim if old @is_ready() and old @activity == :foraging and wish is :graze(to) {
-    has_time = (old self).has_time_to_graze(to, night_left, terrain)
-    if has_time and has_grass_around(to, terrain, old pasture) { @belly > old @belly }
+    if (old self).can_graze(to, night_left, terrain, old pasture) { @belly > old @belly }
   }
 
   // It goes on its own feet, and finishes each move before it begins another.
@@ -245,6 +252,9 @@ fn Hippo.forage(
   ticks = if gait == :grazing { step + chewing_ticks } else { step }
   if not are_neighbors(@cell(), to) or ticks + step > spare { return }
 
+  // Another hippo has got there first. A tick's pause stops the two from keeping in step.
+  if gait == :grazing and mouthful(to, terrain, pasture) == 0 { return @begin(:standing, 1) }
+
   @begin(gait, ticks)
   if wish is :move_in(_) and @fits(terrain, to) {
     @trail = Trail(to)
@@ -267,6 +277,34 @@ fn Hippo.head_home(edit self) {
 
 fn Hippo.begin(edit self, gait: Gait, ticks: Ticks) {
   @move = Move { gait, from: @cell(), ticks, ticks_left: ticks }
+}
+
+// The cells beside it where it would get a mouthful, and has the time to.
+pub fn Hippo.places_to_graze(
+  self,
+  night_left: NightLeft,
+  terrain: Terrain,
+  pasture: Pasture,
+) -> List<Cell> {
+  claim every to in result { @can_graze(to, night_left, terrain, pasture) }
+  claim every to in grid.neighbors_of(@cell()) {
+    if @can_graze(to, night_left, terrain, pasture) { result.has(to) }
+  }
+
+  grid.neighbors_of(@cell()).filter(to => {
+    mouthful(to, terrain, pasture) > 0
+      and 2 * terrain.step_time(@cell(), to) + chewing_ticks <= @time_to_spare(night_left)
+  })
+}
+
+// The appeal of all that a hippo would crop by grazing here.
+pub fn mouthful(center: Cell, terrain: Terrain, pasture: Pasture) -> Int {
+  claim (result > 0) == has_grass_around(center, terrain, pasture)
+
+  within_reach.sum(offset => match grid.shifted(center, offset) {
+    some(cell) if terrain.depth(cell) <= 0 => pasture.appeal(cell)
+    else => 0
+  })
 }
 
 fn crop_around(center: Cell, terrain: Terrain, edit pasture: Pasture) -> Size {

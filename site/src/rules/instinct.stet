@@ -5,7 +5,7 @@ import ./calendar { NightLeft, night_ticks }
 import ./calf
 import ./dice { Dice }
 import ./grid { Cell, Offset }
-import ./hippo { Hippo, Wish, has_grass_around }
+import ./hippo { Hippo, Wish, chewing_ticks, mouthful }
 import ./landscape
 import ./pasture { Pasture }
 import ./survey { Route, Survey }
@@ -46,14 +46,12 @@ pub fn Instinct.wish(edit self, hippo: Hippo, around: Surroundings) -> Wish {
 
   // No hippo, grown or not, wishes to chew on nothing.
   claim if result is :graze(cell) {
-    has_grass_around(cell, around.terrain, around.pasture)
-      and hippo.has_time_to_graze(cell, around.night_left, around.terrain)
+    hippo.can_graze(cell, around.night_left, around.terrain, around.pasture)
   }
 
   // A grown one that's out, and isn't on its way somewhere, grazes if there's grass a step away.
   spec can_eat = any cell in grid.neighbors_of(hippo.cell()) {
-    has_grass_around(cell, around.terrain, around.pasture)
-      and hippo.has_time_to_graze(cell, around.night_left, around.terrain)
+    hippo.can_graze(cell, around.night_left, around.terrain, around.pasture)
   }
 
   spec has_arrived = old @route.is_empty() or old @route == [hippo.cell()]
@@ -66,6 +64,8 @@ pub fn Instinct.wish(edit self, hippo: Hippo, around: Surroundings) -> Wish {
   if around.mother is some(mother)
       and calf.wish(hippo, mother, around.night_left, around.terrain, around.pasture)
         is some(wish) {
+    // A route that it took while fending for itself no longer starts from where it is.
+    @route.clear()
     return wish
   }
 
@@ -118,20 +118,45 @@ fn fancy(cell: Cell, mood: shading.Vec2) -> F32 {
   0.4 + shading.noise(landscape.center_of(cell) * 0.08 + mood)
 }
 
-// It follows its route to the end, and from there it follows its mouth.
+// It follows its route to the end, and from there it follows its mouth. If that finds nothing, it
+// takes a new route.
 fn Instinct.forage(edit self, hippo: Hippo, around: Surroundings) -> Wish {
-  if @route.last() is some(next) {
-    is_free_berth = hippo.fits(around.terrain, next) and crowding(next, around) == 0
-    return if is_free_berth { :move_in(next) } else { :walk(next) }
+  if @route.is_empty() {
+    places = hippo.places_to_graze(around.night_left, around.terrain, around.pasture)
+    best = @best_of(places, 900, cell => F32(mouthful(cell, around.terrain, around.pasture)))
+    if best is some(cell) { return :graze(cell) }
+    @route = find_more_grass(hippo, around)
   }
 
-  :graze(@best_neighbor(hippo.cell(), 900, cell => richness(cell, around.pasture)))
+  next = @route.last() else return :wait
+  is_free_berth = hippo.fits(around.terrain, next) and crowding(next, around) == 0
+  if is_free_berth { :move_in(next) } else { :walk(next) }
+}
+
+// The route ends a step short, since a hippo grazes as it steps. Going back along its own trail
+// costs it nothing, so it takes a step that way if the only grass in range is from there.
+fn find_more_grass(hippo: Hippo, around: Surroundings) -> Route {
+  range = Size.of((hippo.time_to_spare(around.night_left) - chewing_ticks) / 2) else return []
+  survey = Survey(around.terrain, [hippo.cell()], range)
+  if nearest_grass(survey, around) is some(goal) { return survey.route_to(goal)[1..] }
+
+  footsteps = hippo.trail.marks.map(mark => mark.cell)
+  [.., behind, _] = footsteps else return []
+  along_trail = Survey(around.terrain, footsteps, range)
+  if nearest_grass(along_trail, around) is none { [] } else { [behind] }
+}
+
+fn nearest_grass(survey: Survey, around: Surroundings) -> Cell? {
+  survey.reached.first_where(cell => {
+    survey.time_to(cell) > 0 and mouthful(cell, around.terrain, around.pasture) > 0
+  })
 }
 
 // It mostly lies still, but shifts for a bit of room, or to keep clear of the shallows.
 fn Instinct.wallow(edit self, hippo: Hippo, around: Surroundings) -> Wish {
   here = comfort(hippo.cell(), hippo, around)
-  next = @best_neighbor(hippo.cell(), 1, cell => comfort(cell, hippo, around))
+  next = @best_of(grid.neighbors_of(hippo.cell()), 1, cell => comfort(cell, hippo, around))
+    else hippo.cell()
   restlessness: F32 = if @dice.below(6) == 0 { 0.5 } else { 0 }
   if comfort(next, hippo, around) + restlessness > here { :move_in(next) } else { :wait }
 }
@@ -157,13 +182,9 @@ fn Instinct.seek_water(edit self, hippo: Hippo, around: Surroundings) -> Wish {
   if @route.last() is some(next) { :move_in(next) } else { :wait }
 }
 
-// The neighbor with the best score, after up to `luck` has been added to each.
-fn Instinct.best_neighbor(edit self, cell: Cell, luck: F32, score: fn(Cell) -> F32) -> Cell {
-  var best = cell, best_score = F32.min_value()
-  for next in grid.neighbors_of(cell) {
-    next_score = score(next) + @dice.between(0, luck)
-    if next_score > best_score { (best, best_score) = (next, next_score) }
-  }
+// The cell with the best score, after up to `luck` has been added to each.
+fn Instinct.best_of(edit self, cells: [Cell], luck: F32, score: fn(Cell) -> F32) -> Cell? {
+  claim if result is some(cell) { cells.has(cell) } else { cells.is_empty() }
 
-  best
+  cells.max_by(cell => score(cell) + @dice.between(0, luck))
 }

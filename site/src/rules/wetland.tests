@@ -79,8 +79,18 @@ test "sweet grass lures the whole pod, whichever side it's on" {
   var wetland = pod_on_a_lawn()
   patch = each(at(65, 50), at(25, 30))
   wetland.sow(patch)
-  wetland.run_to(0, 1600)
-  expect wetland.hippos.all(hippo => grid.distance_squared(hippo.cell(), patch) < 100)
+  var visitors = Set<Int>()
+  while wetland.now.tick < 1600 {
+    wetland.tick()
+    for i, hippo in wetland.hippos {
+      if grid.distance_squared(hippo.cell(), patch) <= 25 { visitors.add(i) }
+    }
+  }
+
+  expect visitors.size == 5
+
+  sown = grid.around(patch, sowing_radius)
+  expect sown.count(cell => wetland.pasture.smells_sweet(cell)) < sown.size / 4
 }
 
 test "sweet grass that's out of reach comes within it, as the path toward it floods" {
@@ -407,8 +417,8 @@ test "a hippo that finds only stubble walks on to grass 10 m away, and wears a p
   wetland.mow(cell => grid.row(cell) < 60)
   expect wetland.gets_a_meal()
 
-  // Its last step was a grazing one.
-  for y in 50..=57 {
+  // It remembers a shortcut across the corner, and its last step was a grazing one.
+  for y in 51..=57 {
     expect wetland.hippos[0].trail.marks.any(mark => mark.cell == at(50, y))
     expect wetland.terrain.wear(at(50, y)) >= 90
   }

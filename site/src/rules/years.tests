@@ -22,15 +22,19 @@ test "every new plain has a full herd in its lagoons, and at rest by sunrise" (s
 // On the second of these plains, three begin at the edge of a lagoon that's full.
 test "hippos that begin in the shallows settle too" { check_first_day(each(11, 284_991)) }
 
+test "two hippos that go for the same bite don't keep in step" { check_first_day(3_778_454_757) }
+
 // What one hippo has been seen to do. `wading` is the ticks for which it has been doing that, and
 // `had_cover_near` is whether there was water to cover it in its own pool when it began. It ate
-// nothing on `grown_fasts` of the `grown_nights` since it grew up.
+// nothing on `grown_fasts` of the `grown_nights` since it grew up, and has spent `chewing` ticks
+// grazing since its last mouthful.
 data Diary {
   outings: Int = 0,
   meals: Int = 0,
   nights: Int = 0,
   grown_nights: Int = 0,
   grown_fasts: Int = 0,
+  chewing: Int = 0,
   wading: Int = 0,
   had_cover_near: Bool = false,
 }
@@ -42,8 +46,17 @@ fn pass_day(edit wetland: Wetland, edit diaries: [Diary]) {
     bellies = wetland.hippos.map(hippo => hippo.belly)
     wetland.tick()
     for i, hippo in wetland.hippos {
-      if hippo.move.gait == :grazing { grazed.add(i) }
-      if hippo.belly > (bellies.get(i) else 0) { fed.add(i) }
+      if hippo.move.gait == :grazing {
+        grazed.add(i)
+        diaries[i].chewing += 1
+      }
+
+      if hippo.belly > (bellies.get(i) else 0) {
+        fed.add(i)
+        diaries[i].chewing = 0
+      }
+
+      expect diaries[i].chewing < 4 * 60
       diaries[i].wading = if hippo.activity == :wading { diaries[i].wading + 1 } else { 0 }
       expect diaries[i].wading < ticks_per_day / 2
 
