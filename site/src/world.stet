@@ -15,7 +15,7 @@ import ./scene/figures { Figure }
 import ./scene/fireflies
 import ./scene/ground
 import ./scene/hippos
-import ./scene/layers { Layers }
+import ./scene/layers { Layers, plain_size }
 import ./scene/plants { Plants }
 import ./scene/rain
 import ./scene/rings { Ring }
@@ -105,11 +105,17 @@ pub fn World.portrait(self) -> Portrait? { Portrait(@wetland, try @followed) }
 
 // Sows all along a stroke, so that a quick one leaves no gaps.
 fn World.sow(edit self, from: Vec2, to: Vec2) {
-  @ripples.sow(to)
-  handfuls = ((to - from).length() / 2).to_int_clamped(1, 100)
+  if is_on_plain(to) { @ripples.sow(to) }
+  handfuls = ((to - from).length() / 2).to_int_clamped(1, 10_000)
   for k in 0..=handfuls {
-    @wetland.sow(bends.cell_at(from.mix(to, F32(k) / F32(handfuls))))
+    at = from.mix(to, F32(k) / F32(handfuls))
+    if is_on_plain(at) { @wetland.sow(bends.cell_at(at)) }
   }
+}
+
+// The very edge counts, even if rounding has put it a hair outside.
+fn is_on_plain(at: Vec2) -> Bool {
+  -0.001 < at.x < plain_size.x + 0.001 and -0.001 < at.y < plain_size.y + 0.001
 }
 
 // The speed is none while the world is paused.

@@ -85,7 +85,7 @@ test "in any window, the keys can sow any cell that a tap can" (
   var tapped = World(1)
   tapped.resize(vec2(F32(width), F32(height)))
   var keyed = copy tapped
-  at = bends.middle_of(cell).max(Vec2.zero()).min(layers.plain_size)
+  at = bends.middle_of(cell).max(Vec2.zero()).min(plain_size)
   tapped.sow(at, at)
 
   // Zoom right in, and go to the top left corner. Each arrow is a tenth of the window.
@@ -110,4 +110,18 @@ test "in any window, the keys can sow any cell that a tap can" (
 
   keyed.obey(:sow_at_aim)
   expect keyed.wetland.pasture.sweetness[cell] == tapped.wetland.pasture.sweetness[cell]
+}
+
+fn World.sown(self) -> List<Cell> {
+  grid.all_cells().filter(cell => @wetland.pasture.smells_sweet(cell))
+}
+
+test "a stroke sows nothing beyond the plain, and leaves no gap where it crosses it" {
+  var world = World(1)
+  world.obey(:sow(vec2(-900, -1), vec2(900, -1)))
+  world.obey(:sow(vec2(161, -900), vec2(161, 900)))
+  expect world.sown().is_empty() and world.ripples == Ripples()
+
+  world.obey(:sow(vec2(-900, 8), vec2(900, 8)))
+  expect Set.of(world.sown().map(grid.column)).size == 160
 }
