@@ -3,7 +3,7 @@
 import shading { Vec2, direction, vec2 }
 import test_tabs { BrowserTab, TestColor, css, open_tab, wait }
 import ./looking {
-  brightness, color_at, is_earth, is_golden, is_grass, is_hide, is_in_view, is_water, open_plain,
+  brightness, color_at, expect_plain_in, is_earth, is_golden, is_grass, is_hide, is_in_view, is_water, open_plain,
   pass, point_at, tap,
 }
 import ./rules/census { Census }
@@ -249,6 +249,42 @@ test "the + key doubles the picture about its middle, and 0 shows the whole plai
   tab.press("0")
   wait(200ms)
   expect is_grass(color_at(tab, at))
+}
+
+test "a wide window opens filled, and 0 gives it margins, where a tap sows nothing" {
+  set_time_limit(12m)
+  tab = open_plain(1600, 700)
+  expect_plain_in(tab, 0, 0, 1600, 700)
+
+  tab.press("0")
+  click_at(tab, 100.0, 350.0)
+  wait(200ms)
+  expect_plain_in(tab, 240, 0, 1120, 700)
+  expect tab.count(css(".hint")) == 1
+
+  // There are seven pixels to a cell.
+  click_at(tab, 243.0, 350.0)
+  wait(200ms)
+  sites = grid.around(cell_at(vec2(0.4, 50)), 2).map(plants.site_in).filter(is_in_view)
+  flowers = sites.count(
+    at => is_golden(tab.color_at(css("canvas"), 240.0 + F64(at.x) * 7.0, F64(at.y) * 7.0))
+  )
+
+  expect flowers > sites.size / 2 and tab.count(css(".hint")) == 0
+}
+
+test "a window of the plain's own shape has no margin" {
+  set_time_limit(12m)
+  tab = open_plain(1280, 800)
+  tab.press("0")
+  wait(200ms)
+  expect_plain_in(tab, 0, 0, 1280, 800)
+}
+
+fn click_at(tab: BrowserTab, x: F64, y: F64) {
+  tab.point_at(css("canvas"), x, y)
+  tab.pointer_down()
+  tab.pointer_up()
 }
 
 test "the + key still zooms after a button has been pressed" {

@@ -1,4 +1,5 @@
-// Which part of the plain the window shows. The plain always fills the window.
+// Which part of the plain the window shows. At a zoom of 1 the plain just fills the window, and
+// below that it has a margin on two sides.
 import shading { Camera2d, Vec2, exp, mix, vec2 }
 import extra/gestures { Motion }
 import ./scene/layers { plain_size }
@@ -26,9 +27,15 @@ pub fn Camera.resize(edit self, window: Vec2) {
 }
 
 pub fn Camera.look_at(edit self, center: Vec2, zoom: F32) {
-  @zoom = zoom.clamp(1, closest_zoom)
-  margin = @window * @cells_per_pixel() / 2
-  @center = center.max(margin).min(plain_size - margin)
+  @zoom = max(min(zoom, closest_zoom), @widest_zoom())
+  reach = (@window * @cells_per_pixel()).min(plain_size) / 2
+  @center = center.max(reach).min(plain_size - reach)
+}
+
+// The zoom at which the whole plain just fits.
+fn Camera.widest_zoom(self) -> F32 {
+  fit = plain_size / @window
+  min(fit.x, fit.y) / max(fit.x, fit.y)
 }
 
 // Keeps whatever was under a gesture under it, until an edge of the plain gets in the way.
@@ -59,7 +66,7 @@ pub fn Camera.close_in(edit self) {
   (@wanted_zoom, @is_tracking, @aim) = (max(@zoom, following_zoom), true, none)
 }
 
-pub fn Camera.back_off(edit self) { @wanted_zoom = 1 }
+pub fn Camera.back_off(edit self) { @wanted_zoom = min(@wanted_zoom, 1) }
 
 pub fn Camera.glide(edit self, subject: Vec2?, seconds: F32) {
   ease = 1 - exp(seconds * -2.5)

@@ -2,13 +2,13 @@
 import shading { Vec2 }
 import test_tabs { BrowserTab, TestColor, css, open_blank_tab, wait }
 
-// The window shows the whole plain, at this many pixels to a cell.
+// The usual window shows the whole plain, at this many pixels to a cell.
 const scale = 5.0
 
-pub fn open_plain() -> BrowserTab {
+pub fn open_plain(width: Int = 800, height: Int = 500) -> BrowserTab {
   tab = open_blank_tab()
   tab.add_gpu()
-  tab.resize(800, 500)
+  tab.resize(width, height)
   tab.set_frame_rate(10)
   tab.visit("/")
   wait(200ms)
@@ -48,5 +48,21 @@ pub fn is_grass(color: TestColor) -> Bool { color.g > color.r and Int(color.g) >
 pub fn is_earth(color: TestColor) -> Bool { color.r > color.g > color.b }
 
 pub fn is_hide(color: TestColor) -> Bool { color.r > color.g and color.b > color.g }
+
+pub fn is_margin(color: TestColor) -> Bool {
+  [color.r, color.g, color.b].all(level => 35 <= level <= 41)
+}
+
+// The plain covers these pixels of the window, right to their corners, and the rest is margin.
+pub fn expect_plain_in(tab: BrowserTab, left: Int, top: Int, width: Int, height: Int) {
+  window = tab.bounding_box(css("canvas"))
+  for x in [0, left - 1, left, left + width - 1, left + width] {
+    for y in [0, top - 1, top, top + height - 1, top + height] {
+      if not (0.0 <= F64(x) < window.width and 0.0 <= F64(y) < window.height) { continue }
+      is_inside = left <= x < left + width and top <= y < top + height
+      expect is_margin(tab.color_at(css("canvas"), F64(x), F64(y))) != is_inside
+    }
+  }
+}
 
 pub fn brightness(color: TestColor) -> Int { Int(color.r) + color.g + color.b }

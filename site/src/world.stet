@@ -16,6 +16,7 @@ import ./scene/fireflies
 import ./scene/ground
 import ./scene/hippos
 import ./scene/layers { Layers, plain_size }
+import ./scene/margin
 import ./scene/plants { Plants }
 import ./scene/rain
 import ./scene/rings { Ring }
@@ -145,8 +146,7 @@ pub fn World.draw(self, canvas: HTMLCanvasElement) {
   sky = @sky(frame)
   layers = Layers(edit frame, @wetland)
   growth = Plants(layers)
-  frame.render_to_screen(black, (edit pass) => {
-    pass.camera = @camera.rectangle()
+  margin.render_within(frame, @camera.rectangle(), (edit pass) => {
     ground.draw(edit pass, layers, sky)
     @ripples.draw(edit pass, layers, sky)
     plants.draw(edit pass, growth, sky)
@@ -159,7 +159,7 @@ pub fn World.draw(self, canvas: HTMLCanvasElement) {
     rings.draw(edit pass, fireflies.lights(@wetland.terrain, sky), sky)
     egrets.draw(edit pass, sky)
     rain.draw(edit pass, sky)
-    rings.draw(edit pass, @aim_marker(), sky)
+    rings.draw(edit pass, @aim_marker(sky), sky)
   })
 }
 
@@ -178,14 +178,15 @@ pub fn World.draw_map(self, canvas: HTMLCanvasElement, past_day: Size?) {
     }
   }
 
-  chart.draw(frame, sheet, @aim_marker(), @camera.rectangle(), sky)
+  chart.draw(frame, sheet, @aim_marker(sky), @camera.rectangle(), sky)
 }
 
 // A ring round the patch that the keys would sow. Its dark edge shows on the map's paper.
-fn World.aim_marker(self) -> List<Ring> {
+fn World.aim_marker(self, sky: Sky) -> List<Ring> {
   at = @camera.aim else return []
-  rim = Ring { at, color: white.opaque(), radius: wetland.sowing_radius, width: 0.15 }
-  [Ring { ..rim, color: black.with_alpha(0.5), width: 0.35 }, rim]
+  width = max(0.15, sky.pixel * 0.75)
+  rim = Ring { at, color: white.opaque(), radius: wetland.sowing_radius, width }
+  [Ring { ..rim, color: black.with_alpha(0.5), width: width * 7 / 3 }, rim]
 }
 
 fn World.sky(self, frame: Frame) -> Sky {

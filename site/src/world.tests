@@ -125,3 +125,47 @@ test "a stroke sows nothing beyond the plain, and leaves no gap where it crosses
   world.obey(:sow(vec2(-900, 8), vec2(900, 8)))
   expect Set.of(world.sown().map(grid.column)).size == 160
 }
+
+type Percent = Int where 0 <= it <= 100
+
+test "at every zoom, a tap or a key sows the spot that's shown, and a tap in the margin nothing" (
+  width: Pixels,
+  height: Pixels,
+  zoom_steps: u8,
+  across: Percent,
+  down: Percent,
+) {
+  set_time_limit(5m)
+  var world = World(1)
+  (window, share) = (vec2(F32(width), F32(height)), vec2(F32(across), F32(down)) / 100)
+  world.resize(window)
+  world.obey(:steer(Motion { x: 0.0, y: 0.0, scale: 0.0 }))
+  for _ in 0..zoom_steps % 16 { world.obey(:look(Motion { x: 200.0, y: 100.0, scale: 1.3 })) }
+
+  // This is the rectangle that's drawn.
+  (shown, at) = (world.camera.rectangle(), world.camera.point_under(window * share))
+  expect (at - shown.top_left - shown.size * share).length() < 0.001
+
+  var keyed = copy world, expected = copy world
+  if (at - at.max(Vec2.zero()).min(plain_size)).length() < 0.001 {
+    expected.wetland.sow(bends.cell_at(at))
+  }
+
+  world.obey(:tap(window * share))
+  expect world.sown() == expected.sown()
+
+  keyed.obey(:steer(Motion {
+    x: 0.0,
+    y: 0.0,
+    dx: F64(across * 40 - 2001),
+    dy: F64(down * 40 - 2001),
+  }))
+
+  (ring, seen) = (keyed.camera.aim else panic("no ring"), keyed.camera.rectangle())
+  expect (ring - ring.max(seen.top_left).min(seen.top_left + seen.size)).length() < 0.001
+
+  var wetland = copy keyed.wetland
+  wetland.sow(bends.cell_at(ring))
+  keyed.obey(:sow_at_aim)
+  expect keyed.wetland.pasture.sweetness == wetland.pasture.sweetness
+}

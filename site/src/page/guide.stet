@@ -21,7 +21,7 @@ pub view Guide(on.close) {
     </p>
     <p>
       "The arrow keys move about too, with a ring that shows where S will sow. Press + or - to zoom, "
-      "and 0 to zoom right out."
+      "and 0 to see the whole plain."
     </p>
     <shortcuts.Sheet commands={commands.all}/>
     <footer><button class="primary" on.click={on.close()}>"Back to the hippos"</button></footer>

@@ -9,6 +9,7 @@ import ../rules/terrain { bare_wear }
 import ./bends
 import ./figures { Figure }
 import ./layers { paint_cells, sample_smoothly }
+import ./margin
 import ./patterns { askew, mottle, speck_near }
 import ./rings { Ring }
 import ./sky { Sky }
@@ -44,8 +45,7 @@ pub fn draw(take frame: Frame, sheet: Sheet, markers: [Ring], camera: Camera2d, 
     width: hippo.size * 0.55,
   })
 
-  frame.render_to_screen(paper, (edit pass) => {
-    pass.camera = camera
+  margin.render_within(frame, camera, (edit pass) => {
     pass.fill(pixel => {
       at = pixel.position_2d()
       cell = sample_smoothly(cells, bends.to_grid(at))
