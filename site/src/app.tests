@@ -273,6 +273,28 @@ test "a wide window opens filled, and 0 gives it margins, where a tap sows nothi
   expect flowers > sites.size / 2 and tab.count(css(".hint")) == 0
 }
 
+test "a phone shows the whole plain, on a past day's map too, and still does once it's turned" {
+  set_time_limit(12m)
+  tab = open_plain(390, 800)
+  expect_plain_in(tab, 0, 0, 390, 800)
+
+  tab.press("0")
+  tab.press("3")
+  pass(tab, 3s)
+  expect_plain_in(tab, 0, 278, 390, 244)
+
+  tab.press("p")
+  tab.click("Show the map")
+  tab.type("Look back", "0")
+  wait(200ms)
+  expect tab.texts(css(".timeline span")) == ["Day 1"]
+  expect_plain_in(tab, 0, 278, 390, 244)
+
+  tab.resize(800, 390)
+  wait(200ms)
+  expect_plain_in(tab, 88, 0, 624, 390)
+}
+
 test "a window of the plain's own shape has no margin" {
   set_time_limit(12m)
   tab = open_plain(1280, 800)

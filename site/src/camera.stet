@@ -15,16 +15,24 @@ pub type Camera {
   pub readonly zoom: F32 = 1,
   pub readonly aim: Vec2? = none,
   window: Vec2 = plain_size,
+  has_opened: Bool = false,
   wanted_zoom: F32 = 1,
   is_tracking: Bool = false,
 }
 
 pub fn Camera.new() -> Camera { Camera {} }
 
+// The plain fills the first window, and is whole in a later one if it was whole in the last.
 pub fn Camera.resize(edit self, window: Vec2) {
-  @window = window.max(vec2(1, 1))
+  size = window.max(vec2(1, 1))
+  stays_whole = @has_opened and size != @window and @shows_whole_plain()
+  (@window, @has_opened) = (size, true)
+  if stays_whole { (@zoom, @wanted_zoom) = (@widest_zoom(), @widest_zoom()) }
   @look_at(@center, @zoom)
 }
+
+// A glide never quite arrives, so this allows a little for that.
+fn Camera.shows_whole_plain(self) -> Bool { max(@zoom, @wanted_zoom) < @widest_zoom() * 1.001 }
 
 pub fn Camera.look_at(edit self, center: Vec2, zoom: F32) {
   @zoom = max(min(zoom, closest_zoom), @widest_zoom())

@@ -87,6 +87,36 @@ test "from anywhere, in any window, zooming out ends with the whole plain just f
   camera.expect_whole_plain()
 }
 
+test "a window that shows the whole plain still does, however it's resized" (
+  sizes: List<(u16, u16)>,
+) {
+  // One of the plain's own shape shows it all from the start.
+  var camera = opened_at(each(390, 1280), 800)
+  if camera.window.x == 390 { camera.steer(zero_key) }
+  for (width, height) in sizes {
+    camera.resize(vec2(F32(width), F32(height)))
+    camera.expect_whole_plain()
+    camera.glide(none, 0.5)
+    camera.expect_whole_plain()
+  }
+}
+
+test "a window that shows part of the plain keeps its zoom when it's turned" {
+  var camera = opened_at(390, 800)
+  camera.resize(vec2(800, 390))
+  expect camera.plain_in_window() == (vec2(0, -55), vec2(800, 500))
+}
+
+test "the slowest pinch zooms in from the whole plain, though each frame gives the window's size" {
+  var camera = opened_at(800, 500)
+  for _ in 0..1000 {
+    camera.resize(vec2(800, 500))
+    camera.follow(Motion { x: 400.0, y: 250.0, scale: 1.0005 })
+  }
+
+  expect camera.zoom > 1.6
+}
+
 test "letting go of a hippo backs off till the plain fills the window, but never zooms in" {
   var camera = opened_at(390, 800)
   camera.close_in()
