@@ -3,8 +3,8 @@
 import shading { Vec2, direction, vec2 }
 import test_tabs { BrowserTab, TestColor, css, open_tab, wait }
 import ./looking {
-  brightness, color_at, expect_plain_in, is_earth, is_golden, is_grass, is_hide, is_in_view, is_water, open_plain,
-  pass, point_at, tap,
+  brightness, color_at, expect_plain_in, is_earth, is_golden, is_grass, is_hide, is_in_view,
+  is_water, open_plain, pass, point_at, tap,
 }
 import ./rules/census { Census }
 import ./rules/grid

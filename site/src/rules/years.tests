@@ -51,12 +51,12 @@ fn pass_day(edit wetland: Wetland, edit diaries: [Diary]) {
         diaries[i].chewing += 1
       }
 
-      if hippo.belly > (bellies.get(i) else 0) {
-        fed.add(i)
-        diaries[i].chewing = 0
-      }
-
+      // A mouthful comes as a move begins, and dung at that very tick can outweigh it.
+      gain = hippo.belly - (bellies.get(i) else 0)
+      if gain > 0 { fed.add(i) }
+      if gain != 0 and hippo.move.ticks_left == hippo.move.ticks { diaries[i].chewing = 0 }
       expect diaries[i].chewing < 4 * 60
+
       diaries[i].wading = if hippo.activity == :wading { diaries[i].wading + 1 } else { 0 }
       expect diaries[i].wading < ticks_per_day / 2
 
