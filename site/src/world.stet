@@ -47,7 +47,7 @@ pub type Order =
 pub type World {
   pub readonly wetland: Wetland,
   groves: List<Tree>,
-  pub readonly album: Album = Album(),
+  pub readonly album: Album,
   camera: Camera = Camera(),
   figures: List<Figure> = [],
   ripples: Ripples = Ripples(),
@@ -63,7 +63,9 @@ pub fn World.new(seed: u32) -> World {
   claim never panics
 
   wetland = Wetland(seed)
-  World { groves: trees.plant(wetland.terrain.land.islands, seed), wetland }
+  var album = Album()
+  album.record(0, wetland.terrain.bed)
+  World { groves: trees.plant(wetland.terrain.land.islands, seed), wetland, album }
 }
 
 pub fn World.resize(edit self, window: Vec2) { @camera.resize(window) }
@@ -127,10 +129,10 @@ pub fn World.advance(edit self, seconds: F32, speed: Speed?) {
   @unspent += ticks
   while @unspent >= 1 {
     @wetland.tick()
+    @album.record(@wetland.now.day, @wetland.terrain.bed)
     @unspent -= 1
   }
 
-  @album.record(@wetland.now.day, @wetland.terrain.bed)
   figures.follow(edit @figures, @wetland, ticks)
   @camera.glide(@followed.map(number => @figures[number].at()), seconds)
   @ripples.spread(seconds)

@@ -169,3 +169,12 @@ test "at every zoom, a tap or a key sows the spot that's shown, and a tap in the
   keyed.obey(:sow_at_aim)
   expect keyed.wetland.pasture.sweetness == wetland.pasture.sweetness
 }
+
+test "a past day's map is the same, however the frames fell" {
+  set_time_limit(2m)
+  var slow = World(1), quick = World(1)
+  for _ in 0..256 { slow.advance(0.125, :trotting) }
+  for _ in 0..32 { quick.advance(0.25, :galloping) }
+  expect quick.wetland == slow.wetland and quick.album == slow.album
+  expect quick.album.page(3)?.day == 3
+}
