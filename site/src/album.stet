@@ -1,4 +1,5 @@
 // The ground as it was on earlier mornings, for the map to look back through.
+import bytes { Bytes }
 import ./rules/grid { cell_count }
 import ./rules/landscape { Height }
 
@@ -10,6 +11,8 @@ pub data Page { day: Size, bed: List<Height> } where bed.size == cell_count
 // it always reaches back to the first day.
 pub type Album { pages: List<Page> = [], interval: Size = 1 }
   claim @pages.size <= most_pages
+
+pub Album is Bytes
 
 pub fn Album.new() -> Album { Album {} }
 

@@ -1,18 +1,21 @@
 // Events that are worth telling the viewer about.
+import bytes { Bytes }
 import ./companion { name_of }
 import ./rules/grid { Cell }
 import ./rules/wetland { Wetland }
 
 // What has been told already. A pool that shrinks and fills again with the seasons is only news
 // once.
-pub type News { pools: Set<Cell> = Set(), herd_size: Size }
+pub type News { pools: List<Cell> = [], herd_size: Size }
+
+pub News is Bytes
 
 pub fn News.new(wetland: Wetland) -> News { News { herd_size: wetland.hippos.size } }
 
 pub fn News.latest(edit self, wetland: Wetland) -> List<Text> {
   var lines = List<Text>()
   for pool in wetland.new_pools().filter(pool => not @pools.has(pool)) {
-    @pools.add(pool)
+    @pools.push(pool)
     lines.push("A fork in the {region_of(pool)} has become a pool.")
   }
 

@@ -6,8 +6,10 @@ import extra/gestures { Motion }
 import ./album { Album }
 import ./camera { Camera }
 import ./companion { Portrait }
+import ./news { News }
 import ./rules/total
 import ./rules/wetland { Wetland }
+import ./save { Save }
 import ./scene/bends
 import ./scene/chart { Sheet }
 import ./scene/egrets
@@ -32,6 +34,8 @@ pub table Speed | times: u8 {
   galloping     | 16
 }
 
+pub data Pace { speed: Speed = :ambling, is_paused: Bool = false }
+
 // What the viewer can do. Points are in the window's pixels. The keys `steer` and `sow_at_aim`.
 pub type Order =
   | look(Motion)
@@ -46,7 +50,9 @@ pub type Order =
 // 1 as the light is held at noon, since day and night would flicker at the highest speed.
 pub type World {
   pub readonly wetland: Wetland,
+  seed: u32,
   groves: List<Tree>,
+  news: News,
   pub readonly album: Album,
   camera: Camera = Camera(),
   figures: List<Figure> = [],
@@ -65,8 +71,42 @@ pub fn World.new(seed: u32) -> World {
   wetland = Wetland(seed)
   var album = Album()
   album.record(0, wetland.terrain.bed)
-  World { groves: trees.plant(wetland.terrain.land.islands, seed), wetland, album }
+  groves = trees.plant(wetland.terrain.land.islands, seed)
+  World { seed, groves, news: News(wetland), wetland, album }
 }
+
+pub fn World.save(self, pace: Pace) -> Save {
+  claim @goes_on_from(result) and result.pace == pace
+
+  Save {
+    seed: @seed,
+    wetland: @wetland,
+    album: @album,
+    news: @news,
+    figures: @figures,
+    seconds: @seconds,
+    time_lapse: @time_lapse,
+    pace,
+  }
+}
+
+pub fn World.reopen(take save: Save) -> World {
+  claim never panics
+  claim result.goes_on_from(save)
+
+  Save { seed, wetland, album, news, figures, seconds, time_lapse, .. } = take save
+  groves = trees.plant(wetland.terrain.land.islands, seed)
+  World { seed, groves, news, wetland, album, figures, seconds, time_lapse }
+}
+
+// The simulation, its past maps and the news that's been told are just as they are in the save.
+spec fn World.goes_on_from(self, save: Save) -> Bool {
+  identical(@wetland, save.wetland)
+    and identical(@album, save.album)
+    and identical(@news, save.news)
+}
+
+pub fn World.latest_news(edit self) -> List<Text> { @news.latest(@wetland) }
 
 pub fn World.resize(edit self, window: Vec2) { @camera.resize(window) }
 

@@ -6,7 +6,6 @@ import router
 import shading { vec2 }
 import widgets/toasts
 import ../companion { Portrait }
-import ../news { News }
 import ../rules/census { Census }
 import ../world { Order, Speed, World }
 
@@ -79,14 +78,13 @@ task play {
   restart on @seed
 
   var world = World(@seed)
-  var news = News(world.wetland)
   var last_frame = await Window.next_frame()
   loop {
     now = await Window.next_frame()
     seconds = F32(min((now - last_frame) / 1000.0, longest_frame))
     last_frame = now
     if @gpu_state == :ready and @screen is some(canvas) { play_frame(edit world, canvas, seconds) }
-    for line in news.latest(world.wetland) {
+    for line in world.latest_news() {
       toasts.show(line, duration: if @speed == :galloping { 2s } else { 5s })
     }
   }

@@ -1,7 +1,10 @@
 // Repeatable luck. The library's generator works in 64 bits, which is slow in a page.
+import bytes { Bytes }
 import shading
 
 pub type Dice { rolls: u32 }
+
+pub Dice is Bytes
 
 pub fn Dice.new(seed: u32) -> Dice { Dice { rolls: seed *% 2_654_435_761 } }
 

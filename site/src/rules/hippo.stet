@@ -1,5 +1,6 @@
 // A hippo, and the rules that it lives by. Something else chooses what it would like to do, and
 // this module decides whether it may. So the claims here hold whatever is wished for.
+import bytes { Bytes }
 import ./calendar { NightLeft }
 import ./grid { Cell, are_neighbors }
 import ./pasture { Pasture, stubble }
@@ -43,6 +44,8 @@ pub type Hippo {
 }
   // One that isn't out for the night is at home.
   claim if @activity is :resting | :wading { @trail.marks.size == 1 }
+
+pub Hippo is Bytes
 
 pub fn Hippo.new(cell: Cell, height: Height, caution: Caution) -> Hippo {
   move = Move { gait: :standing, from: cell, ticks: 1, ticks_left: 1 }

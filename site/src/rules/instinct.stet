@@ -1,5 +1,6 @@
 // What a hippo would like to do next. Nothing here can break a rule, since hippo.stet has the last
 // word on every wish.
+import bytes { Bytes }
 import shading
 import ./calendar { NightLeft, night_ticks }
 import ./calf
@@ -37,6 +38,8 @@ pub data Surroundings {
 
 // `mother` is her number in the herd.
 pub type Instinct { pub readonly mother: Size?, dice: Dice, route: Route = [] }
+
+pub Instinct is Bytes
 
 pub fn Instinct.new(seed: u32, mother: Size?) -> Instinct { Instinct { mother, dice: Dice(seed) } }
 

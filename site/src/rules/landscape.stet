@@ -6,8 +6,9 @@ import ./grid { Cell, cell_count }
 // In millimeters above the average water level.
 pub type Height = i16 where -2600 <= it <= 1500
 
-// How hard a cell is to push through, from a lawn to a thicket.
-pub type Roughness = u8 where it <= 100
+// How hard a cell is to push through, from a lawn to a thicket. It isn't a u8, since a list of
+// those with a `where` isn't known to read back from a save.
+pub type Roughness = i8 where 0 <= it <= 100
 
 // Lagoons and islands are both roughly round.
 pub data Patch { center: Vec2, radius: F32 }

@@ -1,4 +1,5 @@
 // The grass, and the dung that feeds it. Both are measured in grams of nutrients.
+import bytes { Bytes }
 import ./grid { Cell, cell_count }
 import ./terrain { Terrain, bare_wear }
 import ./total
@@ -32,6 +33,8 @@ pub type Pasture {
   claim every method except [drop_dung] {
     @dropped == old @dropped and every cell: Cell { @dung[cell] <= old @dung[cell] }
   }
+
+pub Pasture is Bytes
 
 // The banks of the lagoons begin short, since the hippos have been grazing those already.
 pub fn Pasture.new(terrain: Terrain) -> Pasture {

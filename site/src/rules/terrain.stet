@@ -1,5 +1,6 @@
 // The ground as feet have shaped it. Water stands wherever the ground is below the water table, so
 // a path floods as soon as it's worn deep enough. Heights and depths are in millimeters.
+import bytes { Bytes }
 import ./calendar { Level }
 import ./grid { Cell, Offset, cell_count }
 import ./landscape { Height, Landscape }
@@ -50,11 +51,13 @@ pub type Terrain {
   pub level: Level = 0,
 } where bed.size == cell_count
   // Feet only ever cut down, and healing stops at the natural ground.
-  claim every cell: Cell { @bed[cell] <= @land.heights[cell] }
+  claim every cell in 0..cell_count { @bed[cell] <= @land.heights[cell] }
   // Nothing but a tread digs.
   claim every method except [tread, press] {
     identical(@land, old @land) and every cell: Cell { @bed[cell] >= old @bed[cell] }
   }
+
+pub Terrain is Bytes
 
 pub fn Terrain.new(take land: Landscape) -> Terrain { Terrain { bed: land.heights, land } }
 

@@ -1,4 +1,5 @@
 // What a hippo remembers of its way home.
+import bytes { Bytes }
 import ./calendar { night_ticks }
 import ./grid { Cell, are_neighbors }
 import ./terrain { StepTime, Terrain, slowest_step }
@@ -12,6 +13,8 @@ pub type Trail { pub readonly marks: List<Mark> } where marks.size > 0
   // The trail has no gaps, and every step of it takes time.
   claim every i in 1..@marks.size { is_one_step(@marks[i - 1], @marks[i]) }
   claim every i, mark in @marks { i <= mark.time <= i * slowest_step }
+
+pub Trail is Bytes
 
 spec fn is_one_step(near: Mark, far: Mark) -> Bool {
   are_neighbors(near.cell, far.cell) and 1 <= far.time - near.time <= slowest_step

@@ -1,5 +1,6 @@
 // The whole simulation. Other modules can only change it through the methods here, so its claims
 // hold at every tick, whatever the viewer does.
+import bytes { Bytes }
 import ./calendar { Calendar, NightLeft }
 import ./dice { Dice }
 import ./grid { Cell }
@@ -51,6 +52,8 @@ pub type Wetland {
   }
   // Dung is dropped along the way, and appears nowhere else.
   claim every pub method { is_dunged_by(@hippos, old @pasture, @pasture) }
+
+pub Wetland is Bytes
 
 // Each hippo has the instinct at the same place in the other list, and any mother is in the herd.
 spec fn are_paired(hippos: [Hippo], instincts: [Instinct]) -> Bool {

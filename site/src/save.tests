@@ -1,0 +1,117 @@
+import shading { vec2 }
+import ./forgery { forged, with_a_gram_more_eaten, with_hippo_resting_on_land }
+import ./rules/calendar { daylight_ticks, days_per_year, night_ticks, ticks_per_day }
+import ./rules/fixtures { at }
+import ./world { World }
+
+// A frame of a sixty-fourth of a second has one tick at most.
+fn run_until(edit world: World, is_time: fn(Wetland) -> Bool) {
+  while not is_time(world.wetland) { world.advance(0.015625, :ambling) }
+}
+
+fn run_to_day(edit world: World, day: Int) {
+  while world.wetland.now.day < day { world.advance(0.25, :galloping) }
+}
+
+fn reopened(world: World) -> World {
+  World.reopen(Save.from_bytes(world.save(Pace {}).to_bytes()) else panic("it's damaged"))
+}
+
+type Hour = noon | dusk | midnight | before_turning | last_tick
+
+fn is_at(hour: Hour, wetland: Wetland) -> Bool {
+  match hour {
+    :noon => wetland.now.tick == daylight_ticks / 2
+    :dusk => wetland.now.tick == daylight_ticks
+    :midnight => wetland.now.tick == daylight_ticks + night_ticks / 2
+    :before_turning => wetland.hippos.any(hippo => {
+      hippo.activity == :foraging and hippo.time_to_spare(wetland.now.night_left()) == 1
+    })
+    :last_tick => wetland.now.tick == ticks_per_day - 1
+  }
+}
+
+// The two are run by frames of different lengths, as they would be in a browser.
+test "a plain that's put away at any hour goes on for two years as if it never had been" {
+  set_time_limit(12m)
+  var kept = World(1)
+  run_to_day(edit kept, 9)
+  hour = each(Hour.all)
+  run_until(edit kept, wetland => is_at(hour, wetland))
+  expect kept.wetland.hippos.count(hippo => not hippo.is_grown()) > 4
+
+  var twin = reopened(kept)
+  for day in 0..2 * days_per_year {
+    seed = vec2(F32(day * 37 % 160), F32(day * 23 % 100))
+    kept.obey(:sow(seed, seed))
+    twin.obey(:sow(seed, seed))
+    for _ in 0..10 { kept.advance(0.25, :galloping) }
+    for _ in 0..80 { twin.advance(0.125, :trotting) }
+  }
+
+  expect twin.wetland.now.year() == 2 and twin.album.page(30)?.day == 30
+  expect twin.wetland == kept.wetland and twin.album == kept.album
+}
+
+test "a reopened plain tells no old news, even of a pool that's too shallow just then" {
+  set_time_limit(5m)
+  var world = World(1), most_pools = 0
+  while world.wetland.new_pools().size >= most_pools {
+    most_pools = world.wetland.new_pools().size
+    world.advance(0.25, :galloping)
+    _ = world.latest_news()
+    expect world.wetland.now.year() < 10
+  }
+
+  var twin = reopened(world)
+  for _ in 0..10 * days_per_year {
+    world.advance(0.25, :galloping)
+    twin.advance(0.25, :galloping)
+    expect twin.latest_news() == world.latest_news()
+  }
+}
+
+// It's midnight on the first plain, and the herd is out.
+fn sample() -> List<u8> {
+  var world = World(1)
+  run_until(edit world, wetland => is_at(:midnight, wetland))
+  world.save(Pace { speed: :trotting, is_paused: true }).to_bytes()
+}
+
+test "a save that's cut short anywhere, or has more after it, is damaged" {
+  set_time_limit(2m)
+  saved = sample()
+  expect Save.from_bytes(saved)?.pace == Pace { speed: :trotting, is_paused: true }
+  for size in 0..saved.size by 499 { expect Save.from_bytes(saved[..size]) is none }
+  expect Save.from_bytes(saved[..saved.size - 1]) is none and Save.from_bytes(saved + [0]) is none
+}
+
+test "a save that breaks a rule of the hippos is damaged" {
+  set_time_limit(2m)
+  saved = sample()
+  broken = [
+    with_hippo_resting_on_land(saved),
+    with_a_gram_more_eaten(saved),
+    forged(saved, (edit wetland) => wetland.hippos[3].belly -= 1),
+
+    // The herd is too far out to be home by sunrise, or is out by day.
+    forged(saved, (edit wetland) => wetland.now.tick = ticks_per_day - 1),
+    forged(saved, (edit wetland) => (wetland.now.day, wetland.now.tick) = (1, 0)),
+
+    // A hippo remembers its way home as quicker than it is, or with a gap in it.
+    forged(saved, (edit wetland) => {
+      for i, edit mark in wetland.hippos[0].trail.marks { mark.time = i }
+    }),
+    forged(saved, (edit wetland) => { _ = wetland.hippos[0].trail.marks.remove(1) }),
+
+    // The water is out of season, or the ground has been built up.
+    forged(saved, (edit wetland) => wetland.terrain.level += 1),
+    forged(saved, (edit wetland) => wetland.terrain.bed[at(0, 0)] += 1),
+  ]
+
+  for forgery in broken { expect Save.from_bytes(forgery) is none }
+
+  // A forgery that keeps the rules isn't noticed.
+  fattened = forged(with_a_gram_more_eaten(saved), (edit wetland) => wetland.hippos[3].belly += 1)
+  expect Save.from_bytes(fattened) is not none
+}
