@@ -34,6 +34,14 @@ canvas {
 .panel :is(h1, h2, p, ul) { margin: 0; }
 .panel :is(h1, h2) { font-size: 1.15rem; font-weight: 500; }
 .panel[role="alert"] { top: 50%; left: 50%; translate: -50% -50%; }
+.panel.unsaved {
+  top: 0.75rem;
+  translate: -50%;
+  width: min(24rem, 100vw - 1.5rem);
+  background: rgb(112 38 28 / 92%);
+  font-size: 0.85rem;
+  pointer-events: none;
+}
 
 /* The almanac lets the pointer through, so that the ground under it can be sown. */
 .almanac {

@@ -11,6 +11,7 @@ import ./page/almanac { Almanac }
 import ./page/card { Card }
 import ./page/commands
 import ./page/guide { Guide }
+import ./page/keeper
 import ./page/plain { Plain }
 import ./page/session
 import ./page/timeline { Timeline }
@@ -33,6 +34,11 @@ view Page() {
       <p class="panel" role="alert">"This page needs a browser with WebGPU."</p>
     } else if session.gpu_state == :away {
       <p class="panel" role="alert">"Waiting for the GPU. Your floodplain is still here."</p>
+    }
+    if keeper.trouble is some(trouble) {
+      <p class="panel unsaved" role="alert">
+        <b>"This floodplain can't be saved. "</b>"{trouble.reason} The page will keep trying."
+      </p>
     }
     if commands.shows_guide { <Guide on.close={commands.run(:help)}/> }
     <ConfirmDialog/>

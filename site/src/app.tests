@@ -6,6 +6,7 @@ import ./looking {
   brightness, color_at, expect_plain_in, is_earth, is_golden, is_grass, is_hide, is_in_view,
   is_water, open_plain, pass, point_at, tap,
 }
+import ./page/stocking { save_of }
 import ./rules/census { Census }
 import ./rules/grid
 import ./rules/wetland { Wetland }
@@ -375,22 +376,20 @@ test "the buttons and keys pause the world and hurry it, and a time lapse has no
   expect brightness(color_at(tab, meadow)) > by_day * 3 / 4 and is_grass(color_at(tab, meadow))
 }
 
-test "a new floodplain has to be confirmed, and starts from the first day" {
+test "a new floodplain starts from the first day, and the old one is kept" {
   set_time_limit(12m)
   tab = open_plain()
   tab.set_gpu_drawing(false)
   tab.press("3")
   wait(1s)
   tab.press("p")
-  tab.click("New floodplain")
-  tab.press("escape")
   wait(200ms)
   expect tab.texts(css(".today")) == ["Night 1 · The rains · Year 1"]
 
   tab.click("New floodplain")
-  tab.click("Move")
   wait(300ms)
   expect tab.texts(css(".today")) == ["Day 1 · The rains · Year 1"]
+  expect save_of(tab, 1).wetland.now.is_night() and save_of(tab, 2).seed != 1
 
   tab.click("Field guide")
   expect tab.is_visible("Pause or go on")
@@ -515,25 +514,15 @@ test "however often and however long the GPU is away, the page says to wait, and
   }
 }
 
-test "the browser asks before a reload, once there's something to lose" {
+test "the browser doesn't ask before a reload, since a plain that's sown or has channels is saved" {
   set_time_limit(12m)
   tab = open_plain()
   tab.set_gpu_drawing(false)
-  tab.press("p")
+  tap(tab, vec2(110, 25))
+  tab.press("3")
+  wait(3s)
   tab.reload()
-  wait(200ms)
   expect tab.browser_messages().is_empty()
-
-  if each(true, false) {
-    tap(tab, vec2(110, 25))
-  } else {
-    tab.press("3")
-    wait(3s)
-  }
-
-  wait(200ms)
-  tab.reload()
-  expect tab.browser_messages() == ["Leave site?"]
 }
 
 test "a browser with no GPU is told so" {

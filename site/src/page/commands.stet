@@ -1,8 +1,8 @@
 // What the toolbar's buttons and the keyboard can do.
 import extra/gestures
-import widgets/dialog
 import widgets/shortcuts { Command, Listener }
 import ../world { Speed }
+import ./keeper
 import ./session
 
 pub type Action = pause | run(Speed) | sow | follow | stop_following | map | start_over | help
@@ -30,7 +30,7 @@ pub fn run(chosen: Action) {
     :follow => session.order(:follow_next)
     :stop_following => session.order(:stop_following)
     :map => session.toggle_map()
-    :start_over => start_over()
+    :start_over => keeper.attend(:start_new)
     :help => @shows_guide = not @shows_guide
   }
 }
@@ -42,13 +42,4 @@ pub fn press(event: KeyEvent) {
   on_picture = KeyEvent { ..event, target_is_self: true }
   motion = gestures.key(on_picture, F64(session.window.x), F64(session.window.y)) else return
   session.order(:steer(motion))
-}
-
-action start_over() {
-  skip if running
-
-  detail = "The channels that these hippos have made will be lost."
-  if await dialog.confirm("Move to a new floodplain?", detail, accept: "Move") {
-    session.start_over()
-  }
 }

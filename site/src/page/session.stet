@@ -2,12 +2,13 @@
 import browser
 import gpu
 import graphics
-import router
 import shading { vec2 }
+import worker
 import widgets/toasts
 import ../companion { Portrait }
 import ../rules/census { Census }
-import ../world { Order, Speed, World }
+import ../save { Save }
+import ../world { Order, Pace, Speed, World }
 
 // A hidden tab gets no frames, so the time between two is limited to this many seconds.
 const longest_frame = 0.1
@@ -18,8 +19,7 @@ pub type GpuState = sought | ready | away | missing
 pub var gpu_state = GpuState.sought
 pub var latest_census: Census? = none
 pub var portrait: Portrait? = none
-pub var speed = Speed.ambling
-pub var is_paused = false
+pub var pace = Pace {}
 pub var has_sown = false
 pub var shows_map = false
 pub var window = vec2(1, 1)
@@ -28,7 +28,12 @@ pub var window = vec2(1, 1)
 pub var past_day: Size? = none
 pub var mapped_day: Size? = none
 
-var seed: u32 = 1
+// Whether anything that's saved has changed since the last save was taken.
+pub var has_changed = false
+
+var is_held = false
+var wants_save = false
+var saved: List<u8>? = none
 var screen: HTMLCanvasElement? = none
 var orders: List<Order> = []
 
@@ -36,26 +41,52 @@ pub fn draw_on(canvas: HTMLCanvasElement) { @screen = canvas }
 
 // The world obeys before its next frame.
 pub fn order(next: Order) {
-  if @gpu_state == :ready { @orders.push(next) }
+  if @gpu_state != :ready or @is_held { return }
+  @orders.push(next)
+  if next is :sow(_, _) | :tap(_) | :sow_at_aim { @has_changed = true }
 }
 
-pub fn toggle_pause() { @is_paused = not @is_paused }
+pub fn toggle_pause() {
+  (@pace.is_paused, @has_changed) = (not @pace.is_paused, true)
+}
 
-pub fn run_at(chosen: Speed) { (@speed, @is_paused) = (chosen, false) }
+pub fn run_at(speed: Speed) { (@pace, @has_changed) = (Pace { speed }, true) }
 
 pub fn toggle_map() { (@shows_map, @past_day) = (not @shows_map, none) }
 
 pub fn look_back(day: Size?) { @past_day = day }
 
-pub fn start_over() {
-  (@seed, @past_day) = (@seed +% u32(1 + Random.below(1_000_000)), none)
+pub fn begin(seed: u32) {
+  (@orders, @past_day, @has_changed) = ([], none, true)
+  play(World(seed))
 }
 
-// Nothing is saved, so leaving the page loses the plain.
-task guard_plain {
-  run while @has_sown or (@latest_census?.channel_area else 0) > 0
+pub fn reopen(take save: Save) {
+  (@orders, @past_day, @has_changed, @pace) = ([], none, false, save.pace)
+  play(World.reopen(save))
+}
 
-  await router.ask_before_leaving("Leave this floodplain? Its channels will be lost.")
+// The bytes of the world's save, as it is now.
+pub fn take_save() -> List<u8>? {
+  (@wants_save, @has_changed) = (true, false)
+  await until not (@wants_save and play.running) and not pack.running
+  @saved.take()
+}
+
+// An old plain takes several frames to encode, so that's done off the page's thread if it can be.
+action pack(save: Save) {
+  queue if running
+
+  packed = await worker.run(() => save.to_bytes())
+  @saved = packed else save.to_bytes()
+}
+
+// No time passes, and nothing is sown, until the work is done.
+pub fn hold_still(work: fn()) {
+  @is_held = true
+  on_exit(() => @is_held = false)
+  await work()
+  @is_held = false
 }
 
 // A browser may take its GPU away, as after a long sleep, and then have none for a while.
@@ -73,29 +104,45 @@ task find_gpu {
   }
 }
 
-// The world keeps nothing on the GPU between frames, so its channels survive the loss of one.
-task play {
-  restart on @seed
+// The world keeps nothing on the GPU between frames, so its channels survive the loss of one. No
+// part of it may go in a var, or the page would track every write to it, and frames would be
+// slower.
+action play(take first: World) {
+  restart if running
 
-  var world = World(@seed)
-  var last_frame = await Window.next_frame()
+  var world = first, last_frame: F64? = none
   loop {
-    now = await Window.next_frame()
-    seconds = F32(min((now - last_frame) / 1000.0, longest_frame))
+    frame_time = await next_turn()
+    for next in replace(edit @orders, []) { world.obey(next) }
+    if replace(edit @wants_save, false) { pack(world.save(@pace)) }
+    now = frame_time else continue
+    seconds = F32(min((now - (last_frame else now)) / 1000.0, longest_frame))
     last_frame = now
     if @gpu_state == :ready and @screen is some(canvas) { play_frame(edit world, canvas, seconds) }
     for line in world.latest_news() {
-      toasts.show(line, duration: if @speed == :galloping { 2s } else { 5s })
+      toasts.show(line, duration: if @pace.speed == :galloping { 2s } else { 5s })
     }
   }
+}
+
+// The next frame's time, or none if a save is wanted first. A hidden tab gets no frames.
+fn next_turn() -> F64? {
+  await race(
+    () => some(await Window.next_frame()),
+    () => {
+      await until @wants_save
+      none
+    },
+  )
 }
 
 fn play_frame(edit world: World, canvas: HTMLCanvasElement, seconds: F32) {
   graphics.resize_to_display(canvas)
   @window = vec2(F32(canvas.client_width), F32(canvas.client_height))
   world.resize(@window)
-  for next in replace(edit @orders, []) { world.obey(next) }
-  world.advance(seconds, if @is_paused { none } else { @speed })
+  is_still = @pace.is_paused or @is_held
+  world.advance(seconds, if is_still { none } else { @pace.speed })
+  @has_changed = @has_changed or not is_still
   if @shows_map { world.draw_map(canvas, @past_day) } else { world.draw(canvas) }
   report(world)
 }

@@ -6,12 +6,12 @@ import ./session
 
 pub view Toolbar() {
   <div class="panel toolbar" role="group" aria-label="Controls">
-    <Tool does={:pause} label={if session.is_paused { "Go on" } else { "Pause" }}>
-      <Icon name={if session.is_paused { icons.play } else { icons.pause }}/>
+    <Tool does={:pause} label={if session.pace.is_paused { "Go on" } else { "Pause" }}>
+      <Icon name={if session.pace.is_paused { icons.play } else { icons.pause }}/>
     </Tool>
     <div class="segmented" role="group" aria-label="Speed">
       for speed in Speed.all {
-        <button aria-pressed={session.speed == speed} on.click={commands.run(:run(speed))}>
+        <button aria-pressed={session.pace.speed == speed} on.click={commands.run(:run(speed))}>
           "{speed.times}×"
         </button>
       }

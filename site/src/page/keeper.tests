@@ -1,0 +1,190 @@
+import shading { vec2 }
+import test_tabs { BrowserTab, TestColor, css, wait }
+import ../forgery { with_a_gram_more_eaten, with_hippo_resting_on_land }
+import ../looking { color_at, pass, tap }
+import ./stocking {
+  notices, open_undrawn, open_with, pause, paused_on, reload, save_of, stored, today,
+}
+
+with test_tabs
+
+fn colors_of_herd(tab: BrowserTab) -> List<TestColor> {
+  save_of(tab, 1).figures.map(figure => color_at(tab, figure.at()))
+}
+
+test "a plain that's paused in night 14 is just the same after a reload, and tells no old news" {
+  set_time_limit(12m)
+  tab = open_with([paused_on(14)])
+  tap(tab, vec2(110, 25))
+  tab.press("2")
+  wait(6s)
+  tab.press("p")
+  pass(tab, 2s)
+  (almanac, herd, was) = (tab.texts(css(".almanac")), colors_of_herd(tab), save_of(tab, 1))
+  expect was.wetland.pasture.has_sweet_grass() and was.wetland.hippos.size > 26
+  expect was.wetland.hippos.count(hippo => hippo.activity == :foraging) > 20
+
+  reload(tab)
+  expect tab.browser_messages().is_empty()
+  expect today(tab) == "Night 14" and tab.is_visible("Go on")
+  expect tab.texts(css(".almanac")) == almanac and colors_of_herd(tab) == herd
+
+  tab.set_gpu_drawing(false)
+  tab.press("m")
+  tab.type("Look back", "0")
+  wait(200ms)
+  expect tab.texts(css(".timeline span")) == ["Day 1"]
+
+  // A second at 4× is 240 ticks.
+  tab.click("Go on")
+  wait(1s)
+  pause(tab)
+  var twin = copy was.wetland
+  for _ in 0..240 { twin.tick() }
+  expect notices(tab).is_empty() and save_of(tab, 1).wetland == twin
+}
+
+test "a tab that's lost at 16× opens again at 16×, at most 4 days earlier" {
+  set_time_limit(12m)
+  tab = open_undrawn()
+  tab.press("3")
+  for second in 1..=60 {
+    wait(1s)
+
+    // A second at 16× is 960 ticks.
+    now = save_of(tab, 1).wetland.now
+    expect now.day * 2400 + now.tick > 440 + second * 960 - 4 * 2400
+  }
+
+  // A full storage stops the tab from saving as it goes.
+  wait(4s)
+  expect today(tab) == "Night 26"
+  tab.set_storage_full(true)
+  tab.close()
+  next = open_undrawn()
+  expect today(next) == "Day 25" and next.attribute("16×", "aria-pressed") == "true"
+  expect next.is_visible("Pause")
+}
+
+test "a plain is saved as its tab is hidden, and no time passes while it's away" {
+  set_time_limit(12m)
+  tab = open_undrawn()
+  tab.press("3")
+  wait(1s)
+  expect save_of(tab, 1).wetland.now.tick < 500
+
+  tab.hide()
+  wait(100ms)
+  hidden = save_of(tab, 1).wetland.now
+  expect hidden.tick > 1400
+
+  tab.close()
+  wait(1h)
+  next = open_undrawn()
+  pause(next)
+  now = save_of(next, 1).wetland.now
+  expect now.day == 0 and hidden.tick <= now.tick <= hidden.tick + 2 * 96
+}
+
+test "what's sown on a paused plain is saved too" {
+  set_time_limit(12m)
+  tab = open_with([paused_on(1)])
+  tap(tab, vec2(110, 25))
+  wait(6s)
+  expect save_of(tab, 1).wetland.pasture.has_sweet_grass()
+}
+
+test "with the storage full, the page says so and plays on, and a reload gives the last good save" {
+  set_time_limit(12m)
+  tab = open_with([paused_on(2)])
+  good = stored(tab, 1)
+  expect tab.count(css(".unsaved")) == 0
+
+  tab.set_storage_full(true)
+  tab.press("3")
+  wait(6s)
+  expect tab.has_text(css(".unsaved"), "can't be saved") and today(tab) == "Night 4"
+  expect stored(tab, 1) == good
+
+  reload(tab)
+  expect tab.browser_messages() == ["Leave site?"] and today(tab) == "Day 2"
+}
+
+test "a page that can't save keeps trying, and asks before it moves to another plain" {
+  set_time_limit(12m)
+  tab = open_with([paused_on(2)])
+  tab.set_storage_full(true)
+  tap(tab, vec2(110, 25))
+  tab.click("New floodplain")
+  wait(100ms)
+  expect tab.is_visible("Leave this floodplain unsaved?")
+
+  tab.click("Cancel")
+  tab.set_storage_full(false)
+  wait(6s)
+  expect today(tab) == "Day 2" and tab.count(css(".unsaved")) == 0
+  expect save_of(tab, 1).wetland.pasture.has_sweet_grass()
+
+  // The new plain joins the atlas as soon as it can.
+  good = stored(tab, 1)
+  tab.set_storage_full(true)
+  tap(tab, vec2(110, 75))
+  tab.click("New floodplain")
+  wait(100ms)
+  tab.click("Leave")
+  wait(6s)
+  expect today(tab) == "Day 1" and tab.count(css(".unsaved")) == 1
+
+  tab.set_storage_full(false)
+  wait(6s)
+  expect stored(tab, 1) == good and not save_of(tab, 2).wetland.pasture.has_sweet_grass()
+
+  reload(tab)
+  expect tab.browser_messages().is_empty() and today(tab) == "Day 1"
+}
+
+test "if the last plain is damaged, the page says so, opens a sound one, and leaves the rest alone" {
+  set_time_limit(12m)
+  sound = paused_on(2)
+  damaged = [
+    sound[..sound.size / 2],
+    with_hippo_resting_on_land(sound),
+    with_a_gram_more_eaten(sound),
+  ]
+  tab = open_with(damaged + [paused_on(3)])
+  expect tab.has_text(css(".toast"), "The last plain that was open, Floodplain 1, is damaged.")
+  expect today(tab) == "Day 3"
+
+  tab.set_frame_rate(1)
+  tab.press("3")
+  wait(1m)
+  expect save_of(tab, 4).wetland.now.day == 4
+  for i, saved in damaged { expect stored(tab, i + 1) == saved }
+}
+
+test "with no sound plain, the page begins a new one" {
+  set_time_limit(12m)
+  tab = open_with([[]])
+  expect tab.has_text(css(".toast"), "is damaged.") and today(tab) == "Day 1"
+  expect stored(tab, 1) == [] and save_of(tab, 2).seed != 1
+}
+
+test "a save that's damaged while its plain is open isn't overwritten either" {
+  set_time_limit(12m)
+  tab = open_undrawn()
+  tab.store_file("plains/1", [1, 2, 3])
+  wait(6s)
+  expect tab.has_text(css(".unsaved"), "Its save is damaged.") and stored(tab, 1) == [1, 2, 3]
+}
+
+test "a catalog that's damaged loses no plain" {
+  set_time_limit(12m)
+  tab = open_with([paused_on(2)])
+  tab.store_file("catalog", [1, 2, 3])
+  reload(tab)
+  expect today(tab) == "Day 2"
+
+  tab.click("New floodplain")
+  wait(100ms)
+  expect save_of(tab, 1).wetland.now.day == 1 and save_of(tab, 2).wetland.now.day == 0
+}

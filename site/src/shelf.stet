@@ -1,0 +1,83 @@
+// The browser's storage, which has a file for each plain's save, and one for the catalog. A file is
+// written whole or not at all, and no write touches two plains.
+import bytes
+import ./catalog { Catalog }
+import ./save { Save }
+
+const catalog_key = "catalog"
+const plains_folder = "plains/"
+
+pub table Trouble | reason: Str {
+  refused         | "The browser's storage is full, or it won't let this page use it."
+  full            | "The atlas is full. It holds 12 plains, so delete one first."
+  damaged         | "Its save is damaged."
+  gone            | "It has been deleted."
+}
+
+// The save that was last opened or replaced, which needn't be decoded to see that it's sound.
+var known_sound: List<u8>? = none
+
+pub fn list() -> Catalog fails Trouble {
+  saves = await Storage.files(plains_folder) else fail Trouble.refused
+  var catalog = match await Storage.get_file(catalog_key) {
+    :found(file) => bytes.try_decode<Catalog>(await Files.read_bytes(file) else []) else Catalog()
+    :missing => Catalog()
+    :failed(_) => fail Trouble.refused
+  }
+
+  catalog.match_saves(saves.filter_map(((key, _)) => number_in(key)))
+  catalog
+}
+
+fn read(number: Size) -> List<u8> fails Trouble {
+  match await Storage.get_file(key_of(number)) {
+    :found(file) => await Files.read_bytes(file) else fail Trouble.damaged
+    :missing => fail Trouble.gone
+    :failed(_) => fail Trouble.damaged
+  }
+}
+
+pub fn open(number: Size) -> Save fails Trouble {
+  saved = await read(number)
+  save = Save.from_bytes(saved) else fail Trouble.damaged
+  @known_sound = saved
+  await put_first(number)
+  save
+}
+
+// Returns the new plain's number.
+pub fn add(saved: [u8]) -> Size fails Trouble {
+  var catalog = await list()
+  number = catalog.add() else fail Trouble.full
+  await write(key_of(number), saved)
+
+  // The plain is safe by now, and `list` finds it even if this fails.
+  await write(catalog_key, bytes.encode(catalog)) catch _ {}
+  number
+}
+
+// A damaged save is never overwritten, even by the plain that it was a save of.
+pub fn replace(number: Size, saved: [u8]) fails Trouble {
+  earlier = await read(number)
+  if earlier != @known_sound and Save.from_bytes(earlier) is none { fail Trouble.damaged }
+  await write(key_of(number), saved)
+  @known_sound = saved
+  await put_first(number)
+}
+
+// A plain opens even if the storage is too full to note that. Its next save tries again.
+pub fn put_first(number: Size) {
+  var catalog = await list() catch _ { return }
+  if catalog.entries.first()?.number == number { return }
+  catalog.put_first(number)
+  await write(catalog_key, bytes.encode(catalog)) catch _ {}
+}
+
+fn write(key: Str, contents: [u8]) fails Trouble {
+  file = Files.from_bytes(key, "application/octet-stream", contents)
+  if not await Storage.set_file(key, file) { fail Trouble.refused }
+}
+
+fn key_of(number: Size) -> Text { "{plains_folder}{number}" }
+
+fn number_in(key: Str) -> Size? { Size.of(try (try key.strip_prefix(plains_folder)).to_int()) }
