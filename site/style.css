@@ -34,6 +34,7 @@ canvas {
 .panel :is(h1, h2, p, ul) { margin: 0; }
 .panel :is(h1, h2) { font-size: 1.15rem; font-weight: 500; }
 .panel[role="alert"] { top: 50%; left: 50%; translate: -50% -50%; }
+.ousted { display: grid; gap: 0.6rem; width: min(20rem, 90vw); }
 .panel.unsaved {
   top: 0.75rem;
   translate: -50%;

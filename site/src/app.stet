@@ -16,6 +16,7 @@ import ./page/plain { Plain }
 import ./page/session
 import ./page/timeline { Timeline }
 import ./page/toolbar { Toolbar }
+import ./tabs
 
 view Page() {
   <main class="dark" on.keydown={commands.press(event)}>
@@ -34,6 +35,13 @@ view Page() {
       <p class="panel" role="alert">"This page needs a browser with WebGPU."</p>
     } else if session.gpu_state == :away {
       <p class="panel" role="alert">"Waiting for the GPU. Your floodplain is still here."</p>
+    } else if tabs.is_ousted and keeper.open_number is some(number) {
+      <div class="panel ousted" role="alert">
+        <p>"This floodplain has been opened in another tab, so it has stopped here."</p>
+        <button class="primary" on.click={keeper.attend(:move_to(number))}>
+          "Take it back from its latest save"
+        </button>
+      </div>
     }
     if keeper.trouble is some(trouble) {
       <p class="panel unsaved" role="alert">

@@ -1,8 +1,9 @@
 // The browser's storage, which has a file for each plain's save, and one for the catalog. A file is
-// written whole or not at all, and no write touches two plains.
+// written whole or not at all, and no write touches two plains. Tabs take turns at it.
 import bytes
 import ./catalog { Catalog }
 import ./save { Save }
+import ./tabs { Turn }
 
 const catalog_key = "catalog"
 const plains_folder = "plains/"
@@ -12,12 +13,73 @@ pub table Trouble | reason: Str {
   full            | "The atlas is full. It holds 12 plains, so delete one first."
   damaged         | "Its save is damaged."
   gone            | "It has been deleted."
+  taken           | "It's open in another tab."
 }
 
 // The save that was last opened or replaced, which needn't be decoded to see that it's sound.
 var known_sound: List<u8>? = none
 
 pub fn list() -> Catalog fails Trouble {
+  _turn = await take_turn()
+  await read_catalog()
+}
+
+// The plain is this tab's from now on. No other can save it between the reading and the taking.
+pub fn open(number: Size) -> Save fails Trouble {
+  _turn = await take_turn()
+  saved = await read(number)
+  save = Save.from_bytes(saved) else fail Trouble.damaged
+  await take_up(number, saved)
+  save
+}
+
+// Gives a new plain its place, as the one that this tab has open, and returns its number.
+pub fn add_open(saved: [u8]) -> Size fails Trouble {
+  _turn = await take_turn()
+  number = await add(saved)
+  await take_up(number, saved)
+  number
+}
+
+// This never overwrites another tab's work, or a damaged save, even one of the plain that's open.
+pub fn replace(number: Size, saved: [u8]) fails Trouble {
+  turn = await take_turn()
+  holder = await turn.holder_of(number) else fail Trouble.refused
+  if holder != :this_tab { fail Trouble.taken }
+  earlier = await read(number)
+  if earlier != @known_sound and Save.from_bytes(earlier) is none { fail Trouble.damaged }
+  await write(key_of(number), saved)
+  @known_sound = saved
+  await put_first(number)
+}
+
+fn take_turn() -> Turn fails Trouble { await tabs.wait_for_turn() else fail Trouble.refused }
+
+fn add(saved: [u8]) -> Size fails Trouble {
+  var catalog = await read_catalog()
+  number = catalog.add() else fail Trouble.full
+  await write(key_of(number), saved)
+
+  // The plain is safe by now, and is listed even if this fails.
+  await write(catalog_key, bytes.encode(catalog)) catch _ {}
+  number
+}
+
+fn take_up(number: Size, saved: [u8]) {
+  @known_sound = saved
+  await tabs.take_over(number)
+  await put_first(number)
+}
+
+// A plain opens even if the storage is too full to note that. Its next save tries again.
+fn put_first(number: Size) {
+  var catalog = await read_catalog() catch _ { return }
+  if catalog.entries.first()?.number == number { return }
+  catalog.put_first(number)
+  await write(catalog_key, bytes.encode(catalog)) catch _ {}
+}
+
+fn read_catalog() -> Catalog fails Trouble {
   saves = await Storage.files(plains_folder) else fail Trouble.refused
   var catalog = match await Storage.get_file(catalog_key) {
     :found(file) => bytes.try_decode<Catalog>(await Files.read_bytes(file) else []) else Catalog()
@@ -35,42 +97,6 @@ fn read(number: Size) -> List<u8> fails Trouble {
     :missing => fail Trouble.gone
     :failed(_) => fail Trouble.damaged
   }
-}
-
-pub fn open(number: Size) -> Save fails Trouble {
-  saved = await read(number)
-  save = Save.from_bytes(saved) else fail Trouble.damaged
-  @known_sound = saved
-  await put_first(number)
-  save
-}
-
-// Returns the new plain's number.
-pub fn add(saved: [u8]) -> Size fails Trouble {
-  var catalog = await list()
-  number = catalog.add() else fail Trouble.full
-  await write(key_of(number), saved)
-
-  // The plain is safe by now, and `list` finds it even if this fails.
-  await write(catalog_key, bytes.encode(catalog)) catch _ {}
-  number
-}
-
-// A damaged save is never overwritten, even by the plain that it was a save of.
-pub fn replace(number: Size, saved: [u8]) fails Trouble {
-  earlier = await read(number)
-  if earlier != @known_sound and Save.from_bytes(earlier) is none { fail Trouble.damaged }
-  await write(key_of(number), saved)
-  @known_sound = saved
-  await put_first(number)
-}
-
-// A plain opens even if the storage is too full to note that. Its next save tries again.
-pub fn put_first(number: Size) {
-  var catalog = await list() catch _ { return }
-  if catalog.entries.first()?.number == number { return }
-  catalog.put_first(number)
-  await write(catalog_key, bytes.encode(catalog)) catch _ {}
 }
 
 fn write(key: Str, contents: [u8]) fails Trouble {

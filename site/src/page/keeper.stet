@@ -5,18 +5,23 @@ import widgets/dialog
 import widgets/toasts
 import ../catalog { Catalog, Entry }
 import ../shelf { Trouble }
+import ../tabs
 import ./session
 
 const saving_period = 5s
 
-pub type Chore = open_last | save | start_new
+// A tab that's reloaded goes back to its own plain, and not to one that a later tab has opened.
+const reload_key = "open-plain"
+
+pub type Chore = open_last | save | start_new | move_to(Size)
 
 // The open plain's number. It has none until its first save, which it plays without if it must.
 pub var open_number: Size? = none
 
-// Why the latest save failed.
-pub var trouble: Trouble? = none
+// Why the latest save failed. A tab that has been ousted has nothing to save.
+pub live trouble = if tabs.is_ousted { none } else { @failure }
 
+var failure: Trouble? = none
 var is_saving = false
 
 // Chores take turns, so the open plain can't change while it's being saved.
@@ -27,6 +32,7 @@ pub action attend(chore: Chore) {
     :open_last => await open_last()
     :save => await save()
     :start_new => await session.hold_still(() => await start_new())
+    :move_to(number) => await session.hold_still(() => await move_to(number))
   }
 }
 
@@ -52,30 +58,32 @@ task guard_plain {
 }
 
 fn save() {
-  if not session.has_changed and @trouble is none { return }
+  if tabs.is_ousted or not (session.has_changed or @failure is not none) { return }
   @is_saving = true
   if await session.take_save() is some(saved) { await store(saved) }
   @is_saving = false
 }
 
 fn store(saved: [u8]) {
-  @trouble = {
-    if @open_number is some(number) {
-      await shelf.replace(number, saved)
-    } else {
-      number = await shelf.add(saved)
-      @open_number = number
-      await shelf.put_first(number)
+  @failure = {
+    match @open_number {
+      some(number) => await shelf.replace(number, saved)
+      none => note_open(await shelf.add_open(saved))
     }
 
     none
-  } catch failure {
-    failure
+  } catch why {
+    why
   }
 }
 
 fn open_last() {
-  entries = (await shelf.list() catch _ { Catalog() }).entries
+  var catalog = await shelf.list() catch _ { Catalog() }
+  if Storage.get(:tab, reload_key)?.to_int() is some(last) and Size.of(last) is some(number) {
+    catalog.put_first(number)
+  }
+
+  entries = catalog.entries
   for at, entry in entries {
     await open(entry.number) catch _ {
       if at == 0 {
@@ -93,26 +101,44 @@ fn open_last() {
 
 fn open(number: Size) fails Trouble {
   session.reopen(await shelf.open(number))
-  (@open_number, @trouble) = (number, none)
+  note_open(number)
+}
+
+fn note_open(number: Size) {
+  (@open_number, @failure) = (number, none)
+  _ = Storage.set(:tab, reload_key, "{number}")
+}
+
+// An ousted tab takes its plain back by moving to it.
+fn move_to(number: Size) {
+  if number == @open_number and not tabs.is_ousted { return }
+  await save()
+  if await may_leave() {
+    await open(number) catch why { refuse("That plain can't be opened.", why) }
+  }
 }
 
 fn start_new() {
   await save()
-  if (await shelf.list() catch _ { Catalog() }).is_full() { return refuse(:full) }
+  if (await shelf.list() catch _ { Catalog() }).is_full() {
+    return refuse("There's no room for a new floodplain.", :full)
+  }
+
   if await may_leave() { await open_new(fresh_seed()) }
 }
 
 fn open_new(seed: u32) {
   session.begin(seed)
-  (@open_number, @trouble) = (none, none)
+  tabs.let_go()
+  (@open_number, @failure) = (none, none)
   await save()
 }
 
 fn fresh_seed() -> u32 { u32(2 + Random.below(1_000_000_000)) }
 
 fn may_leave() -> Bool {
-  failure = @trouble else return true
-  detail = "{failure.reason} Whatever has happened here since it was last saved will be lost."
+  why = @trouble else return true
+  detail = "{why.reason} Whatever has happened here since it was last saved will be lost."
   await dialog.confirm(
     "Leave this floodplain unsaved?",
     detail,
@@ -121,6 +147,6 @@ fn may_leave() -> Bool {
   )
 }
 
-fn refuse(why: Trouble) { toasts.show(why.reason, kind: :error) }
+fn refuse(what: Str, why: Trouble) { toasts.show("{what} {why.reason}", kind: :error) }
 
 fn warn(text: Str) { toasts.show(text, kind: :warning, duration: 0s) }

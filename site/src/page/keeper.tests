@@ -188,3 +188,71 @@ test "a catalog that's damaged loses no plain" {
   wait(100ms)
   expect save_of(tab, 1).wetland.now.day == 1 and save_of(tab, 2).wetland.now.day == 0
 }
+
+test "of two tabs on one plain, the later has it, and the earlier stops and saves nothing" {
+  set_time_limit(12m)
+  first = open_with([paused_on(5)])
+  expect first.count(css(".ousted")) == 0
+
+  second = open_undrawn()
+  first.press("3")
+  second.press("3")
+  wait(10s)
+  pause(second)
+  expect today(second) == "Day 9" and today(first) == "Day 5"
+  expect first.has_text(css(".ousted"), "has been opened in another tab")
+
+  latest = stored(second, 1)
+  tap(first, vec2(110, 75))
+  first.hide()
+  wait(6s)
+  expect first.browser_messages().is_empty()
+
+  first.close()
+  expect stored(second, 1) == latest
+
+  reload(second)
+  expect today(second) == "Day 9"
+}
+
+test "two tabs that are both running can take a plain from each other, and lose no saved work" {
+  set_time_limit(12m)
+  var other = open_undrawn(), holder = open_undrawn()
+  for _ in 0..3 {
+    // Each of these keys asks its tab to save.
+    holder.press("3")
+    other.press("2")
+    wait(1s)
+    holder.press("p")
+    other.press("p")
+    wait(200ms)
+    (almanac, latest) = (holder.texts(css(".almanac")), stored(holder, 1))
+    expect other.texts(css(".almanac")) != almanac
+
+    other.click("Take it back from its latest save")
+    wait(300ms)
+    expect other.texts(css(".almanac")) == almanac and stored(other, 1) == latest
+    expect other.count(css(".ousted")) == 0 and holder.count(css(".ousted")) == 1
+
+    (holder, other) = (other, holder)
+  }
+}
+
+test "the later tab has the plain even when the storage is full" {
+  set_time_limit(12m)
+  first = open_undrawn()
+  first.set_storage_full(true)
+  second = open_undrawn()
+  expect first.count(css(".ousted")) == 1 and second.count(css(".ousted")) == 0
+}
+
+test "two tabs can have a plain each, and a reload keeps to its own" {
+  set_time_limit(12m)
+  first = open_with([paused_on(2)])
+  second = open_undrawn()
+  second.click("New floodplain")
+  wait(200ms)
+  reload(first)
+  expect today(first) == "Day 2" and today(second) == "Day 1"
+  expect first.count(css(".ousted")) == 0 and second.count(css(".ousted")) == 0
+}

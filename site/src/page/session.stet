@@ -8,6 +8,7 @@ import widgets/toasts
 import ../companion { Portrait }
 import ../rules/census { Census }
 import ../save { Save }
+import ../tabs
 import ../world { Order, Pace, Speed, World }
 
 // A hidden tab gets no frames, so the time between two is limited to this many seconds.
@@ -32,6 +33,7 @@ pub var mapped_day: Size? = none
 pub var has_changed = false
 
 var is_held = false
+live is_stopped = @is_held or tabs.is_ousted
 var wants_save = false
 var saved: List<u8>? = none
 var screen: HTMLCanvasElement? = none
@@ -41,7 +43,7 @@ pub fn draw_on(canvas: HTMLCanvasElement) { @screen = canvas }
 
 // The world obeys before its next frame.
 pub fn order(next: Order) {
-  if @gpu_state != :ready or @is_held { return }
+  if @gpu_state != :ready or @is_stopped { return }
   @orders.push(next)
   if next is :sow(_, _) | :tap(_) | :sow_at_aim { @has_changed = true }
 }
@@ -140,7 +142,7 @@ fn play_frame(edit world: World, canvas: HTMLCanvasElement, seconds: F32) {
   graphics.resize_to_display(canvas)
   @window = vec2(F32(canvas.client_width), F32(canvas.client_height))
   world.resize(@window)
-  is_still = @pace.is_paused or @is_held
+  is_still = @pace.is_paused or @is_stopped
   world.advance(seconds, if is_still { none } else { @pace.speed })
   @has_changed = @has_changed or not is_still
   if @shows_map { world.draw_map(canvas, @past_day) } else { world.draw(canvas) }
