@@ -13,7 +13,7 @@
 }
 
 html, body { height: 100%; margin: 0; overflow: hidden; background: #2f5d3a; }
-canvas {
+main > canvas {
   position: fixed;
   inset: 0;
   width: 100%;
@@ -115,6 +115,15 @@ canvas {
 }
 
 dialog p { color: inherit; }
+
+.atlas { width: min(38rem, 100vw - 1.5rem); max-width: none; }
+.atlas > header { display: flex; justify-content: space-between; align-items: baseline; }
+.atlas ul { display: grid; gap: 0.75rem; padding: 0; list-style: none; outline: none; }
+.atlas li { display: flex; flex-wrap: wrap; align-items: center; gap: 0.25rem; }
+.plate { display: flex; flex: 1 1 18rem; align-items: center; gap: 0.75rem; text-align: start; }
+.plate canvas { flex: none; width: min(10rem, 30vw); border-radius: 0.4rem; background: #252527; }
+.plate > span { display: grid; justify-items: start; gap: 0.15rem; overflow-wrap: anywhere; }
+.atlas small { color: var(--faint); font-size: 0.8rem; }
 
 .toasts { --toasts-inset: auto 0.75rem 4.5rem auto; }
 .toast { border: 0; background: var(--glass); }

@@ -8,6 +8,7 @@ import widgets/dialog { ConfirmDialog }
 import widgets/toasts { ToastList }
 import widgets/tooltips { Tooltips }
 import ./page/almanac { Almanac }
+import ./page/atlas { Atlas }
 import ./page/card { Card }
 import ./page/commands
 import ./page/guide { Guide }
@@ -48,6 +49,7 @@ view Page() {
         <b>"This floodplain can't be saved. "</b>"{trouble.reason} The page will keep trying."
       </p>
     }
+    if commands.shows_atlas { <Atlas on.close={commands.run(:atlas)}/> }
     if commands.shows_guide { <Guide on.close={commands.run(:help)}/> }
     <ConfirmDialog/>
     <ToastList/>

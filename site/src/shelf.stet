@@ -1,11 +1,13 @@
 // The browser's storage, which has a file for each plain's save, and one for the catalog. A file is
 // written whole or not at all, and no write touches two plains. Tabs take turns at it.
 import bytes
+import worker
 import ./catalog { Catalog }
+import ./glimpse { Glimpse }
 import ./save { Save }
 import ./tabs { Turn }
 
-const catalog_key = "catalog"
+pub const catalog_key = "catalog"
 const plains_folder = "plains/"
 
 pub table Trouble | reason: Str {
@@ -22,6 +24,18 @@ var known_sound: List<u8>? = none
 pub fn list() -> Catalog fails Trouble {
   _turn = await take_turn()
   await read_catalog()
+}
+
+// A dozen old plains would hold up the page's thread, so this decodes off it if it can.
+pub fn glimpse(number: Size) -> Glimpse fails Trouble {
+  saved = await fetch(number)
+  found = await worker.run(() => Glimpse.of(saved)) else Glimpse.of(saved)
+  found else fail Trouble.damaged
+}
+
+fn fetch(number: Size) -> List<u8> fails Trouble {
+  _turn = await take_turn()
+  await read(number)
 }
 
 // The plain is this tab's from now on. No other can save it between the reading and the taking.

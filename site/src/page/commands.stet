@@ -5,7 +5,16 @@ import ../world { Speed }
 import ./keeper
 import ./session
 
-pub type Action = pause | run(Speed) | sow | follow | stop_following | map | start_over | help
+pub type Action =
+  | pause
+  | run(Speed)
+  | sow
+  | follow
+  | stop_following
+  | map
+  | atlas
+  | start_over
+  | help
 
 pub live all: List<Command<Action>> = [
   Command { id: :pause, label: "Pause or go on", keys: "p" },
@@ -16,10 +25,12 @@ pub live all: List<Command<Action>> = [
   Command { id: :follow, label: "Follow the next hippo", keys: "f" },
   Command { id: :stop_following, label: "Stop following or aiming", keys: "escape" },
   Command { id: :map, label: "Show or hide the map", keys: "m" },
+  Command { id: :atlas, label: "Open the atlas", keys: "a" },
   Command { id: :help, label: "Show this guide", keys: "?" },
 ]
 
 pub var shows_guide = false
+pub var shows_atlas = false
 var listener = Listener()
 
 pub fn run(chosen: Action) {
@@ -30,8 +41,18 @@ pub fn run(chosen: Action) {
     :follow => session.order(:follow_next)
     :stop_following => session.order(:stop_following)
     :map => session.toggle_map()
+    :atlas => toggle_atlas()
     :start_over => keeper.attend(:start_new)
     :help => @shows_guide = not @shows_guide
+  }
+}
+
+// The atlas shows each plain's save, so the open one's is brought up to date.
+fn toggle_atlas() {
+  @shows_atlas = not @shows_atlas
+  if @shows_atlas {
+    keeper.attend(:save)
+    keeper.relist()
   }
 }
 

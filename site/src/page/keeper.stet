@@ -1,5 +1,6 @@
 // Keeps the open plain saved, and moves from one plain to another.
 import router
+import storage
 import tab
 import widgets/dialog
 import widgets/toasts
@@ -18,10 +19,14 @@ pub type Chore = open_last | save | start_new | move_to(Size)
 // The open plain's number. It has none until its first save, which it plays without if it must.
 pub var open_number: Size? = none
 
+pub var catalog = Catalog()
+live other_tabs = storage.watch(shelf.catalog_key, on.outside_change: relist())
+
 // Why the latest save failed. A tab that has been ousted has nothing to save.
 pub live trouble = if tabs.is_ousted { none } else { @failure }
 
 var failure: Trouble? = none
+pub var saves_tried: Size = 0
 var is_saving = false
 
 // Chores take turns, so the open plain can't change while it's being saved.
@@ -34,6 +39,12 @@ pub action attend(chore: Chore) {
     :start_new => await session.hold_still(() => await start_new())
     :move_to(number) => await session.hold_still(() => await move_to(number))
   }
+}
+
+pub action relist() {
+  restart if running
+
+  @catalog = await shelf.list() catch _ { return }
 }
 
 task begin {
@@ -62,6 +73,7 @@ fn save() {
   @is_saving = true
   if await session.take_save() is some(saved) { await store(saved) }
   @is_saving = false
+  @saves_tried += 1
 }
 
 fn store(saved: [u8]) {
@@ -78,12 +90,12 @@ fn store(saved: [u8]) {
 }
 
 fn open_last() {
-  var catalog = await shelf.list() catch _ { Catalog() }
+  var listed = await shelf.list() catch _ { Catalog() }
   if Storage.get(:tab, reload_key)?.to_int() is some(last) and Size.of(last) is some(number) {
-    catalog.put_first(number)
+    listed.put_first(number)
   }
 
-  entries = catalog.entries
+  entries = listed.entries
   for at, entry in entries {
     await open(entry.number) catch _ {
       if at == 0 {
@@ -107,6 +119,7 @@ fn open(number: Size) fails Trouble {
 fn note_open(number: Size) {
   (@open_number, @failure) = (number, none)
   _ = Storage.set(:tab, reload_key, "{number}")
+  relist()
 }
 
 // An ousted tab takes its plain back by moving to it.

@@ -20,7 +20,8 @@ pub view Toolbar() {
     <Tool does={:map} label={if session.shows_map { "Hide the map" } else { "Show the map" }}>
       <Icon name={icons.map}/>
     </Tool>
-    <Tool does={:start_over} label="New floodplain"><Icon name={icons.rotate_ccw}/></Tool>
+    <Tool does={:atlas} label="Atlas"><Icon name={icons.library_big}/></Tool>
+    <Tool does={:start_over} label="New floodplain"><Icon name={icons.map_plus}/></Tool>
     <Tool does={:help} label="Field guide"><Icon name={icons.book_open}/></Tool>
   </div>
 }
