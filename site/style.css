@@ -123,6 +123,9 @@ dialog p { color: inherit; }
 .plate { display: flex; flex: 1 1 18rem; align-items: center; gap: 0.75rem; text-align: start; }
 .plate canvas { flex: none; width: min(10rem, 30vw); border-radius: 0.4rem; background: #252527; }
 .plate > span { display: grid; justify-items: start; gap: 0.15rem; overflow-wrap: anywhere; }
+.plate-tools { display: flex; margin-inline-start: auto; }
+.atlas form { display: flex; flex: 1 0 100%; flex-direction: row; gap: 0.5rem; }
+.atlas form input { flex: 1; min-width: 0; }
 .atlas small { color: var(--faint); font-size: 0.8rem; }
 
 .toasts { --toasts-inset: auto 0.75rem 4.5rem auto; }

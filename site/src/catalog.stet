@@ -7,7 +7,7 @@ import ./rules/total
 pub const most_plains = 12
 pub const longest_name = 40
 
-pub type Name = Text where it.char_count() <= longest_name
+pub type Name = Text where it.char_count() <= longest_name, "A name can have up to 40 characters."
 
 // A plain keeps its number for good. It has no `given_name` until it's renamed.
 pub data Entry { key number: Size, given_name: Name? = none }
@@ -15,7 +15,8 @@ pub data Entry { key number: Size, given_name: Name? = none }
 pub fn Entry.name(self) -> Text { @given_name else "Floodplain {@number}" }
 
 // The most recently opened plain is first. `issued` is the highest number that's been given out.
-pub type Catalog { pub readonly entries: List<Entry> = [], issued: Size = 0 }
+// `last_open` is the first plain too, unless another tab has gone on playing an earlier one.
+pub type Catalog { pub readonly entries: List<Entry> = [], issued: Size = 0, pub last_open: Size? = none }
   claim every entry in @entries { entry.number <= @issued }
   // allow(slow-guard): there are only a dozen.
   claim every later in 0..@entries.size {

@@ -21,6 +21,9 @@ pub table Trouble | reason: Str {
 // The save that was last opened or replaced, which needn't be decoded to see that it's sound.
 var known_sound: List<u8>? = none
 
+// The catalog doesn't yet have this tab's plain as the most recently opened.
+var is_newly_open = false
+
 pub fn list() -> Catalog fails Trouble {
   _turn = await take_turn()
   await read_catalog()
@@ -64,7 +67,37 @@ pub fn replace(number: Size, saved: [u8]) fails Trouble {
   if earlier != @known_sound and Save.from_bytes(earlier) is none { fail Trouble.damaged }
   await write(key_of(number), saved)
   @known_sound = saved
-  await put_first(number)
+  await note_open(number)
+}
+
+// Adds a plain that stays put away, and returns its number.
+pub fn add_twin(saved: [u8]) -> Size fails Trouble {
+  _turn = await take_turn()
+  await add(saved)
+}
+
+pub fn copy_plain(number: Size) -> Size fails Trouble {
+  saved = await fetch(number)
+  if Save.from_bytes(saved) is none { fail Trouble.damaged }
+  await add_twin(saved)
+}
+
+pub fn rename(number: Size, typed: Str) fails Trouble {
+  _turn = await take_turn()
+  var catalog = await read_catalog()
+  catalog.rename(number, typed)
+  await write(catalog_key, bytes.encode(catalog))
+}
+
+// This refuses a plain that any tab has open.
+pub fn delete(number: Size) fails Trouble {
+  turn = await take_turn()
+  holder = await turn.holder_of(number) else fail Trouble.refused
+  if holder != :nobody { fail Trouble.taken }
+  if not await Storage.set_file(key_of(number), none) { fail Trouble.refused }
+
+  // It has left the atlas with its save. This only tidies up, and lets the other tabs know.
+  await write(catalog_key, bytes.encode(await read_catalog())) catch _ {}
 }
 
 fn take_turn() -> Turn fails Trouble { await tabs.wait_for_turn() else fail Trouble.refused }
@@ -80,17 +113,19 @@ fn add(saved: [u8]) -> Size fails Trouble {
 }
 
 fn take_up(number: Size, saved: [u8]) {
-  @known_sound = saved
+  (@known_sound, @is_newly_open) = (saved, true)
   await tabs.take_over(number)
-  await put_first(number)
+  await note_open(number)
 }
 
 // A plain opens even if the storage is too full to note that. Its next save tries again.
-fn put_first(number: Size) {
-  var catalog = await read_catalog() catch _ { return }
-  if catalog.entries.first()?.number == number { return }
-  catalog.put_first(number)
-  await write(catalog_key, bytes.encode(catalog)) catch _ {}
+fn note_open(number: Size) {
+  earlier = await read_catalog() catch _ { return }
+  var catalog = copy earlier
+  if @is_newly_open { catalog.put_first(number) }
+  catalog.last_open = number
+  if catalog != earlier { await write(catalog_key, bytes.encode(catalog)) catch _ { return } }
+  @is_newly_open = false
 }
 
 fn read_catalog() -> Catalog fails Trouble {

@@ -1,12 +1,12 @@
 // The dialog that lists the plains.
 import browser
 import graphics { Frame }
+import icons { Icon }
 import widgets/dialog { Dialog }
-import ../catalog { Entry, most_plains }
+import ../catalog { Entry, Name, most_plains }
 import ../glimpse { Glimpse }
 import ../rules/census { Census }
 import ../shelf
-import ../tabs
 import ./keeper
 import ./session
 
@@ -38,8 +38,14 @@ type Reading = under_way | sound(Census) | damaged
 // One plain's row.
 view Plate(entry: Entry, on.choose) {
   var reading = Reading.under_way
+  var is_renaming = false
   var map: HTMLCanvasElement? = none
-  live is_open = entry.number == keeper.open_number and not tabs.is_ousted
+  live is_open = keeper.is_open(entry.number)
+
+  fn stop_renaming() {
+    @is_renaming = false
+    Window.focus("rename-{entry.number}")
+  }
 
   task read_save {
     restart on entry.number, session.gpu_state, if @is_open { keeper.saves_tried } else { 0 }
@@ -68,7 +74,53 @@ view Plate(entry: Entry, on.choose) {
         if @is_open { <span class="badge primary">"Open"</span> }
       </span>
     </button>
+    <div class="plate-tools">
+      <Tool
+        id="rename-{entry.number}"
+        label="Rename {entry.name()}"
+        disabled={@reading == :damaged}
+        on.click={@is_renaming = not @is_renaming}
+      >
+        <Icon name={icons.pencil}/>
+      </Tool>
+      <Tool
+        label="Copy {entry.name()}"
+        disabled={@reading == :damaged and not @is_open}
+        on.click={keeper.attend(:duplicate(entry.number))}
+      >
+        <Icon name={icons.copy_plus}/>
+      </Tool>
+      <Tool
+        label="Delete {entry.name()}"
+        disabled={entry.number == keeper.open_number}
+        on.click={keeper.delete(entry)}
+      >
+        <Icon name={icons.trash}/>
+      </Tool>
+    </div>
+    if @is_renaming {
+      <Renaming entry={entry} key={entry.number} on.close={stop_renaming()}/>
+    }
   </li>
+}
+
+view Tool(label: Str, children: view(), ...button) {
+  <button class="ghost icon" aria-label={label} data-tip={label} ...>children()</button>
+}
+
+view Renaming(entry: Entry, on.close) {
+  var draft: Name = Name.of(entry.name()) else ""
+
+  <form
+    on.submit={
+      keeper.rename(entry.number, @draft)
+      on.close()
+    }
+    on.keydown.escape.prevent={on.close()}
+  >
+    <input aria-label="New name" autofocus value={edit @draft}/>
+    <button>"Rename"</button>
+  </form>
 }
 
 view Facts(census: Census) {

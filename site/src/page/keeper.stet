@@ -14,7 +14,7 @@ const saving_period = 5s
 // A tab that's reloaded goes back to its own plain, and not to one that a later tab has opened.
 const reload_key = "open-plain"
 
-pub type Chore = open_last | save | start_new | move_to(Size)
+pub type Chore = open_last | save | start_new | move_to(Size) | duplicate(Size)
 
 // The open plain's number. It has none until its first save, which it plays without if it must.
 pub var open_number: Size? = none
@@ -29,6 +29,8 @@ var failure: Trouble? = none
 pub var saves_tried: Size = 0
 var is_saving = false
 
+pub fn is_open(number: Size) -> Bool { number == @open_number and not tabs.is_ousted }
+
 // Chores take turns, so the open plain can't change while it's being saved.
 pub action attend(chore: Chore) {
   queue if running
@@ -38,6 +40,25 @@ pub action attend(chore: Chore) {
     :save => await save()
     :start_new => await session.hold_still(() => await start_new())
     :move_to(number) => await session.hold_still(() => await move_to(number))
+    :duplicate(number) => await duplicate(number)
+  }
+}
+
+pub action rename(number: Size, typed: Text) {
+  queue if running
+
+  await shelf.rename(number, typed) catch why { refuse("The name can't be changed.", why) }
+  relist()
+}
+
+// This isn't a chore, so that the open plain goes on being saved while it waits for an answer.
+pub action delete(entry: Entry) {
+  queue if running
+
+  detail = "Its channels and its hippos will be gone for good."
+  if await dialog.confirm("Delete {entry.name()}?", detail, accept: "Delete", is_destructive: true) {
+    await shelf.delete(entry.number) catch why { refuse("{entry.name()} can't be deleted.", why) }
+    relist()
   }
 }
 
@@ -69,11 +90,17 @@ task guard_plain {
 }
 
 fn save() {
-  if tabs.is_ousted or not (session.has_changed or @failure is not none) { return }
+  if not tabs.is_ousted and (session.has_changed or @failure is not none) { _ = await save_now() }
+}
+
+// Returns what it tried to save.
+fn save_now() -> List<u8>? {
   @is_saving = true
-  if await session.take_save() is some(saved) { await store(saved) }
+  taken = await session.take_save()
+  if taken is some(saved) { await store(saved) }
   @is_saving = false
   @saves_tried += 1
+  taken
 }
 
 fn store(saved: [u8]) {
@@ -91,8 +118,9 @@ fn store(saved: [u8]) {
 
 fn open_last() {
   var listed = await shelf.list() catch _ { Catalog() }
-  if Storage.get(:tab, reload_key)?.to_int() is some(last) and Size.of(last) is some(number) {
-    listed.put_first(number)
+  own = if Storage.get(:tab, reload_key)?.to_int() is some(number) { Size.of(number) } else { none }
+  for last in [listed.last_open, own] {
+    if last is some(number) { listed.put_first(number) }
   }
 
   entries = listed.entries
@@ -124,11 +152,24 @@ fn note_open(number: Size) {
 
 // An ousted tab takes its plain back by moving to it.
 fn move_to(number: Size) {
-  if number == @open_number and not tabs.is_ousted { return }
+  if is_open(number) { return }
   await save()
   if await may_leave() {
     await open(number) catch why { refuse("That plain can't be opened.", why) }
   }
+}
+
+// The open plain is copied as it is now, and any other as it was put away.
+fn duplicate(number: Size) {
+  latest = if is_open(number) { await save_now() } else { none }
+  twin = {
+    if latest is some(saved) { await shelf.add_twin(saved) } else { await shelf.copy_plain(number) }
+  } catch why {
+    return refuse("It can't be copied.", why)
+  }
+
+  toasts.show("The copy is {Entry { number: twin }.name()}, at the end of the atlas.")
+  relist()
 }
 
 fn start_new() {
