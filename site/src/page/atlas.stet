@@ -1,7 +1,6 @@
 // The dialog that lists the plains.
 import browser
 import graphics { Frame }
-import icons { Icon }
 import widgets/dialog { Dialog }
 import ../catalog { Entry, Name, most_plains }
 import ../glimpse { Glimpse }
@@ -77,26 +76,23 @@ view Plate(entry: Entry, on.choose) {
     <div class="plate-tools">
       <Tool
         id="rename-{entry.number}"
-        label="Rename {entry.name()}"
+        verb="Rename"
+        entry={entry}
         disabled={@reading == :damaged}
         on.click={@is_renaming = not @is_renaming}
-      >
-        <Icon name={icons.pencil}/>
-      </Tool>
+      />
       <Tool
-        label="Copy {entry.name()}"
+        verb="Copy"
+        entry={entry}
         disabled={@reading == :damaged and not @is_open}
         on.click={keeper.attend(:duplicate(entry.number))}
-      >
-        <Icon name={icons.copy_plus}/>
-      </Tool>
+      />
       <Tool
-        label="Delete {entry.name()}"
+        verb="Delete"
+        entry={entry}
         disabled={entry.number == keeper.open_number}
         on.click={keeper.delete(entry)}
-      >
-        <Icon name={icons.trash}/>
-      </Tool>
+      />
     </div>
     if @is_renaming {
       <Renaming entry={entry} key={entry.number} on.close={stop_renaming()}/>
@@ -104,8 +100,8 @@ view Plate(entry: Entry, on.choose) {
   </li>
 }
 
-view Tool(label: Str, children: view(), ...button) {
-  <button class="ghost icon" aria-label={label} data-tip={label} ...>children()</button>
+view Tool(verb: Str, entry: Entry, ...button) {
+  <button class="ghost small" aria-label="{verb} {entry.name()}" ...>{verb}</button>
 }
 
 view Renaming(entry: Entry, on.close) {
@@ -119,7 +115,7 @@ view Renaming(entry: Entry, on.close) {
     on.keydown.escape.prevent={on.close()}
   >
     <input aria-label="New name" autofocus value={edit @draft}/>
-    <button>"Rename"</button>
+    <button>"Save the name"</button>
   </form>
 }
 
