@@ -16,7 +16,11 @@ pub fn Entry.name(self) -> Text { @given_name else "Floodplain {@number}" }
 
 // The most recently opened plain is first. `issued` is the highest number that's been given out.
 // `last_open` is the first plain too, unless another tab has gone on playing an earlier one.
-pub type Catalog { pub readonly entries: List<Entry> = [], issued: Size = 0, pub last_open: Size? = none }
+pub type Catalog {
+  pub readonly entries: List<Entry> = [],
+  issued: Size = 0,
+  pub last_open: Size? = none,
+}
   claim every entry in @entries { entry.number <= @issued }
   // allow(slow-guard): there are only a dozen.
   claim every later in 0..@entries.size {

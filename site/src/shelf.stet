@@ -124,7 +124,10 @@ fn note_open(number: Size) {
   var catalog = copy earlier
   if @is_newly_open { catalog.put_first(number) }
   catalog.last_open = number
-  if catalog != earlier { await write(catalog_key, bytes.encode(catalog)) catch _ { return } }
+  if catalog != earlier {
+    await write(catalog_key, bytes.encode(catalog)) catch _ { return }
+  }
+
   @is_newly_open = false
 }
 

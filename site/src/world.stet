@@ -1,7 +1,7 @@
 // The wetland as the viewer meets it: moving in real time, and drawn on a canvas.
 import browser
 import graphics { Frame }
-import shading { Vec2, black, saturate, white }
+import shading { Camera2d, Vec2, black, saturate, white }
 import extra/gestures { Motion }
 import ./album { Album }
 import ./camera { Camera }
@@ -35,6 +35,10 @@ pub table Speed | times: u8 {
 }
 
 pub data Pace { speed: Speed = :ambling, is_paused: Bool = false }
+
+// The `window` shows what the camera does, with the viewer's markers. A `print` has the whole
+// plain, and none of those.
+pub type Framing = window | print
 
 // What the viewer can do. Points are in the window's pixels. The keys `steer` and `sow_at_aim`.
 pub type Order =
@@ -183,16 +187,17 @@ pub fn World.advance(edit self, seconds: F32, speed: Speed?) {
   }
 }
 
-pub fn World.draw(self, canvas: HTMLCanvasElement) {
+pub fn World.draw(self, canvas: HTMLCanvasElement, framing: Framing) {
   var frame = Frame(canvas)
-  sky = @sky(frame)
+  sky = @sky(frame, framing)
+  stirring = if framing == :print { @ripples.without_sowing() } else { @ripples }
   layers = Layers(edit frame, @wetland)
   growth = Plants(layers)
-  margin.render_within(frame, @camera.rectangle(), (edit pass) => {
+  margin.render_within(frame, @rectangle(framing), (edit pass) => {
     ground.draw(edit pass, layers, sky)
-    @ripples.draw(edit pass, layers, sky)
+    stirring.draw(edit pass, layers, sky)
     plants.draw(edit pass, growth, sky)
-    if @followed is some(number) {
+    if framing == :window and @followed is some(number) {
       rings.draw(edit pass, companion.markers(@wetland.hippos[number], @figures[number]), sky)
     }
 
@@ -201,14 +206,14 @@ pub fn World.draw(self, canvas: HTMLCanvasElement) {
     rings.draw(edit pass, fireflies.lights(@wetland.terrain, sky), sky)
     egrets.draw(edit pass, sky)
     rain.draw(edit pass, sky)
-    rings.draw(edit pass, @aim_marker(sky), sky)
+    rings.draw(edit pass, @aim_marker(sky, framing), sky)
   })
 }
 
 // Draws the map as it was on a past day, or as it is now.
-pub fn World.draw_map(self, canvas: HTMLCanvasElement, past_day: Size?) {
+pub fn World.draw_map(self, canvas: HTMLCanvasElement, past_day: Size?, framing: Framing) {
   (frame, terrain) = (Frame(canvas), @wetland.terrain)
-  sky = @sky(frame)
+  sky = @sky(frame, framing)
   sheet = if past_day is some(day) and @album.page(day) is some(page) {
     Sheet { land: terrain.land, bed: page.bed }
   } else {
@@ -220,17 +225,22 @@ pub fn World.draw_map(self, canvas: HTMLCanvasElement, past_day: Size?) {
     }
   }
 
-  chart.draw(frame, sheet, @aim_marker(sky), @camera.rectangle(), sky)
+  chart.draw(frame, sheet, @aim_marker(sky, framing), @rectangle(framing), sky)
 }
 
 // A ring round the patch that the keys would sow. Its dark edge shows on the map's paper.
-fn World.aim_marker(self, sky: Sky) -> List<Ring> {
+fn World.aim_marker(self, sky: Sky, framing: Framing) -> List<Ring> {
+  if framing == :print { return [] }
   at = @camera.aim else return []
   width = max(0.15, sky.pixel * 0.75)
   rim = Ring { at, color: white.opaque(), radius: wetland.sowing_radius, width }
   [Ring { ..rim, color: black.with_alpha(0.5), width: width * 7 / 3 }, rim]
 }
 
-fn World.sky(self, frame: Frame) -> Sky {
-  Sky(@wetland.now, @time_lapse, F32(@seconds), @camera.rectangle().size.y / F32(frame.height))
+fn World.rectangle(self, framing: Framing) -> Camera2d {
+  if framing == :print { Camera().rectangle() } else { @camera.rectangle() }
+}
+
+fn World.sky(self, frame: Frame, framing: Framing) -> Sky {
+  Sky(@wetland.now, @time_lapse, F32(@seconds), @rectangle(framing).size.y / F32(frame.height))
 }

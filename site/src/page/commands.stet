@@ -13,6 +13,7 @@ pub type Action =
   | stop_following
   | map
   | atlas
+  | picture
   | start_over
   | help
 
@@ -26,6 +27,7 @@ pub live all: List<Command<Action>> = [
   Command { id: :stop_following, label: "Stop following or aiming", keys: "escape" },
   Command { id: :map, label: "Show or hide the map", keys: "m" },
   Command { id: :atlas, label: "Open the atlas", keys: "a" },
+  Command { id: :picture, label: "Save the picture", keys: "d" },
   Command { id: :help, label: "Show this guide", keys: "?" },
 ]
 
@@ -42,6 +44,7 @@ pub fn run(chosen: Action) {
     :stop_following => session.order(:stop_following)
     :map => session.toggle_map()
     :atlas => toggle_atlas()
+    :picture => session.save_picture(keeper.open_name())
     :start_over => keeper.attend(:start_new)
     :help => @shows_guide = not @shows_guide
   }

@@ -31,6 +31,11 @@ var is_saving = false
 
 pub fn is_open(number: Size) -> Bool { number == @open_number and not tabs.is_ousted }
 
+pub fn open_name() -> Text {
+  number = @open_number else @catalog.next_number()
+  (@catalog.entry(number) else Entry { number }).name()
+}
+
 // Chores take turns, so the open plain can't change while it's being saved.
 pub action attend(chore: Chore) {
   queue if running
@@ -56,7 +61,12 @@ pub action delete(entry: Entry) {
   queue if running
 
   detail = "Its channels and its hippos will be gone for good."
-  if await dialog.confirm("Delete {entry.name()}?", detail, accept: "Delete", is_destructive: true) {
+  if await dialog.confirm(
+    "Delete {entry.name()}?",
+    detail,
+    accept: "Delete",
+    is_destructive: true,
+  ) {
     await shelf.delete(entry.number) catch why { refuse("{entry.name()} can't be deleted.", why) }
     relist()
   }
@@ -118,6 +128,7 @@ fn store(saved: [u8]) {
 
 fn open_last() {
   var listed = await shelf.list() catch _ { Catalog() }
+  @catalog = listed
   own = if Storage.get(:tab, reload_key)?.to_int() is some(number) { Size.of(number) } else { none }
   for last in [listed.last_open, own] {
     if last is some(number) { listed.put_first(number) }

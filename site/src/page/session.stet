@@ -6,10 +6,13 @@ import shading { vec2 }
 import worker
 import widgets/toasts
 import ../companion { Portrait }
+import ../picture { Caption }
+import ../rules/calendar { Calendar }
 import ../rules/census { Census }
 import ../save { Save }
+import ../scene/chart { Symbol }
 import ../tabs
-import ../world { Order, Pace, Speed, World }
+import ../world { Framing, Order, Pace, Speed, World }
 
 // A hidden tab gets no frames, so the time between two is limited to this many seconds.
 const longest_frame = 0.1
@@ -34,6 +37,7 @@ pub var has_changed = false
 
 var is_held = false
 live is_stopped = @is_held or tabs.is_ousted
+var picture_name: Text? = none
 var wants_save = false
 var saved: List<u8>? = none
 var screen: HTMLCanvasElement? = none
@@ -57,6 +61,9 @@ pub fn run_at(speed: Speed) { (@pace, @has_changed) = (Pace { speed }, true) }
 pub fn toggle_map() { (@shows_map, @past_day) = (not @shows_map, none) }
 
 pub fn look_back(day: Size?) { @past_day = day }
+
+// The picture is drawn with the next frame.
+pub fn save_picture(name: Str) { @picture_name = name }
 
 pub fn begin(seed: u32) {
   (@orders, @past_day, @has_changed) = ([], none, true)
@@ -112,6 +119,7 @@ task find_gpu {
 action play(take first: World) {
   restart if running
 
+  @picture_name = none
   var world = first, last_frame: F64? = none
   loop {
     frame_time = await next_turn()
@@ -145,8 +153,22 @@ fn play_frame(edit world: World, canvas: HTMLCanvasElement, seconds: F32) {
   is_still = @pace.is_paused or @is_stopped
   world.advance(seconds, if is_still { none } else { @pace.speed })
   @has_changed = @has_changed or not is_still
-  if @shows_map { world.draw_map(canvas, @past_day) } else { world.draw(canvas) }
+  draw(world, canvas, :window)
   report(world)
+  if @picture_name.take() is some(name) { print(world, name) }
+}
+
+fn draw(world: World, canvas: HTMLCanvasElement, framing: Framing) {
+  if @shows_map { world.draw_map(canvas, @past_day, framing) } else { world.draw(canvas, framing) }
+}
+
+fn print(world: World, name: Str) {
+  canvas = picture.blank()
+  draw(world, canvas, :print)
+  date = if @mapped_day is some(day) { Calendar { day } } else { world.wetland.now }
+  legend =
+    Symbol.all.filter(symbol => @shows_map and (symbol.is_on_past_maps or @mapped_day is none))
+  picture.download(canvas, Caption { name, date, legend })
 }
 
 // Copies out what the panels show.

@@ -20,6 +20,7 @@ pub view Toolbar() {
     <Tool does={:map} label={if session.shows_map { "Hide the map" } else { "Show the map" }}>
       <Icon name={icons.map}/>
     </Tool>
+    <Tool does={:picture} label="Save the picture"><Icon name={icons.image_down}/></Tool>
     <Tool does={:atlas} label="Atlas"><Icon name={icons.library_big}/></Tool>
     <Tool does={:start_over} label="New floodplain"><Icon name={icons.map_plus}/></Tool>
     <Tool does={:help} label="Field guide"><Icon name={icons.book_open}/></Tool>

@@ -24,6 +24,22 @@ const blue_ink = srgb(0x1f4f86)
 const red_ink = srgb(0xd6455d)
 const gold_ink = srgb(0xf2c230)
 
+pub type Shape = patch | dot | line
+
+// What the map's colors and marks stand for.
+pub table Symbol | label: Str    | shape: Shape | color: Rgb                    | is_on_past_maps: Bool {
+  pool           | "Pool"        | :patch       | deep_wash                     | true
+  channel        | "Channel"     | :patch       | pale_wash.mix(deep_wash, 0.4) | true
+  shore          | "Shore"       | :line        | blue_ink                      | true
+  path           | "Path"        | :patch       | paper.mix(sepia, 0.5)         | true
+  low_ground     | "Low ground"  | :patch       | lowland                       | true
+  high_ground    | "High ground" | :patch       | paper                         | true
+  wood           | "Woods"       | :patch       | woodland                      | true
+  sweet_grass    | "Sweet grass" | :patch       | gold_ink                      | false
+  hippo          | "Hippo"       | :dot         | red_ink                       | false
+  grid_line      | "20 m grid"   | :line        | paper.mix(sepia, 0.5)         | true
+}
+
 // What one sheet shows. A sheet of the past has no sweet grass and no hippos.
 pub data Sheet { land: read Landscape, bed: [Height], sweetness: [u8] = [], hippos: [Figure] = [] }
   where bed.size == cell_count

@@ -28,6 +28,10 @@ pub fn Ripples.sow(edit self, at: Vec2) {
   if is_fresh { @all.push(Ripple { cause: :sowing, at }) }
 }
 
+pub fn Ripples.without_sowing(self) -> Ripples {
+  Ripples { all: @all.filter(ripple => ripple.cause != :sowing) }
+}
+
 pub fn Ripples.spread(edit self, seconds: F32) {
   for edit ripple in @all { ripple.age += seconds / ripple.cause.seconds }
   @all.retain(ripple => ripple.age < 1)
