@@ -36,13 +36,16 @@ main > canvas {
 .panel[role="alert"] { top: 50%; left: 50%; translate: -50% -50%; }
 .ousted { display: grid; gap: 0.6rem; width: min(20rem, 90vw); }
 .panel.unsaved {
-  top: 0.75rem;
-  translate: -50%;
-  width: min(24rem, 100vw - 1.5rem);
+  top: 10.25rem;
+  left: 0.75rem;
+  translate: none;
+  width: 19.5rem;
+  max-width: calc(100vw - 1.5rem);
   background: rgb(112 38 28 / 92%);
   font-size: 0.85rem;
   pointer-events: none;
 }
+.folded ~ .panel.unsaved { top: 3.75rem; }
 
 /* The almanac lets the pointer through, so that the ground under it can be sown. */
 .almanac {
@@ -54,6 +57,14 @@ main > canvas {
   pointer-events: none;
   font-variant-numeric: tabular-nums;
 }
+.almanac button { position: absolute; top: 0.4rem; right: 0.4rem; pointer-events: auto; }
+.almanac.folded {
+  display: flex;
+  align-items: center;
+  width: auto;
+  padding: 0.1rem 0.2rem 0.1rem 0.7rem;
+}
+.folded button { position: static; }
 .today { display: flex; align-items: center; gap: 0.4rem; font-size: 0.8rem; }
 .day-bar {
   position: relative;
@@ -118,13 +129,21 @@ dialog p { color: inherit; }
 
 .atlas { width: min(38rem, 100vw - 1.5rem); max-width: none; }
 .atlas > header { display: flex; justify-content: space-between; align-items: baseline; }
-.atlas ul { display: grid; gap: 0.75rem; padding: 0; list-style: none; outline: none; }
+.atlas ul {
+  display: grid;
+  grid-template-columns: minmax(0, 1fr);
+  gap: 0.75rem;
+  padding: 0;
+  list-style: none;
+  outline: none;
+}
 .atlas li { display: flex; flex-wrap: wrap; align-items: center; gap: 0.25rem; }
-.plate { display: flex; flex: 1 1 18rem; align-items: center; gap: 0.75rem; text-align: start; }
+.plate { display: flex; flex: 1 1 18rem; justify-content: start; gap: 0.75rem; text-align: start; }
+.plate:disabled { opacity: 1; }
 .plate canvas { flex: none; width: min(10rem, 30vw); border-radius: 0.4rem; background: #252527; }
 .plate > span { display: grid; justify-items: start; gap: 0.15rem; overflow-wrap: anywhere; }
 .plate-tools { display: flex; margin-inline-start: auto; }
-.atlas form { display: flex; flex: 1 0 100%; flex-direction: row; gap: 0.5rem; }
+.atlas form { display: flex; width: 100%; gap: 0.5rem; }
 .atlas form input { flex: 1; min-width: 0; }
 .atlas small { color: var(--faint); font-size: 0.8rem; }
 
@@ -146,5 +165,12 @@ dialog p { color: inherit; }
 @media (max-width: 44rem) {
   .portrait { top: auto; bottom: 4.75rem; left: 0.75rem; width: auto; }
   .timeline ~ .portrait { bottom: 7.75rem; }
-  .almanac { right: 0.75rem; width: auto; }
+  .almanac:not(.folded) { right: 0.75rem; width: auto; }
+}
+
+/* On a phone the toolbar takes two rows, so that each button is still large enough for a finger. */
+@media (max-width: 32rem) {
+  .toolbar { flex-wrap: wrap; justify-content: center; width: 17.5rem; }
+  .hint, .timeline, .portrait { margin-bottom: 3rem; }
+  .toasts { --toasts-inset: auto 0.75rem 7.5rem auto; }
 }

@@ -23,7 +23,11 @@ view Page() {
   <main class="dark" on.keydown={commands.press(event)}>
     <Plain/>
     if session.latest_census is some(census) {
-      <Almanac census={census}/>
+      <Almanac
+        census={census}
+        is_folded={commands.is_almanac_folded}
+        on.fold={commands.run(:fold)}
+      />
       <Toolbar/>
       if session.shows_map { <Timeline today={census.now.day}/> }
       if session.portrait is some(portrait) {

@@ -1,12 +1,12 @@
 // The page's world always begins the same way. So these tests run a twin of it, to learn where each
 // thing should be in the picture.
 import shading { Vec2, direction, vec2 }
-import test_tabs { BrowserTab, TestColor, css, open_tab, wait }
+import test_tabs { BrowserTab, TestColor, css, open_blank_tab, open_tab, wait }
 import ./looking {
   brightness, color_at, expect_plain_in, is_earth, is_golden, is_grass, is_hide, is_in_view,
   is_water, open_plain, pass, point_at, tap,
 }
-import ./page/stocking { save_of }
+import ./page/stocking { open_undrawn, save_of, visit_undrawn }
 import ./rules/census { Census }
 import ./rules/grid
 import ./rules/wetland { Wetland }
@@ -356,6 +356,54 @@ test "the almanac gives the date, the tallies, and nutrients that add up" {
   expect tab.texts(css(".today")) == ["Day 2 · The rains · Year 1"]
   expect tab.texts(css(".ledger")) == ["{eaten} kg eaten = {carried} in hippos + {dropped} dropped"]
   expect carried > 0 and dropped > 0 and carried != dropped
+}
+
+test "the almanac folds to one line, by its button or a key" {
+  set_time_limit(12m)
+  tab = open_undrawn()
+  tab.click("Fold the almanac")
+  expect tab.texts(css(".today")) == ["Day 1 · The rains · Year 1"]
+  expect tab.count(css(".tallies")) == 0 and tab.bounding_box(css(".almanac")).height < 40
+
+  tab.press("l")
+  expect tab.count(css(".tallies")) == 1 and tab.bounding_box(css(".almanac")).height > 100
+}
+
+test "on a phone, the panels and the atlas fit the window, and a finger can use them" {
+  set_time_limit(12m)
+  width = each(320, 390)
+  tab = open_blank_tab()
+  tab.add_touch_screen()
+  visit_undrawn(tab, width, 800)
+  tab.set_storage_full(true)
+  for target in ["Pause", "Show the map", "Follow a hippo"] { tab.tap(target) }
+  wait(200ms)
+  panels = tab.bounding_boxes(css(".panel"))
+  expect panels.size == 5
+  for i, panel in panels {
+    expect panel.x >= 0 and panel.x + panel.width <= F64(width)
+    expect not panels[..i].any(other => other.overlaps(panel))
+  }
+
+  tab.set_storage_full(false)
+  for target in ["Fold the almanac", "Atlas", "Rename Floodplain 1"] { tab.tap(target) }
+  tab.type("New name", "W".repeat(40))
+  expect not tab.overflows_horizontally(css(".atlas"))
+
+  tab.tap("Save")
+  wait(200ms)
+  expect tab.texts(css(".plate b")) == ["W".repeat(40)]
+  expect not tab.overflows_horizontally(css(".atlas"))
+}
+
+test "the field guide tells of the atlas, the picture and the almanac, and their keys" {
+  set_time_limit(12m)
+  tab = open_undrawn()
+  tab.press("?")
+  expect tab.has_text(css("dialog"), "Every plain is kept in the atlas")
+  for label in ["Open the atlas", "Save the picture", "Fold or unfold the almanac"] {
+    expect tab.has_text(css("dl.shortcuts"), label)
+  }
 }
 
 test "the buttons and keys pause the world and hurry it, and a time lapse has no nights" {

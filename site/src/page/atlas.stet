@@ -115,7 +115,7 @@ view Renaming(entry: Entry, on.close) {
     on.keydown.escape.prevent={on.close()}
   >
     <input aria-label="New name" autofocus value={edit @draft}/>
-    <button>"Save the name"</button>
+    <button>"Save"</button>
   </form>
 }
 

@@ -12,6 +12,7 @@ pub type Action =
   | follow
   | stop_following
   | map
+  | fold
   | atlas
   | picture
   | start_over
@@ -26,6 +27,7 @@ pub live all: List<Command<Action>> = [
   Command { id: :follow, label: "Follow the next hippo", keys: "f" },
   Command { id: :stop_following, label: "Stop following or aiming", keys: "escape" },
   Command { id: :map, label: "Show or hide the map", keys: "m" },
+  Command { id: :fold, label: "Fold or unfold the almanac", keys: "l" },
   Command { id: :atlas, label: "Open the atlas", keys: "a" },
   Command { id: :picture, label: "Save the picture", keys: "d" },
   Command { id: :help, label: "Show this guide", keys: "?" },
@@ -33,6 +35,7 @@ pub live all: List<Command<Action>> = [
 
 pub var shows_guide = false
 pub var shows_atlas = false
+pub var is_almanac_folded = false
 var listener = Listener()
 
 pub fn run(chosen: Action) {
@@ -43,6 +46,7 @@ pub fn run(chosen: Action) {
     :follow => session.order(:follow_next)
     :stop_following => session.order(:stop_following)
     :map => session.toggle_map()
+    :fold => @is_almanac_folded = not @is_almanac_folded
     :atlas => toggle_atlas()
     :picture => session.save_picture(keeper.open_name())
     :start_over => keeper.attend(:start_new)

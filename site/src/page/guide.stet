@@ -23,6 +23,17 @@ pub view Guide(on.close) {
       "The arrow keys move about too, with a ring that shows where S will sow. Press + or - to zoom, "
       "and 0 to see the whole plain."
     </p>
+    <p>
+      <b>"Every plain is kept in the atlas, "</b>
+      "in this browser, and saves itself as you watch. No time passes on one that's put away. The "
+      "atlas holds 12, which you can open, rename or delete, or copy to try another sowing. If two "
+      "tabs open the same plain, the later one has it."
+    </p>
+    <p>
+      <b>"Save the picture "</b>
+      "to take the whole plain home, or the map if that's open, on the day that it shows. If the "
+      "almanac in the corner is in the way, its arrow folds it to one line."
+    </p>
     <shortcuts.Sheet commands={commands.all}/>
     <footer><button class="primary" on.click={on.close()}>"Back to the hippos"</button></footer>
   </Dialog>

@@ -23,13 +23,17 @@ pub fn paused_on(day: Int, seed: u32 = 1) -> List<u8> {
 // A tab with nothing drawn, since drawing in software is slow.
 pub fn open_undrawn(width: Int = 800, height: Int = 500) -> BrowserTab {
   tab = open_blank_tab()
+  visit_undrawn(tab, width, height)
+  tab
+}
+
+pub fn visit_undrawn(tab: BrowserTab, width: Int, height: Int) {
   tab.add_gpu()
   tab.resize(width, height)
   tab.set_frame_rate(10)
   tab.set_gpu_drawing(false)
   tab.visit("/")
   wait(200ms)
-  tab
 }
 
 // These are Floodplain 1, 2 and so on, and the first was the last one open.

@@ -22,7 +22,7 @@ pub view Toolbar() {
     </Tool>
     <Tool does={:picture} label="Save the picture"><Icon name={icons.image_down}/></Tool>
     <Tool does={:atlas} label="Atlas"><Icon name={icons.library_big}/></Tool>
-    <Tool does={:start_over} label="New floodplain"><Icon name={icons.map_plus}/></Tool>
+    <Tool does={:start_over} label="New floodplain"><Icon name={icons.circle_plus}/></Tool>
     <Tool does={:help} label="Field guide"><Icon name={icons.book_open}/></Tool>
   </div>
 }
