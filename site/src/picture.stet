@@ -2,6 +2,7 @@
 import browser
 import math { tau }
 import shading { Rgb }
+import widgets/toasts
 import ./rules/calendar { Calendar }
 import ./rules/grid
 import ./scene/chart { Symbol }
@@ -50,7 +51,9 @@ pub action download(plain: HTMLCanvasElement, caption: Caption) {
   draw_title(pen, caption)
   draw_scale(pen)
   draw_legend(pen, caption.legend)
-  png = await sheet.blob("image/png") else panic("the browser couldn't make a PNG")
+  png = await sheet.blob("image/png")
+    else return toasts.show("The browser couldn't make the picture.", kind: :error)
+
   Files.download(File([png], caption.file_name(), type: "image/png"))
 }
 

@@ -62,8 +62,13 @@ pub fn add_open(saved: [u8]) -> Size fails Trouble {
 pub fn replace(number: Size, saved: [u8]) fails Trouble {
   turn = await take_turn()
   holder = await turn.holder_of(number) else fail Trouble.refused
-  if holder != :this_tab { fail Trouble.taken }
-  earlier = await read(number)
+  if holder != :this_tab {
+    tabs.give_way()
+    fail Trouble.taken
+  }
+
+  // No tab can delete an open plain, so if its save has gone, the browser has cleared its storage.
+  earlier = await read(number) catch :gone { copy saved }
   if earlier != @known_sound and Save.from_bytes(earlier) is none { fail Trouble.damaged }
   await write(key_of(number), saved)
   @known_sound = saved

@@ -57,6 +57,8 @@ pub fn let_go() {
   (@is_holding, @is_ousted) = (false, false)
 }
 
+pub fn give_way() { @is_ousted = true }
+
 action hold(number: Size) {
   restart if running
 
@@ -65,7 +67,7 @@ action hold(number: Size) {
     await until false
   }) catch _ {}
 
-  @is_ousted = true
+  give_way()
 }
 
 fn lock_of(number: Size) -> Text { "plain {number}" }

@@ -86,10 +86,10 @@ task begin {
 task save_often {
   restart on session.pace, tab.visible
 
-  attend(:save)
   loop {
+    attend(:save)
     await sleep(saving_period)
-    if not attend.running { attend(:save) }
+    await until not attend.running
   }
 }
 

@@ -177,6 +177,15 @@ test "a save that's damaged while its plain is open isn't overwritten either" {
   expect tab.has_text(css(".unsaved"), "Its save is damaged.") and stored(tab, 1) == [1, 2, 3]
 }
 
+test "the open plain is saved afresh if the browser clears its storage" {
+  set_time_limit(12m)
+  tab = open_with([paused_on(2)])
+  for key in ["plains/1", "catalog"] { tab.store_file(key, none) }
+  tab.press("1")
+  wait(200ms)
+  expect save_of(tab, 1).wetland.now.day == 1 and tab.count(css(".unsaved")) == 0
+}
+
 test "a catalog that's damaged loses no plain" {
   set_time_limit(12m)
   tab = open_with([paused_on(2)])

@@ -77,7 +77,7 @@ pub fn reopen(take save: Save) {
 
 // The bytes of the world's save, as it is now.
 pub fn take_save() -> List<u8>? {
-  (@wants_save, @has_changed) = (true, false)
+  (@wants_save, @saved, @has_changed) = (true, none, false)
   await until not (@wants_save and play.running) and not pack.running
   @saved.take()
 }
@@ -95,7 +95,6 @@ pub fn hold_still(work: fn()) {
   @is_held = true
   on_exit(() => @is_held = false)
   await work()
-  @is_held = false
 }
 
 // A browser may take its GPU away, as after a long sleep, and then have none for a while.
