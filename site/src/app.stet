@@ -17,7 +17,20 @@ import ./page/plain { Plain }
 import ./page/session
 import ./page/timeline { Timeline }
 import ./page/toolbar { Toolbar }
+import ./shelf
 import ./tabs
+
+// Only Delete removes a plain, and it asks first. `write` removes nothing, and the last three only
+// use the locks, which count as storage.
+claim before shelf.delete(_) { dialog.confirm returned true }
+
+claim never uses Storage.set_file except [
+  shelf.write,
+  shelf.delete,
+  tabs.queue_up,
+  tabs.hold,
+  tabs.Turn.holder_of,
+]
 
 view Page() {
   <main class="dark" on.keydown={commands.press(event)}>

@@ -157,6 +157,8 @@ fn read(number: Size) -> List<u8> fails Trouble {
 }
 
 fn write(key: Str, contents: [u8]) fails Trouble {
+  claim before Storage.set_file(written, file) { written == key and file is not none }
+
   file = Files.from_bytes(key, "application/octet-stream", contents)
   if not await Storage.set_file(key, file) { fail Trouble.refused }
 }
