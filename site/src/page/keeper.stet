@@ -5,6 +5,7 @@ import tab
 import widgets/dialog
 import widgets/toasts
 import ../catalog { Catalog, Entry }
+import ../rules/total
 import ../shelf { Trouble }
 import ../tabs
 import ./session
@@ -109,7 +110,7 @@ fn save_now() -> List<u8>? {
   taken = await session.take_save()
   if taken is some(saved) { await store(saved) }
   @is_saving = false
-  @saves_tried += 1
+  @saves_tried = total.add(@saves_tried, 1)
   taken
 }
 
