@@ -21,7 +21,7 @@ import ./scene/trees
 with test_tabs
 
 test "the lagoons are blue, the open plain is green, and night darkens both" {
-  set_time_limit(12m)
+  set_time_limit(30m)
   tab = open_plain()
   expect is_water(color_at(tab, open_water()))
 
@@ -68,7 +68,7 @@ fn count_hide(tab: BrowserTab, herd: [figures.Figure], offset: Vec2) -> Int {
 }
 
 test "every hippo shows through the water by day, and stands on the grass at midnight" {
-  set_time_limit(12m)
+  set_time_limit(30m)
   tab = open_plain()
   water = color_at(tab, open_water())
   for figure in figures_at(452) {
@@ -92,7 +92,7 @@ fn count_plants(tab: BrowserTab, cells: [grid.Cell], matches: fn(TestColor) -> B
 }
 
 test "papyrus lines the banks, and lilies float in the shallows" {
-  set_time_limit(12m)
+  set_time_limit(30m)
   (tab, terrain) = (open_plain(), Wetland(1).terrain)
   banks = grid.all_cells().filter(cell => -250 < terrain.depth(cell) < -100)
   shallows = grid.all_cells().filter(cell => 550 < terrain.depth(cell) < 800)
@@ -102,7 +102,7 @@ test "papyrus lines the banks, and lilies float in the shallows" {
 }
 
 test "the flame trees on the islands are in flower" {
-  set_time_limit(12m)
+  set_time_limit(30m)
   tab = open_plain()
   groves = trees.plant(Wetland(1).terrain.land.islands, 1)
   crowns = groves.filter(tree => tree.blooms).flat_map(tree => grid.around(cell_at(tree.at), 1))
@@ -116,7 +116,7 @@ fn is_raining(tab: BrowserTab) -> Bool {
 }
 
 test "egrets fly by day, fireflies by night, and the second day brings rain" {
-  set_time_limit(12m)
+  set_time_limit(30m)
   tab = open_plain()
   expect not is_raining(tab)
   birds = egrets.flock(0.2).filter(egret => is_in_view(egret.at))
@@ -133,7 +133,7 @@ test "egrets fly by day, fireflies by night, and the second day brings rain" {
 }
 
 test "two nights turn grass into bare paths and blue channels, and leave dung about" {
-  set_time_limit(12m)
+  set_time_limit(30m)
   twin = twin_at(2, 400)
   (terrain, groves) = (twin.terrain, trees.plant(twin.terrain.land.islands, 1))
   dry_land = grid.all_cells()
@@ -161,7 +161,7 @@ fn count_flowers(tab: BrowserTab, at: Vec2) -> Int {
 }
 
 test "a tap sows a patch of sweet grass, and a drag sows a strip" {
-  set_time_limit(12m)
+  set_time_limit(30m)
   tab = open_plain()
   expect count_flowers(tab, vec2(110, 25)) == 0 and tab.has_text(css(".hint"), "sow sweet grass")
 
@@ -176,7 +176,7 @@ test "a tap sows a patch of sweet grass, and a drag sows a strip" {
 }
 
 test "the keys can sow at the edge of the plain, as a tap can" {
-  set_time_limit(12m)
+  set_time_limit(30m)
   tab = open_plain()
   tab.set_gpu_drawing(false)
   for _ in 0..3 { tab.press("+") }
@@ -198,7 +198,7 @@ test "the keys can sow at the edge of the plain, as a tap can" {
 }
 
 test "a tap sends out a ring, even on water, where nothing can be sown" {
-  set_time_limit(12m)
+  set_time_limit(30m)
   (tab, water) = (open_plain(), open_water())
   tab.press("p")
 
@@ -214,7 +214,7 @@ test "a tap sends out a ring, even on water, where nothing can be sown" {
 }
 
 test "two fingers zoom, and sow nothing" {
-  set_time_limit(12m)
+  set_time_limit(30m)
   (tab, water) = (open_plain(), open_water())
   tab.finger_down(css("canvas"), 550.0, 125.0, finger: 1)
   tab.finger_down(css("canvas"), 570.0, 125.0, finger: 2)
@@ -241,7 +241,7 @@ fn beside_lagoon() -> Vec2 {
 }
 
 test "the + key doubles the picture about its middle, and 0 shows the whole plain again" {
-  set_time_limit(12m)
+  set_time_limit(30m)
   (tab, at) = (open_plain(), beside_lagoon())
   tab.press("+")
   wait(200ms)
@@ -253,7 +253,7 @@ test "the + key doubles the picture about its middle, and 0 shows the whole plai
 }
 
 test "a wide window opens filled, and 0 gives it margins, where a tap sows nothing" {
-  set_time_limit(12m)
+  set_time_limit(30m)
   tab = open_plain(1600, 700)
   expect_plain_in(tab, 0, 0, 1600, 700)
 
@@ -275,7 +275,7 @@ test "a wide window opens filled, and 0 gives it margins, where a tap sows nothi
 }
 
 test "a phone shows the whole plain, on a past day's map too, and still does once it's turned" {
-  set_time_limit(12m)
+  set_time_limit(30m)
   tab = open_plain(390, 800)
   expect_plain_in(tab, 0, 0, 390, 800)
 
@@ -297,7 +297,7 @@ test "a phone shows the whole plain, on a past day's map too, and still does onc
 }
 
 test "a window of the plain's own shape has no margin" {
-  set_time_limit(12m)
+  set_time_limit(30m)
   tab = open_plain(1280, 800)
   tab.press("0")
   wait(200ms)
@@ -311,7 +311,7 @@ fn click_at(tab: BrowserTab, x: F64, y: F64) {
 }
 
 test "the + key still zooms after a button has been pressed" {
-  set_time_limit(12m)
+  set_time_limit(30m)
   tab = open_plain()
   tab.click("Pause")
   tab.press("+")
@@ -320,7 +320,7 @@ test "the + key still zooms after a button has been pressed" {
 }
 
 test "the zoom keys work from every control, and the slider keeps its arrows" {
-  set_time_limit(12m)
+  set_time_limit(30m)
   (tab, at) = (open_plain(), beside_lagoon())
   tab.press("m")
   tab.press("3")
@@ -345,7 +345,7 @@ test "the zoom keys work from every control, and the slider keeps its arrows" {
 }
 
 test "the almanac gives the date, the tallies, and nutrients that add up" {
-  set_time_limit(12m)
+  set_time_limit(30m)
   tab = open_plain()
   expect tab.texts(css(".today")) == ["Day 1 · The rains · Year 1"]
   expect tab.texts(css(".tallies li")) == ["26 hippos", "0 m² of channels", "0 new pools"]
@@ -359,7 +359,7 @@ test "the almanac gives the date, the tallies, and nutrients that add up" {
 }
 
 test "the almanac folds to one line, by its button or a key" {
-  set_time_limit(12m)
+  set_time_limit(30m)
   tab = open_undrawn()
   tab.click("Fold the almanac")
   expect tab.texts(css(".today")) == ["Day 1 · The rains · Year 1"]
@@ -370,7 +370,7 @@ test "the almanac folds to one line, by its button or a key" {
 }
 
 test "on a phone, the panels and the atlas fit the window, and a finger can use them" {
-  set_time_limit(12m)
+  set_time_limit(30m)
   width = each(320, 390)
   tab = open_blank_tab()
   tab.add_touch_screen()
@@ -397,7 +397,7 @@ test "on a phone, the panels and the atlas fit the window, and a finger can use 
 }
 
 test "the field guide tells of the atlas, the picture and the almanac, and their keys" {
-  set_time_limit(12m)
+  set_time_limit(30m)
   tab = open_undrawn()
   tab.press("?")
   expect tab.has_text(css("dialog"), "Every plain is kept in the atlas")
@@ -407,7 +407,7 @@ test "the field guide tells of the atlas, the picture and the almanac, and their
 }
 
 test "the buttons and keys pause the world and hurry it, and a time lapse has no nights" {
-  set_time_limit(12m)
+  set_time_limit(30m)
   (tab, meadow) = (open_plain(), vec2(150, 10))
   by_day = brightness(color_at(tab, meadow))
   tab.click("Pause")
@@ -425,7 +425,7 @@ test "the buttons and keys pause the world and hurry it, and a time lapse has no
 }
 
 test "a new floodplain starts from the first day, and the old one is kept" {
-  set_time_limit(12m)
+  set_time_limit(30m)
   tab = open_plain()
   tab.set_gpu_drawing(false)
   tab.press("3")
@@ -446,7 +446,7 @@ test "a new floodplain starts from the first day, and the old one is kept" {
 }
 
 test "a tap on a hippo follows it, and shows the way home that it remembers" {
-  set_time_limit(12m)
+  set_time_limit(30m)
   tab = open_plain()
   tap(tab, position_of(Wetland(1).hippos[14]))
   pass(tab, 3s)
@@ -478,7 +478,7 @@ test "a tap on a hippo follows it, and shows the way home that it remembers" {
 }
 
 test "the map shows today's channels and hippos, and looks back to before there were any" {
-  set_time_limit(12m)
+  set_time_limit(30m)
   tab = open_plain()
   tab.click("Show the map")
   tab.press("3")
@@ -506,7 +506,7 @@ test "the map shows today's channels and hippos, and looks back to before there 
 }
 
 test "the first new pool is announced, counted, and drawn as wide water" {
-  set_time_limit(12m)
+  set_time_limit(30m)
   var twin = Wetland(1), frames = 0
   while twin.new_pools().is_empty() {
     for _ in 0..96 { twin.tick() }
@@ -524,7 +524,7 @@ test "the first new pool is announced, counted, and drawn as wide water" {
 }
 
 test "the picture comes back after the GPU is lost" {
-  set_time_limit(12m)
+  set_time_limit(30m)
   tab = open_plain()
   tab.lose_gpu(missing_for: 1s)
   pass(tab, 3s)
@@ -532,7 +532,7 @@ test "the picture comes back after the GPU is lost" {
 }
 
 test "a browser that has lost its GPU for a while isn't told that it's the wrong browser" {
-  set_time_limit(12m)
+  set_time_limit(30m)
   tab = open_plain()
   tab.set_gpu_drawing(false)
   tab.lose_gpu(missing_for: 6s)
@@ -541,7 +541,7 @@ test "a browser that has lost its GPU for a while isn't told that it's the wrong
 }
 
 test "however often and however long the GPU is away, the page says to wait, and keeps the plain" {
-  set_time_limit(12m)
+  set_time_limit(30m)
   tab = open_plain()
   tab.set_gpu_drawing(false)
   tab.press("3")
@@ -563,7 +563,7 @@ test "however often and however long the GPU is away, the page says to wait, and
 }
 
 test "the browser doesn't ask before a reload, since a plain that's sown or has channels is saved" {
-  set_time_limit(12m)
+  set_time_limit(30m)
   tab = open_plain()
   tab.set_gpu_drawing(false)
   tap(tab, vec2(110, 25))

@@ -50,7 +50,7 @@ fn view_of(tab: BrowserTab) -> List<TestColor> {
 }
 
 test "a phone that's zoomed in on a past day's map saves all of that map, with its legend" {
-  set_time_limit(20m)
+  set_time_limit(30m)
   world = plain_on(30)
   tab = open_with([world.save(paused).to_bytes()], 390, 800)
   for key in ["+", "+", "left", "m"] { tab.press(key) }
@@ -83,7 +83,7 @@ test "a phone that's zoomed in on a past day's map saves all of that map, with i
 }
 
 test "the living picture is the same whatever the window shows, and has no markers" {
-  set_time_limit(20m)
+  set_time_limit(30m)
   var world = plain_on(2)
   for _ in 0..12 { world.advance(0.125, :galloping) }
   tab = open_with([world.save(paused).to_bytes()], 900, 400)

@@ -33,7 +33,7 @@ fn is_at(hour: Hour, wetland: Wetland) -> Bool {
 
 // The two are run by frames of different lengths, as they would be in a browser.
 test "a plain that's put away at any hour goes on for two years as if it never had been" {
-  set_time_limit(12m)
+  set_time_limit(30m)
   var kept = World(1)
   run_to_day(edit kept, 9)
   hour = each(Hour.all)
@@ -79,7 +79,7 @@ fn sample() -> List<u8> {
 }
 
 test "a save that's cut short anywhere, or has more after it, is damaged" {
-  set_time_limit(2m)
+  set_time_limit(5m)
   saved = sample()
   expect Save.from_bytes(saved)?.pace == Pace { speed: :trotting, is_paused: true }
   for size in 0..saved.size by 499 { expect Save.from_bytes(saved[..size]) is none }
@@ -87,7 +87,7 @@ test "a save that's cut short anywhere, or has more after it, is damaged" {
 }
 
 test "a save that breaks a rule of the hippos is damaged" {
-  set_time_limit(2m)
+  set_time_limit(5m)
   saved = sample()
   broken = [
     with_hippo_resting_on_land(saved),

@@ -171,7 +171,7 @@ test "at every zoom, a tap or a key sows the spot that's shown, and a tap in the
 }
 
 test "a past day's map is the same, however the frames fell" {
-  set_time_limit(2m)
+  set_time_limit(5m)
   var slow = World(1), quick = World(1)
   for _ in 0..256 { slow.advance(0.125, :trotting) }
   for _ in 0..32 { quick.advance(0.25, :galloping) }

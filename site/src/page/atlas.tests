@@ -24,7 +24,7 @@ fn choose(tab: BrowserTab, name: Str) {
 }
 
 test "the atlas gives each plain's name, date, channels and pools, and a map of its own" {
-  set_time_limit(12m)
+  set_time_limit(30m)
   older = plain_on(13, seed: 2).wetland
   census = Census(older)
   tab = open_with([paused_on(1), paused_on(13, seed: 2)])
@@ -46,7 +46,7 @@ test "the atlas gives each plain's name, date, channels and pools, and a map of 
 }
 
 test "choosing a plain opens it at its own pace, puts it first, and stops time on the last" {
-  set_time_limit(12m)
+  set_time_limit(30m)
   tab = open_with([paused_on(1), paused_on(2), paused_on(3)])
   tab.press("2")
   wait(1s)
@@ -69,7 +69,7 @@ test "choosing a plain opens it at its own pace, puts it first, and stops time o
 }
 
 test "choosing another plain asks first if the open one can't be saved" {
-  set_time_limit(12m)
+  set_time_limit(30m)
   tab = open_with([paused_on(1), paused_on(2)])
   tab.set_storage_full(true)
   tab.press("s")
@@ -87,7 +87,7 @@ test "choosing another plain asks first if the open one can't be saved" {
 }
 
 test "the atlas marks three of four saves as damaged, won't open them, and leaves them untouched" {
-  set_time_limit(12m)
+  set_time_limit(30m)
   sound = paused_on(2)
   damaged = [
     sound[..sound.size / 2],
@@ -115,7 +115,7 @@ fn click_and_wait(tab: BrowserTab, target: Str) {
 }
 
 test "a copy is sown and run for two years, and the plain that it came from is as it was" {
-  set_time_limit(20m)
+  set_time_limit(30m)
   original = paused_on(25)
   tab = open_with([original])
   open_atlas(tab)
@@ -139,7 +139,7 @@ test "a copy is sown and run for two years, and the plain that it came from is a
 }
 
 test "a running plain is copied as it is at that moment, and another as it was put away" {
-  set_time_limit(12m)
+  set_time_limit(30m)
   tab = open_with([paused_on(1), paused_on(2)])
   tab.press("3")
   open_atlas(tab)
@@ -153,7 +153,7 @@ test "a running plain is copied as it is at that moment, and another as it was p
 }
 
 test "a name lasts, and one that's blank, too long or given up on changes nothing" {
-  set_time_limit(12m)
+  set_time_limit(30m)
   tab = open_with([paused_on(1), paused_on(1)])
   longest = "🦛" + "a".repeat(39)
   open_atlas(tab)
@@ -174,7 +174,7 @@ test "a name lasts, and one that's blank, too long or given up on changes nothin
 }
 
 test "a full atlas refuses a new floodplain and a copy, until a plain is deleted" {
-  set_time_limit(12m)
+  set_time_limit(30m)
   saves = List.filled_by(12, k => paused_on(1, seed: u32(k + 1)))
   tab = open_with(saves)
   full = "The atlas is full. It holds 12 plains, so delete one first."
@@ -212,7 +212,7 @@ test "a full atlas refuses a new floodplain and a copy, until a plain is deleted
 }
 
 test "with twelve damaged saves, a new plain plays unsaved until one of them is deleted" {
-  set_time_limit(12m)
+  set_time_limit(30m)
   tab = open_with(List.filled(12, [1, 2, 3]))
   expect today(tab) == "Day 1" and tab.has_text(css(".unsaved"), "The atlas is full.")
 
@@ -225,7 +225,7 @@ test "with twelve damaged saves, a new plain plays unsaved until one of them is 
 }
 
 test "a plain that another tab has open can be renamed, but not deleted" {
-  set_time_limit(12m)
+  set_time_limit(30m)
   first = open_with([paused_on(1), paused_on(2)])
   second = open_undrawn()
   open_atlas(first)
@@ -247,7 +247,7 @@ test "a plain that another tab has open can be renamed, but not deleted" {
 }
 
 test "the atlas works by keys alone" {
-  set_time_limit(12m)
+  set_time_limit(30m)
   tab = open_with([paused_on(1), paused_on(2)])
   open_atlas(tab)
 

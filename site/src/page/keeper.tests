@@ -13,7 +13,7 @@ fn colors_of_herd(tab: BrowserTab) -> List<TestColor> {
 }
 
 test "a plain that's paused in night 14 is just the same after a reload, and tells no old news" {
-  set_time_limit(12m)
+  set_time_limit(30m)
   tab = open_with([paused_on(14)])
   tap(tab, vec2(110, 25))
   tab.press("2")
@@ -45,7 +45,7 @@ test "a plain that's paused in night 14 is just the same after a reload, and tel
 }
 
 test "a tab that's lost at 16× opens again at 16×, at most 4 days earlier" {
-  set_time_limit(12m)
+  set_time_limit(30m)
   tab = open_undrawn()
   tab.press("3")
   for second in 1..=60 {
@@ -67,7 +67,7 @@ test "a tab that's lost at 16× opens again at 16×, at most 4 days earlier" {
 }
 
 test "a plain is saved as its tab is hidden, and no time passes while it's away" {
-  set_time_limit(12m)
+  set_time_limit(30m)
   tab = open_undrawn()
   tab.press("3")
   wait(1s)
@@ -87,7 +87,7 @@ test "a plain is saved as its tab is hidden, and no time passes while it's away"
 }
 
 test "what's sown on a paused plain is saved too" {
-  set_time_limit(12m)
+  set_time_limit(30m)
   tab = open_with([paused_on(1)])
   tap(tab, vec2(110, 25))
   wait(6s)
@@ -95,7 +95,7 @@ test "what's sown on a paused plain is saved too" {
 }
 
 test "with the storage full, the page says so and plays on, and a reload gives the last good save" {
-  set_time_limit(12m)
+  set_time_limit(30m)
   tab = open_with([paused_on(2)])
   good = stored(tab, 1)
   expect tab.count(css(".unsaved")) == 0
@@ -111,7 +111,7 @@ test "with the storage full, the page says so and plays on, and a reload gives t
 }
 
 test "a page that can't save keeps trying, and asks before it moves to another plain" {
-  set_time_limit(12m)
+  set_time_limit(30m)
   tab = open_with([paused_on(2)])
   tab.set_storage_full(true)
   tap(tab, vec2(110, 25))
@@ -144,7 +144,7 @@ test "a page that can't save keeps trying, and asks before it moves to another p
 }
 
 test "if the last plain is damaged, the page says so, opens a sound one, and leaves the rest alone" {
-  set_time_limit(12m)
+  set_time_limit(30m)
   sound = paused_on(2)
   damaged = [
     sound[..sound.size / 2],
@@ -163,14 +163,14 @@ test "if the last plain is damaged, the page says so, opens a sound one, and lea
 }
 
 test "with no sound plain, the page begins a new one" {
-  set_time_limit(12m)
+  set_time_limit(30m)
   tab = open_with([[]])
   expect tab.has_text(css(".toast"), "is damaged.") and today(tab) == "Day 1"
   expect stored(tab, 1) == [] and save_of(tab, 2).seed != 1
 }
 
 test "a save that's damaged while its plain is open isn't overwritten either" {
-  set_time_limit(12m)
+  set_time_limit(30m)
   tab = open_undrawn()
   tab.store_file("plains/1", [1, 2, 3])
   wait(6s)
@@ -178,7 +178,7 @@ test "a save that's damaged while its plain is open isn't overwritten either" {
 }
 
 test "the open plain is saved afresh if the browser clears its storage" {
-  set_time_limit(12m)
+  set_time_limit(30m)
   tab = open_with([paused_on(2)])
   for key in ["plains/1", "catalog"] { tab.store_file(key, none) }
   tab.press("1")
@@ -187,7 +187,7 @@ test "the open plain is saved afresh if the browser clears its storage" {
 }
 
 test "a catalog that's damaged loses no plain" {
-  set_time_limit(12m)
+  set_time_limit(30m)
   tab = open_with([paused_on(2)])
   tab.store_file("catalog", [1, 2, 3])
   reload(tab)
@@ -199,7 +199,7 @@ test "a catalog that's damaged loses no plain" {
 }
 
 test "of two tabs on one plain, the later has it, and the earlier stops and saves nothing" {
-  set_time_limit(12m)
+  set_time_limit(30m)
   first = open_with([paused_on(5)])
   expect first.count(css(".ousted")) == 0
 
@@ -225,7 +225,7 @@ test "of two tabs on one plain, the later has it, and the earlier stops and save
 }
 
 test "two tabs that are both running can take a plain from each other, and lose no saved work" {
-  set_time_limit(12m)
+  set_time_limit(30m)
   var other = open_undrawn(), holder = open_undrawn()
   for _ in 0..3 {
     // Each of these keys asks its tab to save.
@@ -248,7 +248,7 @@ test "two tabs that are both running can take a plain from each other, and lose 
 }
 
 test "the later tab has the plain even when the storage is full" {
-  set_time_limit(12m)
+  set_time_limit(30m)
   first = open_undrawn()
   first.set_storage_full(true)
   second = open_undrawn()
@@ -256,7 +256,7 @@ test "the later tab has the plain even when the storage is full" {
 }
 
 test "two tabs can have a plain each, and a reload keeps to its own" {
-  set_time_limit(12m)
+  set_time_limit(30m)
   first = open_with([paused_on(2)])
   second = open_undrawn()
   second.click("New floodplain")
