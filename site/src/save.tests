@@ -1,5 +1,8 @@
+import codec
+import sha256
 import shading { vec2 }
 import ./forgery { forged, with_a_gram_more_eaten, with_hippo_resting_on_land }
+import ./page/stocking { paused, paused_on }
 import ./rules/calendar { daylight_ticks, days_per_year, night_ticks, ticks_per_day }
 import ./rules/fixtures { at }
 import ./world { World }
@@ -115,3 +118,21 @@ test "a save that breaks a rule of the hippos is damaged" {
   fattened = forged(with_a_gram_more_eaten(saved), (edit wetland) => wetland.hippos[3].belly += 1)
   expect Save.from_bytes(fattened) is not none
 }
+
+// Commit 9d9de65, the last before silting, wrote the saves that have these fingerprints. Each is
+// over a megabyte, so they're made again here and not kept.
+test "a plain that was saved on day 30, before silting, opens and goes on as it would have" {
+  set_time_limit(10m)
+  saved = paused_on(30)
+  expect fingerprint(saved) == "fdfee786ca684e545a058fc04b976ec5af27efb13413f30310dd612194b1233a"
+
+  var world = World.reopen(Save.from_bytes(saved) else panic("it's damaged"))
+  for day in 0..30 { expect world.album.page(day)?.day == day }
+
+  for _ in 0..20 * days_per_year { world.advance(0.25, :galloping) }
+  expect world.wetland.now.day == 53
+  expect fingerprint(world.save(paused).to_bytes())
+    == "dfd4f9ba2dbaee6e644c894e05d72fd7ffbfdf2439a3b38f0e8cb1bd039361e6"
+}
+
+fn fingerprint(saved: [u8]) -> Text { codec.hex(sha256.sha256(saved)) }
