@@ -38,3 +38,13 @@ pub fn with_hippo_resting_on_land(saved: [u8]) -> List<u8> {
 pub fn with_a_gram_more_eaten(saved: [u8]) -> List<u8> {
   forged(saved, (edit wetland) => wetland.pasture.eaten += 1)
 }
+
+data OldTerrain { rest: Unknown }
+OldTerrain is Bytes { removed = ["mud"] }
+data OldWetland { now: Calendar, terrain: OldTerrain, rest: Unknown }
+data OldSave is Bytes { seed: u32, wetland: OldWetland, rest: Unknown }
+
+// The save as the page wrote it before there was silting.
+pub fn without_mud(saved: [u8]) -> List<u8> {
+  bytes.encode(bytes.try_decode<OldSave>(saved) else panic("it isn't a save"))
+}

@@ -1,7 +1,7 @@
 import codec
 import sha256
 import shading { vec2 }
-import ./forgery { forged, with_a_gram_more_eaten, with_hippo_resting_on_land }
+import ./forgery { forged, with_a_gram_more_eaten, with_hippo_resting_on_land, without_mud }
 import ./page/stocking { paused, paused_on }
 import ./rules/calendar { daylight_ticks, days_per_year, night_ticks, ticks_per_day }
 import ./rules/fixtures { at }
@@ -123,7 +123,7 @@ test "a save that breaks a rule of the hippos is damaged" {
 // over a megabyte, so they're made again here and not kept.
 test "a plain that was saved on day 30, before silting, opens and goes on as it would have" {
   set_time_limit(10m)
-  saved = paused_on(30)
+  saved = without_mud(paused_on(30))
   expect fingerprint(saved) == "fdfee786ca684e545a058fc04b976ec5af27efb13413f30310dd612194b1233a"
 
   var world = World.reopen(Save.from_bytes(saved) else panic("it's damaged"))
@@ -131,7 +131,7 @@ test "a plain that was saved on day 30, before silting, opens and goes on as it 
 
   for _ in 0..20 * days_per_year { world.advance(0.25, :galloping) }
   expect world.wetland.now.day == 53
-  expect fingerprint(world.save(paused).to_bytes())
+  expect fingerprint(without_mud(world.save(paused).to_bytes()))
     == "dfd4f9ba2dbaee6e644c894e05d72fd7ffbfdf2439a3b38f0e8cb1bd039361e6"
 }
 

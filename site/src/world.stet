@@ -233,7 +233,7 @@ fn World.aim_marker(self, sky: Sky, framing: Framing) -> List<Ring> {
   if framing == :print { return [] }
   at = @camera.aim else return []
   width = max(0.15, sky.pixel * 0.75)
-  rim = Ring { at, color: white.opaque(), radius: wetland.sowing_radius, width }
+  rim = Ring { at, color: white.opaque(), radius: wetland.brush_radius, width }
   [Ring { ..rim, color: black.with_alpha(0.5), width: width * 7 / 3 }, rim]
 }
 

@@ -43,14 +43,16 @@ const swimming_pace = 5
 const path_pace = 9
 const grass_pace = 16
 
-// `junctions` has the middle of each basin that's been begun.
+// `junctions` has the middle of each basin that's been begun, and `mud` has the cells that have
+// been silted, until it settles.
 pub type Terrain {
   pub readonly land: Landscape,
   pub readonly bed: List<Height>,
   pub readonly junctions: List<Cell> = [],
   pub level: Level = 0,
+  pub readonly mud: Set<Cell> = Set(),
 } where bed.size == cell_count
-  // Feet only ever cut down, and healing stops at the natural ground.
+  // Feet only ever cut down, and healing and silting stop at the natural ground.
   claim every cell in 0..cell_count { @bed[cell] <= @land.heights[cell] }
   // Nothing but a tread digs.
   claim every method except [tread, press] {
@@ -200,4 +202,14 @@ pub fn Terrain.heal(edit self) {
   }
 
   @junctions = @junctions.filter(junction => @bed[junction] < 0)
+}
+
+pub fn Terrain.silt(edit self, patch: [Cell]) { @mud.extend(patch) }
+
+// The ground under the mud is as it began. A junction there is forgotten, or the next hippo to pass
+// would churn out its basin again, though no lanes meet there.
+pub fn Terrain.settle(edit self) {
+  for cell in @mud { @bed[cell] = @land.heights[cell] }
+  @junctions = @junctions.filter(junction => not @mud.has(junction))
+  @mud.clear()
 }

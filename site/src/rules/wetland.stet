@@ -19,7 +19,8 @@ const calves_per_pool = 2
 const largest_herd = 40
 const noon = calendar.daylight_ticks / 2
 
-pub const sowing_radius = 4
+// Sowing and silting have the same brush.
+pub const brush_radius = 4
 
 // By day, the grass grows and the ground heals once in this many ticks.
 const growing_period = 80
@@ -177,7 +178,15 @@ pub fn Wetland.sow(edit self, center: Cell) {
   claim never panics
   claim terminates
 
-  for cell in grid.around(center, sowing_radius) { @pasture.sow(@terrain, cell) }
+  for cell in grid.around(center, brush_radius) { @pasture.sow(@terrain, cell) }
+}
+
+// Covers a round patch with mud, which settles at the next tick of daylight.
+pub fn Wetland.silt(edit self, center: Cell) {
+  claim never panics
+  claim terminates
+
+  @terrain.silt(grid.around(center, brush_radius))
 }
 
 pub fn Wetland.tick(edit self) {
@@ -251,6 +260,8 @@ fn Wetland.pass_time(edit self) {
     @terrain.bed == old @terrain.bed and @terrain.junctions == old @terrain.junctions
   }
 
+  // The ground can't rise at night, when hippos are counting on their ways home and their pools.
+  if not @now.is_night() { @terrain.settle() }
   if not @now.is_night() and @now.tick % growing_period == 0 {
     @terrain.heal()
     @pasture.grow(@terrain, @now.season().growth)

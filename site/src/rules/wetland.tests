@@ -89,7 +89,7 @@ test "sweet grass lures the whole pod, whichever side it's on" {
 
   expect visitors.size == 5
 
-  sown = grid.around(patch, sowing_radius)
+  sown = grid.around(patch, brush_radius)
   expect sown.count(cell => wetland.pasture.smells_sweet(cell)) < sown.size / 4
 }
 

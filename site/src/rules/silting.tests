@@ -1,0 +1,147 @@
+// Silting, beside a twin that's left alone.
+import ./calendar { daylight_ticks, days_per_year, ticks_per_day }
+import ./census { Census }
+import ./fixtures { at }
+import ./grid { Cell }
+import ./wetland { Wetland }
+
+const noon = daylight_ticks / 2
+const before_dusk = daylight_ticks - 1
+
+// Runs on to the next time that it's this tick of the day, unless it's that now.
+fn run_to(edit wetland: Wetland, tick: Int) {
+  while wetland.now.tick != tick { wetland.tick() }
+}
+
+// The unsown first plain, at noon on the day that the almanac calls `day`.
+fn at_noon_on(day: Int) -> Wetland {
+  var wetland = Wetland(1)
+  while (wetland.now.day + 1, wetland.now.tick) < (day, noon) { wetland.tick() }
+  wetland
+}
+
+fn patch_at(center: Cell) -> List<Cell> {
+  grid.all_cells().filter(cell => grid.distance_squared(cell, center) <= 20)
+}
+
+// The ground is as it began in the patch, and is the same as the twin's everywhere else.
+fn expect_silted(wetland: Wetland, twin: Wetland, center: Cell) {
+  var expected = copy twin.terrain.bed
+  for cell in patch_at(center) { expected[cell] = twin.terrain.land.heights[cell] }
+  expect wetland.terrain.bed == expected and wetland.terrain.mud.is_empty()
+}
+
+test "a silted channel or pool is gone by dusk, and from the tallies too" {
+  set_time_limit(5m)
+  (center, area, pools) = each((at(120, 45), 10, 9), (at(58, 80), 64, 8))
+  var wetland = at_noon_on(25), twin = copy wetland
+  wetland.silt(center)
+  expect wetland.terrain.mud == Set.of(patch_at(center)) and wetland.terrain.mud.size == 69
+
+  run_to(edit wetland, before_dusk)
+  run_to(edit twin, before_dusk)
+  expect_silted(wetland, twin, center)
+
+  (census, twins) = (Census(wetland), Census(twin))
+  expect twins.channel_area - census.channel_area == area
+  expect census.new_pools == pools and twins.new_pools == 9 and census.hippos == 40
+  expect not wetland.pasture.has_sweet_grass()
+}
+
+test "a pool that's silted in the last tick of the day is gone at dusk, junction and all" {
+  set_time_limit(5m)
+  var wetland = at_noon_on(25)
+  run_to(edit wetland, before_dusk)
+  var twin = copy wetland
+  wetland.silt(at(58, 80))
+  wetland.tick()
+  twin.tick()
+  expect_silted(wetland, twin, at(58, 80))
+  expect wetland.terrain.junctions == twin.terrain.junctions.filter(cell => cell != at(58, 80))
+}
+
+test "a pool that's silted at night is there for its hippos, who find other water in the morning" {
+  set_time_limit(5m)
+  var wetland = at_noon_on(25)
+  run_to(edit wetland, each(daylight_ticks, 1600))
+  var twin = copy wetland
+  pool = at(83, 72)
+  wetland.silt(pool)
+  run_to(edit wetland, 0)
+  run_to(edit twin, 0)
+  expect wetland.hippos == twin.hippos and wetland.terrain.bed == twin.terrain.bed
+  expect wetland.terrain.mud.size == 69
+  expect wetland.hippos.any(hippo => patch_at(pool).has(hippo.cell()))
+
+  run_to(edit wetland, before_dusk)
+  run_to(edit twin, before_dusk)
+  expect_silted(wetland, twin, pool)
+  expect wetland.hippos.all(hippo => hippo.activity == :resting)
+  expect wetland.hippos.all(hippo => wetland.terrain.depth(hippo.cell()) >= hippo.height)
+}
+
+test "silting open grass, a lagoon or a corner of a new plain changes nothing, even in two years" {
+  set_time_limit(5m)
+  var wetland = Wetland(1), twin = copy wetland
+  for center in [at(110, 25), wetland.hippos[0].cell(), at(0, 0), at(159, 99)] {
+    wetland.silt(center)
+  }
+
+  expect wetland.terrain.bed == twin.terrain.bed and wetland.pasture == twin.pasture
+  for _ in 0..2 * days_per_year * ticks_per_day {
+    wetland.tick()
+    twin.tick()
+  }
+
+  expect wetland == twin
+}
+
+test "when a whole plain is silted, the herd goes back to the lagoons, and begins again" {
+  set_time_limit(5m)
+  var wetland = at_noon_on(25)
+  channels = grid.all_cells().filter(cell => {
+    wetland.terrain.depth(cell) > 0 and wetland.terrain.land.heights[cell] > 200
+  })
+
+  for cell in grid.all_cells() { wetland.silt(cell) }
+  run_to(edit wetland, before_dusk)
+  expect wetland.terrain.bed == wetland.terrain.land.heights
+  expect Census(wetland).channel_area == 0 and wetland.terrain.junctions.is_empty()
+
+  // The rains grow 7 grams of grass in each of the five periods that were left of the day.
+  expect channels.all(cell => wetland.pasture.grass[cell] >= 35)
+
+  run_to(edit wetland, noon)
+  expect wetland.hippos.size == 40 and wetland.hippos.all(hippo => hippo.activity == :resting)
+
+  for _ in 0..days_per_year * ticks_per_day { wetland.tick() }
+  expect Census(wetland).channel_area > 500 and Census(wetland).new_pools > 0
+  expect channels.any(cell => wetland.terrain.depth(cell) > 0)
+}
+
+type Delay = Int where 0 <= it < ticks_per_day
+type Dabs = List<(Delay, u8)> where it.size <= 4
+
+test "whenever the ground under hippos is silted, it's back by dusk, and they all find water" (
+  dabs: Dabs,
+) {
+  set_time_limit(10m)
+  var wetland = Wetland(1), waiting = List<Cell>()
+  for (delay, number) in dabs + [(ticks_per_day - 1, 0)] {
+    for _ in 0..=delay {
+      wetland.tick()
+      if wetland.now.tick == daylight_ticks {
+        expect waiting.all(cell => wetland.terrain.wear(cell) == 0)
+        waiting.clear()
+      }
+    }
+
+    center = wetland.hippos[Int(number) % wetland.hippos.size].cell()
+    wetland.silt(center)
+    waiting += patch_at(center)
+  }
+
+  // The nearest water may be most of a day's walk from a silted pool.
+  for tick in [0, noon, 0, noon] { run_to(edit wetland, tick) }
+  expect wetland.hippos.all(hippo => wetland.terrain.depth(hippo.cell()) > 0)
+}
