@@ -65,7 +65,7 @@ pub fn Camera.steer(edit self, motion: Motion) {
   @look_at(@target(), @zoom)
 }
 
-// Where the keys would sow.
+// Where the keys would sow or silt.
 pub fn Camera.target(self) -> Vec2 { @aim else @center }
 
 pub fn Camera.drop_aim(edit self) { @aim = none }

@@ -46,14 +46,32 @@ test "a plain that's put away at any hour goes on for two years as if it never h
   var twin = reopened(kept)
   for day in 0..2 * days_per_year {
     seed = vec2(F32(day * 37 % 160), F32(day * 23 % 100))
-    kept.obey(:sow(seed, seed))
-    twin.obey(:sow(seed, seed))
+    kept.obey(:stroke(:sowing, seed, seed))
+    twin.obey(:stroke(:sowing, seed, seed))
     for _ in 0..10 { kept.advance(0.25, :galloping) }
     for _ in 0..80 { twin.advance(0.125, :trotting) }
   }
 
   expect twin.wetland.now.year() == 2 and twin.album.page(30)?.day == 30
   expect twin.wetland == kept.wetland and twin.album == kept.album
+}
+
+test "mud that hasn't settled is kept with its plain, and the past maps stay as they were" {
+  set_time_limit(5m)
+  var kept = World(1)
+  run_to_day(edit kept, 3)
+  hour = each(Hour.all)
+  run_until(edit kept, wetland => is_at(hour, wetland))
+  past = copy kept.album
+  kept.obey(:stroke(:silting, vec2(0, 40), vec2(160, 60)))
+  patch = kept.wetland.terrain.mud.keys()
+  expect patch.any(cell => kept.wetland.terrain.wear(cell) > 500)
+
+  var twin = reopened(kept)
+  run_until(edit kept, wetland => wetland.now.tick == daylight_ticks - 1)
+  run_until(edit twin, wetland => wetland.now.tick == daylight_ticks - 1)
+  expect twin.wetland == kept.wetland and patch.all(cell => twin.wetland.terrain.wear(cell) == 0)
+  for day in 0..=3 { expect twin.album.page(day) == past.page(day) }
 }
 
 test "a reopened plain tells no old news, even of a pool that's too shallow just then" {

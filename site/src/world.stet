@@ -40,13 +40,15 @@ pub data Pace { speed: Speed = :ambling, is_paused: Bool = false }
 // plain, and none of those.
 pub type Framing = window | print
 
-// What the viewer can do. Points are in the window's pixels. The keys `steer` and `sow_at_aim`.
+pub type Brush = sowing | silting
+
+// What the viewer can do. Points are in the window's pixels. The keys `steer` and `dab_at_aim`.
 pub type Order =
   | look(Motion)
-  | sow(from: Vec2, to: Vec2)
-  | tap(Vec2)
+  | stroke(brush: Brush, from: Vec2, to: Vec2)
+  | tap(Brush, Vec2)
   | steer(Motion)
-  | sow_at_aim
+  | dab_at_aim(Brush)
   | follow_next
   | stop_following
 
@@ -119,10 +121,10 @@ pub fn World.obey(edit self, order: Order) {
 
   match order {
     :look(motion) => @camera.follow(motion)
-    :sow(from, to) => @sow(@camera.point_under(from), @camera.point_under(to))
-    :tap(pointer) => @tap(@camera.point_under(pointer))
+    :stroke(brush, from, to) => @stroke(brush, @camera.point_under(from), @camera.point_under(to))
+    :tap(brush, pointer) => @tap(brush, @camera.point_under(pointer))
     :steer(motion) => @camera.steer(motion)
-    :sow_at_aim => @sow(@camera.target(), @camera.target())
+    :dab_at_aim(brush) => @stroke(brush, @camera.target(), @camera.target())
     :follow_next => @follow_next()
     :stop_following => {
       @camera.drop_aim()
@@ -131,8 +133,12 @@ pub fn World.obey(edit self, order: Order) {
   }
 }
 
-fn World.tap(edit self, at: Vec2) {
-  if companion.hippo_at(at, @figures) is some(number) { @follow(number) } else { @sow(at, at) }
+fn World.tap(edit self, brush: Brush, at: Vec2) {
+  if companion.hippo_at(at, @figures) is some(number) {
+    @follow(number)
+  } else {
+    @stroke(brush, at, at)
+  }
 }
 
 // There are no figures until the first frame.
@@ -150,13 +156,20 @@ fn World.follow(edit self, number: Size) {
 
 pub fn World.portrait(self) -> Portrait? { Portrait(@wetland, try @followed) }
 
-// Sows all along a stroke, so that a quick one leaves no gaps.
-fn World.sow(edit self, from: Vec2, to: Vec2) {
-  if is_on_plain(to) { @ripples.sow(to) }
+// Sows or silts all along a stroke, so that a quick one leaves no gaps.
+fn World.stroke(edit self, brush: Brush, from: Vec2, to: Vec2) {
+  if is_on_plain(to) {
+    @ripples.dab(if brush == :sowing { :sowing } else { :silting }, to)
+  }
+
   handfuls = ((to - from).length() / 2).to_int_clamped(1, 10_000)
   for k in 0..=handfuls {
     at = from.mix(to, F32(k) / F32(handfuls))
-    if is_on_plain(at) { @wetland.sow(bends.cell_at(at)) }
+    if not is_on_plain(at) { continue }
+    match brush {
+      :sowing => @wetland.sow(bends.cell_at(at))
+      :silting => @wetland.silt(bends.cell_at(at))
+    }
   }
 }
 
@@ -190,7 +203,7 @@ pub fn World.advance(edit self, seconds: F32, speed: Speed?) {
 pub fn World.draw(self, canvas: HTMLCanvasElement, framing: Framing) {
   var frame = Frame(canvas)
   sky = @sky(frame, framing)
-  stirring = if framing == :print { @ripples.without_sowing() } else { @ripples }
+  stirring = if framing == :print { @ripples.without_dabs() } else { @ripples }
   layers = Layers(edit frame, @wetland)
   growth = Plants(layers)
   margin.render_within(frame, @rectangle(framing), (edit pass) => {
@@ -228,7 +241,7 @@ pub fn World.draw_map(self, canvas: HTMLCanvasElement, past_day: Size?, framing:
   chart.draw(frame, sheet, @aim_marker(sky, framing), @rectangle(framing), sky)
 }
 
-// A ring round the patch that the keys would sow. Its dark edge shows on the map's paper.
+// A ring round the patch that the keys would sow or silt. Its dark edge shows on the map's paper.
 fn World.aim_marker(self, sky: Sky, framing: Framing) -> List<Ring> {
   if framing == :print { return [] }
   at = @camera.aim else return []

@@ -1,15 +1,16 @@
 import shading { vec2 }
+import ./rules/fixtures
 import ./rules/grid { Cell }
 
 // A pointer can be dragged far outside the window, and a window can have no size.
 data Point { x: i16, y: i16 }
 
 type Step =
-  | tap(Point)
-  | drag(Point, Point)
+  | tap(Brush, Point)
+  | drag(Brush, Point, Point)
   | pinch(Point, scale: u8)
   | key(Point, scale: u8)
-  | sow_at_aim
+  | dab_at_aim(Brush)
   | follow_next
   | stop_following
   | resize(width: u16, height: u16)
@@ -21,8 +22,8 @@ fn Point.at(self) -> Vec2 { vec2(F32(@x), F32(@y)) }
 
 fn World.act(edit self, step: Step) {
   match step {
-    :tap(point) => @obey(:tap(point.at()))
-    :drag(from, to) => @obey(:sow(from.at(), to.at()))
+    :tap(brush, point) => @obey(:tap(brush, point.at()))
+    :drag(brush, from, to) => @obey(:stroke(brush, from.at(), to.at()))
     :pinch(point, scale) =>
       @obey(:look(Motion { x: F64(point.x), y: F64(point.y), scale: F64(scale) / 50.0 }))
     :key(step_by, scale) => @obey(:steer(Motion {
@@ -32,7 +33,7 @@ fn World.act(edit self, step: Step) {
       dy: F64(step_by.y),
       scale: F64(scale) / 50.0,
     }))
-    :sow_at_aim => @obey(:sow_at_aim)
+    :dab_at_aim(brush) => @obey(:dab_at_aim(brush))
     :follow_next => @obey(:follow_next)
     :stop_following => @obey(:stop_following)
     :resize(width, height) => @resize(vec2(F32(width), F32(height)))
@@ -86,7 +87,7 @@ test "in any window, the keys can sow any cell that a tap can" (
   tapped.resize(vec2(F32(width), F32(height)))
   var keyed = copy tapped
   at = bends.middle_of(cell).max(Vec2.zero()).min(plain_size)
-  tapped.sow(at, at)
+  tapped.stroke(:sowing, at, at)
 
   // Zoom right in, and go to the top left corner. Each arrow is a tenth of the window.
   keyed.obey(:steer(Motion { x: F64(width) / 2, y: F64(height) / 2, scale: 8.0 }))
@@ -108,7 +109,7 @@ test "in any window, the keys can sow any cell that a tap can" (
     keyed.obey(:steer(Motion { ..up, dy: -up.dy }))
   }
 
-  keyed.obey(:sow_at_aim)
+  keyed.obey(:dab_at_aim(:sowing))
   expect keyed.wetland.pasture.sweetness[cell] == tapped.wetland.pasture.sweetness[cell]
 }
 
@@ -118,11 +119,11 @@ fn World.sown(self) -> List<Cell> {
 
 test "a stroke sows nothing beyond the plain, and leaves no gap where it crosses it" {
   var world = World(1)
-  world.obey(:sow(vec2(-900, -1), vec2(900, -1)))
-  world.obey(:sow(vec2(161, -900), vec2(161, 900)))
+  world.obey(:stroke(:sowing, vec2(-900, -1), vec2(900, -1)))
+  world.obey(:stroke(:sowing, vec2(161, -900), vec2(161, 900)))
   expect world.sown().is_empty() and world.ripples == Ripples()
 
-  world.obey(:sow(vec2(-900, 8), vec2(900, 8)))
+  world.obey(:stroke(:sowing, vec2(-900, 8), vec2(900, 8)))
   expect Set.of(world.sown().map(grid.column)).size == 160
 }
 
@@ -151,7 +152,7 @@ test "at every zoom, a tap or a key sows the spot that's shown, and a tap in the
     expected.wetland.sow(bends.cell_at(at))
   }
 
-  world.obey(:tap(window * share))
+  world.obey(:tap(:sowing, window * share))
   expect world.sown() == expected.sown()
 
   keyed.obey(:steer(Motion {
@@ -166,8 +167,43 @@ test "at every zoom, a tap or a key sows the spot that's shown, and a tap in the
 
   var wetland = copy keyed.wetland
   wetland.sow(bends.cell_at(ring))
-  keyed.obey(:sow_at_aim)
+  keyed.obey(:dab_at_aim(:sowing))
   expect keyed.wetland.pasture.sweetness == wetland.pasture.sweetness
+}
+
+// A point on the plain or in its margin, in a window that has a pixel for each cell.
+type Nearby = Int where -10 <= it <= 170
+
+test "a tap, a drag or a key silts just the patch that it would have sown, and sows nothing" (
+  from: (Nearby, Nearby),
+  to: (Nearby, Nearby),
+) {
+  set_time_limit(5m)
+  (start, end) = (vec2(F32(from.0), F32(from.1)), vec2(F32(to.0), F32(to.1)))
+
+  // Sweet grass takes anywhere on a lawn.
+  var sown = World(1)
+  sown.wetland = Wetland.empty(fixtures.lawn(), 1)
+  sown.obey(:steer(Motion { x: 0.0, y: 0.0, dx: F64(from.0 - 80), dy: F64(from.1 - 50) }))
+  var silted = copy sown
+  untouched = copy sown.wetland.pasture
+  (sowing, silting): (Order, Order) = each(
+    (:tap(:sowing, start), :tap(:silting, start)),
+    (:stroke(:sowing, start, end), :stroke(:silting, start, end)),
+    (:dab_at_aim(:sowing), :dab_at_aim(:silting)),
+  )
+
+  sown.obey(sowing)
+  silted.obey(silting)
+  expect silted.wetland.terrain.mud == Set.of(sown.sown()) and silted.wetland.pasture == untouched
+  expect sown.wetland.terrain.mud.is_empty()
+}
+
+test "a tap on a hippo follows it, and silts nothing" {
+  var world = World(1)
+  world.advance(0.1, none)
+  world.obey(:tap(:silting, world.figures[14].at()))
+  expect world.portrait()?.name == "Lesedi" and world.wetland.terrain.mud.is_empty()
 }
 
 test "a past day's map is the same, however the frames fell" {

@@ -42,7 +42,7 @@ pub fn run(chosen: Action) {
   match chosen {
     :pause => session.toggle_pause()
     :run(speed) => session.run_at(speed)
-    :sow => session.order(:sow_at_aim)
+    :sow => session.order(:dab_at_aim(:sowing))
     :follow => session.order(:follow_next)
     :stop_following => session.order(:stop_following)
     :map => session.toggle_map()

@@ -20,12 +20,12 @@ pub view Plain() {
     motion = @pointers.move(event) else return
     if @is_panning { return session.order(:look(motion)) }
     session.order(
-      :sow(point(motion.x - motion.dx, motion.y - motion.dy), point(motion.x, motion.y))
+      :stroke(:sowing, point(motion.x - motion.dx, motion.y - motion.dy), point(motion.x, motion.y))
     )
   }
 
   fn lift(event: PointerEvent) {
-    if @pointers.lift(event) and not @is_panning { session.order(:tap(point(event.x, event.y))) }
+    if @pointers.lift(event) and not @is_panning { session.order(:tap(:sowing, point(event.x, event.y))) }
   }
 
   <canvas

@@ -49,7 +49,7 @@ pub fn draw_on(canvas: HTMLCanvasElement) { @screen = canvas }
 pub fn order(next: Order) {
   if @gpu_state != :ready or @is_stopped { return }
   @orders.push(next)
-  if next is :sow(_, _) | :tap(_) | :sow_at_aim { @has_changed = true }
+  if next is :stroke(_, _, _) | :tap(_, _) | :dab_at_aim(_) { @has_changed = true }
 }
 
 pub fn toggle_pause() {

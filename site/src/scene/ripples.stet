@@ -1,4 +1,4 @@
-// Rings that spread and fade: behind a swimmer, round a sleeper, and where seed has been sown.
+// Rings that spread and fade: behind a swimmer, round a sleeper, and where the brush has been.
 import gpu
 import graphics { RenderPass }
 import shading { Vec2, floor, smoothstep, srgb }
@@ -9,11 +9,13 @@ import ./sky { Sky }
 import ./water
 
 const chaff = srgb(0xffe98a)
+const silt = srgb(0xb07c48)
 
-table Cause | seconds: F32 | reach: F32 | strength: F32 {
-  swimming  | 1.1          | 2.6        | 0.3
-  breathing | 3            | 4          | 0.22
-  sowing    | 0.7          | 6          | 0.6
+pub table Cause | seconds: F32 | reach: F32 | strength: F32 | is_dab: Bool {
+  swimming      | 1.1          | 2.6        | 0.3           | false
+  breathing     | 3            | 4          | 0.22          | false
+  sowing        | 0.7          | 6          | 0.6           | true
+  silting       | 0.7          | 6          | 1             | true
 }
 
 // `age` runs from 0 to 1.
@@ -23,13 +25,13 @@ pub type Ripples { all: List<Ripple> = [] }
 
 pub fn Ripples.new() -> Ripples { Ripples {} }
 
-pub fn Ripples.sow(edit self, at: Vec2) {
-  is_fresh = @all.all(other => other.cause != :sowing or (other.at - at).length() > 4)
-  if is_fresh { @all.push(Ripple { cause: :sowing, at }) }
+pub fn Ripples.dab(edit self, cause: Cause, at: Vec2) {
+  is_fresh = @all.all(other => other.cause != cause or (other.at - at).length() > 4)
+  if is_fresh { @all.push(Ripple { cause, at }) }
 }
 
-pub fn Ripples.without_sowing(self) -> Ripples {
-  Ripples { all: @all.filter(ripple => ripple.cause != :sowing) }
+pub fn Ripples.without_dabs(self) -> Ripples {
+  Ripples { all: @all.filter(ripple => not ripple.cause.is_dab) }
 }
 
 pub fn Ripples.spread(edit self, seconds: F32) {
@@ -53,7 +55,7 @@ pub fn Ripples.stir(edit self, figures: [Figure], from: F32, to: F32) {
 
 pub fn Ripples.draw(self, edit pass: RenderPass, layers: Layers, sky: Sky) {
   pass.draw_quads(
-    gpu.Buffer.of(@all.map(ripple => (ripple.ring(sky), ripple.cause == :sowing))),
+    gpu.Buffer.of(@all.map(ripple => (ripple.ring(sky), ripple.cause.is_dab))),
     :alpha,
     ((ring, _)) => ring.quad(sky),
     (pixel, (ring, crosses_land)) => {
@@ -64,7 +66,12 @@ pub fn Ripples.draw(self, edit pass: RenderPass, layers: Layers, sky: Sky) {
 }
 
 fn Ripple.ring(self, sky: Sky) -> Ring {
-  color = if @cause == :sowing { chaff } else { water.light(@at, sky) }
+  color = match @cause {
+    :sowing => chaff
+    :silting => silt
+    :swimming | :breathing => water.light(@at, sky)
+  }
+
   fade = smoothstep(0, 0.1, @age) * (1 - @age).powi(2)
   radius = @cause.reach * (0.3 + 0.7 * @age)
   Ring { at: @at, color: color.with_alpha(@cause.strength * fade), radius, width: 0.04, blur: 0.12 }
