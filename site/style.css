@@ -102,6 +102,9 @@ main > canvas {
   gap: 0.15rem;
   padding: 0.3rem;
 }
+/* It keeps one width, so that the other buttons stay put as it's switched. */
+.brush { width: 5.75rem; padding-inline: 0; }
+.brush.silting { color: white; background: #8a5a2e; }
 .hint {
   bottom: 4.75rem;
   left: 50%;
@@ -169,8 +172,8 @@ dialog p { color: inherit; }
 }
 
 /* On a phone the toolbar takes two rows, so that each button is still large enough for a finger. */
-@media (max-width: 32rem) {
-  .toolbar { flex-wrap: wrap; justify-content: center; width: 17.5rem; }
+@media (max-width: 38rem) {
+  .toolbar { flex-wrap: wrap; justify-content: center; width: 18.75rem; }
   .hint, .timeline, .portrait { margin-bottom: 3rem; }
   .toasts { --toasts-inset: auto 0.75rem 7.5rem auto; }
 }

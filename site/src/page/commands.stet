@@ -8,7 +8,8 @@ import ./session
 pub type Action =
   | pause
   | run(Speed)
-  | sow
+  | dab
+  | switch_brush
   | follow
   | stop_following
   | map
@@ -23,7 +24,8 @@ pub live all: List<Command<Action>> = [
   Command { id: :run(:ambling), label: "Watch a night", keys: "1" },
   Command { id: :run(:trotting), label: "Watch a season", keys: "2" },
   Command { id: :run(:galloping), label: "Watch the years", keys: "3" },
-  Command { id: :sow, label: "Sow at the ring, or in the middle", keys: "s" },
+  Command { id: :dab, label: "Sow or silt at the ring, or in the middle", keys: "s" },
+  Command { id: :switch_brush, label: "Switch between sowing and silting", keys: "x" },
   Command { id: :follow, label: "Follow the next hippo", keys: "f" },
   Command { id: :stop_following, label: "Stop following or aiming", keys: "escape" },
   Command { id: :map, label: "Show or hide the map", keys: "m" },
@@ -42,7 +44,8 @@ pub fn run(chosen: Action) {
   match chosen {
     :pause => session.toggle_pause()
     :run(speed) => session.run_at(speed)
-    :sow => session.order(:dab_at_aim(:sowing))
+    :dab => session.order(:dab_at_aim(session.brush))
+    :switch_brush => session.switch_brush()
     :follow => session.order(:follow_next)
     :stop_following => session.order(:stop_following)
     :map => session.toggle_map()

@@ -20,8 +20,15 @@ pub view Guide(on.close) {
       "To move about, drag with Shift or two fingers."
     </p>
     <p>
-      "The arrow keys move about too, with a ring that shows where S will sow. Press + or - to zoom, "
-      "and 0 to see the whole plain."
+      <b>"Switch to silting to erase a channel, "</b>
+      "with the Sowing button or X. The same brush then spreads mud, which puts the ground back as it "
+      "began, so paths and new pools go too, and the lagoons stay. Mud that's spread at night waits "
+      "for sunrise, when the hippos are home. It can't be undone, but they may wear the ground down "
+      "again."
+    </p>
+    <p>
+      "The arrow keys move about too, with a ring that shows where S will sow or silt. Press + or - to "
+      "zoom, and 0 to see the whole plain."
     </p>
     <p>
       <b>"Every plain is kept in the atlas, "</b>

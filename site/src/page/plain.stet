@@ -10,7 +10,8 @@ pub view Plain() {
   var pointers = gestures.Pointers()
   var is_panning = false
 
-  // One finger or the main button sows. Two fingers, another button or Shift moves the picture.
+  // One finger or the main button has the brush. Two fingers, another button or Shift moves the
+  // picture.
   fn press(event: PointerEvent) {
     @pointers.press(event)
     @is_panning = event.button != 0 or event.shift or @pointers.count() > 1
@@ -19,13 +20,14 @@ pub view Plain() {
   fn drag(event: PointerEvent) {
     motion = @pointers.move(event) else return
     if @is_panning { return session.order(:look(motion)) }
-    session.order(
-      :stroke(:sowing, point(motion.x - motion.dx, motion.y - motion.dy), point(motion.x, motion.y))
-    )
+    from = point(motion.x - motion.dx, motion.y - motion.dy)
+    session.order(:stroke(session.brush, from, point(motion.x, motion.y)))
   }
 
   fn lift(event: PointerEvent) {
-    if @pointers.lift(event) and not @is_panning { session.order(:tap(:sowing, point(event.x, event.y))) }
+    if @pointers.lift(event) and not @is_panning {
+      session.order(:tap(session.brush, point(event.x, event.y)))
+    }
   }
 
   <canvas

@@ -12,7 +12,7 @@ import ../rules/census { Census }
 import ../save { Save }
 import ../scene/chart { Symbol }
 import ../tabs
-import ../world { Framing, Order, Pace, Speed, World }
+import ../world { Brush, Framing, Order, Pace, Speed, World }
 
 // A hidden tab gets no frames, so the time between two is limited to this many seconds.
 const longest_frame = 0.1
@@ -24,6 +24,7 @@ pub var gpu_state = GpuState.sought
 pub var latest_census: Census? = none
 pub var portrait: Portrait? = none
 pub var pace = Pace {}
+pub var brush = Brush.sowing
 pub var has_sown = false
 pub var shows_map = false
 pub var window = vec2(1, 1)
@@ -58,6 +59,10 @@ pub fn toggle_pause() {
 
 pub fn run_at(speed: Speed) { (@pace, @has_changed) = (Pace { speed }, true) }
 
+pub fn switch_brush() {
+  @brush = if @brush == :sowing { :silting } else { :sowing }
+}
+
 pub fn toggle_map() { (@shows_map, @past_day) = (not @shows_map, none) }
 
 pub fn look_back(day: Size?) { @past_day = day }
@@ -90,7 +95,7 @@ action pack(save: Save) {
   @saved = packed else save.to_bytes()
 }
 
-// No time passes, and nothing is sown, until the work is done.
+// No time passes, and nothing is sown or silted, until the work is done.
 pub fn hold_still(work: fn()) {
   @is_held = true
   on_exit(() => @is_held = false)
@@ -118,7 +123,8 @@ task find_gpu {
 action play(take first: World) {
   restart if running
 
-  @picture_name = none
+  // Silting can't be undone, so it isn't carried over to another plain.
+  (@picture_name, @brush) = (none, :sowing)
   var world = first, last_frame: F64? = none
   loop {
     frame_time = await next_turn()

@@ -16,6 +16,7 @@ pub view Toolbar() {
         </button>
       }
     </div>
+    <BrushSwitch/>
     <Tool does={:follow} label="Follow a hippo"><Icon name={icons.binoculars}/></Tool>
     <Tool does={:map} label={if session.shows_map { "Hide the map" } else { "Show the map" }}>
       <Icon name={icons.map}/>
@@ -25,6 +26,25 @@ pub view Toolbar() {
     <Tool does={:start_over} label="New floodplain"><Icon name={icons.circle_plus}/></Tool>
     <Tool does={:help} label="Field guide"><Icon name={icons.book_open}/></Tool>
   </div>
+}
+
+// It names the brush that's on.
+view BrushSwitch() {
+  live is_silting = session.brush == :silting
+
+  <button
+    class="ghost brush"
+    class.silting={@is_silting}
+    aria-live="polite"
+    data-tip={if @is_silting { "Switch to sowing" } else { "Switch to silting" }}
+    on.click={commands.run(:switch_brush)}
+  >
+    if @is_silting {
+      <Icon name={icons.eraser}/>"Silting"
+    } else {
+      <Icon name={icons.sprout}/>"Sowing"
+    }
+  </button>
 }
 
 view Tool(does: Action, label: Str, children: view()) {

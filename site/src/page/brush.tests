@@ -1,0 +1,193 @@
+// Silting on the page. Places on the grid are tapped where the picture shows them.
+import shading { vec2 }
+import test_tabs { BrowserTab, css, open_blank_tab, wait }
+import ../looking { point_at, tap }
+import ../rules/census { Census }
+import ../rules/fixtures { at }
+import ../rules/grid { Cell }
+import ../rules/wetland { Wetland }
+import ../save { Save }
+import ../scene/bends { cell_at, middle_of }
+import ../scene/figures { position_of }
+import ../world { World }
+import ./stocking {
+  open_undrawn, open_with, pause, paused, plain_on, reload, save_of, visit_undrawn,
+}
+
+with test_tabs
+
+const noon = 400
+
+// A frame of a sixty-fourth of a second has one tick at most.
+fn run_to(edit world: World, tick: Int) {
+  while world.wetland.now.tick != tick { world.advance(0.015625, :ambling) }
+}
+
+fn paused_at_noon_on(day: Int) -> Save {
+  var world = plain_on(day)
+  run_to(edit world, noon)
+  world.save(paused)
+}
+
+// Goes on from noon to the page's last frame before dusk, and pauses there.
+fn go_on_till_dusk(tab: BrowserTab) -> Save {
+  tab.click("Go on")
+  wait(6.6s)
+  pause(tab)
+  wait(200ms)
+  save = save_of(tab, 1)
+  expect 790 < save.wetland.now.tick < 800
+  save
+}
+
+// What the plain would be by the time of `later`, if it had been left alone.
+fn left_alone(start: Save, later: Save) -> World {
+  var twin = World.reopen(start)
+  run_to(edit twin, later.wetland.now.tick)
+  twin
+}
+
+fn expect_silted(wetland: Wetland, twin: Wetland, center: Cell) {
+  for cell in grid.all_cells() {
+    is_inside = grid.distance_squared(cell, center) <= 20
+    expect wetland.terrain.bed[cell]
+      == (if is_inside { twin.terrain.land.heights[cell] } else { twin.terrain.bed[cell] })
+  }
+}
+
+fn brush(tab: BrowserTab) -> Text { tab.texts(css(".brush"))[0] }
+
+test "a button and X switch the brush, the page shows which is on, and each plain opens on sowing" {
+  set_time_limit(30m)
+  tab = open_undrawn()
+  expect brush(tab) == "Sowing"
+
+  tab.click("Sowing")
+  expect brush(tab) == "Silting" and tab.has_text(css(".hint"), "to silt up a channel")
+
+  tab.press("x")
+  expect brush(tab) == "Sowing" and tab.has_text(css(".hint"), "to sow sweet grass")
+
+  tab.press("x")
+  tab.click("New floodplain")
+  wait(300ms)
+  expect brush(tab) == "Sowing"
+
+  // An X in a name is only a letter.
+  tab.press("a")
+  wait(200ms)
+  tab.click("Rename Floodplain 1")
+  tab.press_in("New name", "x")
+  expect brush(tab) == "Sowing"
+}
+
+test "a tap silts a channel or a pool, and the almanac and the atlas count what's left" {
+  set_time_limit(30m)
+  (center, less, pools) = each((at(120, 45), 10, 9), (at(58, 80), 64, 8))
+  start = paused_at_noon_on(25)
+  tab = open_with([start.to_bytes()])
+  tab.press("x")
+  tap(tab, middle_of(center))
+  end = go_on_till_dusk(tab)
+  twin = left_alone(start, end)
+  expect_silted(end.wetland, twin.wetland, center)
+  expect not end.wetland.pasture.has_sweet_grass() and end.album == twin.album
+
+  area = "{(Census(twin.wetland).channel_area - less).with_commas()} m² of channels"
+  expect tab.texts(css(".tallies li")) == ["40 hippos", area, "{pools} new pools"]
+
+  tab.press("a")
+  wait(500ms)
+  expect tab.texts(css(".plate small")) == ["Day 25 · Year 3", "{area} · {pools} new pools"]
+}
+
+test "what's silted on a paused plain outlasts a reload, which goes back to sowing" {
+  set_time_limit(30m)
+  start = paused_at_noon_on(25)
+  tab = open_with([start.to_bytes()])
+  tab.press("x")
+  tap(tab, middle_of(at(58, 80)))
+  wait(6s)
+  reload(tab)
+  expect brush(tab) == "Sowing"
+
+  end = go_on_till_dusk(tab)
+  expect_silted(end.wetland, left_alone(start, end).wetland, at(58, 80))
+}
+
+test "after X twice, a tap sows, and the ground is left alone" {
+  set_time_limit(30m)
+  start = paused_at_noon_on(25)
+  tab = open_with([start.to_bytes()])
+  for _ in 0..2 { tab.press("x") }
+  tap(tab, vec2(150, 10))
+  end = go_on_till_dusk(tab)
+  expect end.wetland.pasture.smells_sweet(at(150, 10))
+  expect end.wetland.terrain == left_alone(start, end).wetland.terrain
+}
+
+test "the keys alone silt open grass, which sows nothing and changes nothing" {
+  set_time_limit(30m)
+  tab = open_undrawn()
+  pause(tab)
+  start = save_of(tab, 1)
+
+  // The last X comes before the next frame, and is too late to change what S did.
+  for key in ["x", "right", "right", "up", "up", "s", "x"] { tab.press(key) }
+  wait(6s)
+  muddy = save_of(tab, 1).wetland
+  expect muddy.terrain.mud == Set.of(grid.around(cell_at(vec2(112, 30)), 4))
+  expect muddy.terrain.bed == start.wetland.terrain.bed and muddy.pasture == start.wetland.pasture
+
+  tab.press("p")
+  wait(1s)
+  pause(tab)
+  end = save_of(tab, 1)
+  expect end.wetland == left_alone(start, end).wetland
+}
+
+test "while silting, a drag silts a strip, and a tap on a hippo follows it" {
+  set_time_limit(30m)
+  tab = open_undrawn()
+  pause(tab)
+  tab.press("x")
+  point_at(tab, vec2(30, 78))
+  tab.pointer_down()
+  point_at(tab, vec2(90, 78))
+  tab.pointer_up()
+  hippo = position_of(Wetland(1).hippos[14])
+  tap(tab, hippo)
+  wait(6s)
+  expect tab.texts(css(".portrait h2")) == ["Lesedi"]
+
+  wetland = save_of(tab, 1).wetland
+  for x in 30..=90 { expect wetland.terrain.mud.has(at(x, 78)) }
+  expect wetland.terrain.mud.all(cell => 70 < grid.row(cell) < 86)
+  expect not wetland.pasture.has_sweet_grass()
+}
+
+test "on a phone, a finger switches the brush and silts, and the toolbar fits" {
+  set_time_limit(30m)
+  (width, rows) = each((320, 2), (390, 2), (600, 2), (620, 1))
+  tab = open_blank_tab()
+  tab.add_touch_screen()
+  visit_undrawn(tab, width, 800)
+  for target in ["Pause", "Sowing"] { tab.tap(target) }
+  tab.finger_down(css("canvas"), 100.0, 200.0)
+  tab.finger_up()
+  wait(6s)
+  expect brush(tab) == "Silting" and save_of(tab, 1).wetland.terrain.mud.size == 69
+
+  toolbar = tab.bounding_box(css(".toolbar"))
+  expect toolbar.x >= 0 and toolbar.x + toolbar.width <= F64(width)
+  expect Set.of(tab.bounding_boxes(css(".toolbar > *")).map(box => box.y.to_int())).size == rows
+  expect not toolbar.overlaps(tab.bounding_box(css(".hint")))
+}
+
+test "the field guide tells of silting, and its key" {
+  set_time_limit(30m)
+  tab = open_undrawn()
+  tab.press("?")
+  expect tab.has_text(css("dialog"), "Switch to silting to erase a channel")
+  expect tab.has_text(css("dl.shortcuts"), "Switch between sowing and silting")
+}
