@@ -22,6 +22,12 @@ pub fn Glimpse.of(saved: [u8]) -> Glimpse? {
 
 pub fn Glimpse.draw(self, take frame: Frame) {
   sky = Sky(@census.now, 0, 0, plain_size.y / F32(frame.height))
-  sheet = Sheet { land: @terrain.land, bed: @terrain.bed, sweetness: @sweetness }
+  sheet = Sheet {
+    land: @terrain.land,
+    bed: @terrain.bed,
+    sweetness: @sweetness,
+    mud: @terrain.mud.keys(),
+  }
+
   chart.draw(frame, sheet, [], Camera().rectangle(), sky)
 }

@@ -1,6 +1,6 @@
-import shading { Vec2 }
+import shading { Vec2, vec2 }
 import test_tabs { BrowserTab, TestColor, css, wait }
-import ./looking { brightness, is_margin, is_water }
+import ./looking { brightness, color_at, is_earth, is_margin, is_water, tap }
 import ./page/stocking { open_with, paused, plain_on }
 import ./png { Png }
 import ./scene/bends { middle_of }
@@ -104,4 +104,18 @@ test "the living picture is the same whatever the window shows, and has no marke
   for key in ["f", "+", "right"] { tab.press(key) }
   marked = save_picture(tab, "Oxbow, day 2.png")
   for y in 0..1200 { expect marked.row(y) == plain.row(y) }
+}
+
+test "neither the living picture nor today's map is saved with the mark of mud" {
+  set_time_limit(30m)
+  tab = open_with([plain_on(2).save(paused).to_bytes()])
+  if each(false, true) { tab.press("m") }
+  wait(1s)
+  clean = save_picture(tab, "Floodplain 1, day 2.png")
+
+  tab.press("x")
+  tap(tab, vec2(110, 25))
+  muddy = save_picture(tab, "Floodplain 1, day 2.png")
+  expect is_earth(color_at(tab, vec2(110, 25))) and brightness(color_at(tab, vec2(110, 25))) < 480
+  for y in 0..1200 { expect muddy.row(y) == clean.row(y) }
 }

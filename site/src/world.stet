@@ -7,6 +7,7 @@ import ./album { Album }
 import ./camera { Camera }
 import ./companion { Portrait }
 import ./news { News }
+import ./rules/grid { Cell }
 import ./rules/total
 import ./rules/wetland { Wetland }
 import ./save { Save }
@@ -19,6 +20,7 @@ import ./scene/ground
 import ./scene/hippos
 import ./scene/layers { Layers, plain_size }
 import ./scene/margin
+import ./scene/mud { Mud }
 import ./scene/plants { Plants }
 import ./scene/rain
 import ./scene/rings { Ring }
@@ -206,10 +208,12 @@ pub fn World.draw(self, canvas: HTMLCanvasElement, framing: Framing) {
   stirring = if framing == :print { @ripples.without_dabs() } else { @ripples }
   layers = Layers(edit frame, @wetland)
   growth = Plants(layers)
+  silt = Mud.of(edit frame, @muddy_cells(framing))
   margin.render_within(frame, @rectangle(framing), (edit pass) => {
     ground.draw(edit pass, layers, sky)
     stirring.draw(edit pass, layers, sky)
     plants.draw(edit pass, growth, sky)
+    if silt is some(mud) { mud.draw(edit pass, sky) }
     if framing == :window and @followed is some(number) {
       rings.draw(edit pass, companion.markers(@wetland.hippos[number], @figures[number]), sky)
     }
@@ -235,10 +239,15 @@ pub fn World.draw_map(self, canvas: HTMLCanvasElement, past_day: Size?, framing:
       bed: terrain.bed,
       sweetness: @wetland.pasture.sweetness,
       hippos: @figures,
+      mud: @muddy_cells(framing),
     }
   }
 
   chart.draw(frame, sheet, @aim_marker(sky, framing), @rectangle(framing), sky)
+}
+
+fn World.muddy_cells(self, framing: Framing) -> List<Cell> {
+  if framing == :print { [] } else { @wetland.terrain.mud.keys() }
 }
 
 // A ring round the patch that the keys would sow or silt. Its dark edge shows on the map's paper.

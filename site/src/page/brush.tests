@@ -1,7 +1,7 @@
 // Silting on the page. Places on the grid are tapped where the picture shows them.
 import shading { vec2 }
-import test_tabs { BrowserTab, css, open_blank_tab, wait }
-import ../looking { point_at, tap }
+import test_tabs { BrowserTab, TestColor, css, open_blank_tab, wait }
+import ../looking { brightness, color_at, is_earth, is_grass, is_water, pass, point_at, tap }
 import ../rules/census { Census }
 import ../rules/fixtures { at }
 import ../rules/grid { Cell }
@@ -99,6 +99,61 @@ test "a tap silts a channel or a pool, and the almanac and the atlas count what'
   tab.press("a")
   wait(500ms)
   expect tab.texts(css(".plate small")) == ["Day 25 · Year 3", "{area} · {pools} new pools"]
+}
+
+// The colors of the middle of a patch, which are clear of its rim.
+fn colors_at(tab: BrowserTab, center: Cell) -> List<TestColor> {
+  pass(tab, 200ms)
+  tab.set_gpu_drawing(false)
+  grid.around(center, 2).map(cell => color_at(tab, middle_of(cell)))
+}
+
+fn is_mud(color: TestColor) -> Bool { is_earth(color) and brightness(color) < 480 }
+
+test "a silted pool is muddy, on today's map too, until it's dry land, and a past map still has it" {
+  set_time_limit(30m)
+  (tab, pool) = (open_with([paused_at_noon_on(25).to_bytes()]), at(58, 80))
+  tab.press("m")
+  tab.type("Look back", "23")
+  yesterday = colors_at(tab, pool)
+  expect yesterday.all(is_water)
+
+  // The map's slider would be in the way of the tap.
+  for key in ["m", "x"] { tab.press(key) }
+  tap(tab, middle_of(pool))
+  tab.press("m")
+  tab.type("Look back", "23")
+  expect colors_at(tab, pool) == yesterday
+
+  tab.type("Look back", "24")
+  expect colors_at(tab, pool).all(color => not is_water(color) and brightness(color) < 480)
+  expect colors_at(tab, at(83, 72)).count(is_water) > 10
+
+  tab.press("m")
+  wait(1s)
+  expect colors_at(tab, pool).count(is_mud) > 10
+
+  _ = go_on_till_dusk(tab)
+  tab.press("m")
+  expect colors_at(tab, pool).all(color => not is_water(color) and brightness(color) > 550)
+
+  tab.type("Look back", "23")
+  expect colors_at(tab, pool) == yesterday
+}
+
+test "grass that's silted at night is marked until sunrise" {
+  set_time_limit(30m)
+  var world = plain_on(1)
+  run_to(edit world, 2200)
+  (tab, meadow) = (open_with([world.save(paused).to_bytes()]), at(110, 10))
+  tab.press("x")
+  tap(tab, middle_of(meadow))
+  tab.press("p")
+  wait(2s)
+  expect colors_at(tab, meadow).all(is_mud)
+
+  wait(6s)
+  expect colors_at(tab, meadow).all(is_grass)
 }
 
 test "what's silted on a paused plain outlasts a reload, which goes back to sowing" {

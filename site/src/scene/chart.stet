@@ -3,13 +3,14 @@
 import graphics { Frame }
 import shading { Camera2d, Rgb, Rgba, Vec2, fract, noise, rgba, smoothstep, srgb }
 import ../rules/calendar { Season }
-import ../rules/grid { cell_count }
+import ../rules/grid { Cell, cell_count }
 import ../rules/landscape { Height, Landscape }
 import ../rules/terrain { bare_wear }
 import ./bends
 import ./figures { Figure }
 import ./layers { paint_cells, sample_smoothly }
 import ./margin
+import ./mud { Mud }
 import ./patterns { askew, mottle, speck_near }
 import ./rings { Ring }
 import ./sky { Sky }
@@ -40,9 +41,14 @@ pub table Symbol | label: Str    | shape: Shape | color: Rgb                    
   grid_line      | "20 m grid"   | :line        | paper.mix(sepia, 0.5)         | true
 }
 
-// What one sheet shows. A sheet of the past has no sweet grass and no hippos.
-pub data Sheet { land: read Landscape, bed: [Height], sweetness: [u8] = [], hippos: [Figure] = [] }
-  where bed.size == cell_count
+// What one sheet shows. A sheet of the past has no sweet grass, hippos or mud.
+pub data Sheet {
+  land: read Landscape,
+  bed: [Height],
+  sweetness: [u8] = [],
+  hippos: [Figure] = [],
+  mud: List<Cell> = [],
+} where bed.size == cell_count
 
 pub fn draw(take frame: Frame, sheet: Sheet, markers: [Ring], camera: Camera2d, sky: Sky) {
   cells = paint_cells(
@@ -55,6 +61,7 @@ pub fn draw(take frame: Frame, sheet: Sheet, markers: [Ring], camera: Camera2d, 
     ),
   )
 
+  silt = Mud.of(edit frame, sheet.mud)
   dots = sheet.hippos.map(hippo => Ring {
     at: hippo.at(),
     color: red_ink.opaque(),
@@ -69,6 +76,7 @@ pub fn draw(take frame: Frame, sheet: Sheet, markers: [Ring], camera: Camera2d, 
       color(at, cell, sky).mix(blue_ink, smoothstep(1.2, 0.4, pixels_from_shore))
     })
 
+    if silt is some(mud) { mud.draw(edit pass, sky) }
     rings.draw(edit pass, dots + markers, sky)
   })
 }
