@@ -22,12 +22,7 @@ pub fn Glimpse.of(saved: [u8]) -> Glimpse? {
 
 pub fn Glimpse.draw(self, take frame: Frame) {
   sky = Sky(@census.now, 0, 0, plain_size.y / F32(frame.height))
-  sheet = Sheet {
-    land: @terrain.land,
-    bed: @terrain.bed,
-    sweetness: @sweetness,
-    mud: @terrain.mud.keys(),
-  }
+  sheet = Sheet { land: @terrain.land, bed: @terrain.bed, sweetness: @sweetness, mud: @terrain.mud }
 
   chart.draw(frame, sheet, [], Camera().rectangle(), sky)
 }

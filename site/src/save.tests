@@ -4,7 +4,7 @@ import shading { vec2 }
 import ./forgery { forged, with_a_gram_more_eaten, with_hippo_resting_on_land, without_mud }
 import ./page/stocking { paused, paused_on }
 import ./rules/calendar { daylight_ticks, days_per_year, night_ticks, ticks_per_day }
-import ./rules/fixtures { at }
+import ./rules/fixtures { at, mud_in }
 import ./world { World }
 
 // A frame of a sixty-fourth of a second has one tick at most.
@@ -64,7 +64,7 @@ test "mud that hasn't settled is kept with its plain, and the past maps stay as 
   run_until(edit kept, wetland => is_at(hour, wetland))
   past = copy kept.album
   kept.obey(:stroke(:silting, vec2(0, 40), vec2(160, 60)))
-  patch = kept.wetland.terrain.mud.keys()
+  patch = mud_in(kept.wetland.terrain)
   expect patch.any(cell => kept.wetland.terrain.wear(cell) > 500)
 
   var twin = reopened(kept)

@@ -7,7 +7,6 @@ import ./album { Album }
 import ./camera { Camera }
 import ./companion { Portrait }
 import ./news { News }
-import ./rules/grid { Cell }
 import ./rules/total
 import ./rules/wetland { Wetland }
 import ./save { Save }
@@ -208,7 +207,7 @@ pub fn World.draw(self, canvas: HTMLCanvasElement, framing: Framing) {
   stirring = if framing == :print { @ripples.without_dabs() } else { @ripples }
   layers = Layers(edit frame, @wetland)
   growth = Plants(layers)
-  silt = Mud.of(edit frame, @muddy_cells(framing))
+  silt = Mud.of(edit frame, @mud_shown(framing))
   margin.render_within(frame, @rectangle(framing), (edit pass) => {
     ground.draw(edit pass, layers, sky)
     stirring.draw(edit pass, layers, sky)
@@ -239,15 +238,15 @@ pub fn World.draw_map(self, canvas: HTMLCanvasElement, past_day: Size?, framing:
       bed: terrain.bed,
       sweetness: @wetland.pasture.sweetness,
       hippos: @figures,
-      mud: @muddy_cells(framing),
+      mud: @mud_shown(framing),
     }
   }
 
   chart.draw(frame, sheet, @aim_marker(sky, framing), @rectangle(framing), sky)
 }
 
-fn World.muddy_cells(self, framing: Framing) -> List<Cell> {
-  if framing == :print { [] } else { @wetland.terrain.mud.keys() }
+fn World.mud_shown(self, framing: Framing) -> [Bool] {
+  if framing == :print { [] } else { @wetland.terrain.mud }
 }
 
 // A ring round the patch that the keys would sow or silt. Its dark edge shows on the map's paper.

@@ -195,7 +195,8 @@ test "a tap, a drag or a key silts just the patch that it would have sown, and s
 
   sown.obey(sowing)
   silted.obey(silting)
-  expect silted.wetland.terrain.mud == Set.of(sown.sown()) and silted.wetland.pasture == untouched
+  expect fixtures.mud_in(silted.wetland.terrain) == sown.sown()
+    and silted.wetland.pasture == untouched
   expect sown.wetland.terrain.mud.is_empty()
 }
 

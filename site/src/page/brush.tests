@@ -3,7 +3,7 @@ import shading { vec2 }
 import test_tabs { BrowserTab, TestColor, css, open_blank_tab, wait }
 import ../looking { brightness, color_at, is_earth, is_grass, is_water, pass, point_at, tap }
 import ../rules/census { Census }
-import ../rules/fixtures { at }
+import ../rules/fixtures { at, mud_in }
 import ../rules/grid { Cell }
 import ../rules/wetland { Wetland }
 import ../save { Save }
@@ -191,7 +191,7 @@ test "the keys alone silt open grass, which sows nothing and changes nothing" {
   for key in ["x", "right", "right", "up", "up", "s", "x"] { tab.press(key) }
   wait(6s)
   muddy = save_of(tab, 1).wetland
-  expect muddy.terrain.mud == Set.of(grid.around(cell_at(vec2(112, 30)), 4))
+  expect mud_in(muddy.terrain) == grid.around(cell_at(vec2(112, 30)), 4)
   expect muddy.terrain.bed == start.wetland.terrain.bed and muddy.pasture == start.wetland.pasture
 
   tab.press("p")
@@ -216,8 +216,8 @@ test "while silting, a drag silts a strip, and a tap on a hippo follows it" {
   expect tab.texts(css(".portrait h2")) == ["Lesedi"]
 
   wetland = save_of(tab, 1).wetland
-  for x in 30..=90 { expect wetland.terrain.mud.has(at(x, 78)) }
-  expect wetland.terrain.mud.all(cell => 70 < grid.row(cell) < 86)
+  for x in 30..=90 { expect wetland.terrain.is_muddy(at(x, 78)) }
+  expect mud_in(wetland.terrain).all(cell => 70 < grid.row(cell) < 86)
   expect not wetland.pasture.has_sweet_grass()
 }
 
@@ -231,7 +231,7 @@ test "on a phone, a finger switches the brush and silts, and the toolbar fits" {
   tab.finger_down(css("canvas"), 100.0, 200.0)
   tab.finger_up()
   wait(6s)
-  expect brush(tab) == "Silting" and save_of(tab, 1).wetland.terrain.mud.size == 69
+  expect brush(tab) == "Silting" and mud_in(save_of(tab, 1).wetland.terrain).size == 69
 
   toolbar = tab.bounding_box(css(".toolbar"))
   expect toolbar.x >= 0 and toolbar.x + toolbar.width <= F64(width)

@@ -1,7 +1,7 @@
 // Silting, beside a twin that's left alone.
 import ./calendar { daylight_ticks, days_per_year, ticks_per_day }
 import ./census { Census }
-import ./fixtures { at }
+import ./fixtures { at, mud_in }
 import ./grid { Cell }
 import ./wetland { Wetland }
 
@@ -36,7 +36,7 @@ test "a silted channel or pool is gone by dusk, and from the tallies too" {
   (center, area, pools) = each((at(120, 45), 10, 9), (at(58, 80), 64, 8))
   var wetland = at_noon_on(25), twin = copy wetland
   wetland.silt(center)
-  expect wetland.terrain.mud == Set.of(patch_at(center)) and wetland.terrain.mud.size == 69
+  expect mud_in(wetland.terrain) == patch_at(center) and patch_at(center).size == 69
 
   run_to(edit wetland, before_dusk)
   run_to(edit twin, before_dusk)
@@ -70,7 +70,7 @@ test "a pool that's silted at night is there for its hippos, who find other wate
   run_to(edit wetland, 0)
   run_to(edit twin, 0)
   expect wetland.hippos == twin.hippos and wetland.terrain.bed == twin.terrain.bed
-  expect wetland.terrain.mud.size == 69
+  expect mud_in(wetland.terrain) == patch_at(pool)
   expect wetland.hippos.any(hippo => patch_at(pool).has(hippo.cell()))
 
   run_to(edit wetland, before_dusk)

@@ -43,15 +43,15 @@ const swimming_pace = 5
 const path_pace = 9
 const grass_pace = 16
 
-// `junctions` has the middle of each basin that's been begun, and `mud` has the cells that have
-// been silted, until it settles.
+// `junctions` has the middle of each basin that's been begun. `mud` says which cells have been
+// silted, and is empty once it has settled.
 pub type Terrain {
   pub readonly land: Landscape,
   pub readonly bed: List<Height>,
   pub readonly junctions: List<Cell> = [],
   pub level: Level = 0,
-  pub readonly mud: Set<Cell> = Set(),
-} where bed.size == cell_count
+  pub readonly mud: List<Bool> = [],
+} where bed.size == cell_count and (mud.size == 0 or mud.size == cell_count)
   // Feet only ever cut down, and healing and silting stop at the natural ground.
   claim every cell in 0..cell_count { @bed[cell] <= @land.heights[cell] }
   // Nothing but a tread digs.
@@ -204,12 +204,21 @@ pub fn Terrain.heal(edit self) {
   @junctions = @junctions.filter(junction => @bed[junction] < 0)
 }
 
-pub fn Terrain.silt(edit self, patch: [Cell]) { @mud.extend(patch) }
+pub fn Terrain.is_muddy(self, cell: Cell) -> Bool { @mud.get(cell) == true }
+
+pub fn Terrain.silt(edit self, patch: [Cell]) {
+  if @mud.is_empty() { @mud = List.filled(cell_count, false) }
+  for cell in patch { @mud[cell] = true }
+}
 
 // The ground under the mud is as it began. A junction there is forgotten, or the next hippo to pass
 // would churn out its basin again, though no lanes meet there.
 pub fn Terrain.settle(edit self) {
-  for cell in @mud { @bed[cell] = @land.heights[cell] }
-  @junctions = @junctions.filter(junction => not @mud.has(junction))
+  if @mud.is_empty() { return }
+  for cell in 0..cell_count {
+    if @mud[cell] { @bed[cell] = @land.heights[cell] }
+  }
+
+  @junctions = @junctions.filter(junction => not @mud[junction])
   @mud.clear()
 }

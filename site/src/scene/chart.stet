@@ -3,7 +3,7 @@
 import graphics { Frame }
 import shading { Camera2d, Rgb, Rgba, Vec2, fract, noise, rgba, smoothstep, srgb }
 import ../rules/calendar { Season }
-import ../rules/grid { Cell, cell_count }
+import ../rules/grid { cell_count }
 import ../rules/landscape { Height, Landscape }
 import ../rules/terrain { bare_wear }
 import ./bends
@@ -47,7 +47,7 @@ pub data Sheet {
   bed: [Height],
   sweetness: [u8] = [],
   hippos: [Figure] = [],
-  mud: List<Cell> = [],
+  mud: [Bool] = [],
 } where bed.size == cell_count
 
 pub fn draw(take frame: Frame, sheet: Sheet, markers: [Ring], camera: Camera2d, sky: Sky) {

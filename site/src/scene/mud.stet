@@ -1,7 +1,6 @@
 // The mark on ground that has been silted, until its mud settles.
 import graphics { Frame, RenderPass, Texture }
 import shading { Rgba, Vec2, fract, rgba, smoothstep, srgb }
-import ../rules/grid { Cell, cell_count }
 import ./bends
 import ./layers { paint_cells, sample_smoothly }
 import ./patterns { mottle }
@@ -13,11 +12,14 @@ const drying = srgb(0x9c6b3c)
 pub type Mud { cover: Texture }
 
 // This is none if no cell is muddy, so that most frames do no work for it.
-pub fn Mud.of(edit frame: Frame, cells: [Cell]) -> Mud? {
+pub fn Mud.of(edit frame: Frame, cells: [Bool]) -> Mud? {
   if cells.is_empty() { return none }
-  var cover = List.filled(cell_count, F32(0))
-  for cell in cells { cover[cell] = 1 }
-  Mud { cover: paint_cells(edit frame, cell => rgba(cover[cell], 0, 0, 0)) }
+  Mud {
+    cover: paint_cells(
+      edit frame,
+      cell => rgba(if cells.get(cell) == true { 1 } else { 0 }, 0, 0, 0),
+    ),
+  }
 }
 
 pub fn Mud.draw(self, edit pass: RenderPass, sky: Sky) {
