@@ -120,6 +120,13 @@ pub fn World.resize(edit self, window: Vec2) { @camera.resize(window) }
 pub fn World.obey(edit self, order: Order) {
   claim never panics
 
+  // Silting sows nothing, and nothing else spreads mud.
+  claim if order is :stroke(:silting, _, _) | :tap(:silting, _) | :dab_at_aim(:silting) {
+    identical(@wetland.pasture, old @wetland.pasture)
+  } else {
+    identical(@wetland.terrain, old @wetland.terrain)
+  }
+
   match order {
     :look(motion) => @camera.follow(motion)
     :stroke(brush, from, to) => @stroke(brush, @camera.point_under(from), @camera.point_under(to))

@@ -44,11 +44,26 @@ pub fn Offset.length_squared(self) -> Int { @x * @x + @y * @y }
 
 // The offsets of a round patch. A radius of 1 gives a cell and its eight neighbors.
 pub fn disc(radius: Span) -> List<Offset> {
+  claim every offset: Offset {
+    if radius >= 0 and offset.length_squared() <= radius * radius + radius { result.has(offset) }
+  }
+
   square(radius).filter(offset => offset.length_squared() <= radius * radius + radius)
 }
 
 // The cells of a round patch, as far as they're on the plain.
 pub fn around(center: Cell, radius: Span) -> List<Cell> {
+  claim if radius >= 0 {
+    every cell: Cell {
+      result.has(cell) == (distance_squared(cell, center) <= radius * radius + radius)
+    }
+  }
+
+  prove every cell: Cell {
+    offset = Offset { x: column(cell) - column(center), y: row(cell) - row(center) }
+    shifted(center, offset) == cell
+  }
+
   disc(radius).filter_map(offset => shifted(center, offset))
 }
 
@@ -61,9 +76,24 @@ pub fn ring(radius: Span) -> List<Offset> {
 }
 
 fn square(radius: Span) -> List<Offset> {
+  claim every offset: Offset {
+    if offset.x.abs() <= radius and offset.y.abs() <= radius { result.has(offset) }
+  }
+
   var offsets = List<Offset>()
   for y in -radius..=radius {
-    for x in -radius..=radius { offsets.push(Offset { x, y }) }
+    invariant every offset: Offset {
+      if offset.x.abs() <= radius and -radius <= offset.y < y { offsets.has(offset) }
+    }
+
+    for x in -radius..=radius {
+      invariant every offset: Offset {
+        is_done = offset.y < y or (offset.y == y and offset.x < x)
+        if offset.x.abs() <= radius and -radius <= offset.y and is_done { offsets.has(offset) }
+      }
+
+      offsets.push(Offset { x, y })
+    }
   }
 
   offsets

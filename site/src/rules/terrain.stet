@@ -196,6 +196,8 @@ fn Terrain.press(edit self, center: Cell, dents: [Dent]) {
 
 // Paths that nobody uses grow over, and channels silt up, though much more slowly.
 pub fn Terrain.heal(edit self) {
+  claim every cell: Cell { @bed[cell] <= old @bed[cell] + 6 }
+
   for cell in 0..cell_count {
     rate: i16 = if @bed[cell] < -100 { 2 } else { 6 }
     @bed[cell] = min(@bed[cell] + rate, @land.heights[cell])
@@ -207,6 +209,8 @@ pub fn Terrain.heal(edit self) {
 pub fn Terrain.is_muddy(self, cell: Cell) -> Bool { @mud.get(cell) == true }
 
 pub fn Terrain.silt(edit self, patch: [Cell]) {
+  claim every cell: Cell { @is_muddy(cell) == (old @is_muddy(cell) or patch.has(cell)) }
+
   if @mud.is_empty() { @mud = List.filled(cell_count, false) }
   for cell in patch { @mud[cell] = true }
 }
@@ -214,6 +218,18 @@ pub fn Terrain.silt(edit self, patch: [Cell]) {
 // The ground under the mud is as it began. A junction there is forgotten, or the next hippo to pass
 // would churn out its basin again, though no lanes meet there.
 pub fn Terrain.settle(edit self) {
+  claim @mud.is_empty()
+  claim every cell: Cell {
+    @bed[cell] == (if old @is_muddy(cell) { @land.heights[cell] } else { old @bed[cell] })
+  }
+
+  claim every cell: Cell {
+    @junctions.has(cell) == (old @junctions.has(cell) and not old @is_muddy(cell))
+  }
+
+  // It does nothing to a plain that's never silted.
+  claim if old @mud.is_empty() { identical(self, old self) }
+
   if @mud.is_empty() { return }
   for cell in 0..cell_count {
     if @mud[cell] { @bed[cell] = @land.heights[cell] }

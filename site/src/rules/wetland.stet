@@ -53,6 +53,10 @@ pub type Wetland {
   }
   // Dung is dropped along the way, and appears nowhere else.
   claim every pub method { is_dunged_by(@hippos, old @pasture, @pasture) }
+  // Mud comes from nothing but silting.
+  claim every pub method except [silt] {
+    @terrain.mud.is_empty() or @terrain.mud == old @terrain.mud
+  }
 
 pub Wetland is Bytes
 
@@ -83,6 +87,17 @@ spec fn is_dug_by(hippos: [Hippo], earlier: Terrain, later: Terrain) -> Bool {
 spec fn is_trodden_by(hippos: [Hippo], earlier: Terrain, later: Terrain) -> Bool {
   every hippo in hippos {
     if is_commuter(hippo) { later.is_trodden_since(earlier, hippo.move.from) }
+  }
+}
+
+// The ground under the mud is as it began, and the rest has only healed by a few millimeters.
+spec fn has_settled(earlier: Terrain, later: Terrain) -> Bool {
+  later.mud.is_empty() and every cell: Cell {
+    if earlier.is_muddy(cell) {
+      later.bed[cell] == earlier.land.heights[cell]
+    } else {
+      0 <= later.bed[cell] - earlier.bed[cell] <= 6
+    }
   }
 }
 
@@ -132,7 +147,7 @@ spec fn stay_put(earlier: [Hippo], later: [Hippo]) -> Bool {
 
 // It begins a few seconds before the first dusk.
 pub fn Wetland.empty(take land: Landscape, seed: u32) -> Wetland {
-  claim result.terrain.bed == result.terrain.land.heights
+  claim result.terrain.bed == result.terrain.land.heights and result.terrain.mud.is_empty()
 
   now = Calendar { tick: calendar.daylight_ticks - 360 }
   var terrain = Terrain(land)
@@ -142,7 +157,7 @@ pub fn Wetland.empty(take land: Landscape, seed: u32) -> Wetland {
 
 // A new plain, with a pod of hippos in each lagoon.
 pub fn Wetland.new(seed: u32) -> Wetland {
-  claim result.terrain.bed == result.terrain.land.heights
+  claim result.terrain.bed == result.terrain.land.heights and result.terrain.mud.is_empty()
   claim never panics
   claim terminates
 
@@ -185,6 +200,14 @@ pub fn Wetland.sow(edit self, center: Cell) {
 pub fn Wetland.silt(edit self, center: Cell) {
   claim never panics
   claim terminates
+  claim every cell: Cell {
+    @terrain.is_muddy(cell)
+      == (old @terrain.is_muddy(cell) or grid.distance_squared(cell, center) <= 20)
+  }
+
+  // It sows nothing, and leaves the ground, the hippos and their luck as they were.
+  claim identical(self, Wetland { ..old self, terrain: @terrain })
+  claim @terrain.bed == old @terrain.bed and @terrain.junctions == old @terrain.junctions
 
   @terrain.silt(grid.around(center, brush_radius))
 }
@@ -201,6 +224,14 @@ pub fn Wetland.tick(edit self) {
   // Nothing is dug by day, whatever counts as commuting.
   claim if not old @now.is_night() {
     every cell: Cell { @terrain.bed[cell] >= old @terrain.bed[cell] }
+  }
+
+  // Mud waits out the night, when no ground rises, and is gone by the next dusk.
+  claim if old @now.is_night() {
+    @terrain.mud == old @terrain.mud
+      and every cell: Cell { @terrain.bed[cell] <= old @terrain.bed[cell] }
+  } else {
+    has_settled(old @terrain, @terrain)
   }
 
   @wear_paths()
@@ -257,7 +288,11 @@ fn Wetland.pass_time(edit self) {
   claim identical(@terrain.land, old @terrain.land)
   claim every cell: Cell { @terrain.bed[cell] >= old @terrain.bed[cell] }
   claim if old @now.is_night() {
-    @terrain.bed == old @terrain.bed and @terrain.junctions == old @terrain.junctions
+    @terrain.bed == old @terrain.bed
+      and @terrain.junctions == old @terrain.junctions
+      and @terrain.mud == old @terrain.mud
+  } else {
+    has_settled(old @terrain, @terrain)
   }
 
   // The ground can't rise at night, when hippos are counting on their ways home and their pools.
