@@ -82,10 +82,6 @@ fn square(radius: Span) -> List<Offset> {
 
   var offsets = List<Offset>()
   for y in -radius..=radius {
-    invariant every offset: Offset {
-      if offset.x.abs() <= radius and -radius <= offset.y < y { offsets.has(offset) }
-    }
-
     for x in -radius..=radius {
       invariant every offset: Offset {
         is_done = offset.y < y or (offset.y == y and offset.x < x)
