@@ -117,6 +117,9 @@ main > canvas {
   pointer-events: none;
 }
 
+/* This hint stays for as long as the brush silts, so it makes way for news. */
+main:has(.toast) .hint.silting { display: none; }
+
 .timeline {
   bottom: 4.5rem;
   left: 50%;

@@ -239,6 +239,13 @@ test "on a phone, a finger switches the brush and silts, and the toolbar fits" {
   expect not toolbar.overlaps(tab.bounding_box(css(".hint")))
 }
 
+test "the hint on silting makes way for a notice" {
+  set_time_limit(30m)
+  tab = open_with([[]], 390, 800)
+  tab.press("x")
+  expect tab.is_visible(css(".toast")) and not tab.is_visible(css(".hint"))
+}
+
 test "the field guide tells of silting, and its key" {
   set_time_limit(30m)
   tab = open_undrawn()
