@@ -46,7 +46,9 @@ view Page() {
       if session.portrait is some(portrait) {
         <Card portrait={portrait} on.close={commands.run(:stop_following)}/>
       } else if session.brush == :silting and not session.shows_map {
-        <p class="panel hint silting">"Tap or drag to silt up a channel. The mud settles by day."</p>
+        <p class="panel hint silting">
+          "Tap or drag to silt up a channel. The mud settles by day."
+        </p>
       } else if census.now.day < 3 and not session.has_sown and not session.shows_map {
         <p class="panel hint">"Tap or drag to sow sweet grass. The hippos come for it at dusk."</p>
       }
