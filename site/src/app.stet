@@ -4,9 +4,11 @@
 // all the modules that this one leads to.
 must only panic explicitly
 
+import worker
 import widgets/dialog { ConfirmDialog }
 import widgets/toasts { ToastList }
 import widgets/tooltips { Tooltips }
+import ./helper
 import ./page/almanac { Almanac }
 import ./page/atlas { Atlas }
 import ./page/card { Card }
@@ -31,6 +33,9 @@ claim never uses Storage.set_file except [
   tabs.hold,
   tabs.Turn.holder_of,
 ]
+
+// A worker may never answer, so nothing waits for one but the function that can do without it.
+claim never uses worker.Workers except [helper.run]
 
 view Page() {
   <main class="dark" on.keydown={commands.press(event)}>
