@@ -1,9 +1,9 @@
 // The browser's storage, which has a file for each plain's save, and one for the catalog. A file is
 // written whole or not at all, and no write touches two plains. Tabs take turns at it.
 import bytes
-import worker
 import ./catalog { Catalog }
 import ./glimpse { Glimpse }
+import ./helper
 import ./save { Save }
 import ./tabs { Turn }
 
@@ -32,8 +32,7 @@ pub fn list() -> Catalog fails Trouble {
 // A dozen old plains would hold up the page's thread, so this decodes off it if it can.
 pub fn glimpse(number: Size) -> Glimpse fails Trouble {
   saved = await fetch(number)
-  found = await worker.run(() => Glimpse.of(saved)) else Glimpse.of(saved)
-  found else fail Trouble.damaged
+  await helper.run(() => Glimpse.of(saved)) else fail Trouble.damaged
 }
 
 fn fetch(number: Size) -> List<u8> fails Trouble {

@@ -3,9 +3,9 @@ import browser
 import gpu
 import graphics
 import shading { vec2 }
-import worker
 import widgets/toasts
 import ../companion { Portrait }
+import ../helper
 import ../picture { Caption }
 import ../rules/calendar { Calendar }
 import ../rules/census { Census }
@@ -91,8 +91,7 @@ pub fn take_save() -> List<u8>? {
 action pack(save: Save) {
   queue if running
 
-  packed = await worker.run(() => save.to_bytes())
-  @saved = packed else save.to_bytes()
+  @saved = await helper.run(() => save.to_bytes())
 }
 
 // No time passes, and nothing is sown or silted, until the work is done.
