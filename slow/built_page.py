@@ -1,5 +1,6 @@
 #!/usr/bin/env python3
-"""Tries the built page against what a page test can't arrange, since that has no real worker.
+"""Tries the built page against what a page test can't arrange: a stalled download, and a
+real clearing of its storage.
 
 Run it from the project's top. It takes a few minutes, as Chromium draws in software.
 """
@@ -92,6 +93,9 @@ class Tab:
         self.call("Page.navigate", url=self.origin)
         self.expect(".today", "Year", within=60)
 
+    def clear_storage(self):
+        self.call("Storage.clearDataForOrigin", origin=self.origin, storageTypes="all")
+
     def run_until(self, date):
         # The map is much quicker to draw.
         self.click("Show the map")
@@ -130,6 +134,23 @@ def it_is_saved_while_the_workers_script_never_comes(tab):
     tab.expect(".today", "Day 35 ·")
 
 
+def a_paused_plain_outlasts_the_clearing_of_storage(tab):
+    tab.run_until("Night 35")
+    time.sleep(6)
+    almanac = tab.text(".almanac")
+    tab.clear_storage()
+    time.sleep(15)
+    tab.visit()
+    tab.expect(".almanac", almanac)
+
+    tab.clear_storage()
+    tab.click("New floodplain")
+    tab.expect(".today", "Day 1 ·")
+    tab.click("Atlas")
+    tab.expect(".plate", "Floodplain 1Day 35 ·")
+    tab.expect(".plate", "Floodplain 2Day 1 ·")
+
+
 def main():
     subprocess.run(["stet", "build"], check=True)
     host = functools.partial(Host, directory="site/tmp/site")
@@ -141,6 +162,7 @@ def main():
             for step in [
                 a_plain_is_kept_on_day_25,
                 it_is_saved_while_the_workers_script_never_comes,
+                a_paused_plain_outlasts_the_clearing_of_storage,
             ]:
                 step(tab)
                 print("ok:", step.__name__.replace("_", " "), flush=True)

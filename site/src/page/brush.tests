@@ -11,17 +11,12 @@ import ../scene/bends { cell_at, middle_of }
 import ../scene/figures { position_of }
 import ../world { World }
 import ./stocking {
-  open_undrawn, open_with, pause, paused, plain_on, reload, save_of, visit_undrawn,
+  open_undrawn, open_with, pause, paused, plain_on, reload, run_to, save_of, visit_undrawn,
 }
 
 with test_tabs
 
 const noon = 400
-
-// A frame of a sixty-fourth of a second has one tick at most.
-fn run_to(edit world: World, tick: Int) {
-  while world.wetland.now.tick != tick { world.advance(0.015625, :ambling) }
-}
 
 fn paused_at_noon_on(day: Int) -> Save {
   var world = plain_on(day)

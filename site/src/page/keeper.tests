@@ -3,7 +3,8 @@ import test_tabs { BrowserTab, TestColor, css, wait }
 import ../forgery { with_a_gram_more_eaten, with_hippo_resting_on_land }
 import ../looking { color_at, pass, tap }
 import ./stocking {
-  notices, open_undrawn, open_with, pause, paused_on, reload, save_of, stored, today,
+  at_midnight_on, clear_storage, notices, open_undrawn, open_with, pause, paused, paused_on, reload,
+  save_of, stored, today,
 }
 
 with test_tabs
@@ -180,10 +181,35 @@ test "a save that's damaged while its plain is open isn't overwritten either" {
 test "the open plain is saved afresh if the browser clears its storage" {
   set_time_limit(30m)
   tab = open_with([paused_on(2)])
-  for key in ["plains/1", "catalog"] { tab.store_file(key, none) }
+  clear_storage(tab)
   tab.press("1")
   wait(200ms)
   expect save_of(tab, 1).wetland.now.day == 1 and tab.count(css(".unsaved")) == 0
+}
+
+test "a paused plain is saved afresh too, and outlasts a reload" {
+  set_time_limit(30m)
+  tab = open_with([at_midnight_on(25).save(paused).to_bytes()])
+  almanac = tab.texts(css(".almanac"))
+  clear_storage(tab)
+  wait(15s)
+  reload(tab)
+  expect today(tab) == "Night 25" and tab.texts(css(".almanac")) == almanac
+}
+
+test "New floodplain keeps a paused plain whose storage has only just been cleared" {
+  set_time_limit(30m)
+  tab = open_with([at_midnight_on(25).save(paused).to_bytes()])
+  clear_storage(tab)
+  tab.click("New floodplain")
+  wait(300ms)
+  tab.press("a")
+  wait(300ms)
+  expect tab.texts(css(".plate b")) == ["Floodplain 2", "Floodplain 1"]
+
+  tab.click(css(".plate", showing: "Floodplain 1"))
+  wait(300ms)
+  expect today(tab) == "Night 25"
 }
 
 test "a catalog that's damaged loses no plain" {

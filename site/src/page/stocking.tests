@@ -20,6 +20,17 @@ pub fn paused_on(day: Int, seed: u32 = 1) -> List<u8> {
   plain_on(day, seed).save(paused).to_bytes()
 }
 
+// A frame of a sixty-fourth of a second has one tick at most.
+pub fn run_to(edit world: World, tick: Int) {
+  while world.wetland.now.tick != tick { world.advance(0.015625, :ambling) }
+}
+
+pub fn at_midnight_on(day: Int) -> World {
+  var world = plain_on(day)
+  run_to(edit world, 1600)
+  world
+}
+
 // A tab with nothing drawn, since drawing in software is slow.
 pub fn open_undrawn(width: Int = 800, height: Int = 500) -> BrowserTab {
   tab = open_blank_tab()
@@ -54,6 +65,11 @@ pub fn pause(tab: BrowserTab) {
 pub fn reload(tab: BrowserTab) {
   tab.reload()
   wait(200ms)
+}
+
+pub fn clear_storage(tab: BrowserTab) {
+  for number in 1..=12 { tab.store_file("plains/{number}", none) }
+  tab.store_file("catalog", none)
 }
 
 pub fn stored(tab: BrowserTab, number: Int) -> List<u8>? {
