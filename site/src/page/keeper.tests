@@ -291,3 +291,44 @@ test "two tabs can have a plain each, and a reload keeps to its own" {
   expect today(first) == "Day 2" and today(second) == "Day 1"
   expect first.count(css(".ousted")) == 0 and second.count(css(".ousted")) == 0
 }
+
+// All that can be done with a paused plain that doesn't change it.
+type Errand = watch | open_atlas | start_new | move_to_another | start_new_in_other_tab
+
+fn run(errand: Errand, tab: BrowserTab, other: BrowserTab) {
+  match errand {
+    :watch => {}
+    :open_atlas => tab.press("a")
+    :start_new => tab.click("New floodplain")
+    :move_to_another => tab.click(css(".plate", showing: "Floodplain 1"))
+    :start_new_in_other_tab => other.click("New floodplain")
+  }
+}
+
+test "whatever follows a clearing, each tab's plain is back within 15 seconds, or the page says so" {
+  set_time_limit(30m)
+  (errand, is_full) = (each(Errand.all), each(false, true))
+  other = open_with([paused_on(2)])
+  tab = open_undrawn()
+  tab.click("New floodplain")
+  wait(300ms)
+  reload(other)
+  if errand == :move_to_another { tab.press("a") }
+  wait(300ms)
+  plains = [1, 2].map(number => save_of(tab, number).wetland)
+
+  // There's only another plain to move to if its own tab has saved it again.
+  if errand == :move_to_another { tab.store_file("plains/2", none) } else { clear_storage(tab) }
+  tab.set_storage_full(is_full)
+  run(errand, tab, other)
+  wait(15s)
+  is_leaving = errand is :start_new | :move_to_another
+  expect tab.is_visible("Leave this floodplain unsaved?") == (is_full and is_leaving)
+  for each_tab in [tab, other] {
+    expect each_tab.is_visible(css(".unsaved")) == is_full and each_tab.count(css(".ousted")) == 0
+  }
+
+  if is_full { return }
+  expect [1, 2].map(number => save_of(tab, number).wetland) == plains
+  if errand == :open_atlas { expect tab.count(css(".plate")) == 2 }
+}
