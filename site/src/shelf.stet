@@ -29,6 +29,9 @@ pub fn list() -> Catalog fails Trouble {
   await read_catalog()
 }
 
+// This is false if the browser won't say.
+pub fn has(number: Size) -> Bool { await Storage.get_file(key_of(number)) is :found(_) }
+
 // A dozen old plains would hold up the page's thread, so this decodes off it if it can.
 pub fn glimpse(number: Size) -> Glimpse fails Trouble {
   saved = await fetch(number)
@@ -51,8 +54,8 @@ pub fn open(number: Size) -> Save fails Trouble {
 
 // Gives a new plain its place, as the one that this tab has open, and returns its number.
 pub fn add_open(saved: [u8]) -> Size fails Trouble {
-  _turn = await take_turn()
-  number = await add(saved)
+  turn = await take_turn()
+  number = await add(turn, saved)
   await take_up(number, saved)
   number
 }
@@ -76,8 +79,8 @@ pub fn replace(number: Size, saved: [u8]) fails Trouble {
 
 // Adds a plain that stays put away, and returns its number.
 pub fn add_twin(saved: [u8]) -> Size fails Trouble {
-  _turn = await take_turn()
-  await add(saved)
+  turn = await take_turn()
+  await add(turn, saved)
 }
 
 pub fn copy_plain(number: Size) -> Size fails Trouble {
@@ -106,9 +109,16 @@ pub fn delete(number: Size) fails Trouble {
 
 fn take_turn() -> Turn fails Trouble { await tabs.wait_for_turn() else fail Trouble.refused }
 
-fn add(saved: [u8]) -> Size fails Trouble {
+fn add(turn: Turn, saved: [u8]) -> Size fails Trouble {
   var catalog = await read_catalog()
-  number = catalog.add() else fail Trouble.full
+  var number = catalog.add() else fail Trouble.full
+
+  // If the storage has just been cleared, a plain that's open is about to be saved under its
+  // number.
+  while (await turn.holder_of(number) else fail Trouble.refused) != :nobody {
+    number = catalog.add() else fail Trouble.full
+  }
+
   await write(key_of(number), saved)
 
   // The plain is safe by now, and is listed even if this fails.

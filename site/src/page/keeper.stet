@@ -100,8 +100,12 @@ task guard_plain {
   await router.ask_before_leaving("Leave this floodplain? It hasn't been saved.")
 }
 
+// The browser can clear its storage at any time, and doesn't say, so this always looks.
 fn save() {
-  if not tabs.is_ousted and (session.has_changed or @failure is not none) { _ = await save_now() }
+  is_lost = @open_number is some(number) and not await shelf.has(number)
+  if tabs.is_ousted { return }
+  if is_lost or session.has_changed or @failure is not none { _ = await save_now() }
+  if is_lost { relist() }
 }
 
 // Returns what it tried to save.

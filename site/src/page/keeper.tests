@@ -321,6 +321,7 @@ test "whatever follows a clearing, each tab's plain is back within 15 seconds, o
   if errand == :move_to_another { tab.store_file("plains/2", none) } else { clear_storage(tab) }
   tab.set_storage_full(is_full)
   run(errand, tab, other)
+  for each_tab in [tab, other] { each_tab.set_frame_rate(1) }
   wait(15s)
   is_leaving = errand is :start_new | :move_to_another
   expect tab.is_visible("Leave this floodplain unsaved?") == (is_full and is_leaving)
