@@ -117,8 +117,12 @@ pub fn World.latest_news(edit self) -> List<Text> { @news.latest(@wetland) }
 
 pub fn World.resize(edit self, window: Vec2) { @camera.resize(window) }
 
-pub fn World.obey(edit self, order: Order) {
+// `past_day` is the day that the map showed as the order was given, unless that was today.
+pub fn World.obey(edit self, order: Order, past_day: Size? = none) {
   claim never panics
+
+  // Nothing is sown or silted while a past day's map is shown.
+  claim if past_day is not none { identical(@wetland, old @wetland) }
 
   // Silting sows nothing, and nothing else spreads mud.
   claim if order is :stroke(:silting, _, _) | :tap(:silting, _) | :dab_at_aim(:silting) {

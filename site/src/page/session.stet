@@ -42,14 +42,16 @@ var picture_name: Text? = none
 var wants_save = false
 var saved: List<u8>? = none
 var screen: HTMLCanvasElement? = none
-var orders: List<Order> = []
+
+// Each order has the `past_day` at which it was given, since that may change before it's obeyed.
+var orders: List<(Order, Size?)> = []
 
 pub fn draw_on(canvas: HTMLCanvasElement) { @screen = canvas }
 
 // The world obeys before its next frame.
 pub fn order(next: Order) {
   if @gpu_state != :ready or @is_stopped { return }
-  @orders.push(next)
+  @orders.push((next, @past_day))
   if next is :stroke(_, _, _) | :tap(_, _) | :dab_at_aim(_) { @has_changed = true }
 }
 
@@ -127,7 +129,7 @@ action play(take first: World) {
   var world = first, last_frame: F64? = none
   loop {
     frame_time = await next_turn()
-    for next in replace(edit @orders, []) { world.obey(next) }
+    for (next, day) in replace(edit @orders, []) { world.obey(next, past_day: day) }
     if replace(edit @wants_save, false) { pack(world.save(@pace)) }
     now = frame_time else continue
     seconds = F32(min((now - (last_frame else now)) / 1000.0, longest_frame))

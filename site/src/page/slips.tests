@@ -77,3 +77,72 @@ test "a pinch whose first finger slides before the second lands only zooms" {
   mud = mud_in(wetland_in(tab).terrain)
   expect mud == grid.around(cell_at(tapped), 4) and mud.size == 69
 }
+
+// The second click lands a little way off, on whatever is there by then.
+fn click_twice(tab: BrowserTab, target: Str, is_by_finger: Bool, gap: Duration = 400ms) {
+  box = tab.bounding_box(target)
+  (x, y) = (box.x + box.width / 2 + 3, box.y + box.height / 2 - 3)
+  if is_by_finger { tab.tap(target) } else { tab.click(target) }
+  wait(gap)
+  if is_by_finger {
+    tab.finger_down(css("body"), x, y)
+    tab.finger_up()
+  } else {
+    tab.point_at(css("body"), x, y)
+    tab.pointer_down()
+    tab.pointer_up()
+  }
+}
+
+test "a double click on anything that closes leaves the ground alone, but a later click doesn't" {
+  set_time_limit(30m)
+  (tab, is_by_finger) = (open_with([paused_on(1)], 1000, 800), each(false, true))
+  if is_by_finger { tab.press("x") }
+  closers: List<(List<Text>, Text)> = [
+    (["Field guide"], "Back to the hippos"),
+    (["Follow a hippo"], "Stop following"),
+    ([], "Fold the almanac"),
+    ([], "Unfold the almanac"),
+    (["Atlas"], css(".plate")),
+    (["Atlas", "Copy Floodplain 1"], "Back to the hippos"),
+    ([], "Dismiss"),
+  ]
+
+  for (openers, closer) in closers {
+    for opener in openers {
+      tab.click(opener)
+      wait(200ms)
+    }
+
+    tab.focus(closer)
+    click_twice(tab, closer, is_by_finger)
+    expect is_untouched(wetland_in(tab))
+  }
+
+  click_twice(tab, "Fold the almanac", is_by_finger, gap: 600ms)
+  expect not is_untouched(wetland_in(tab))
+}
+
+test "however far a finger slides, it's a stroke only if it lifts or goes on for 0.3 seconds" {
+  set_time_limit(30m)
+  (tab, ground) = (open_with([paused_on(1)]), css("canvas"))
+  if each(false, true) { tab.press("x") }
+  var y = 20.0
+  for (time, is_pinch) in [(0ms, true), (250ms, true), (0ms, false), (350ms, true)] {
+    for distance in [20.0, 150.0] {
+      was = wetland_in(tab)
+      tab.finger_down(ground, 450.0, y)
+      tab.finger_move(ground, 450.0 + distance, y)
+      wait(time)
+      tab.finger_move(ground, 455.0 + distance, y)
+      if is_pinch {
+        tab.finger_down(ground, 700.0, y, finger: 2)
+        tab.finger_up(finger: 2)
+      }
+
+      tab.finger_up()
+      expect (wetland_in(tab) == was) == (is_pinch and time < 300ms)
+      y += 20.0
+    }
+  }
+}
