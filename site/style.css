@@ -130,6 +130,7 @@ main:has(.toast) .hint.silting { display: none; }
   width: min(26rem, 90vw);
   padding-block: 0.4rem;
 }
+.timeline small { grid-column: 1 / -1; color: var(--gold); font-size: 0.75rem; line-height: 1rem; }
 
 dialog p { color: inherit; }
 
@@ -171,6 +172,7 @@ dialog p { color: inherit; }
 @media (max-width: 44rem) {
   .portrait { top: auto; bottom: 4.75rem; left: 0.75rem; width: auto; }
   .timeline ~ .portrait { bottom: 7.75rem; }
+  .timeline:has(small) ~ .portrait { bottom: 8.75rem; }
   .almanac:not(.folded) { right: 0.75rem; width: auto; }
 }
 

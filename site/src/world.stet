@@ -43,18 +43,30 @@ pub type Framing = window | print
 
 pub type Brush = sowing | silting
 
-// What the viewer can do. Points are in the window's pixels. The keys `steer` and `dab_at_aim`.
+// What the viewer can do. Points are in the window's pixels. The keys `steer` and `dab_at_aim`. A
+// `sketch` is a stroke that may turn out to begin a pinch, so it does nothing until it's painted.
 pub type Order =
   | look(Motion)
   | stroke(brush: Brush, from: Vec2, to: Vec2)
+  | sketch(from: Vec2, to: Vec2)
+  | paint_sketch(Brush)
+  | drop_sketch
   | tap(Brush, Vec2)
   | steer(Motion)
   | dab_at_aim(Brush)
   | follow_next
   | stop_following
 
+pub fn Order.brush(self) -> Brush? {
+  match self {
+    :stroke(brush, _, _) | :paint_sketch(brush) | :tap(brush, _) | :dab_at_aim(brush) => brush
+    else => none
+  }
+}
+
 // `unspent` is the part of a tick that's left over from the last frame. `time_lapse` goes from 0 to
-// 1 as the light is held at noon, since day and night would flicker at the highest speed.
+// 1 as the light is held at noon, since day and night would flicker at the highest speed. The
+// `sketch` is in the plain's cells, since the camera may move before it's painted.
 pub type World {
   pub readonly wetland: Wetland,
   seed: u32,
@@ -64,6 +76,7 @@ pub type World {
   camera: Camera = Camera(),
   figures: List<Figure> = [],
   ripples: Ripples = Ripples(),
+  sketch: List<(Vec2, Vec2)> = [],
   followed: Size? = none,
   seconds: F64 = 0.0,
   time_lapse: F32 = 0,
@@ -125,15 +138,24 @@ pub fn World.obey(edit self, order: Order, past_day: Size? = none) {
   claim if past_day is not none { identical(@wetland, old @wetland) }
 
   // Silting sows nothing, and nothing else spreads mud.
-  claim if order is :stroke(:silting, _, _) | :tap(:silting, _) | :dab_at_aim(:silting) {
+  claim if order is :stroke(:silting, _, _)
+      | :paint_sketch(:silting)
+      | :tap(:silting, _)
+      | :dab_at_aim(:silting) {
     identical(@wetland.pasture, old @wetland.pasture)
   } else {
     identical(@wetland.terrain, old @wetland.terrain)
   }
 
+  if past_day is not none and (order.brush() is not none or order is :sketch(_, _)) { return }
   match order {
     :look(motion) => @camera.follow(motion)
     :stroke(brush, from, to) => @stroke(brush, @camera.point_under(from), @camera.point_under(to))
+    :sketch(from, to) => @sketch.push((@camera.point_under(from), @camera.point_under(to)))
+    :paint_sketch(brush) => {
+      for (from, to) in replace(edit @sketch, []) { @stroke(brush, from, to) }
+    }
+    :drop_sketch => @sketch.clear()
     :tap(brush, pointer) => @tap(brush, @camera.point_under(pointer))
     :steer(motion) => @camera.steer(motion)
     :dab_at_aim(brush) => @stroke(brush, @camera.target(), @camera.target())

@@ -200,11 +200,33 @@ test "a tap, a drag or a key silts just the patch that it would have sown, and s
   expect sown.wetland.terrain.mud.is_empty()
 }
 
+test "a sketch is painted where it was drawn, though the picture has moved, unless it's dropped" {
+  var sketched = World(1), stroked = World(1)
+  sketched.obey(:sketch(vec2(10, 90), vec2(50, 90)))
+  sketched.obey(:drop_sketch)
+  sketched.obey(:sketch(vec2(100, 20), vec2(120, 30)))
+  sketched.obey(:look(Motion { x: 0.0, y: 0.0, scale: 2.0 }))
+  expect sketched.wetland == stroked.wetland
+
+  sketched.obey(:paint_sketch(:silting))
+  stroked.obey(:stroke(:silting, vec2(100, 20), vec2(120, 30)))
+  expect sketched.wetland == stroked.wetland
+}
+
 test "a tap on a hippo follows it, and silts nothing" {
   var world = World(1)
   world.advance(0.1, none)
   world.obey(:tap(:silting, world.figures[14].at()))
   expect world.portrait()?.name == "Lesedi" and world.wetland.terrain.mud.is_empty()
+}
+
+test "a past day's map zooms and pans as today's does" {
+  var past = World(1), present = World(1)
+  motion = Motion { x: 40.0, y: 30.0, dx: -9.0, scale: 2.0 }
+  order: Order = each(:look(motion), :steer(motion))
+  past.obey(order, past_day: 0)
+  present.obey(order)
+  expect past.camera == present.camera and past.camera.zoom == 2
 }
 
 test "a past day's map is the same, however the frames fell" {

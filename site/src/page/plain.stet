@@ -4,28 +4,85 @@ import shading { Vec2, vec2 }
 import extra/gestures
 import ./session
 
+// A press that's this soon after another, and this near it, is the rest of a double click.
+const double_click_ms = 500.0
+const double_click_pixels = 40
+
+// A finger may slide for this long before the other finger of its pinch lands.
+const pinch_ms = 300.0
+
+// What the pointers that are down are doing. A finger is `sketching` until it's plainly not a
+// pinch, and has the time at which it began to slide.
+type Gesture = ignored | panning | sketching(since: F64?) | brushing
+
 fn point(x: F64, y: F64) -> Vec2 { vec2(F32(x), F32(y)) }
 
 pub view Plain() {
   var pointers = gestures.Pointers()
-  var is_panning = false
+  var gesture = Gesture.ignored
+
+  // Where and when the page was last pressed, unless that was meant for the ground.
+  var last_press: (Vec2, F64)? = none
+  var is_second_click = false
+
+  // A click may close a panel, so that the next lands on the ground behind it. This hears every
+  // press first, even in a dialog, which keeps them from the page's own handlers.
+  task watch_presses {
+    document.on_pointerdown(
+      event => note_press(point(F64(event.client_x), F64(event.client_y)), event.time_stamp),
+      capture: true,
+    )
+    await until false
+  }
+
+  fn note_press(at: Vec2, time: F64) {
+    @is_second_click = @last_press is some((was_at, was_time))
+      and time - was_time <= double_click_ms
+      and (at - was_at).length() <= double_click_pixels
+    @last_press = (at, time)
+  }
 
   // One finger or the main button has the brush. Two fingers, another button or Shift moves the
   // picture.
   fn press(event: PointerEvent) {
     @pointers.press(event)
-    @is_panning = event.button != 0 or event.shift or @pointers.count() > 1
+    session.order(:drop_sketch)
+    @gesture = if event.button != 0 or event.shift or @pointers.count() > 1 {
+      :panning
+    } else if @is_second_click {
+      :ignored
+    } else if event.touch {
+      :sketching(none)
+    } else {
+      :brushing
+    }
+
+    if @gesture != :ignored { @last_press = none }
   }
 
   fn drag(event: PointerEvent) {
     motion = @pointers.move(event) else return
-    if @is_panning { return session.order(:look(motion)) }
-    from = point(motion.x - motion.dx, motion.y - motion.dy)
-    session.order(:stroke(session.brush, from, point(motion.x, motion.y)))
+    (from, to) = (point(motion.x - motion.dx, motion.y - motion.dy), point(motion.x, motion.y))
+    match @gesture {
+      :ignored => {}
+      :panning => session.order(:look(motion))
+      :brushing => session.order(:stroke(session.brush, from, to))
+      :sketching(since) => {
+        began = since else event.time_stamp
+        session.order(:sketch(from, to))
+        if event.time_stamp - began < pinch_ms { @gesture = :sketching(began) } else { paint() }
+      }
+    }
+  }
+
+  fn paint() {
+    session.order(:paint_sketch(session.brush))
+    @gesture = :brushing
   }
 
   fn lift(event: PointerEvent) {
-    if @pointers.lift(event) and not @is_panning {
+    if @gesture is :sketching(_) { paint() }
+    if @pointers.lift(event) and @gesture == :brushing {
       session.order(:tap(session.brush, point(event.x, event.y)))
     }
   }

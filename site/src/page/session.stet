@@ -52,7 +52,7 @@ pub fn draw_on(canvas: HTMLCanvasElement) { @screen = canvas }
 pub fn order(next: Order) {
   if @gpu_state != :ready or @is_stopped { return }
   @orders.push((next, @past_day))
-  if next is :stroke(_, _, _) | :tap(_, _) | :dab_at_aim(_) { @has_changed = true }
+  if next.brush() is not none { @has_changed = true }
 }
 
 pub fn toggle_pause() {

@@ -8,6 +8,9 @@ pub view Timeline(today: Size) {
   }
 
   <div class="panel timeline">
+    if session.past_day is not none {
+      <small role="status">"Only today's map can be sown or silted."</small>
+    }
     <span>
       if session.mapped_day is some(day) { "Day {day + 1}" } else { "Today" }
     </span>
