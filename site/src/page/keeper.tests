@@ -325,9 +325,9 @@ test "whatever follows a clearing, each tab's plain is back within 15 seconds, o
   wait(15s)
   is_leaving = errand is :start_new | :move_to_another
   expect tab.is_visible("Leave this floodplain unsaved?") == (is_full and is_leaving)
-  for each_tab in [tab, other] {
-    expect each_tab.is_visible(css(".unsaved")) == is_full and each_tab.count(css(".ousted")) == 0
-  }
+  expect [tab, other].all(each_tab => each_tab.is_visible(css(".unsaved")) == is_full)
+  expect other.is_visible(css(".ousted")) == (errand == :move_to_another and not is_full)
+  expect not tab.is_visible(css(".ousted"))
 
   if is_full { return }
   expect [1, 2].map(number => save_of(tab, number).wetland) == plains
