@@ -3,6 +3,8 @@ import ./calendar { daylight_ticks, days_per_year, ticks_per_day }
 import ./census { Census }
 import ./fixtures { at, mud_in }
 import ./grid { Cell }
+import ./hippo { Hippo }
+import ./terrain { Terrain }
 import ./wetland { Wetland }
 
 const noon = daylight_ticks / 2
@@ -144,4 +146,41 @@ test "whenever the ground under hippos is silted, it's back by dusk, and they al
   // The nearest water may be most of a day's walk from a silted pool.
   for tick in [0, noon, 0, noon] { run_to(edit wetland, tick) }
   expect wetland.hippos.all(hippo => wetland.terrain.depth(hippo.cell()) > 0)
+}
+
+// Up to four cells of the water that covers a hippo, joined to its own by sides or corners.
+fn pool_of(hippo: Hippo, terrain: Terrain) -> List<Cell> {
+  var pool: List<Cell> = [hippo.cell()]
+  while pool.size < 4 {
+    beside = pool.flat_map(grid.neighbors_of)
+    next = beside.first_where(cell => terrain.depth(cell) >= hippo.height and not pool.has(cell))
+    pool.push(next else break)
+  }
+
+  pool
+}
+
+fn count_cramped(wetland: Wetland) -> Int {
+  wetland.hippos.count(
+    hippo => hippo.activity == :resting and pool_of(hippo, wetland.terrain).size <= 3
+  )
+}
+
+test "hippos leave the square meter that's left of a pool, whether it's silted by day or by night" {
+  set_time_limit(5m)
+  var wetland = at_noon_on(25)
+  run_to(edit wetland, each(noon, daylight_ticks, 1600))
+  var twin = copy wetland
+  wetland.silt(at(62, 16))
+  if wetland.now.is_night() {
+    run_to(edit wetland, 0)
+    run_to(edit twin, 0)
+    expect wetland.hippos == twin.hippos
+  }
+
+  run_to(edit wetland, before_dusk)
+  run_to(edit twin, before_dusk)
+  expect count_cramped(wetland) == 0
+  expect wetland.hippos.count(hippo => hippo.activity == :resting) == 40
+  expect_silted(wetland, twin, at(62, 16))
 }
