@@ -184,3 +184,22 @@ test "hippos leave the square meter that's left of a pool, whether it's silted b
   expect wetland.hippos.count(hippo => hippo.activity == :resting) == 40
   expect_silted(wetland, twin, at(62, 16))
 }
+
+test "whichever side of a busy pool is silted, its hippos all come to rest where there's room" {
+  set_time_limit(30m)
+  start = at_noon_on(25)
+  busy = start.new_pools()
+    .filter(pool => start.hippos.count(hippo => patch_at(pool).has(hippo.cell())) >= 3)
+  expect busy.size >= 3
+  for pool in busy {
+    for center in grid.ring(3).filter_map(offset => grid.shifted(pool, offset)) {
+      var wetland = copy start
+      wetland.silt(center)
+      run_to(edit wetland, before_dusk)
+      expect count_cramped(wetland) == 0
+
+      run_to(edit wetland, noon)
+      expect count_cramped(wetland) == 0 and wetland.hippos.all(hippo => hippo.activity == :resting)
+    }
+  }
+}
