@@ -40,7 +40,7 @@ pub fn with_a_gram_more_eaten(saved: [u8]) -> List<u8> {
 }
 
 data OldTerrain { rest: Unknown }
-OldTerrain is Bytes { removed = ["mud"] }
+OldTerrain is Bytes { removed = ["mud", "is_silted"] }
 data OldWetland { now: Calendar, terrain: OldTerrain, rest: Unknown }
 data OldSave is Bytes { seed: u32, wetland: OldWetland, rest: Unknown }
 

@@ -8,7 +8,7 @@ import ./terrain { Terrain }
 import ./total
 import ./trail { Trail }
 
-// A hippo wades when its pool has become too shallow, until it finds deeper water.
+// A hippo wades when its pool has become too shallow or too small, until it finds other water.
 pub type Activity = resting | foraging | homeward | wading
 pub type Gait = standing | walking | grazing
 
@@ -55,24 +55,26 @@ pub fn Hippo.new(cell: Cell, height: Height, caution: Caution) -> Hippo {
 // The cell that it's on, or is stepping to.
 pub fn Hippo.cell(self) -> Cell { @trail.end() }
 
-pub fn Hippo.fits(self, terrain: Terrain, cell: Cell) -> Bool { terrain.depth(cell) >= @height }
+pub fn Hippo.fits(self, terrain: Terrain, cell: Cell) -> Bool { terrain.can_hold(cell, @height) }
 
 pub fn Hippo.is_grown(self) -> Bool { @height == adult_height }
 
 // Whether its next tick will act on a wish.
 pub fn Hippo.is_ready(self) -> Bool { @move.ticks_left == 1 }
 
-// A resting hippo is under water, at both ends of any step that it's taking.
+// A resting hippo is under water, at both ends of any step that it's taking, and has room to lie.
 pub spec fn Hippo.rests_covered(self, terrain: Terrain) -> Bool {
   @activity != :resting
-    or (terrain.depth(@cell()) >= @height and terrain.depth(@move.from) >= @height)
+    or (terrain.depth(@cell()) >= @height
+      and terrain.depth(@move.from) >= @height
+      and @fits(terrain, @cell()))
 }
 
 // A hippo that's out has a home that will cover it, and enough of the night left to get there.
 // Once it has turned back, it has no more to spare than its caution.
 pub spec fn Hippo.can_get_home(self, terrain: Terrain, night_left: Int) -> Bool {
   needed = @move.ticks_left + @trail.return_time()
-  has_home = terrain.depth(@trail.home()) >= @height
+  has_home = terrain.depth(@trail.home()) >= @height and @fits(terrain, @trail.home())
   match @activity {
     :foraging => has_home and needed + @caution <= night_left
     :homeward => has_home and needed <= night_left <= needed + @caution
@@ -138,8 +140,8 @@ pub fn Hippo.tick(
     @activity == :resting and old @cell() == old @trail.home()
   }
 
-  // No rule is kept by doing nothing. A covered hippo comes to rest, and sets out if it likes, and
-  // one that's out takes any step that it has the time for.
+  // No rule is kept by doing nothing. A hippo that fits comes to rest, and sets out if it likes,
+  // and one that's out takes any step that it has the time for.
   claim if old @is_ready() and old @activity is :resting | :wading and old @fits(terrain, @cell()) {
     sets_out = old @activity == :resting and wish == :set_out and night_left > @caution
     @activity == (if sets_out { :foraging } else { :resting })
@@ -342,6 +344,6 @@ pub fn Hippo.drop_dung(edit self, edit pasture: Pasture) {
 // A calf grows in its sleep, if the water is deep enough to go on covering it.
 pub fn Hippo.grow(edit self, terrain: Terrain) {
   taller = min(@height + daily_growth, adult_height)
-  has_room = min(terrain.depth(@cell()), terrain.depth(@move.from)) >= taller
+  has_room = terrain.can_hold(@cell(), taller) and terrain.can_hold(@move.from, taller)
   if @activity == :resting and has_room { @height = taller }
 }

@@ -35,6 +35,9 @@ const lookout: List<Offset> = grid.ring(3)
 
 const pool_spacing = 24
 
+// A grown hippo is three cells long, so it can lie any way round in this square.
+const berth: List<Offset> = grid.disc(1)
+
 // How many ticks a step from a cell to its neighbor can take.
 pub const slowest_step = 60
 pub type StepTime = Int where 1 <= it <= slowest_step
@@ -44,13 +47,15 @@ const path_pace = 9
 const grass_pace = 16
 
 // `junctions` has the middle of each basin that's been begun. `mud` says which cells have been
-// silted, and is empty once it has settled.
+// silted, and is empty once it has settled. It `is_silted` for good, once mud has raised any
+// ground.
 pub type Terrain {
   pub readonly land: Landscape,
   pub readonly bed: List<Height>,
   pub readonly junctions: List<Cell> = [],
   pub level: Level = 0,
   pub readonly mud: List<Bool> = [],
+  pub readonly is_silted: Bool = false,
 } where bed.size == cell_count and (mud.size == 0 or mud.size == cell_count)
   // Feet only ever cut down, and healing and silting stop at the natural ground.
   claim every cell in 0..cell_count { @bed[cell] <= @land.heights[cell] }
@@ -66,6 +71,19 @@ pub fn Terrain.new(take land: Landscape) -> Terrain { Terrain { bed: land.height
 // This is negative on dry land.
 pub fn Terrain.depth(self, cell: Cell) -> Int { @level - Int(@bed[cell]) }
 
+// Whether a hippo of this height could lie here. Mud can leave a scrap of deep water with sheer
+// banks, so on a silted plain, the cell has to be part of a whole berth that's deep enough.
+pub fn Terrain.can_hold(self, cell: Cell, height: Int) -> Bool {
+  @depth(cell) >= height
+    and (not @is_silted or berth.any(offset => {
+      grid.shifted(cell, offset) is some(middle) and @is_berth(middle, height)
+    }))
+}
+
+fn Terrain.is_berth(self, middle: Cell, height: Int) -> Bool {
+  berth.all(offset => grid.shifted(middle, offset) is some(cell) and @depth(cell) >= height)
+}
+
 // How far feet have cut below the natural ground.
 pub fn Terrain.wear(self, cell: Cell) -> Int { Int(@land.heights[cell]) - @bed[cell] }
 
@@ -80,6 +98,7 @@ pub fn Terrain.step_time(self, from: Cell, to: Cell) -> StepTime {
 pub spec fn Terrain.is_worn_from(self, earlier: Terrain) -> Bool {
   identical(@land, earlier.land)
     and @level == earlier.level
+    and @is_silted == earlier.is_silted
     and every cell: Cell { @bed[cell] <= earlier.bed[cell] }
 }
 
@@ -227,12 +246,14 @@ pub fn Terrain.settle(edit self) {
     @junctions.has(cell) == (old @junctions.has(cell) and not old @is_muddy(cell))
   }
 
+  claim @is_silted == (old @is_silted or any cell: Cell { @bed[cell] != old @bed[cell] })
+
   // It does nothing to a plain that's never silted.
   claim if old @mud.is_empty() { identical(self, old self) }
 
   if @mud.is_empty() { return }
   for cell in 0..cell_count {
-    if @mud[cell] { @bed[cell] = @land.heights[cell] }
+    if @mud[cell] and @wear(cell) > 0 { (@bed[cell], @is_silted) = (@land.heights[cell], true) }
   }
 
   @junctions = @junctions.filter(junction => not @mud[junction])

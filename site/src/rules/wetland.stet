@@ -125,13 +125,13 @@ spec fn keeps_time(earlier: [Hippo], later: [Hippo], night_left: Int) -> Bool {
 }
 
 // Each hippo is one tick further through its move, or has begun the next. One that was wading has
-// then come to rest if the water covers it.
+// then come to rest if the water covers it, with room to lie.
 spec fn moves_on(earlier: [Hippo], later: [Hippo], terrain: Terrain) -> Bool {
   earlier.size <= later.size and every i, was in earlier {
     if was.is_ready() {
-      is_covered = was.activity == :wading and terrain.depth(was.cell()) >= was.height
+      can_rest = was.activity == :wading and was.fits(terrain, was.cell())
       later[i].move.ticks_left == later[i].move.ticks
-        and (not is_covered or later[i].activity == :resting)
+        and (not can_rest or later[i].activity == :resting)
     } else {
       later[i].move.ticks_left == was.move.ticks_left - 1
     }
