@@ -1,0 +1,68 @@
+// The panels leave the followed hippo in sight.
+import shading { vec2 }
+import test_tabs { BoundingBox, BrowserTab, css, open_blank_tab, wait }
+import ../camera { Camera }
+import ../looking { is_hide, pass }
+import ../save { Save }
+import ../scene/bends { middle_of }
+import ./stocking { at_midnight_on, pause, paused, reload, visit_undrawn }
+
+with test_tabs
+
+fn follow_huberta(save: Save, width: Int, height: Int) -> BrowserTab {
+  tab = open_blank_tab()
+  tab.add_touch_screen()
+  visit_undrawn(tab, width, height)
+  pause(tab)
+  tab.store_file("plains/1", save.to_bytes())
+  reload(tab)
+  tab.tap("Follow a hippo")
+  wait(200ms)
+  tab
+}
+
+// The square round a circle on the plain, in the window's pixels, once the camera has settled on
+// her.
+fn box_round(at: shading.Vec2, radius: F32, save: Save, width: Int, height: Int) -> BoundingBox {
+  var camera = Camera()
+  camera.resize(vec2(F32(width), F32(height)))
+  camera.close_in()
+  camera.glide(save.figures[0].at(), 60)
+  shown = camera.rectangle()
+  scale = F32(width) / shown.size.x
+  (corner, side) = ((at - vec2(radius, radius) - shown.top_left) * scale, F64(2 * radius * scale))
+  BoundingBox { x: F64(corner.x), y: F64(corner.y), width: side, height: side }
+}
+
+fn expect_in_sight(tab: BrowserTab, save: Save, width: Int, height: Int) {
+  (figure, panels) = (save.figures[0], tab.bounding_boxes(css(".panel")))
+  ring = box_round(figure.at(), 2.9, save, width, height)
+  dots = save.wetland.hippos[0].trail.marks
+    .filter(mark => 3 < (middle_of(mark.cell) - figure.at()).length() < 10)
+    .map(mark => box_round(middle_of(mark.cell), 0.2, save, width, height))
+  expect panels.filter(panel => panel.overlaps(ring)) == []
+  expect dots.count(dot => not panels.any(panel => panel.overlaps(dot))) >= 3
+  for i, panel in panels {
+    expect panel.x >= 0 and panel.x + panel.width <= F64(width)
+    expect panel.y >= 0 and panel.y + panel.height <= F64(height)
+    expect panels[..i].filter(other => other.overlaps(panel)) == []
+  }
+
+  expect tab.texts(css(".gauge span")) == ["Night left", "Way home"]
+  expect tab.bounding_boxes(css(".gauge > div")).all(bar => bar.width >= 80)
+  expect not tab.overflows_horizontally(css(".portrait"))
+}
+
+test "on a small phone, no panel covers the followed hippo, with the almanac folded or not" {
+  set_time_limit(30m)
+  (width, height) = each((667, 375), (640, 360), (375, 553))
+  save = at_midnight_on(25).save(paused)
+  tab = follow_huberta(save, width, height)
+  pass(tab, 3s)
+  her = box_round(save.figures[0].at(), 0, save, width, height)
+  expect is_hide(tab.color_at(css("canvas"), her.x, her.y))
+  for _ in 0..2 {
+    expect_in_sight(tab, save, width, height)
+    tab.press("l")
+  }
+}
