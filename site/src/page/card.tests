@@ -66,3 +66,44 @@ test "on a small phone, no panel covers the followed hippo, with the almanac fol
     tab.press("l")
   }
 }
+
+// These are the smallest windows, and those on each side of every size at which the layout changes.
+const windows: List<(Int, Int)> = [
+  (375, 553), (375, 705), (608, 553), (609, 553), (640, 360), (704, 705), (705, 360), (705, 705),
+]
+
+test "in each layout, whichever panels are up, she and the middle of the window are clear of them" {
+  set_time_limit(30m)
+  save = at_midnight_on(25).save(paused)
+  tab = follow_huberta(save, 800, 500)
+  if each(false, true) {
+    tab.press("m")
+    tab.type("Look back", "3")
+  }
+
+  if each(false, true) {
+    tab.set_storage_full(true)
+    stocking.clear_storage(tab)
+    wait(6s)
+    expect tab.is_visible(css(".unsaved"))
+  }
+
+  for (width, height) in windows {
+    tab.resize(width, height)
+
+    // She's off the middle of a wide window, as she's near an edge. Another hippo wouldn't be.
+    side = box_round(save.figures[0].at(), 2.9, save, width, height).width
+    middle = BoundingBox {
+      x: (F64(width) - side) / 2,
+      y: (F64(height) - side) / 2,
+      width: side,
+      height: side,
+    }
+
+    for _ in 0..2 {
+      expect_in_sight(tab, save, width, height)
+      expect tab.bounding_boxes(css(".panel")).filter(panel => panel.overlaps(middle)) == []
+      tab.press("l")
+    }
+  }
+}
