@@ -169,10 +169,13 @@ dialog p { color: inherit; }
 .gauge div { height: 6px; border-radius: 3px; background-color: rgb(255 255 255 / 12%); }
 .gauge b { text-align: end; font-weight: 500; font-variant-numeric: tabular-nums; }
 
-@media (max-width: 44rem) {
+@media (max-width: 44rem) and (height > 44rem) {
   .portrait { top: auto; bottom: 4.75rem; left: 0.75rem; width: auto; }
   .timeline ~ .portrait { bottom: 7.75rem; }
   .timeline:has(small) ~ .portrait { bottom: 8.75rem; }
+}
+
+@media (max-width: 44rem) {
   .almanac:not(.folded) { right: 0.75rem; width: auto; }
 }
 
@@ -181,4 +184,43 @@ dialog p { color: inherit; }
   .toolbar { flex-wrap: wrap; justify-content: center; width: 18.75rem; }
   .hint, .timeline, .portrait { margin-bottom: 3rem; }
   .toasts { --toasts-inset: auto 0.75rem 7.5rem auto; }
+}
+
+/* The camera keeps a followed hippo in the middle, so in a small window the card is short. */
+@media (max-width: 44rem), (max-height: 44rem) {
+  .portrait { grid-template-columns: auto 1fr; gap: 0 0.5rem; padding-block: 0.4rem; }
+  .portrait header, .gauge { grid-column: 1 / -1; }
+  .portrait header { height: 1.5rem; }
+  .portrait :is(p, small) { grid-row: 2; font-size: 0.75rem; line-height: 1.2; }
+  .portrait small { text-align: end; }
+}
+
+/* In a low one, it shares the top with a shorter almanac, whose figures make way for a warning. */
+@media (max-height: 44rem) {
+  main:has(.portrait) .almanac:not(.folded) { gap: 0.3rem; width: 19.5rem; padding-block: 0.5rem; }
+  main:has(.portrait) .almanac h1 { position: absolute; opacity: 0; }
+  main:has(.portrait) .almanac button { top: 0; }
+  main:has(.portrait):has(.unsaved) :is(.day-bar, .tallies, .ledger) { display: none; }
+  main .portrait ~ .panel.unsaved {
+    top: 3.5rem;
+    padding-block: 0.3rem;
+    font-size: 0.75rem;
+    line-height: 1.2;
+  }
+  .portrait {
+    inset: 0.75rem 0.75rem auto auto;
+    width: min(19.5rem, 100vw - 21.5rem);
+  }
+}
+
+/* If there's no room for the two side by side, the card goes underneath. */
+@media (max-height: 44rem) and (max-width: 38rem) {
+  main { --card-top: 7.75rem; }
+  main:has(.folded):not(:has(.unsaved)) { --card-top: 3.5rem; }
+  main:has(.portrait) .almanac:not(.folded) { width: auto; }
+  main .portrait ~ .panel.unsaved { width: 100vw; }
+  .portrait {
+    inset: var(--card-top) 0.75rem auto;
+    width: auto;
+  }
 }
