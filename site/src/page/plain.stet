@@ -21,25 +21,28 @@ pub view Plain() {
   var pointers = gestures.Pointers()
   var gesture = Gesture.ignored
 
-  // Where and when the page was last pressed, unless that was meant for the ground.
+  // Where and when the page was last pressed, and before that, unless it was meant for the ground.
   var last_press: (Vec2, F64)? = none
-  var is_second_click = false
+  var press_before: (Vec2, F64)? = none
 
-  // A click may close a panel, so that the next lands on the ground behind it. This hears every
-  // press first, even in a dialog, which keeps them from the page's own handlers.
+  // This hears every press first, even in a dialog, which keeps them from the page's own handlers.
   task watch_presses {
     document.on_pointerdown(
-      event => note_press(point(F64(event.client_x), F64(event.client_y)), event.time_stamp),
+      event => note_press(F64(event.client_x), F64(event.client_y)),
       capture: true,
     )
     await until false
   }
 
-  fn note_press(at: Vec2, time: F64) {
-    @is_second_click = @last_press is some((was_at, was_time))
-      and time - was_time <= double_click_ms
-      and (at - was_at).length() <= double_click_pixels
-    @last_press = (at, time)
+  fn note_press(x: F64, y: F64) {
+    (@press_before, @last_press) = (@last_press, (point(x, y), window.performance.now()))
+  }
+
+  // A click may close a panel, so that the next lands on the ground behind it.
+  fn is_second_click(event: PointerEvent) -> Bool {
+    (at, time) = @press_before else return false
+    event.time_stamp - time <= double_click_ms
+      and (point(event.client_x, event.client_y) - at).length() <= double_click_pixels
   }
 
   // One finger or the main button has the brush. Two fingers, another button or Shift moves the
@@ -49,7 +52,7 @@ pub view Plain() {
     session.order(:drop_sketch)
     @gesture = if event.button != 0 or event.shift or @pointers.count() > 1 {
       :panning
-    } else if @is_second_click {
+    } else if is_second_click(event) {
       :ignored
     } else if event.touch {
       :sketching(none)
