@@ -325,7 +325,8 @@ test "whatever follows a clearing, each tab's plain is back within 15 seconds, o
   wait(15s)
   is_leaving = errand is :start_new | :move_to_another
   expect tab.is_visible("Leave this floodplain unsaved?") == (is_full and is_leaving)
-  expect [tab, other].all(each_tab => each_tab.is_visible(css(".unsaved")) == is_full)
+  expect tab.is_visible(css(".unsaved")) == is_full
+  expect other.is_visible(css(".unsaved")) == (is_full and errand != :move_to_another)
   expect other.is_visible(css(".ousted")) == (errand == :move_to_another and not is_full)
   expect not tab.is_visible(css(".ousted"))
 
