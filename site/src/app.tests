@@ -3,8 +3,8 @@
 import shading { Vec2, direction, vec2 }
 import test_tabs { BrowserTab, TestColor, css, open_blank_tab, open_tab, wait }
 import ./looking {
-  brightness, color_at, expect_plain_in, is_earth, is_golden, is_grass, is_hide, is_in_view,
-  is_water, open_plain, pass, point_at, tap,
+  brightness, click_at, color_at, expect_plain_in, is_earth, is_golden, is_grass, is_hide,
+  is_in_view, is_water, open_plain, pass, point_at, tap,
 }
 import ./page/stocking { open_undrawn, save_of, visit_undrawn }
 import ./rules/census { Census }
@@ -302,12 +302,6 @@ test "a window of the plain's own shape has no margin" {
   tab.press("0")
   wait(200ms)
   expect_plain_in(tab, 0, 0, 1280, 800)
-}
-
-fn click_at(tab: BrowserTab, x: F64, y: F64) {
-  tab.point_at(css("canvas"), x, y)
-  tab.pointer_down()
-  tab.pointer_up()
 }
 
 test "the + key still zooms after a button has been pressed" {

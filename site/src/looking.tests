@@ -39,6 +39,13 @@ pub fn tap(tab: BrowserTab, place: Vec2) {
   tab.pointer_up()
 }
 
+// This takes the window's pixels, where `tap` takes the plain's cells.
+pub fn click_at(tab: BrowserTab, x: F64, y: F64) {
+  tab.point_at(css("canvas"), x, y)
+  tab.pointer_down()
+  tab.pointer_up()
+}
+
 pub fn is_golden(color: TestColor) -> Bool { color.r > 170 and Int(color.r) > Int(color.b) + 110 }
 
 pub fn is_water(color: TestColor) -> Bool { Int(color.b) > Int(color.r) + 50 and color.b > color.g }

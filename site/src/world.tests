@@ -113,9 +113,7 @@ test "in any window, the keys can sow any cell that a tap can" (
   expect keyed.wetland.pasture.sweetness[cell] == tapped.wetland.pasture.sweetness[cell]
 }
 
-fn World.sown(self) -> List<Cell> {
-  grid.all_cells().filter(cell => @wetland.pasture.smells_sweet(cell))
-}
+fn World.sown(self) -> List<Cell> { fixtures.sweet_grass_in(@wetland.pasture) }
 
 test "a stroke sows nothing beyond the plain, and leaves no gap where it crosses it" {
   var world = World(1)

@@ -6,7 +6,8 @@ import ../rules/grid
 import ../save { Save }
 import ../scene/bends { middle_of }
 import ./stocking {
-  open_undrawn, open_with, pause, paused_on, plain_on, reload, save_of, stored, today,
+  clear_storage, open_undrawn, open_with, pause, paused_on, plain_on, reload, save_of, stored,
+  today,
 }
 
 with test_tabs
@@ -171,6 +172,20 @@ test "a name lasts, and one that's blank, too long or given up on changes nothin
   reload(tab)
   open_atlas(tab)
   expect names(tab) == ["Floodplain 1", longest] and tab.is_visible("Go on")
+}
+
+test "a plain comes back under its first name after the storage is cleared" {
+  set_time_limit(30m)
+  tab = open_with([paused_on(2)])
+  open_atlas(tab)
+  rename(tab, "Floodplain 1", "Oxbow")
+  expect names(tab) == ["Oxbow"]
+
+  clear_storage(tab)
+  wait(6s)
+  reload(tab)
+  open_atlas(tab)
+  expect today(tab) == "Day 2" and names(tab) == ["Floodplain 1"]
 }
 
 test "a full atlas refuses a new floodplain and a copy, until a plain is deleted" {

@@ -3,7 +3,7 @@ import shading { vec2 }
 import test_tabs { BrowserTab, TestColor, css, open_blank_tab, wait }
 import ../looking { brightness, color_at, is_earth, is_grass, is_water, pass, point_at, tap }
 import ../rules/census { Census }
-import ../rules/fixtures { at, mud_in }
+import ../rules/fixtures { at, mud_in, sweet_grass_in }
 import ../rules/grid { Cell }
 import ../rules/wetland { Wetland }
 import ../save { Save }
@@ -11,7 +11,8 @@ import ../scene/bends { cell_at, middle_of }
 import ../scene/figures { position_of }
 import ../world { World }
 import ./stocking {
-  open_undrawn, open_with, pause, paused, plain_on, reload, run_to, save_of, visit_undrawn,
+  open_undrawn, open_with, pause, paused, paused_on, plain_on, reload, run_to, save_of,
+  visit_undrawn,
 }
 
 with test_tabs
@@ -214,6 +215,43 @@ test "while silting, a drag silts a strip, and a tap on a hippo follows it" {
   for x in 30..=90 { expect wetland.terrain.is_muddy(at(x, 78)) }
   expect mud_in(wetland.terrain).all(cell => 70 < grid.row(cell) < 86)
   expect not wetland.pasture.has_sweet_grass()
+}
+
+test "a drag with Shift only pans, and S then silts the new middle of the picture" {
+  set_time_limit(30m)
+  tab = open_with([paused_on(1)])
+  for key in ["x", "+"] { tab.press(key) }
+  tab.key_down("shift")
+  tab.point_at(css("canvas"), 550.0, 125.0)
+  tab.pointer_down()
+  tab.point_at(css("canvas"), 650.0, 125.0)
+  tab.pointer_up()
+  tab.key_up("shift")
+  wait(6s)
+  expect save_of(tab, 1).wetland.terrain.mud.is_empty()
+
+  tab.press("s")
+  wait(6s)
+  mud = mud_in(save_of(tab, 1).wetland.terrain)
+  expect mud == grid.around(at(69, 50), 4) and mud.size == 69
+}
+
+test "sweet grass that's silted is still sweet once the mud has settled" {
+  set_time_limit(30m)
+  (tab, patch) = (open_with([paused_on(1)]), grid.around(at(110, 25), 4))
+  tap(tab, middle_of(at(110, 25)))
+  tab.press("x")
+  tap(tab, middle_of(at(110, 25)))
+  wait(6s)
+  muddy = save_of(tab, 1).wetland
+  expect sweet_grass_in(muddy.pasture) == patch and mud_in(muddy.terrain) == patch
+  expect patch.size == 69
+
+  tab.press("p")
+  wait(1s)
+  pause(tab)
+  settled = save_of(tab, 1).wetland
+  expect sweet_grass_in(settled.pasture) == patch and settled.terrain.mud.is_empty()
 }
 
 test "on a phone, a finger switches the brush and silts, and the toolbar fits" {

@@ -1,7 +1,7 @@
 // Slips of the hand, which must neither sow nor silt.
 import shading { vec2 }
 import test_tabs { BrowserTab, css, wait }
-import ../looking { point_at, tap }
+import ../looking { click_at, point_at, tap }
 import ../rules/fixtures { at, mud_in }
 import ../rules/grid
 import ../rules/wetland { Wetland }
@@ -48,6 +48,21 @@ test "a past day's map takes no tap, drag or S, and says why, but today's does" 
   expect mud_in(wetland_in(tab).terrain).size == 69
 }
 
+test "a tap on a past day's map doesn't follow the hippo that's there today" {
+  set_time_limit(30m)
+  tab = open_with([paused_on(25)])
+  tab.press("m")
+  tab.type("Look back", "3")
+  click_at(tab, 367.0, 202.0)
+  wait(200ms)
+  expect tab.texts(css(".timeline span")) == ["Day 4"] and tab.count(css(".portrait")) == 0
+
+  tab.type("Look back", "24")
+  click_at(tab, 367.0, 202.0)
+  wait(200ms)
+  expect tab.texts(css(".portrait h2")) == ["Lesedi"] and is_untouched(wetland_in(tab))
+}
+
 test "a double click on the open plain's row leaves the ground behind it alone" {
   set_time_limit(30m)
   tab = open_with([paused_on(1)])
@@ -55,6 +70,53 @@ test "a double click on the open plain's row leaves the ground behind it alone" 
   wait(200ms)
   tab.double_click(css(".plate"))
   expect is_untouched(wetland_in(tab)) and tab.count(css(".atlas, .portrait")) == 0
+}
+
+fn center_of(tab: BrowserTab, target: Str) -> (F64, F64) {
+  box = tab.bounding_box(target)
+  (box.x + box.width / 2, box.y + box.height / 2)
+}
+
+test "a third click leaves the ground alone too, though it's over half a second after the first" {
+  set_time_limit(30m)
+  tab = open_with([paused_on(1)])
+  for key in ["x", "a"] { tab.press(key) }
+  wait(200ms)
+  (x, y) = center_of(tab, css(".plate"))
+  tab.click(css(".plate"))
+  for _ in 0..2 {
+    wait(300ms)
+    click_at(tab, x, y)
+  }
+
+  expect is_untouched(wetland_in(tab)) and tab.count(css(".atlas, .portrait")) == 0
+}
+
+test "a quick click that's 60 pixels from a button is meant for the ground" {
+  set_time_limit(30m)
+  tab = open_with([paused_on(1)])
+  tab.press("x")
+  (x, y) = center_of(tab, "Fold the almanac")
+  tab.click("Fold the almanac")
+  wait(200ms)
+  click_at(tab, x + 60, y)
+  expect mud_in(wetland_in(tab).terrain).size == 69
+}
+
+test "a finger's stroke that's interrupted silts nothing, then or with the next tap" {
+  set_time_limit(30m)
+  (tab, ground) = (open_with([paused_on(1)]), css("canvas"))
+  tab.press("x")
+  tab.finger_down(ground, 530.0, 125.0)
+  tab.finger_move(ground, 580.0, 125.0)
+  wait(100ms)
+  tab.cancel_touch()
+  expect is_untouched(wetland_in(tab))
+
+  tab.finger_down(ground, 700.0, 60.0)
+  tab.finger_up()
+  mud = mud_in(wetland_in(tab).terrain)
+  expect mud == grid.around(cell_at(vec2(140, 12)), 4) and mud.size == 69
 }
 
 test "a pinch whose first finger slides before the second lands only zooms" {

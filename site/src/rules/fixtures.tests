@@ -1,6 +1,7 @@
 // Simple ground for the tests to work on.
 import ./grid { Cell, cell_count }
 import ./landscape { Landscape }
+import ./pasture { Pasture }
 import ./terrain { Terrain }
 
 pub fn at(x: Int, y: Int) -> Cell { grid.cell_at(x, y) else panic("off the plain") }
@@ -24,4 +25,8 @@ pub fn lawn_with_pools(centers: [Cell]) -> Landscape {
 
 pub fn mud_in(terrain: Terrain) -> List<Cell> {
   grid.all_cells().filter(cell => terrain.is_muddy(cell))
+}
+
+pub fn sweet_grass_in(pasture: Pasture) -> List<Cell> {
+  grid.all_cells().filter(cell => pasture.smells_sweet(cell))
 }
