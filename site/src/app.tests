@@ -9,6 +9,7 @@ import ./looking {
 import ./page/stocking { open_undrawn, save_of, visit_undrawn }
 import ./rules/census { Census }
 import ./rules/grid
+import ./rules/running { morning, noon, wetland_on }
 import ./rules/wetland { Wetland }
 import ./scene/bends { cell_at, middle_of }
 import ./scene/egrets
@@ -31,12 +32,6 @@ test "the lagoons are blue, the open plain is green, and night darkens both" {
 
   pass(tab, 11s)
   expect 60 < brightness(color_at(tab, meadow)) < brightness(by_day) * 3 / 4
-}
-
-fn twin_at(day: Int, tick: Int) -> Wetland {
-  var twin = Wetland(1)
-  while (twin.now.day, twin.now.tick) < (day, tick) { twin.tick() }
-  twin
 }
 
 // The deep water that's farthest from any hippo as the page opens.
@@ -123,7 +118,7 @@ test "egrets fly by day, fireflies by night, and the second day brings rain" {
   expect birds.size > 6 and birds.all(egret => brightness(color_at(tab, egret.at)) > 550)
 
   pass(tab, 19.3s)
-  twin = twin_at(0, 1610)
+  twin = wetland_on(1, 1610)
   lights = fireflies.lights(twin.terrain, Sky(twin.now, 0, 19.5, 0.2))
     .filter(light => light.color.a == 1 and is_in_view(light.at))
   expect lights.size > 3 and lights.all(light => color_at(tab, light.at).g > 150)
@@ -134,7 +129,7 @@ test "egrets fly by day, fireflies by night, and the second day brings rain" {
 
 test "two nights turn grass into bare paths and blue channels, and leave dung about" {
   set_time_limit(30m)
-  twin = twin_at(2, 400)
+  twin = wetland_on(3, noon)
   (terrain, groves) = (twin.terrain, trees.plant(twin.terrain.land.islands, 1))
   dry_land = grid.all_cells()
     .filter(cell => terrain.land.remoteness(cell) > 0.5)
@@ -346,7 +341,7 @@ test "the almanac gives the date, the tallies, and nutrients that add up" {
 
   // Nothing is eaten or dropped while the herd rests, so the exact tick doesn't matter.
   pass(tab, 34s)
-  Census { eaten, carried, dropped, .. } = Census(twin_at(1, 80))
+  Census { eaten, carried, dropped, .. } = Census(wetland_on(2, morning))
   expect tab.texts(css(".today")) == ["Day 2 · The rains · Year 1"]
   expect tab.texts(css(".ledger")) == ["{eaten} kg eaten = {carried} in hippos + {dropped} dropped"]
   expect carried > 0 and dropped > 0 and carried != dropped
@@ -455,7 +450,7 @@ test "a tap on a hippo follows it, and shows the way home that it remembers" {
   tab.press("p")
   tab.press("0")
   wait(200ms)
-  trail = twin_at(0, 1610).hippos[14].trail
+  trail = wetland_on(1, 1610).hippos[14].trail
   way_home = (F64(trail.return_time()) / 60.0).to_fixed(1)
   expect tab.texts(css(".gauge span")) == ["Night left", "Way home"]
   expect tab.texts(css(".gauge b")) == ["13.2 s", "{way_home} s"]
@@ -478,7 +473,7 @@ test "the map shows today's channels and hippos, and looks back to before there 
   tab.press("3")
   pass(tab, 5s)
 
-  twin = twin_at(2, 452)
+  twin = wetland_on(3, 452)
   channel = grid.all_cells()
     .filter(cell => twin.terrain.land.remoteness(cell) > 0.5)
     .max_by(cell => twin.terrain.depth(cell))

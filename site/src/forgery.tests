@@ -39,6 +39,10 @@ pub fn with_a_gram_more_eaten(saved: [u8]) -> List<u8> {
   forged(saved, (edit wetland) => wetland.pasture.eaten += 1)
 }
 
+pub fn damaged_three_ways(saved: [u8]) -> List<List<u8>> {
+  [saved[..saved.size / 2], with_hippo_resting_on_land(saved), with_a_gram_more_eaten(saved)]
+}
+
 data OldTerrain { rest: Unknown }
 OldTerrain is Bytes { removed = ["mud", "is_silted"] }
 data OldWetland { now: Calendar, terrain: OldTerrain, rest: Unknown }

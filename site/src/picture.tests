@@ -1,7 +1,8 @@
 import shading { Vec2, vec2 }
 import test_tabs { BrowserTab, TestColor, css, wait }
 import ./looking { brightness, color_at, is_earth, is_margin, is_water, tap }
-import ./page/stocking { open_with, paused, plain_on }
+import ./page/stocking { open_with }
+import ./playing { paused, paused_on, world_on }
 import ./png { Png }
 import ./scene/bends { middle_of }
 
@@ -51,7 +52,7 @@ fn view_of(tab: BrowserTab) -> List<TestColor> {
 
 test "a phone that's zoomed in on a past day's map saves all of that map, with its legend" {
   set_time_limit(30m)
-  world = plain_on(30)
+  world = world_on(30)
   tab = open_with([world.save(paused).to_bytes()], 390, 800)
   for key in ["+", "+", "left", "m"] { tab.press(key) }
   tab.type("Look back", "12")
@@ -84,7 +85,7 @@ test "a phone that's zoomed in on a past day's map saves all of that map, with i
 
 test "the living picture is the same whatever the window shows, and has no markers" {
   set_time_limit(30m)
-  var world = plain_on(2)
+  var world = world_on(2)
   for _ in 0..12 { world.advance(0.125, :galloping) }
   tab = open_with([world.save(paused).to_bytes()], 900, 400)
   wait(1s)
@@ -108,7 +109,7 @@ test "the living picture is the same whatever the window shows, and has no marke
 
 test "neither the living picture nor today's map is saved with the mark of mud" {
   set_time_limit(30m)
-  tab = open_with([plain_on(2).save(paused).to_bytes()])
+  tab = open_with([paused_on(2)])
   if each(false, true) { tab.press("m") }
   wait(1s)
   clean = save_picture(tab, "Floodplain 1, day 2.png")

@@ -2,19 +2,11 @@ import codec
 import sha256
 import shading { vec2 }
 import ./forgery { forged, with_a_gram_more_eaten, with_hippo_resting_on_land, without_mud }
-import ./page/stocking { paused, paused_on }
-import ./rules/calendar { daylight_ticks, days_per_year, night_ticks, ticks_per_day }
+import ./playing { paused, paused_on, play_until, world_on }
+import ./rules/calendar { days_per_year, ticks_per_day }
 import ./rules/fixtures { at, mud_in }
+import ./rules/running { before_dusk, dusk, midnight, noon }
 import ./world { World }
-
-// A frame of a sixty-fourth of a second has one tick at most.
-fn run_until(edit world: World, is_time: fn(Wetland) -> Bool) {
-  while not is_time(world.wetland) { world.advance(0.015625, :ambling) }
-}
-
-fn run_to_day(edit world: World, day: Int) {
-  while world.wetland.now.day < day { world.advance(0.25, :galloping) }
-}
 
 fn reopened(world: World) -> World {
   World.reopen(Save.from_bytes(world.save(Pace {}).to_bytes()) else panic("it's damaged"))
@@ -24,9 +16,9 @@ type Hour = noon | dusk | midnight | before_turning | last_tick
 
 fn is_at(hour: Hour, wetland: Wetland) -> Bool {
   match hour {
-    :noon => wetland.now.tick == daylight_ticks / 2
-    :dusk => wetland.now.tick == daylight_ticks
-    :midnight => wetland.now.tick == daylight_ticks + night_ticks / 2
+    :noon => wetland.now.tick == noon
+    :dusk => wetland.now.tick == dusk
+    :midnight => wetland.now.tick == midnight
     :before_turning => wetland.hippos.any(hippo => {
       hippo.activity == :foraging and hippo.time_to_spare(wetland.now.night_left()) == 1
     })
@@ -37,10 +29,9 @@ fn is_at(hour: Hour, wetland: Wetland) -> Bool {
 // The two are run by frames of different lengths, as they would be in a browser.
 test "a plain that's put away at any hour goes on for two years as if it never had been" {
   set_time_limit(30m)
-  var kept = World(1)
-  run_to_day(edit kept, 9)
+  var kept = world_on(10)
   hour = each(Hour.all)
-  run_until(edit kept, wetland => is_at(hour, wetland))
+  play_until(edit kept, wetland => is_at(hour, wetland))
   expect kept.wetland.hippos.count(hippo => not hippo.is_grown()) > 4
 
   var twin = reopened(kept)
@@ -58,18 +49,17 @@ test "a plain that's put away at any hour goes on for two years as if it never h
 
 test "mud that hasn't settled is kept with its plain, and the past maps stay as they were" {
   set_time_limit(5m)
-  var kept = World(1)
-  run_to_day(edit kept, 3)
+  var kept = world_on(4)
   hour = each(Hour.all)
-  run_until(edit kept, wetland => is_at(hour, wetland))
+  play_until(edit kept, wetland => is_at(hour, wetland))
   past = copy kept.album
   kept.obey(:stroke(:silting, vec2(0, 40), vec2(160, 60)))
   patch = mud_in(kept.wetland.terrain)
   expect patch.any(cell => kept.wetland.terrain.wear(cell) > 500)
 
   var twin = reopened(kept)
-  run_until(edit kept, wetland => wetland.now.tick == daylight_ticks - 1)
-  run_until(edit twin, wetland => wetland.now.tick == daylight_ticks - 1)
+  play_until(edit kept, wetland => wetland.now.tick == before_dusk)
+  play_until(edit twin, wetland => wetland.now.tick == before_dusk)
   expect twin.wetland == kept.wetland and patch.all(cell => twin.wetland.terrain.wear(cell) == 0)
   for day in 0..=3 { expect twin.album.page(day) == past.page(day) }
 }
@@ -94,9 +84,7 @@ test "a reopened plain tells no old news, even of a pool that's too shallow just
 
 // It's midnight on the first plain, and the herd is out.
 fn sample() -> List<u8> {
-  var world = World(1)
-  run_until(edit world, wetland => is_at(:midnight, wetland))
-  world.save(Pace { speed: :trotting, is_paused: true }).to_bytes()
+  world_on(1, midnight).save(Pace { speed: :trotting, is_paused: true }).to_bytes()
 }
 
 test "a save that's cut short anywhere, or has more after it, is damaged" {

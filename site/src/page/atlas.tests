@@ -1,14 +1,12 @@
 import shading { vec2 }
 import test_tabs { BrowserTab, css, wait }
-import ../forgery { with_a_gram_more_eaten, with_hippo_resting_on_land }
+import ../forgery { damaged_three_ways }
 import ../looking { is_water, tap }
+import ../playing { paused_on, world_on }
 import ../rules/grid
 import ../save { Save }
 import ../scene/bends { middle_of }
-import ./stocking {
-  clear_storage, open_undrawn, open_with, pause, paused_on, plain_on, reload, save_of, stored,
-  today,
-}
+import ./stocking { clear_storage, open_undrawn, open_with, pause, reload, save_of, stored, today }
 
 with test_tabs
 
@@ -26,7 +24,7 @@ fn choose(tab: BrowserTab, name: Str) {
 
 test "the atlas gives each plain's name, date, channels and pools, and a map of its own" {
   set_time_limit(30m)
-  older = plain_on(13, seed: 2).wetland
+  older = world_on(13, seed: 2).wetland
   census = Census(older)
   tab = open_with([paused_on(1), paused_on(13, seed: 2)])
   tab.set_gpu_drawing(true)
@@ -90,11 +88,7 @@ test "choosing another plain asks first if the open one can't be saved" {
 test "the atlas marks three of four saves as damaged, won't open them, and leaves them untouched" {
   set_time_limit(30m)
   sound = paused_on(2)
-  damaged = [
-    sound[..sound.size / 2],
-    with_hippo_resting_on_land(sound),
-    with_a_gram_more_eaten(sound),
-  ]
+  damaged = damaged_three_ways(sound)
   tab = open_with(damaged + [sound])
   tab.set_frame_rate(1)
   open_atlas(tab)

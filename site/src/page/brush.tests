@@ -2,28 +2,18 @@
 import shading { vec2 }
 import test_tabs { BrowserTab, TestColor, css, open_blank_tab, wait }
 import ../looking { brightness, color_at, is_earth, is_grass, is_water, pass, point_at, tap }
+import ../playing { paused, paused_on, world_on }
 import ../rules/census { Census }
-import ../rules/fixtures { at, mud_in, sweet_grass_in }
+import ../rules/fixtures { at, expect_silted, mud_in, sweet_grass_in }
 import ../rules/grid { Cell }
+import ../rules/running { noon, run_to }
 import ../rules/wetland { Wetland }
 import ../save { Save }
 import ../scene/bends { cell_at, middle_of }
 import ../scene/figures { position_of }
-import ../world { World }
-import ./stocking {
-  open_undrawn, open_with, pause, paused, paused_on, plain_on, reload, run_to, save_of,
-  visit_undrawn,
-}
+import ./stocking { open_undrawn, open_with, pause, reload, save_of, visit_undrawn }
 
 with test_tabs
-
-const noon = 400
-
-fn paused_at_noon_on(day: Int) -> Save {
-  var world = plain_on(day)
-  run_to(edit world, noon)
-  world.save(paused)
-}
 
 // Goes on from noon to the page's last frame before dusk, and pauses there.
 fn go_on_till_dusk(tab: BrowserTab) -> Save {
@@ -37,18 +27,10 @@ fn go_on_till_dusk(tab: BrowserTab) -> Save {
 }
 
 // What the plain would be by the time of `later`, if it had been left alone.
-fn left_alone(start: Save, later: Save) -> World {
-  var twin = World.reopen(start)
+fn left_alone(start: Save, later: Save) -> Wetland {
+  var twin = start.wetland
   run_to(edit twin, later.wetland.now.tick)
   twin
-}
-
-fn expect_silted(wetland: Wetland, twin: Wetland, center: Cell) {
-  for cell in grid.all_cells() {
-    is_inside = grid.distance_squared(cell, center) <= 20
-    expect wetland.terrain.bed[cell]
-      == (if is_inside { twin.terrain.land.heights[cell] } else { twin.terrain.bed[cell] })
-  }
 }
 
 fn brush(tab: BrowserTab) -> Text { tab.texts(css(".brush"))[0] }
@@ -80,16 +62,16 @@ test "a button and X switch the brush, the page shows which is on, and each plai
 test "a tap silts a channel or a pool, and the almanac and the atlas count what's left" {
   set_time_limit(30m)
   (center, less, pools) = each((at(120, 45), 10, 9), (at(58, 80), 64, 8))
-  start = paused_at_noon_on(25)
+  start = world_on(25, noon).save(paused)
   tab = open_with([start.to_bytes()])
   tab.press("x")
   tap(tab, middle_of(center))
   end = go_on_till_dusk(tab)
   twin = left_alone(start, end)
-  expect_silted(end.wetland, twin.wetland, center)
-  expect not end.wetland.pasture.has_sweet_grass() and end.album == twin.album
+  expect_silted(end.wetland, twin, center)
+  expect not end.wetland.pasture.has_sweet_grass() and end.album == start.album
 
-  area = "{(Census(twin.wetland).channel_area - less).with_commas()} m² of channels"
+  area = "{(Census(twin).channel_area - less).with_commas()} m² of channels"
   expect tab.texts(css(".tallies li")) == ["40 hippos", area, "{pools} new pools"]
 
   tab.press("a")
@@ -108,7 +90,7 @@ fn is_mud(color: TestColor) -> Bool { is_earth(color) and brightness(color) < 48
 
 test "a silted pool is muddy, on today's map too, until it's dry land, and a past map still has it" {
   set_time_limit(30m)
-  (tab, pool) = (open_with([paused_at_noon_on(25).to_bytes()]), at(58, 80))
+  (tab, pool) = (open_with([paused_on(25, noon)]), at(58, 80))
   tab.press("m")
   tab.type("Look back", "23")
   yesterday = colors_at(tab, pool)
@@ -139,9 +121,7 @@ test "a silted pool is muddy, on today's map too, until it's dry land, and a pas
 
 test "grass that's silted at night is marked until sunrise" {
   set_time_limit(30m)
-  var world = plain_on(1)
-  run_to(edit world, 2200)
-  (tab, meadow) = (open_with([world.save(paused).to_bytes()]), at(110, 10))
+  (tab, meadow) = (open_with([paused_on(1, 2200)]), at(110, 10))
   tab.press("x")
   tap(tab, middle_of(meadow))
   tab.press("p")
@@ -154,7 +134,7 @@ test "grass that's silted at night is marked until sunrise" {
 
 test "what's silted on a paused plain outlasts a reload, which goes back to sowing" {
   set_time_limit(30m)
-  start = paused_at_noon_on(25)
+  start = world_on(25, noon).save(paused)
   tab = open_with([start.to_bytes()])
   tab.press("x")
   tap(tab, middle_of(at(58, 80)))
@@ -163,18 +143,18 @@ test "what's silted on a paused plain outlasts a reload, which goes back to sowi
   expect brush(tab) == "Sowing"
 
   end = go_on_till_dusk(tab)
-  expect_silted(end.wetland, left_alone(start, end).wetland, at(58, 80))
+  expect_silted(end.wetland, left_alone(start, end), at(58, 80))
 }
 
 test "after X twice, a tap sows, and the ground is left alone" {
   set_time_limit(30m)
-  start = paused_at_noon_on(25)
+  start = world_on(25, noon).save(paused)
   tab = open_with([start.to_bytes()])
   for _ in 0..2 { tab.press("x") }
   tap(tab, vec2(150, 10))
   end = go_on_till_dusk(tab)
   expect end.wetland.pasture.smells_sweet(at(150, 10))
-  expect end.wetland.terrain == left_alone(start, end).wetland.terrain
+  expect end.wetland.terrain == left_alone(start, end).terrain
 }
 
 test "the keys alone silt open grass, which sows nothing and changes nothing" {
@@ -194,7 +174,7 @@ test "the keys alone silt open grass, which sows nothing and changes nothing" {
   wait(1s)
   pause(tab)
   end = save_of(tab, 1)
-  expect end.wetland == left_alone(start, end).wetland
+  expect end.wetland == left_alone(start, end)
 }
 
 test "while silting, a drag silts a strip, and a tap on a hippo follows it" {

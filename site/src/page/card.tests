@@ -3,9 +3,11 @@ import shading { vec2 }
 import test_tabs { BoundingBox, BrowserTab, css, open_blank_tab, wait }
 import ../camera { Camera }
 import ../looking { is_hide, pass }
+import ../playing { paused, world_on }
+import ../rules/running { midnight }
 import ../save { Save }
 import ../scene/bends { middle_of }
-import ./stocking { at_midnight_on, pause, paused, reload, visit_undrawn }
+import ./stocking { pause, reload, visit_undrawn }
 
 with test_tabs
 
@@ -56,7 +58,7 @@ fn expect_in_sight(tab: BrowserTab, save: Save, width: Int, height: Int) {
 test "on a small phone, no panel covers the followed hippo, with the almanac folded or not" {
   set_time_limit(30m)
   (width, height) = each((667, 375), (640, 360), (375, 553))
-  save = at_midnight_on(25).save(paused)
+  save = world_on(25, midnight).save(paused)
   tab = follow_huberta(save, width, height)
   pass(tab, 3s)
   her = box_round(save.figures[0].at(), 0, save, width, height)
@@ -74,7 +76,7 @@ const windows: List<(Int, Int)> = [
 
 test "in each layout, whichever panels are up, she and the middle of the window are clear of them" {
   set_time_limit(30m)
-  save = at_midnight_on(25).save(paused)
+  save = world_on(25, midnight).save(paused)
   tab = follow_huberta(save, 800, 500)
   if each(false, true) {
     tab.press("m")

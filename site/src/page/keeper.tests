@@ -1,10 +1,11 @@
 import shading { vec2 }
 import test_tabs { BrowserTab, TestColor, css, wait }
-import ../forgery { with_a_gram_more_eaten, with_hippo_resting_on_land }
+import ../forgery { damaged_three_ways }
 import ../looking { color_at, pass, tap }
+import ../playing { paused_on }
+import ../rules/running { midnight }
 import ./stocking {
-  at_midnight_on, clear_storage, notices, open_undrawn, open_with, pause, paused, paused_on, reload,
-  save_of, stored, today,
+  clear_storage, notices, open_undrawn, open_with, pause, reload, save_of, stored, today,
 }
 
 with test_tabs
@@ -146,12 +147,7 @@ test "a page that can't save keeps trying, and asks before it moves to another p
 
 test "if the last plain is damaged, the page says so, opens a sound one, and leaves the rest alone" {
   set_time_limit(30m)
-  sound = paused_on(2)
-  damaged = [
-    sound[..sound.size / 2],
-    with_hippo_resting_on_land(sound),
-    with_a_gram_more_eaten(sound),
-  ]
+  damaged = damaged_three_ways(paused_on(2))
   tab = open_with(damaged + [paused_on(3)])
   expect tab.has_text(css(".toast"), "The last plain that was open, Floodplain 1, is damaged.")
   expect today(tab) == "Day 3"
@@ -189,7 +185,7 @@ test "the open plain is saved afresh if the browser clears its storage" {
 
 test "a paused plain is saved afresh too, and outlasts a reload" {
   set_time_limit(30m)
-  tab = open_with([at_midnight_on(25).save(paused).to_bytes()])
+  tab = open_with([paused_on(25, midnight)])
   almanac = tab.texts(css(".almanac"))
   clear_storage(tab)
   wait(15s)
@@ -199,7 +195,7 @@ test "a paused plain is saved afresh too, and outlasts a reload" {
 
 test "New floodplain keeps a paused plain whose storage has only just been cleared" {
   set_time_limit(30m)
-  tab = open_with([at_midnight_on(25).save(paused).to_bytes()])
+  tab = open_with([paused_on(25, midnight)])
   clear_storage(tab)
   tab.click("New floodplain")
   wait(300ms)

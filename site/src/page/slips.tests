@@ -2,11 +2,12 @@
 import shading { vec2 }
 import test_tabs { BrowserTab, css, wait }
 import ../looking { click_at, point_at, tap }
+import ../playing { paused_on }
 import ../rules/fixtures { at, mud_in }
 import ../rules/grid
 import ../rules/wetland { Wetland }
 import ../scene/bends { cell_at, middle_of }
-import ./stocking { open_with, paused_on, save_of }
+import ./stocking { open_with, save_of }
 
 with test_tabs
 

@@ -1,35 +1,6 @@
 // How the page's tests put plains in a browser's storage, and read them back.
 import test_tabs { BrowserTab, css, open_blank_tab, wait }
 import ../save { Save }
-import ../world { Pace, World }
-
-pub const paused = Pace { is_paused: true }
-
-// A plain on the morning of the day that the almanac calls `day`, with all of its news told.
-pub fn plain_on(day: Int, seed: u32 = 1) -> World {
-  var world = World(seed)
-  while world.wetland.now.day + 1 < day {
-    world.advance(0.125, :galloping)
-    _ = world.latest_news()
-  }
-
-  world
-}
-
-pub fn paused_on(day: Int, seed: u32 = 1) -> List<u8> {
-  plain_on(day, seed).save(paused).to_bytes()
-}
-
-// A frame of a sixty-fourth of a second has one tick at most.
-pub fn run_to(edit world: World, tick: Int) {
-  while world.wetland.now.tick != tick { world.advance(0.015625, :ambling) }
-}
-
-pub fn at_midnight_on(day: Int) -> World {
-  var world = plain_on(day)
-  run_to(edit world, 1600)
-  world
-}
 
 // A tab with nothing drawn, since drawing in software is slow.
 pub fn open_undrawn(width: Int = 800, height: Int = 500) -> BrowserTab {

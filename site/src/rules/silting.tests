@@ -1,42 +1,17 @@
 // Silting, beside a twin that's left alone.
-import ./calendar { daylight_ticks, days_per_year, ticks_per_day }
+import ./calendar { days_per_year, ticks_per_day }
 import ./census { Census }
-import ./fixtures { at, mud_in }
+import ./fixtures { at, expect_silted, mud_in, patch_at }
 import ./grid { Cell }
 import ./hippo { Hippo }
+import ./running { before_dusk, dusk, midnight, noon, run_to, sunrise, wetland_on }
 import ./terrain { Terrain }
 import ./wetland { Wetland }
-
-const noon = daylight_ticks / 2
-const before_dusk = daylight_ticks - 1
-
-// Runs on to the next time that it's this tick of the day, unless it's that now.
-fn run_to(edit wetland: Wetland, tick: Int) {
-  while wetland.now.tick != tick { wetland.tick() }
-}
-
-// The unsown first plain, at noon on the day that the almanac calls `day`.
-fn at_noon_on(day: Int) -> Wetland {
-  var wetland = Wetland(1)
-  while (wetland.now.day + 1, wetland.now.tick) < (day, noon) { wetland.tick() }
-  wetland
-}
-
-fn patch_at(center: Cell) -> List<Cell> {
-  grid.all_cells().filter(cell => grid.distance_squared(cell, center) <= 20)
-}
-
-// The ground is as it began in the patch, and is the same as the twin's everywhere else.
-fn expect_silted(wetland: Wetland, twin: Wetland, center: Cell) {
-  var expected = copy twin.terrain.bed
-  for cell in patch_at(center) { expected[cell] = twin.terrain.land.heights[cell] }
-  expect wetland.terrain.bed == expected and wetland.terrain.mud.is_empty()
-}
 
 test "a silted channel or pool is gone by dusk, and from the tallies too" {
   set_time_limit(5m)
   (center, area, pools) = each((at(120, 45), 10, 9), (at(58, 80), 64, 8))
-  var wetland = at_noon_on(25), twin = copy wetland
+  var wetland = wetland_on(25, noon), twin = copy wetland
   wetland.silt(center)
   expect mud_in(wetland.terrain) == patch_at(center) and patch_at(center).size == 69
 
@@ -52,8 +27,7 @@ test "a silted channel or pool is gone by dusk, and from the tallies too" {
 
 test "a pool that's silted in the last tick of the day is gone at dusk, junction and all" {
   set_time_limit(5m)
-  var wetland = at_noon_on(25)
-  run_to(edit wetland, before_dusk)
+  var wetland = wetland_on(25, before_dusk)
   var twin = copy wetland
   wetland.silt(at(58, 80))
   wetland.tick()
@@ -64,13 +38,12 @@ test "a pool that's silted in the last tick of the day is gone at dusk, junction
 
 test "a pool that's silted at night is there for its hippos, who find other water in the morning" {
   set_time_limit(5m)
-  var wetland = at_noon_on(25)
-  run_to(edit wetland, each(daylight_ticks, 1600))
+  var wetland = wetland_on(25, each(dusk, midnight))
   var twin = copy wetland
   pool = at(83, 72)
   wetland.silt(pool)
-  run_to(edit wetland, 0)
-  run_to(edit twin, 0)
+  run_to(edit wetland, sunrise)
+  run_to(edit twin, sunrise)
   expect wetland.hippos == twin.hippos and wetland.terrain.bed == twin.terrain.bed
   expect mud_in(wetland.terrain) == patch_at(pool)
   expect wetland.hippos.any(hippo => patch_at(pool).has(hippo.cell()))
@@ -100,7 +73,7 @@ test "silting open grass, a lagoon or a corner of a new plain changes nothing, e
 
 test "when a whole plain is silted, the herd goes back to the lagoons, and begins again" {
   set_time_limit(5m)
-  var wetland = at_noon_on(25)
+  var wetland = wetland_on(25, noon)
   channels = grid.all_cells().filter(cell => {
     wetland.terrain.depth(cell) > 0 and wetland.terrain.land.heights[cell] > 200
   })
@@ -132,7 +105,7 @@ test "whenever the ground under hippos is silted, it's back by dusk, and they al
   for (delay, number) in dabs + [(ticks_per_day - 1, 0)] {
     for _ in 0..=delay {
       wetland.tick()
-      if wetland.now.tick == daylight_ticks {
+      if wetland.now.tick == dusk {
         expect waiting.all(cell => wetland.terrain.wear(cell) == 0)
         waiting.clear()
       }
@@ -144,7 +117,7 @@ test "whenever the ground under hippos is silted, it's back by dusk, and they al
   }
 
   // The nearest water may be most of a day's walk from a silted pool.
-  for tick in [0, noon, 0, noon] { run_to(edit wetland, tick) }
+  for tick in [sunrise, noon, sunrise, noon] { run_to(edit wetland, tick) }
   expect wetland.hippos.all(hippo => wetland.terrain.depth(hippo.cell()) > 0)
 }
 
@@ -168,13 +141,12 @@ fn count_cramped(wetland: Wetland) -> Int {
 
 test "hippos leave the square meter that's left of a pool, whether it's silted by day or by night" {
   set_time_limit(5m)
-  var wetland = at_noon_on(25)
-  run_to(edit wetland, each(noon, daylight_ticks, 1600))
+  var wetland = wetland_on(25, each(noon, dusk, midnight))
   var twin = copy wetland
   wetland.silt(at(62, 16))
   if wetland.now.is_night() {
-    run_to(edit wetland, 0)
-    run_to(edit twin, 0)
+    run_to(edit wetland, sunrise)
+    run_to(edit twin, sunrise)
     expect wetland.hippos == twin.hippos
   }
 
@@ -187,7 +159,7 @@ test "hippos leave the square meter that's left of a pool, whether it's silted b
 
 test "whichever side of a busy pool is silted, its hippos all come to rest where there's room" {
   set_time_limit(30m)
-  start = at_noon_on(25)
+  start = wetland_on(25, noon)
   busy = start.new_pools()
     .filter(pool => start.hippos.count(hippo => patch_at(pool).has(hippo.cell())) >= 3)
   expect busy.size >= 3

@@ -1,17 +1,14 @@
 import ./fixtures { at, lawn_with_pools }
+import ./running { before_dusk, midnight, run_to, sunrise }
 import ./survey { Survey }
-
-fn Wetland.run_to(edit self, day: Int, tick: Int = 0) {
-  while (@now.day, @now.tick) < (day, tick) { @tick() }
-}
 
 test "the herd grazes on land at midnight, and is under water again at sunrise" {
   var wetland = Wetland(each(1, 2))
-  wetland.run_to(0, 1600)
+  run_to(edit wetland, midnight, day: 1)
   expect wetland.hippos.size == 26
   expect wetland.hippos.all(hippo => wetland.terrain.land.heights[hippo.cell()] > 200)
 
-  wetland.run_to(1)
+  run_to(edit wetland, sunrise, day: 2)
   expect wetland.hippos.all(hippo => wetland.terrain.depth(hippo.cell()) >= hippo.height)
   expect wetland.hippos.all(hippo => hippo.activity == :resting and hippo.belly > 0)
 
@@ -23,15 +20,15 @@ test "a hippo whose pool shrinks in the ebb walks to a deeper one" {
   var land = lawn_with_pools([at(40, 50)])
   land.heights[at(25, 50)] = -1300
   var wetland = Wetland.empty(land, 1)
-  wetland.run_to(6)
+  run_to(edit wetland, sunrise, day: 7)
   wetland.add_hippo(at(25, 50))
-  wetland.run_to(6, 100)
+  run_to(edit wetland, 100, day: 7)
   expect wetland.hippos[0].activity == :resting
 
-  wetland.run_to(6, 400)
+  run_to(edit wetland, noon, day: 7)
   expect wetland.hippos[0].activity == :wading
 
-  wetland.run_to(6, 799)
+  run_to(edit wetland, before_dusk, day: 7)
   expect wetland.hippos[0].activity == :resting
   expect grid.distance_squared(wetland.hippos[0].cell(), at(40, 50)) <= 9
 }
@@ -39,7 +36,7 @@ test "a hippo whose pool shrinks in the ebb walks to a deeper one" {
 test "hippos that are piled up in a pool spread out" {
   var wetland = Wetland.empty(lawn_with_pools([at(40, 50)]), 1)
   for _ in 0..3 { wetland.add_hippo(at(40, 50)) }
-  wetland.run_to(0, 799)
+  run_to(edit wetland, before_dusk, day: 1)
   expect Set.of(wetland.hippos.map(hippo => hippo.cell())).size == 3
 }
 
@@ -54,12 +51,12 @@ test "two years of commuting open channels, new homes and new grass" {
   first_range = wetland.range()
 
   // However the pools shrink, nobody is left out in the sun.
-  for day in 0..24 {
-    wetland.run_to(day, noon)
+  for day in 1..=24 {
+    run_to(edit wetland, noon, day: day)
     expect wetland.hippos.all(hippo => wetland.terrain.depth(hippo.cell()) > 0)
   }
 
-  wetland.run_to(24)
+  run_to(edit wetland, sunrise, day: 25)
 
   terrain = wetland.terrain
   lanes =
@@ -97,10 +94,10 @@ test "sweet grass that's out of reach comes within it, as the path toward it flo
   var wetland = pod_on_a_lawn()
   patch = at(120, 50)
   wetland.sow(patch)
-  wetland.run_to(0, 1600)
+  run_to(edit wetland, midnight, day: 1)
   expect wetland.hippos.all(hippo => grid.distance_squared(hippo.cell(), patch) > 400)
 
-  wetland.run_to(3, 1600)
+  run_to(edit wetland, midnight, day: 4)
   expect wetland.hippos.any(hippo => grid.distance_squared(hippo.cell(), patch) < 100)
   expect grid.around(at(70, 50), 5).any(cell => wetland.terrain.depth(cell) >= 400)
 }
@@ -108,9 +105,9 @@ test "sweet grass that's out of reach comes within it, as the path toward it flo
 test "calves keep near their mothers and grow, and new pools bring more of them" {
   set_time_limit(5m)
   var wetland = Wetland(1), near = 0, in_all = 0
-  for day in 0..14 {
+  for day in 1..=14 {
     for tick in [700, 1600] {
-      wetland.run_to(day, tick)
+      run_to(edit wetland, tick, day: day)
       for i in first_adults..wetland.hippos.size {
         mother = wetland.hippos[wetland.mother_of(i) else panic("an orphan")]
         if grid.distance_squared(wetland.hippos[i].cell(), mother.cell()) <= 25 { near += 1 }
@@ -156,7 +153,7 @@ test "with no hippos, a year of seasons and sowing leaves the ground as it was" 
   set_time_limit(5m)
   var wetland = Wetland.empty(Landscape(1), 1)
   wetland.sow(at(100, 20))
-  wetland.run_to(12)
+  run_to(edit wetland, sunrise, day: 13)
   expect wetland.terrain.bed == Landscape(1).heights and wetland.pasture.eaten == 0
 }
 
@@ -164,7 +161,7 @@ test "a hippo that wades over dry land to a pool, and wallows there, digs nothin
   land = lawn_with_pools([at(40, 50)])
   var wetland = Wetland.empty(land, 1)
   wetland.add_hippo(at(30, 50))
-  wetland.run_to(0, 799)
+  run_to(edit wetland, before_dusk, day: 1)
   expect wetland.hippos[0].activity == :resting and wetland.terrain.bed == land.heights
 }
 
@@ -235,7 +232,7 @@ test "a hippo that's uncovered just as it would set out makes for water, and not
   wetland.now = Calendar { day: 8, tick: 759 }
   wetland.terrain.level = wetland.now.water_level()
   wetland.add_hippo(at(30, 50))
-  wetland.run_to(8, 799)
+  run_to(edit wetland, before_dusk)
   expect wetland.hippos[0].activity == :resting
 
   wetland.tick()
@@ -247,13 +244,13 @@ test "a hippo that's uncovered just as it would set out makes for water, and not
 
 test "each day heals a path a little, and grass grows back by the season" {
   var wetland = Wetland.empty(lawn_with_pools([]), 1)
-  (day, growth) = each((1, 70), (4, 60), (7, 30), (10, 10))
-  wetland.run_to(day)
+  (day, growth) = each((2, 70), (5, 60), (8, 30), (11, 10))
+  run_to(edit wetland, sunrise, day: day)
   wetland.tread(at(20, 20))
   _ = wetland.pasture.bite(wetland.terrain, at(60, 60))
   expect wetland.terrain.wear(at(20, 20)) == 90 and wetland.pasture.grass[at(60, 60)] == 80
 
-  wetland.run_to(day + 1)
+  run_to(edit wetland, sunrise, day: day + 1)
   expect wetland.terrain.wear(at(20, 20)) == 30
   expect wetland.pasture.grass[at(60, 60)] == 80 + growth
 }
@@ -276,7 +273,7 @@ test "a hippo that's uncovered in a crowded pool squeezes in, and doesn't cross 
   }
 
   wetland.add_hippo(at(44, 50))
-  wetland.run_to(0, 500)
+  run_to(edit wetland, 500, day: 1)
   expect wetland.hippos.all(hippo => hippo.activity == :resting)
 }
 
@@ -286,7 +283,7 @@ test "a calf that's uncovered takes the water beside it, though its mother is in
   var wetland = Wetland.empty(land, 1)
   wetland.add_hippo(at(100, 50))
   wetland.add_hippo(at(44, 50), mother: 0)
-  wetland.run_to(0, 500)
+  run_to(edit wetland, 500, day: 1)
   expect wetland.hippos[1].activity == :resting
 }
 
@@ -325,13 +322,13 @@ fn parted_pair(calf_pool: Cell, mother_pool: Cell, seed: u32 = 1) -> Wetland {
 test "a calf that's been left a night's walk from its mother joins her in her pool" {
   var wetland = parted_pair(at(40, 50), at(80, 50))
   wetland.sow(at(70, 25))
-  wetland.run_to(1, 700)
+  run_to(edit wetland, 700, day: 2)
   expect grid.distance_squared(wetland.hippos[1].cell(), wetland.hippos[0].cell()) <= 25
 }
 
 test "a calf that can't reach its mother tonight still eats" {
   var wetland = parted_pair(at(20, 50), at(140, 50))
-  wetland.run_to(1)
+  run_to(edit wetland, sunrise, day: 2)
   expect wetland.hippos[1].belly > 0
 }
 
@@ -401,7 +398,7 @@ fn Wetland.expect_home_on_time(edit self) {
 
   expect @now.night_left() == way_home + @hippos[0].caution
 
-  @run_to(1)
+  run_to(edit self, sunrise, day: 2)
   expect @hippos[0].activity == :resting and @terrain.depth(@hippos[0].cell()) >= 1400
 }
 
