@@ -1,12 +1,14 @@
 // The page's world always begins the same way. So these tests run a twin of it, to learn where each
 // thing should be in the picture.
 import shading { Vec2, direction, vec2 }
-import test_tabs { BrowserTab, TestColor, css, open_blank_tab, open_tab, wait }
+import test_tabs { BrowserTab, TestColor, css, open_tab, wait }
 import ./looking {
   brightness, click_at, color_at, expect_plain_in, is_earth, is_golden, is_grass, is_hide,
-  is_in_view, is_water, open_plain, pass, point_at, tap,
+  is_in_view, is_water, pass, point_at, tap,
 }
-import ./page/stocking { open_undrawn, save_of, visit_undrawn }
+import ./page/panels { slide_to_day }
+import ./page/stocking { save_of }
+import ./page/visiting { open_page }
 import ./rules/census { Census }
 import ./rules/grid
 import ./rules/running { morning, noon, wetland_on }
@@ -23,7 +25,7 @@ with test_tabs
 
 test "the lagoons are blue, the open plain is green, and night darkens both" {
   set_time_limit(30m)
-  tab = open_plain()
+  tab = open_page(is_drawn: true)
   expect is_water(color_at(tab, open_water()))
 
   meadow = middle_of(10 * grid.columns + 90)
@@ -64,7 +66,7 @@ fn count_hide(tab: BrowserTab, herd: [figures.Figure], offset: Vec2) -> Int {
 
 test "every hippo shows through the water by day, and stands on the grass at midnight" {
   set_time_limit(30m)
-  tab = open_plain()
+  tab = open_page(is_drawn: true)
   water = color_at(tab, open_water())
   for figure in figures_at(452) {
     color = color_at(tab, figure.at())
@@ -88,7 +90,7 @@ fn count_plants(tab: BrowserTab, cells: [grid.Cell], matches: fn(TestColor) -> B
 
 test "papyrus lines the banks, and lilies float in the shallows" {
   set_time_limit(30m)
-  (tab, terrain) = (open_plain(), Wetland(1).terrain)
+  (tab, terrain) = (open_page(is_drawn: true), Wetland(1).terrain)
   banks = grid.all_cells().filter(cell => -250 < terrain.depth(cell) < -100)
   shallows = grid.all_cells().filter(cell => 550 < terrain.depth(cell) < 800)
   expect count_plants(tab, banks, color => color.g > color.b and brightness(color) < 230)
@@ -98,7 +100,7 @@ test "papyrus lines the banks, and lilies float in the shallows" {
 
 test "the flame trees on the islands are in flower" {
   set_time_limit(30m)
-  tab = open_plain()
+  tab = open_page(is_drawn: true)
   groves = trees.plant(Wetland(1).terrain.land.islands, 1)
   crowns = groves.filter(tree => tree.blooms).flat_map(tree => grid.around(cell_at(tree.at), 1))
   expect count_plants(tab, crowns, color => Int(color.r) > Int(color.g) + 40) > crowns.size / 5
@@ -112,7 +114,7 @@ fn is_raining(tab: BrowserTab) -> Bool {
 
 test "egrets fly by day, fireflies by night, and the second day brings rain" {
   set_time_limit(30m)
-  tab = open_plain()
+  tab = open_page(is_drawn: true)
   expect not is_raining(tab)
   birds = egrets.flock(0.2).filter(egret => is_in_view(egret.at))
   expect birds.size > 6 and birds.all(egret => brightness(color_at(tab, egret.at)) > 550)
@@ -141,7 +143,7 @@ test "two nights turn grass into bare paths and blue channels, and leave dung ab
   path = dry_land.filter(cell => terrain.depth(cell) < -100).max_by(cell => terrain.wear(cell))
     else panic("no land")
 
-  tab = open_plain()
+  tab = open_page(is_drawn: true)
   expect is_grass(color_at(tab, middle_of(channel))) and is_grass(color_at(tab, middle_of(path)))
   pass(tab, 79s)
   expect is_water(color_at(tab, middle_of(channel))) and is_earth(color_at(tab, middle_of(path)))
@@ -157,7 +159,7 @@ fn count_flowers(tab: BrowserTab, at: Vec2) -> Int {
 
 test "a tap sows a patch of sweet grass, and a drag sows a strip" {
   set_time_limit(30m)
-  tab = open_plain()
+  tab = open_page(is_drawn: true)
   expect count_flowers(tab, vec2(110, 25)) == 0 and tab.has_text(css(".hint"), "sow sweet grass")
 
   tap(tab, vec2(110, 25))
@@ -172,7 +174,7 @@ test "a tap sows a patch of sweet grass, and a drag sows a strip" {
 
 test "the keys can sow at the edge of the plain, as a tap can" {
   set_time_limit(30m)
-  tab = open_plain()
+  tab = open_page(is_drawn: true)
   tab.set_gpu_drawing(false)
   for _ in 0..3 { tab.press("+") }
   for _ in 0..40 { tab.press("right") }
@@ -194,7 +196,7 @@ test "the keys can sow at the edge of the plain, as a tap can" {
 
 test "a tap sends out a ring, even on water, where nothing can be sown" {
   set_time_limit(30m)
-  (tab, water) = (open_plain(), open_water())
+  (tab, water) = (open_page(is_drawn: true), open_water())
   tab.press("p")
 
   // Lilies and hippos float over the ring, so this looks only where the water is clear.
@@ -210,7 +212,7 @@ test "a tap sends out a ring, even on water, where nothing can be sown" {
 
 test "two fingers zoom, and sow nothing" {
   set_time_limit(30m)
-  (tab, water) = (open_plain(), open_water())
+  (tab, water) = (open_page(is_drawn: true), open_water())
   tab.finger_down(css("canvas"), 550.0, 125.0, finger: 1)
   tab.finger_down(css("canvas"), 570.0, 125.0, finger: 2)
   tab.finger_move(css("canvas"), 670.0, 125.0, finger: 2)
@@ -237,7 +239,7 @@ fn beside_lagoon() -> Vec2 {
 
 test "the + key doubles the picture about its middle, and 0 shows the whole plain again" {
   set_time_limit(30m)
-  (tab, at) = (open_plain(), beside_lagoon())
+  (tab, at) = (open_page(is_drawn: true), beside_lagoon())
   tab.press("+")
   wait(200ms)
   expect is_water(color_at(tab, at))
@@ -249,7 +251,7 @@ test "the + key doubles the picture about its middle, and 0 shows the whole plai
 
 test "a wide window opens filled, and 0 gives it margins, where a tap sows nothing" {
   set_time_limit(30m)
-  tab = open_plain(1600, 700)
+  tab = open_page(1600, 700, is_drawn: true)
   expect_plain_in(tab, 0, 0, 1600, 700)
 
   tab.press("0")
@@ -271,7 +273,7 @@ test "a wide window opens filled, and 0 gives it margins, where a tap sows nothi
 
 test "a phone shows the whole plain, on a past day's map too, and still does once it's turned" {
   set_time_limit(30m)
-  tab = open_plain(390, 800)
+  tab = open_page(390, 800, is_drawn: true)
   expect_plain_in(tab, 0, 0, 390, 800)
 
   tab.press("0")
@@ -281,7 +283,7 @@ test "a phone shows the whole plain, on a past day's map too, and still does onc
 
   tab.press("p")
   tab.click("Show the map")
-  tab.type("Look back", "0")
+  slide_to_day(tab, 1)
   wait(200ms)
   expect tab.texts(css(".timeline span")) == ["Day 1"]
   expect_plain_in(tab, 0, 278, 390, 244)
@@ -293,7 +295,7 @@ test "a phone shows the whole plain, on a past day's map too, and still does onc
 
 test "a window of the plain's own shape has no margin" {
   set_time_limit(30m)
-  tab = open_plain(1280, 800)
+  tab = open_page(1280, 800, is_drawn: true)
   tab.press("0")
   wait(200ms)
   expect_plain_in(tab, 0, 0, 1280, 800)
@@ -301,7 +303,7 @@ test "a window of the plain's own shape has no margin" {
 
 test "the + key still zooms after a button has been pressed" {
   set_time_limit(30m)
-  tab = open_plain()
+  tab = open_page(is_drawn: true)
   tab.click("Pause")
   tab.press("+")
   wait(200ms)
@@ -310,7 +312,7 @@ test "the + key still zooms after a button has been pressed" {
 
 test "the zoom keys work from every control, and the slider keeps its arrows" {
   set_time_limit(30m)
-  (tab, at) = (open_plain(), beside_lagoon())
+  (tab, at) = (open_page(is_drawn: true), beside_lagoon())
   tab.press("m")
   tab.press("3")
   pass(tab, 3s)
@@ -335,7 +337,7 @@ test "the zoom keys work from every control, and the slider keeps its arrows" {
 
 test "the almanac gives the date, the tallies, and nutrients that add up" {
   set_time_limit(30m)
-  tab = open_plain()
+  tab = open_page(is_drawn: true)
   expect tab.texts(css(".today")) == ["Day 1 · The rains · Year 1"]
   expect tab.texts(css(".tallies li")) == ["26 hippos", "0 m² of channels", "0 new pools"]
 
@@ -349,7 +351,7 @@ test "the almanac gives the date, the tallies, and nutrients that add up" {
 
 test "the almanac folds to one line, by its button or a key" {
   set_time_limit(30m)
-  tab = open_undrawn()
+  tab = open_page()
   tab.click("Fold the almanac")
   expect tab.texts(css(".today")) == ["Day 1 · The rains · Year 1"]
   expect tab.count(css(".tallies")) == 0 and tab.bounding_box(css(".almanac")).height < 40
@@ -361,9 +363,7 @@ test "the almanac folds to one line, by its button or a key" {
 test "on a phone, the panels and the atlas fit the window, and a finger can use them" {
   set_time_limit(30m)
   width = each(320, 390)
-  tab = open_blank_tab()
-  tab.add_touch_screen()
-  visit_undrawn(tab, width, 800)
+  tab = open_page(width, 800, has_touch_screen: true)
   tab.set_storage_full(true)
   for target in ["Pause", "Show the map", "Follow a hippo"] { tab.tap(target) }
   wait(200ms)
@@ -387,7 +387,7 @@ test "on a phone, the panels and the atlas fit the window, and a finger can use 
 
 test "the field guide tells of the atlas, the picture and the almanac, and their keys" {
   set_time_limit(30m)
-  tab = open_undrawn()
+  tab = open_page()
   tab.press("?")
   expect tab.has_text(css("dialog"), "Every plain is kept in the atlas")
   for label in ["Open the atlas", "Save the picture", "Fold or unfold the almanac"] {
@@ -397,7 +397,7 @@ test "the field guide tells of the atlas, the picture and the almanac, and their
 
 test "the buttons and keys pause the world and hurry it, and a time lapse has no nights" {
   set_time_limit(30m)
-  (tab, meadow) = (open_plain(), vec2(150, 10))
+  (tab, meadow) = (open_page(is_drawn: true), vec2(150, 10))
   by_day = brightness(color_at(tab, meadow))
   tab.click("Pause")
   pass(tab, 7s)
@@ -415,7 +415,7 @@ test "the buttons and keys pause the world and hurry it, and a time lapse has no
 
 test "a new floodplain starts from the first day, and the old one is kept" {
   set_time_limit(30m)
-  tab = open_plain()
+  tab = open_page(is_drawn: true)
   tab.set_gpu_drawing(false)
   tab.press("3")
   wait(1s)
@@ -436,7 +436,7 @@ test "a new floodplain starts from the first day, and the old one is kept" {
 
 test "a tap on a hippo follows it, and shows the way home that it remembers" {
   set_time_limit(30m)
-  tab = open_plain()
+  tab = open_page(is_drawn: true)
   tap(tab, position_of(Wetland(1).hippos[14]))
   pass(tab, 3s)
   expect tab.texts(css(".portrait h2")) == ["Lesedi"]
@@ -468,7 +468,7 @@ test "a tap on a hippo follows it, and shows the way home that it remembers" {
 
 test "the map shows today's channels and hippos, and looks back to before there were any" {
   set_time_limit(30m)
-  tab = open_plain()
+  tab = open_page(is_drawn: true)
   tab.click("Show the map")
   tab.press("3")
   pass(tab, 5s)
@@ -483,7 +483,7 @@ test "the map shows today's channels and hippos, and looks back to before there 
   // A hippo is a red dot, which leans off its own cell if it has close neighbors.
   expect twin.hippos.count(hippo => color_at(tab, position_of(hippo)).r > 180) > 5
 
-  tab.type("Look back", "0")
+  slide_to_day(tab, 1)
   wait(200ms)
   expect brightness(color_at(tab, at)) > 550 and tab.texts(css(".timeline span")) == ["Day 1"]
   expect twin.hippos.all(hippo => is_water(color_at(tab, position_of(hippo))))
@@ -502,7 +502,7 @@ test "the first new pool is announced, counted, and drawn as wide water" {
     frames += 1
   }
 
-  tab = open_plain()
+  tab = open_page(is_drawn: true)
   tab.press("3")
   pass(tab, 100ms * (frames + 1))
   expect tab.has_text(css(".toast"), "has become a pool.")
@@ -514,7 +514,7 @@ test "the first new pool is announced, counted, and drawn as wide water" {
 
 test "the picture comes back after the GPU is lost" {
   set_time_limit(30m)
-  tab = open_plain()
+  tab = open_page(is_drawn: true)
   tab.lose_gpu(missing_for: 1s)
   pass(tab, 3s)
   expect is_water(color_at(tab, open_water()))
@@ -522,7 +522,7 @@ test "the picture comes back after the GPU is lost" {
 
 test "a browser that has lost its GPU for a while isn't told that it's the wrong browser" {
   set_time_limit(30m)
-  tab = open_plain()
+  tab = open_page(is_drawn: true)
   tab.set_gpu_drawing(false)
   tab.lose_gpu(missing_for: 6s)
   wait(3s)
@@ -531,7 +531,7 @@ test "a browser that has lost its GPU for a while isn't told that it's the wrong
 
 test "however often and however long the GPU is away, the page says to wait, and keeps the plain" {
   set_time_limit(30m)
-  tab = open_plain()
+  tab = open_page(is_drawn: true)
   tab.set_gpu_drawing(false)
   tab.press("3")
   wait(3s)
@@ -553,7 +553,7 @@ test "however often and however long the GPU is away, the page says to wait, and
 
 test "the browser doesn't ask before a reload, since a plain that's sown or has channels is saved" {
   set_time_limit(30m)
-  tab = open_plain()
+  tab = open_page(is_drawn: true)
   tab.set_gpu_drawing(false)
   tap(tab, vec2(110, 25))
   tab.press("3")

@@ -1,19 +1,9 @@
-// How the page's tests open it, and look at its picture.
+// How the page's tests look at its picture, and point at it.
 import shading { Vec2 }
-import test_tabs { BrowserTab, TestColor, css, open_blank_tab, wait }
+import test_tabs { BrowserTab, TestColor, css, wait }
 
 // The usual window shows the whole plain, at this many pixels to a cell.
 const scale = 5.0
-
-pub fn open_plain(width: Int = 800, height: Int = 500) -> BrowserTab {
-  tab = open_blank_tab()
-  tab.add_gpu()
-  tab.resize(width, height)
-  tab.set_frame_rate(10)
-  tab.visit("/")
-  wait(200ms)
-  tab
-}
 
 // Drawing in software is slow, so only the last two frames are drawn.
 pub fn pass(tab: BrowserTab, time: Duration) {

@@ -1,7 +1,8 @@
 import shading { Vec2, vec2 }
 import test_tabs { BrowserTab, TestColor, css, wait }
 import ./looking { brightness, color_at, is_earth, is_margin, is_water, tap }
-import ./page/stocking { open_with }
+import ./page/panels { slide_to_day }
+import ./page/visiting { open_with }
 import ./playing { paused, paused_on, world_on }
 import ./png { Png }
 import ./scene/bends { middle_of }
@@ -55,7 +56,7 @@ test "a phone that's zoomed in on a past day's map saves all of that map, with i
   world = world_on(30)
   tab = open_with([world.save(paused).to_bytes()], 390, 800)
   for key in ["+", "+", "left", "m"] { tab.press(key) }
-  tab.type("Look back", "12")
+  slide_to_day(tab, 13)
   seen = view_of(tab)
   png = save_picture(tab, "Floodplain 1, day 13.png")
   expect png.width == 1920 and png.height > 1200 and view_of(tab) == seen
@@ -77,7 +78,7 @@ test "a phone that's zoomed in on a past day's map saves all of that map, with i
   expect not has_color(png.row(1324), 0xd6455d)
 
   // Today's map has hippos, and so does its legend.
-  tab.type("Look back", "29")
+  slide_to_day(tab, 30)
   current = save_picture(tab, "Floodplain 1, day 30.png")
   expect has_color(current.row(1324), 0xd6455d)
   expect world.save(paused).figures.all(figure => current.at(figure.at()).r > 180)

@@ -6,7 +6,9 @@ import ../playing { paused_on, world_on }
 import ../rules/grid
 import ../save { Save }
 import ../scene/bends { middle_of }
-import ./stocking { clear_storage, open_undrawn, open_with, pause, reload, save_of, stored, today }
+import ./panels { today }
+import ./stocking { clear_storage, save_of, stored }
+import ./visiting { open_page, open_with, pause, reload }
 
 with test_tabs
 
@@ -236,7 +238,7 @@ test "with twelve damaged saves, a new plain plays unsaved until one of them is 
 test "a plain that another tab has open can be renamed, but not deleted" {
   set_time_limit(30m)
   first = open_with([paused_on(1), paused_on(2)])
-  second = open_undrawn()
+  second = open_page()
   open_atlas(first)
   choose(first, "Floodplain 2")
   open_atlas(first)
@@ -252,7 +254,7 @@ test "a plain that another tab has open can be renamed, but not deleted" {
   // Oxbow was opened earlier, but has been played since.
   first.close()
   second.close()
-  expect today(open_undrawn()) == "Day 1"
+  expect today(open_page()) == "Day 1"
 }
 
 test "the atlas works by keys alone" {

@@ -1,6 +1,6 @@
 // Silting on the page. Places on the grid are tapped where the picture shows them.
 import shading { vec2 }
-import test_tabs { BrowserTab, TestColor, css, open_blank_tab, wait }
+import test_tabs { BrowserTab, TestColor, css, wait }
 import ../looking { brightness, color_at, is_earth, is_grass, is_water, pass, point_at, tap }
 import ../playing { paused, paused_on, world_on }
 import ../rules/census { Census }
@@ -11,7 +11,9 @@ import ../rules/wetland { Wetland }
 import ../save { Save }
 import ../scene/bends { cell_at, middle_of }
 import ../scene/figures { position_of }
-import ./stocking { open_undrawn, open_with, pause, reload, save_of, visit_undrawn }
+import ./panels { slide_to_day }
+import ./stocking { save_of }
+import ./visiting { open_page, open_with, pause, reload }
 
 with test_tabs
 
@@ -37,7 +39,7 @@ fn brush(tab: BrowserTab) -> Text { tab.texts(css(".brush"))[0] }
 
 test "a button and X switch the brush, the page shows which is on, and each plain opens on sowing" {
   set_time_limit(30m)
-  tab = open_undrawn()
+  tab = open_page()
   expect brush(tab) == "Sowing"
 
   tab.click("Sowing")
@@ -92,7 +94,7 @@ test "a silted pool is muddy, on today's map too, until it's dry land, and a pas
   set_time_limit(30m)
   (tab, pool) = (open_with([paused_on(25, noon)]), at(58, 80))
   tab.press("m")
-  tab.type("Look back", "23")
+  slide_to_day(tab, 24)
   yesterday = colors_at(tab, pool)
   expect yesterday.all(is_water)
 
@@ -100,10 +102,10 @@ test "a silted pool is muddy, on today's map too, until it's dry land, and a pas
   for key in ["m", "x"] { tab.press(key) }
   tap(tab, middle_of(pool))
   tab.press("m")
-  tab.type("Look back", "23")
+  slide_to_day(tab, 24)
   expect colors_at(tab, pool) == yesterday
 
-  tab.type("Look back", "24")
+  slide_to_day(tab, 25)
   expect colors_at(tab, pool).all(color => not is_water(color) and brightness(color) < 480)
   expect colors_at(tab, at(83, 72)).count(is_water) > 10
 
@@ -115,7 +117,7 @@ test "a silted pool is muddy, on today's map too, until it's dry land, and a pas
   tab.press("m")
   expect colors_at(tab, pool).all(color => not is_water(color) and brightness(color) > 550)
 
-  tab.type("Look back", "23")
+  slide_to_day(tab, 24)
   expect colors_at(tab, pool) == yesterday
 }
 
@@ -159,7 +161,7 @@ test "after X twice, a tap sows, and the ground is left alone" {
 
 test "the keys alone silt open grass, which sows nothing and changes nothing" {
   set_time_limit(30m)
-  tab = open_undrawn()
+  tab = open_page()
   pause(tab)
   start = save_of(tab, 1)
 
@@ -179,7 +181,7 @@ test "the keys alone silt open grass, which sows nothing and changes nothing" {
 
 test "while silting, a drag silts a strip, and a tap on a hippo follows it" {
   set_time_limit(30m)
-  tab = open_undrawn()
+  tab = open_page()
   pause(tab)
   tab.press("x")
   point_at(tab, vec2(30, 78))
@@ -237,9 +239,7 @@ test "sweet grass that's silted is still sweet once the mud has settled" {
 test "on a phone, a finger switches the brush and silts, and the toolbar fits" {
   set_time_limit(30m)
   (width, rows) = each((320, 2), (390, 2), (600, 2), (620, 1))
-  tab = open_blank_tab()
-  tab.add_touch_screen()
-  visit_undrawn(tab, width, 800)
+  tab = open_page(width, 800, has_touch_screen: true)
   for target in ["Pause", "Sowing"] { tab.tap(target) }
   tab.finger_down(css("canvas"), 100.0, 200.0)
   tab.finger_up()
@@ -261,7 +261,7 @@ test "the hint on silting makes way for a notice" {
 
 test "the field guide tells of silting, and its key" {
   set_time_limit(30m)
-  tab = open_undrawn()
+  tab = open_page()
   tab.press("?")
   expect tab.has_text(css("dialog"), "Switch to silting to erase a channel")
   expect tab.has_text(css("dl.shortcuts"), "Switch between sowing and silting")

@@ -1,23 +1,20 @@
 // The panels leave the followed hippo in sight.
 import shading { vec2 }
-import test_tabs { BoundingBox, BrowserTab, css, open_blank_tab, wait }
+import test_tabs { BoundingBox, BrowserTab, css, wait }
 import ../camera { Camera }
 import ../looking { is_hide, pass }
 import ../playing { paused, world_on }
 import ../rules/running { midnight }
 import ../save { Save }
 import ../scene/bends { middle_of }
-import ./stocking { pause, reload, visit_undrawn }
+import ./panels { slide_to_day }
+import ./stocking { clear_storage }
+import ./visiting { open_with }
 
 with test_tabs
 
 fn follow_huberta(save: Save, width: Int, height: Int) -> BrowserTab {
-  tab = open_blank_tab()
-  tab.add_touch_screen()
-  visit_undrawn(tab, width, height)
-  pause(tab)
-  tab.store_file("plains/1", save.to_bytes())
-  reload(tab)
+  tab = open_with([save.to_bytes()], width, height, has_touch_screen: true)
   tab.tap("Follow a hippo")
   wait(200ms)
   tab
@@ -80,12 +77,12 @@ test "in each layout, whichever panels are up, she and the middle of the window 
   tab = follow_huberta(save, 800, 500)
   if each(false, true) {
     tab.press("m")
-    tab.type("Look back", "3")
+    slide_to_day(tab, 4)
   }
 
   if each(false, true) {
     tab.set_storage_full(true)
-    stocking.clear_storage(tab)
+    clear_storage(tab)
     wait(6s)
     expect tab.is_visible(css(".unsaved"))
   }

@@ -4,9 +4,9 @@ import ../forgery { damaged_three_ways }
 import ../looking { color_at, pass, tap }
 import ../playing { paused_on }
 import ../rules/running { midnight }
-import ./stocking {
-  clear_storage, notices, open_undrawn, open_with, pause, reload, save_of, stored, today,
-}
+import ./panels { notices, slide_to_day, today }
+import ./stocking { clear_storage, save_of, stored }
+import ./visiting { open_page, open_with, pause, reload }
 
 with test_tabs
 
@@ -33,7 +33,7 @@ test "a plain that's paused in night 14 is just the same after a reload, and tel
 
   tab.set_gpu_drawing(false)
   tab.press("m")
-  tab.type("Look back", "0")
+  slide_to_day(tab, 1)
   wait(200ms)
   expect tab.texts(css(".timeline span")) == ["Day 1"]
 
@@ -48,7 +48,7 @@ test "a plain that's paused in night 14 is just the same after a reload, and tel
 
 test "a tab that's lost at 16× opens again at 16×, at most 4 days earlier" {
   set_time_limit(30m)
-  tab = open_undrawn()
+  tab = open_page()
   tab.press("3")
   for second in 1..=60 {
     wait(1s)
@@ -63,14 +63,14 @@ test "a tab that's lost at 16× opens again at 16×, at most 4 days earlier" {
   expect today(tab) == "Night 26"
   tab.set_storage_full(true)
   tab.close()
-  next = open_undrawn()
+  next = open_page()
   expect today(next) == "Day 25" and next.attribute("16×", "aria-pressed") == "true"
   expect next.is_visible("Pause")
 }
 
 test "a plain is saved as its tab is hidden, and no time passes while it's away" {
   set_time_limit(30m)
-  tab = open_undrawn()
+  tab = open_page()
   tab.press("3")
   wait(1s)
   expect save_of(tab, 1).wetland.now.tick < 500
@@ -82,7 +82,7 @@ test "a plain is saved as its tab is hidden, and no time passes while it's away"
 
   tab.close()
   wait(1h)
-  next = open_undrawn()
+  next = open_page()
   pause(next)
   now = save_of(next, 1).wetland.now
   expect now.day == 0 and hidden.tick <= now.tick <= hidden.tick + 2 * 96
@@ -168,7 +168,7 @@ test "with no sound plain, the page begins a new one" {
 
 test "a save that's damaged while its plain is open isn't overwritten either" {
   set_time_limit(30m)
-  tab = open_undrawn()
+  tab = open_page()
   tab.store_file("plains/1", [1, 2, 3])
   wait(6s)
   expect tab.has_text(css(".unsaved"), "Its save is damaged.") and stored(tab, 1) == [1, 2, 3]
@@ -225,7 +225,7 @@ test "of two tabs on one plain, the later has it, and the earlier stops and save
   first = open_with([paused_on(5)])
   expect first.count(css(".ousted")) == 0
 
-  second = open_undrawn()
+  second = open_page()
   first.press("3")
   second.press("3")
   wait(10s)
@@ -248,7 +248,7 @@ test "of two tabs on one plain, the later has it, and the earlier stops and save
 
 test "two tabs that are both running can take a plain from each other, and lose no saved work" {
   set_time_limit(30m)
-  var other = open_undrawn(), holder = open_undrawn()
+  var other = open_page(), holder = open_page()
   for _ in 0..3 {
     // Each of these keys asks its tab to save.
     holder.press("3")
@@ -271,16 +271,16 @@ test "two tabs that are both running can take a plain from each other, and lose 
 
 test "the later tab has the plain even when the storage is full" {
   set_time_limit(30m)
-  first = open_undrawn()
+  first = open_page()
   first.set_storage_full(true)
-  second = open_undrawn()
+  second = open_page()
   expect first.count(css(".ousted")) == 1 and second.count(css(".ousted")) == 0
 }
 
 test "two tabs can have a plain each, and a reload keeps to its own" {
   set_time_limit(30m)
   first = open_with([paused_on(2)])
-  second = open_undrawn()
+  second = open_page()
   second.click("New floodplain")
   wait(200ms)
   reload(first)
@@ -305,7 +305,7 @@ test "whatever follows a clearing, each tab's plain is back within 15 seconds, o
   set_time_limit(30m)
   (errand, is_full) = (each(Errand.all), each(false, true))
   other = open_with([paused_on(2)])
-  tab = open_undrawn()
+  tab = open_page()
   tab.click("New floodplain")
   wait(300ms)
   reload(other)

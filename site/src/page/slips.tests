@@ -7,7 +7,9 @@ import ../rules/fixtures { at, mud_in }
 import ../rules/grid
 import ../rules/wetland { Wetland }
 import ../scene/bends { cell_at, middle_of }
-import ./stocking { open_with, save_of }
+import ./panels { slide_to_day }
+import ./stocking { save_of }
+import ./visiting { open_with }
 
 with test_tabs
 
@@ -27,7 +29,7 @@ test "a past day's map takes no tap, drag or S, and says why, but today's does" 
   set_time_limit(30m)
   (tab, why) = (open_with([paused_on(25)]), "Only today's map can be sown or silted.")
   tab.press("m")
-  tab.type("Look back", "3")
+  slide_to_day(tab, 4)
   for _ in 0..2 {
     tab.press("x")
     tap(tab, middle_of(at(120, 45)))
@@ -41,7 +43,7 @@ test "a past day's map takes no tap, drag or S, and says why, but today's does" 
   expect tab.is_visible(why)
 
   // It's today again before the next frame, which is too late for those.
-  tab.type("Look back", "24")
+  slide_to_day(tab, 25)
   expect is_untouched(wetland_in(tab)) and not tab.is_visible(why)
 
   tab.press("x")
@@ -53,12 +55,12 @@ test "a tap on a past day's map doesn't follow the hippo that's there today" {
   set_time_limit(30m)
   tab = open_with([paused_on(25)])
   tab.press("m")
-  tab.type("Look back", "3")
+  slide_to_day(tab, 4)
   click_at(tab, 367.0, 202.0)
   wait(200ms)
   expect tab.texts(css(".timeline span")) == ["Day 4"] and tab.count(css(".portrait")) == 0
 
-  tab.type("Look back", "24")
+  slide_to_day(tab, 25)
   click_at(tab, 367.0, 202.0)
   wait(200ms)
   expect tab.texts(css(".portrait h2")) == ["Lesedi"] and is_untouched(wetland_in(tab))
