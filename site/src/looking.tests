@@ -1,6 +1,10 @@
 // How the page's tests look at its picture, and point at it.
 import shading { Vec2 }
 import test_tabs { BrowserTab, TestColor, css, wait }
+import ./rules/grid
+import ./rules/wetland { Wetland }
+import ./scene/bends { cell_at, middle_of }
+import ./scene/plants
 
 // The usual window shows the whole plain, at this many pixels to a cell.
 const scale = 5.0
@@ -63,3 +67,22 @@ pub fn expect_plain_in(tab: BrowserTab, left: Int, top: Int, width: Int, height:
 }
 
 pub fn brightness(color: TestColor) -> Int { Int(color.r) + color.g + color.b }
+
+// The deep water that's farthest from any hippo as the page opens.
+pub fn open_water() -> Vec2 {
+  twin = Wetland(1)
+  deep = grid.all_cells().filter(cell => twin.terrain.depth(cell) > 1000)
+  clearest = deep.max_by(
+    cell => twin.hippos.map(hippo => grid.distance_squared(cell, hippo.cell())).min() else 0
+  )
+  middle_of(clearest else panic("no water"))
+}
+
+// How many of these cells have a plant of a certain color.
+pub fn count_plants(tab: BrowserTab, cells: [grid.Cell], matches: fn(TestColor) -> Bool) -> Int {
+  cells.count(cell => matches(color_at(tab, plants.site_in(cell))))
+}
+
+pub fn count_flowers(tab: BrowserTab, at: Vec2) -> Int {
+  count_plants(tab, grid.around(cell_at(at), 1), is_golden)
+}

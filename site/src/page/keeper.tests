@@ -96,6 +96,17 @@ test "what's sown on a paused plain is saved too" {
   expect save_of(tab, 1).wetland.pasture.has_sweet_grass()
 }
 
+test "the browser doesn't ask before a reload, since a plain that's sown or has channels is saved" {
+  set_time_limit(30m)
+  tab = open_page(is_drawn: true)
+  tab.set_gpu_drawing(false)
+  tap(tab, vec2(110, 25))
+  tab.press("3")
+  wait(3s)
+  tab.reload()
+  expect tab.browser_messages().is_empty()
+}
+
 test "with the storage full, the page says so and plays on, and a reload gives the last good save" {
   set_time_limit(30m)
   tab = open_with([paused_on(2)])
