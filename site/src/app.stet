@@ -13,10 +13,12 @@ import ./page/almanac { Almanac }
 import ./page/atlas { Atlas }
 import ./page/card { Card }
 import ./page/commands
+import ./page/controls
+import ./page/display
 import ./page/guide { Guide }
 import ./page/keeper
 import ./page/plain { Plain }
-import ./page/session
+import ./page/readout
 import ./page/timeline { Timeline }
 import ./page/toolbar { Toolbar }
 import ./shelf
@@ -40,27 +42,27 @@ claim never uses worker.Workers except [helper.run]
 view Page() {
   <main class="dark" on.keydown={commands.press(event)}>
     <Plain/>
-    if session.latest_census is some(census) {
+    if readout.latest_census is some(census) {
       <Almanac
         census={census}
         is_folded={commands.is_almanac_folded}
         on.fold={commands.run(:fold)}
       />
       <Toolbar/>
-      if session.shows_map { <Timeline today={census.now.day}/> }
-      if session.portrait is some(portrait) {
+      if controls.shows_map { <Timeline today={census.now.day}/> }
+      if readout.portrait is some(portrait) {
         <Card portrait={portrait} on.close={commands.run(:stop_following)}/>
-      } else if session.brush == :silting and not session.shows_map {
+      } else if controls.brush == :silting and not controls.shows_map {
         <p class="panel hint silting">
           "Tap or drag to silt up a channel. The mud settles by day."
         </p>
-      } else if census.now.day < 3 and not session.has_sown and not session.shows_map {
+      } else if census.now.day < 3 and not readout.has_sown and not controls.shows_map {
         <p class="panel hint">"Tap or drag to sow sweet grass. The hippos come for it at dusk."</p>
       }
     }
-    if session.gpu_state == :missing {
+    if display.gpu_state == :missing {
       <p class="panel" role="alert">"This page needs a browser with WebGPU."</p>
-    } else if session.gpu_state == :away {
+    } else if display.gpu_state == :away {
       <p class="panel" role="alert">"Waiting for the GPU. Your floodplain is still here."</p>
     } else if tabs.is_ousted and keeper.open_number is some(number) {
       <div class="panel ousted" role="alert">

@@ -6,8 +6,9 @@ import ../catalog { Entry, Name, most_plains }
 import ../glimpse { Glimpse }
 import ../rules/census { Census }
 import ../shelf
+import ./display
 import ./keeper
-import ./session
+import ./readout
 
 pub view Atlas(on.close) {
   live entries = keeper.catalog.entries
@@ -47,7 +48,7 @@ view Plate(entry: Entry, on.choose) {
   }
 
   task read_save {
-    restart on entry.number, session.gpu_state, if @is_open { keeper.saves_tried } else { 0 }
+    restart on entry.number, display.gpu_state, if @is_open { keeper.saves_tried } else { 0 }
 
     found = await shelf.glimpse(entry.number) catch why {
       if why == :damaged { @reading = :damaged }
@@ -55,7 +56,7 @@ view Plate(entry: Entry, on.choose) {
     }
 
     @reading = :sound(found.census)
-    if session.gpu_state == :ready and @map is some(canvas) { found.draw(Frame(canvas)) }
+    if display.gpu_state == :ready and @map is some(canvas) { found.draw(Frame(canvas)) }
   }
 
   <li aria-current={if @is_open { "true" } else { none }}>
@@ -66,7 +67,7 @@ view Plate(entry: Entry, on.choose) {
         match @reading {
           :under_way => <small>"Reading…"</small>
           :sound(census) => <Facts
-            census={if @is_open { session.latest_census else census } else { census }}
+            census={if @is_open { readout.latest_census else census } else { census }}
           />
           :damaged => <span class="badge danger">"Damaged"</span>
         }

@@ -2,7 +2,10 @@
 import extra/gestures
 import widgets/shortcuts { Command, Listener }
 import ../world { Speed }
+import ./controls
+import ./display
 import ./keeper
+import ./printer
 import ./session
 
 pub type Action =
@@ -44,14 +47,14 @@ pub fn run(chosen: Action) {
   match chosen {
     :pause => session.toggle_pause()
     :run(speed) => session.run_at(speed)
-    :dab => session.order(:dab_at_aim(session.brush))
-    :switch_brush => session.switch_brush()
+    :dab => session.order(:dab_at_aim(controls.brush))
+    :switch_brush => controls.switch_brush()
     :follow => session.order(:follow_next)
     :stop_following => session.order(:stop_following)
-    :map => session.toggle_map()
+    :map => controls.toggle_map()
     :fold => @is_almanac_folded = not @is_almanac_folded
     :atlas => toggle_atlas()
-    :picture => session.save_picture(keeper.open_name())
+    :picture => printer.request(keeper.open_name())
     :start_over => keeper.attend(:start_new)
     :help => @shows_guide = not @shows_guide
   }
@@ -71,6 +74,6 @@ pub fn press(event: KeyEvent) {
 
   // The picture is the whole page, so these keys are meant for it even if a button has the focus.
   on_picture = KeyEvent { ..event, target_is_self: true }
-  motion = gestures.key(on_picture, F64(session.window.x), F64(session.window.y)) else return
+  motion = gestures.key(on_picture, F64(display.window.x), F64(display.window.y)) else return
   session.order(:steer(motion))
 }

@@ -8,6 +8,7 @@ import ../catalog { Catalog, Entry }
 import ../rules/total
 import ../shelf { Trouble }
 import ../tabs
+import ./display
 import ./session
 
 const saving_period = 5s
@@ -80,7 +81,7 @@ pub action relist() {
 }
 
 task begin {
-  await until session.gpu_state == :ready
+  await until display.gpu_state == :ready
   attend(:open_last)
 }
 

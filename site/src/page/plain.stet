@@ -2,6 +2,8 @@
 import browser
 import shading { Vec2, vec2 }
 import extra/gestures
+import ./controls
+import ./display
 import ./session
 
 // A press that's this soon after another, and this near it, is the rest of a double click.
@@ -69,7 +71,7 @@ pub view Plain() {
     match @gesture {
       :ignored => {}
       :panning => session.order(:look(motion))
-      :brushing => session.order(:stroke(session.brush, from, to))
+      :brushing => session.order(:stroke(controls.brush, from, to))
       :sketching(since) => {
         began = since else event.time_stamp
         session.order(:sketch(from, to))
@@ -79,21 +81,21 @@ pub view Plain() {
   }
 
   fn paint() {
-    session.order(:paint_sketch(session.brush))
+    session.order(:paint_sketch(controls.brush))
     @gesture = :brushing
   }
 
   fn lift(event: PointerEvent) {
     if @gesture is :sketching(_) { paint() }
     if @pointers.lift(event) and @gesture == :brushing {
-      session.order(:tap(session.brush, point(event.x, event.y)))
+      session.order(:tap(controls.brush, point(event.x, event.y)))
     }
   }
 
   <canvas
     role="img"
     aria-label="A green floodplain from above, where hippos wear blue channels between their pools and their pasture."
-    on.mount={session.draw_on(element)}
+    on.mount={display.draw_on(element)}
     on.pointerdown={press(event)}
     on.pointermove={drag(event)}
     on.pointerup={lift(event)}

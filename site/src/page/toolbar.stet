@@ -2,6 +2,7 @@
 import icons { Icon }
 import ../world { Speed }
 import ./commands { Action }
+import ./controls
 import ./session
 
 pub view Toolbar() {
@@ -18,7 +19,7 @@ pub view Toolbar() {
     </div>
     <BrushSwitch/>
     <Tool does={:follow} label="Follow a hippo"><Icon name={icons.binoculars}/></Tool>
-    <Tool does={:map} label={if session.shows_map { "Hide the map" } else { "Show the map" }}>
+    <Tool does={:map} label={if controls.shows_map { "Hide the map" } else { "Show the map" }}>
       <Icon name={icons.map}/>
     </Tool>
     <Tool does={:picture} label="Save the picture"><Icon name={icons.image_down}/></Tool>
@@ -30,7 +31,7 @@ pub view Toolbar() {
 
 // It names the brush that's on.
 view BrushSwitch() {
-  live is_silting = session.brush == :silting
+  live is_silting = controls.brush == :silting
 
   <button
     class="ghost brush"
