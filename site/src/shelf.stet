@@ -74,7 +74,7 @@ pub fn replace(number: Size, saved: [u8]) fails Trouble {
   if earlier != @known_sound and Save.from_bytes(earlier) is none { fail Trouble.damaged }
   await write(key_of(number), saved)
   @known_sound = saved
-  await note_open(number)
+  await record_last_open(number)
 }
 
 // Adds a plain that stays put away, and returns its number.
@@ -129,11 +129,12 @@ fn add(turn: Turn, saved: [u8]) -> Size fails Trouble {
 fn take_up(number: Size, saved: [u8]) {
   (@known_sound, @is_newly_open) = (saved, true)
   await tabs.take_over(number)
-  await note_open(number)
+  await record_last_open(number)
 }
 
-// A plain opens even if the storage is too full to note that. Its next save tries again.
-fn note_open(number: Size) {
+// Tells the catalog which plain a new tab should open, and puts it first if it's newly open. A
+// plain opens even if the storage is too full for that. Its next save tries again.
+fn record_last_open(number: Size) {
   earlier = await read_catalog() catch _ { return }
   var catalog = copy earlier
   if @is_newly_open { catalog.put_first(number) }

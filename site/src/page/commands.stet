@@ -64,7 +64,7 @@ pub fn run(chosen: Action) {
 fn toggle_atlas() {
   @shows_atlas = not @shows_atlas
   if @shows_atlas {
-    keeper.attend(:save)
+    keeper.attend(:save_if_needed)
     keeper.relist()
   }
 }

@@ -16,7 +16,7 @@ const saving_period = 5s
 // A tab that's reloaded goes back to its own plain, and not to one that a later tab has opened.
 const reload_key = "open-plain"
 
-pub type Chore = open_last | save | start_new | move_to(Size) | duplicate(Size)
+pub type Chore = open_last | save_if_needed | start_new | move_to(Size) | duplicate(Size)
 
 // The open plain's number. It has none until its first save, which it plays without if it must.
 pub var open_number: Size? = none
@@ -28,8 +28,10 @@ live other_tabs = storage.watch(shelf.catalog_key, on.outside_change: relist())
 pub live trouble = if tabs.is_ousted { none } else { @failure }
 
 var failure: Trouble? = none
-pub var saves_tried: Size = 0
 var is_saving = false
+
+// This is only for the atlas, which reads the open plain's save again whenever it changes.
+pub var saves_tried: Size = 0
 
 pub fn is_open(number: Size) -> Bool { number == @open_number and not tabs.is_ousted }
 
@@ -44,7 +46,7 @@ pub action attend(chore: Chore) {
 
   match chore {
     :open_last => await open_last()
-    :save => await save()
+    :save_if_needed => await save_if_needed()
     :start_new => await session.hold_still(() => await start_new())
     :move_to(number) => await session.hold_still(() => await move_to(number))
     :duplicate(number) => await duplicate(number)
@@ -89,7 +91,7 @@ task save_often {
   restart on session.pace, tab.visible
 
   loop {
-    attend(:save)
+    attend(:save_if_needed)
     await sleep(saving_period)
     await until not attend.running
   }
@@ -101,29 +103,32 @@ task guard_plain {
   await router.ask_before_leaving("Leave this floodplain? It hasn't been saved.")
 }
 
-// The browser can clear its storage at any time, and doesn't say, so this always looks.
-fn save() {
+// A save is needed if the plain has changed, or its last save failed or has gone. The browser can
+// clear its storage at any time, and doesn't say, so this always looks.
+fn save_if_needed() {
   is_lost = @open_number is some(number) and not await shelf.has(number)
   if tabs.is_ousted { return }
-  if is_lost or session.has_changed or @failure is not none { _ = await save_now() }
+  if is_lost or session.has_changed or @failure is not none { _ = await save_regardless() }
   if is_lost { relist() }
 }
 
-// Returns what it tried to save.
-fn save_now() -> List<u8>? {
+// Saves the plain whether or not it has changed. It returns the bytes, even if the shelf refused
+// them.
+fn save_regardless() -> List<u8>? {
   @is_saving = true
-  taken = await session.take_save()
-  if taken is some(saved) { await store(saved) }
+  taken = await session.take_snapshot()
+  if taken is some(saved) { await put_on_shelf(saved) }
   @is_saving = false
   @saves_tried = total.add(@saves_tried, 1)
   taken
 }
 
-fn store(saved: [u8]) {
+// A plain that has no number yet gets one here. This sets or clears `failure`.
+fn put_on_shelf(saved: [u8]) {
   @failure = {
     match @open_number {
       some(number) => await shelf.replace(number, saved)
-      none => note_open(await shelf.add_open(saved))
+      none => set_open_number(await shelf.add_open(saved))
     }
 
     none
@@ -158,10 +163,11 @@ fn open_last() {
 
 fn open(number: Size) fails Trouble {
   session.reopen(await shelf.open(number))
-  note_open(number)
+  set_open_number(number)
 }
 
-fn note_open(number: Size) {
+// This tab has that plain from now on, and after a reload.
+fn set_open_number(number: Size) {
   (@open_number, @failure) = (number, none)
   _ = Storage.set(:tab, reload_key, "{number}")
   relist()
@@ -170,7 +176,7 @@ fn note_open(number: Size) {
 // An ousted tab takes its plain back by moving to it.
 fn move_to(number: Size) {
   if is_open(number) { return }
-  await save()
+  await save_if_needed()
   if await may_leave() {
     await open(number) catch why { refuse("That plain can't be opened.", why) }
   }
@@ -178,7 +184,7 @@ fn move_to(number: Size) {
 
 // The open plain is copied as it is now, and any other as it was put away.
 fn duplicate(number: Size) {
-  latest = if is_open(number) { await save_now() } else { none }
+  latest = if is_open(number) { await save_regardless() } else { none }
   twin = {
     if latest is some(saved) { await shelf.add_twin(saved) } else { await shelf.copy_plain(number) }
   } catch why {
@@ -190,7 +196,7 @@ fn duplicate(number: Size) {
 }
 
 fn start_new() {
-  await save()
+  await save_if_needed()
   if (await shelf.list() catch _ { Catalog() }).is_full() {
     return refuse("There's no room for a new floodplain.", :full)
   }
@@ -202,7 +208,7 @@ fn open_new(seed: u32) {
   session.begin(seed)
   tabs.let_go()
   (@open_number, @failure) = (none, none)
-  await save()
+  await save_if_needed()
 }
 
 fn fresh_seed() -> u32 { u32(2 + Random.below(1_000_000_000)) }
