@@ -37,8 +37,8 @@ test "a plain that's put away at any hour goes on for two years as if it never h
   var twin = reopened(kept)
   for day in 0..2 * days_per_year {
     seed = vec2(F32(day * 37 % 160), F32(day * 23 % 100))
-    kept.obey(:stroke(:sowing, seed, seed))
-    twin.obey(:stroke(:sowing, seed, seed))
+    kept.obey(:brush(:stroke(seed, seed)), :sowing)
+    twin.obey(:brush(:stroke(seed, seed)), :sowing)
     for _ in 0..10 { kept.advance(0.25, :galloping) }
     for _ in 0..80 { twin.advance(0.125, :trotting) }
   }
@@ -53,7 +53,7 @@ test "mud that hasn't settled is kept with its plain, and the past maps stay as 
   hour = each(Hour.all)
   play_until(edit kept, wetland => is_at(hour, wetland))
   past = copy kept.album
-  kept.obey(:stroke(:silting, vec2(0, 40), vec2(160, 60)))
+  kept.obey(:brush(:stroke(vec2(0, 40), vec2(160, 60))), :silting)
   patch = mud_in(kept.wetland.terrain)
   expect patch.any(cell => kept.wetland.terrain.wear(cell) > 500)
 

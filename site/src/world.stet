@@ -43,26 +43,25 @@ pub type Framing = window | print
 
 pub type Brush = sowing | silting
 
-// What the viewer can do. Points are in the window's pixels. The keys `steer` and `dab_at_aim`. A
-// `sketch` is a stroke that may turn out to begin a pinch, so it does nothing until it's painted.
-pub type Order =
-  | look(Motion)
-  | stroke(brush: Brush, from: Vec2, to: Vec2)
+// What can be done with either brush. Points are in the window's pixels. A `sketch` is a stroke
+// that may turn out to begin a pinch, so it does nothing until it's painted.
+pub type Brushwork =
+  | tap(Vec2)
+  | stroke(from: Vec2, to: Vec2)
   | sketch(from: Vec2, to: Vec2)
-  | paint_sketch(Brush)
+  | paint_sketch
+  | dab_at_aim
+
+// What the viewer can do. Pointers `look`, and the keys `steer`.
+pub type Order =
+  | brush(Brushwork)
   | drop_sketch
-  | tap(Brush, Vec2)
+  | look(Motion)
   | steer(Motion)
-  | dab_at_aim(Brush)
   | follow_next
   | stop_following
 
-pub fn Order.brush(self) -> Brush? {
-  match self {
-    :stroke(brush, _, _) | :paint_sketch(brush) | :tap(brush, _) | :dab_at_aim(brush) => brush
-    else => none
-  }
-}
+pub fn Order.may_sow_or_silt(self) -> Bool { self is :brush(work) and work is not :sketch(_, _) }
 
 // `unspent` is the part of a tick that's left over from the last frame. `time_lapse` goes from 0 to
 // 1 as the light is held at noon, since day and night would flicker at the highest speed. The
@@ -130,40 +129,48 @@ pub fn World.latest_news(edit self) -> List<Text> { @news.latest(@wetland) }
 
 pub fn World.resize(edit self, window: Vec2) { @camera.resize(window) }
 
-// `past_day` is the day that the map showed as the order was given, unless that was today.
-pub fn World.obey(edit self, order: Order, past_day: Size? = none) {
+// `brush` is the one that was on as the order was given, and `past_day` is the day that the map
+// showed then, unless that was today.
+pub fn World.obey(edit self, order: Order, brush: Brush = :sowing, past_day: Size? = none) {
   claim never panics
 
   // Nothing is sown or silted while a past day's map is shown.
   claim if past_day is not none { identical(@wetland, old @wetland) }
 
+  // Only brushwork sows or silts, and a sketch doesn't until it's painted.
+  claim if order is not :brush(_) or order is :brush(:sketch(_, _)) {
+    identical(@wetland, old @wetland)
+  }
+
   // Silting sows nothing, and nothing else spreads mud.
-  claim if order is :stroke(:silting, _, _)
-      | :paint_sketch(:silting)
-      | :tap(:silting, _)
-      | :dab_at_aim(:silting) {
+  claim if brush == :silting {
     identical(@wetland.pasture, old @wetland.pasture)
   } else {
     identical(@wetland.terrain, old @wetland.terrain)
   }
 
-  if past_day is not none and (order.brush() is not none or order is :sketch(_, _)) { return }
   match order {
-    :look(motion) => @camera.follow(motion)
-    :stroke(brush, from, to) => @stroke(brush, @camera.point_under(from), @camera.point_under(to))
-    :sketch(from, to) => @sketch.push((@camera.point_under(from), @camera.point_under(to)))
-    :paint_sketch(brush) => {
-      for (from, to) in replace(edit @sketch, []) { @stroke(brush, from, to) }
-    }
+    :brush(work) => if past_day is none { @use_brush(brush, work) }
     :drop_sketch => @sketch.clear()
-    :tap(brush, pointer) => @tap(brush, @camera.point_under(pointer))
+    :look(motion) => @camera.follow(motion)
     :steer(motion) => @camera.steer(motion)
-    :dab_at_aim(brush) => @stroke(brush, @camera.target(), @camera.target())
     :follow_next => @follow_next()
     :stop_following => {
       @camera.drop_aim()
       if @followed.take() is not none { @camera.back_off() }
     }
+  }
+}
+
+fn World.use_brush(edit self, brush: Brush, work: Brushwork) {
+  match work {
+    :tap(pointer) => @tap(brush, @camera.point_under(pointer))
+    :stroke(from, to) => @stroke(brush, @camera.point_under(from), @camera.point_under(to))
+    :sketch(from, to) => @sketch.push((@camera.point_under(from), @camera.point_under(to)))
+    :paint_sketch => {
+      for (from, to) in replace(edit @sketch, []) { @stroke(brush, from, to) }
+    }
+    :dab_at_aim => @stroke(brush, @camera.target(), @camera.target())
   }
 }
 

@@ -22,8 +22,8 @@ fn Point.at(self) -> Vec2 { vec2(F32(@x), F32(@y)) }
 
 fn World.act(edit self, step: Step) {
   match step {
-    :tap(brush, point) => @obey(:tap(brush, point.at()))
-    :drag(brush, from, to) => @obey(:stroke(brush, from.at(), to.at()))
+    :tap(brush, point) => @obey(:brush(:tap(point.at())), brush)
+    :drag(brush, from, to) => @obey(:brush(:stroke(from.at(), to.at())), brush)
     :pinch(point, scale) =>
       @obey(:look(Motion { x: F64(point.x), y: F64(point.y), scale: F64(scale) / 50.0 }))
     :key(step_by, scale) => @obey(:steer(Motion {
@@ -33,7 +33,7 @@ fn World.act(edit self, step: Step) {
       dy: F64(step_by.y),
       scale: F64(scale) / 50.0,
     }))
-    :dab_at_aim(brush) => @obey(:dab_at_aim(brush))
+    :dab_at_aim(brush) => @obey(:brush(:dab_at_aim), brush)
     :follow_next => @obey(:follow_next)
     :stop_following => @obey(:stop_following)
     :resize(width, height) => @resize(vec2(F32(width), F32(height)))
@@ -109,7 +109,7 @@ test "in any window, the keys can sow any cell that a tap can" (
     keyed.obey(:steer(Motion { ..up, dy: -up.dy }))
   }
 
-  keyed.obey(:dab_at_aim(:sowing))
+  keyed.obey(:brush(:dab_at_aim), :sowing)
   expect keyed.wetland.pasture.sweetness[cell] == tapped.wetland.pasture.sweetness[cell]
 }
 
@@ -117,11 +117,11 @@ fn World.sown(self) -> List<Cell> { fixtures.sweet_grass_in(@wetland.pasture) }
 
 test "a stroke sows nothing beyond the plain, and leaves no gap where it crosses it" {
   var world = World(1)
-  world.obey(:stroke(:sowing, vec2(-900, -1), vec2(900, -1)))
-  world.obey(:stroke(:sowing, vec2(161, -900), vec2(161, 900)))
+  world.obey(:brush(:stroke(vec2(-900, -1), vec2(900, -1))), :sowing)
+  world.obey(:brush(:stroke(vec2(161, -900), vec2(161, 900))), :sowing)
   expect world.sown().is_empty() and world.ripples == Ripples()
 
-  world.obey(:stroke(:sowing, vec2(-900, 8), vec2(900, 8)))
+  world.obey(:brush(:stroke(vec2(-900, 8), vec2(900, 8))), :sowing)
   expect Set.of(world.sown().map(grid.column)).size == 160
 }
 
@@ -150,7 +150,7 @@ test "at every zoom, a tap or a key sows the spot that's shown, and a tap in the
     expected.wetland.sow(bends.cell_at(at))
   }
 
-  world.obey(:tap(:sowing, window * share))
+  world.obey(:brush(:tap(window * share)), :sowing)
   expect world.sown() == expected.sown()
 
   keyed.obey(:steer(Motion {
@@ -165,7 +165,7 @@ test "at every zoom, a tap or a key sows the spot that's shown, and a tap in the
 
   var wetland = copy keyed.wetland
   wetland.sow(bends.cell_at(ring))
-  keyed.obey(:dab_at_aim(:sowing))
+  keyed.obey(:brush(:dab_at_aim), :sowing)
   expect keyed.wetland.pasture.sweetness == wetland.pasture.sweetness
 }
 
@@ -185,14 +185,9 @@ test "a tap, a drag or a key silts just the patch that it would have sown, and s
   sown.obey(:steer(Motion { x: 0.0, y: 0.0, dx: F64(from.0 - 80), dy: F64(from.1 - 50) }))
   var silted = copy sown
   untouched = copy sown.wetland.pasture
-  (sowing, silting): (Order, Order) = each(
-    (:tap(:sowing, start), :tap(:silting, start)),
-    (:stroke(:sowing, start, end), :stroke(:silting, start, end)),
-    (:dab_at_aim(:sowing), :dab_at_aim(:silting)),
-  )
-
-  sown.obey(sowing)
-  silted.obey(silting)
+  work: Brushwork = each(:tap(start), :stroke(start, end), :dab_at_aim)
+  sown.obey(:brush(work), :sowing)
+  silted.obey(:brush(work), :silting)
   expect fixtures.mud_in(silted.wetland.terrain) == sown.sown()
     and silted.wetland.pasture == untouched
   expect sown.wetland.terrain.mud.is_empty()
@@ -200,21 +195,28 @@ test "a tap, a drag or a key silts just the patch that it would have sown, and s
 
 test "a sketch is painted where it was drawn, though the picture has moved, unless it's dropped" {
   var sketched = World(1), stroked = World(1)
-  sketched.obey(:sketch(vec2(10, 90), vec2(50, 90)))
+  sketched.obey(:brush(:sketch(vec2(10, 90), vec2(50, 90))))
   sketched.obey(:drop_sketch)
-  sketched.obey(:sketch(vec2(100, 20), vec2(120, 30)))
+  sketched.obey(:brush(:sketch(vec2(100, 20), vec2(120, 30))))
   sketched.obey(:look(Motion { x: 0.0, y: 0.0, scale: 2.0 }))
   expect sketched.wetland == stroked.wetland
 
-  sketched.obey(:paint_sketch(:silting))
-  stroked.obey(:stroke(:silting, vec2(100, 20), vec2(120, 30)))
+  sketched.obey(:brush(:paint_sketch), :silting)
+  stroked.obey(:brush(:stroke(vec2(100, 20), vec2(120, 30))), :silting)
   expect sketched.wetland == stroked.wetland
+}
+
+test "what's sketched on a past day's map isn't painted on today's" {
+  var world = World(1)
+  world.obey(:brush(:sketch(vec2(100, 20), vec2(120, 30))), :silting, past_day: 0)
+  world.obey(:brush(:paint_sketch), :silting)
+  expect world.wetland == Wetland(1)
 }
 
 test "a tap on a hippo follows it, and silts nothing" {
   var world = World(1)
   world.advance(0.1, none)
-  world.obey(:tap(:silting, world.figures[14].at()))
+  world.obey(:brush(:tap(world.figures[14].at())), :silting)
   expect world.portrait()?.name == "Lesedi" and world.wetland.terrain.mud.is_empty()
 }
 

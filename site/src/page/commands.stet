@@ -47,7 +47,7 @@ pub fn run(chosen: Action) {
   match chosen {
     :pause => session.toggle_pause()
     :run(speed) => session.run_at(speed)
-    :dab => session.order(:dab_at_aim(controls.brush))
+    :dab => session.order(:brush(:dab_at_aim))
     :switch_brush => controls.switch_brush()
     :follow => session.order(:follow_next)
     :stop_following => session.order(:stop_following)

@@ -2,7 +2,6 @@
 import browser
 import shading { Vec2, vec2 }
 import extra/gestures
-import ./controls
 import ./display
 import ./session
 
@@ -71,24 +70,24 @@ pub view Plain() {
     match @gesture {
       :ignored => {}
       :panning => session.order(:look(motion))
-      :brushing => session.order(:stroke(controls.brush, from, to))
+      :brushing => session.order(:brush(:stroke(from, to)))
       :sketching(since) => {
         began = since else event.time_stamp
-        session.order(:sketch(from, to))
+        session.order(:brush(:sketch(from, to)))
         if event.time_stamp - began < pinch_ms { @gesture = :sketching(began) } else { paint() }
       }
     }
   }
 
   fn paint() {
-    session.order(:paint_sketch(controls.brush))
+    session.order(:brush(:paint_sketch))
     @gesture = :brushing
   }
 
   fn lift(event: PointerEvent) {
     if @gesture is :sketching(_) { paint() }
     if @pointers.lift(event) and @gesture == :brushing {
-      session.order(:tap(controls.brush, point(event.x, event.y)))
+      session.order(:brush(:tap(point(event.x, event.y))))
     }
   }
 

@@ -5,7 +5,7 @@ import widgets/toasts
 import ../helper
 import ../save { Save }
 import ../tabs
-import ../world { Order, Pace, Speed, World }
+import ../world { Brush, Order, Pace, Speed, World }
 import ./controls
 import ./display
 import ./printer
@@ -29,14 +29,15 @@ live is_stopped = @is_held or tabs.is_ousted
 live is_still = @is_stopped or @pace.is_paused
 var snapshot = Snapshot.idle
 
-// Each order has the `past_day` at which it was given, since that may change before it's obeyed.
-var orders: List<(Order, Size?)> = []
+// Each order has the brush and the `past_day` that it was given with, since those may change before
+// it's obeyed.
+var orders: List<(Order, Brush, Size?)> = []
 
 // The world obeys before its next frame.
 pub fn order(next: Order) {
   if display.gpu_state != :ready or @is_stopped { return }
-  @orders.push((next, controls.past_day))
-  if next.brush() is not none { @has_changed = true }
+  @orders.push((next, controls.brush, controls.past_day))
+  if next.may_sow_or_silt() { @has_changed = true }
 }
 
 pub fn toggle_pause() { set_pace(Pace { ..@pace, is_paused: not @pace.is_paused }) }
@@ -88,7 +89,7 @@ action play(take first: World, is_new: Bool) {
   var world = first, last_frame: F64? = none
   loop {
     frame_time = await next_turn()
-    for (next, day) in replace(edit @orders, []) { world.obey(next, past_day: day) }
+    for (next, brush, past_day) in replace(edit @orders, []) { world.obey(next, brush, past_day) }
     if @snapshot is :wanted {
       (@snapshot, @has_changed) = (:encoding, false)
       encode(world.save(@pace))
