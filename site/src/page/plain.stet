@@ -18,32 +18,36 @@ type Gesture = ignored | panning | sketching(since: F64?) | brushing
 
 fn point(x: F64, y: F64) -> Vec2 { vec2(F32(x), F32(y)) }
 
+// `at` is in the window's pixels, and `time` is in milliseconds on the page's clock.
+data Press { at: Vec2, time: F64 }
+
+// This reads the clock, since the stamp on the browser's own event keeps real time even in a test.
+// The event that a view's handler gets is always stamped by the page's clock.
+fn Press.new(x: F64, y: F64) -> Press { Press { at: point(x, y), time: window.performance.now() } }
+
+fn Press.is_repeated_by(self, event: PointerEvent) -> Bool {
+  event.time_stamp - @time <= double_click_ms
+    and (point(event.client_x, event.client_y) - @at).length() <= double_click_pixels
+}
+
 pub view Plain() {
   var pointers = gestures.Pointers()
   var gesture = Gesture.ignored
 
-  // Where and when the page was last pressed, and before that, unless it was meant for the ground.
-  var last_press: (Vec2, F64)? = none
-  var press_before: (Vec2, F64)? = none
+  // The latest press, unless it was meant for the ground. A click may close a panel, so that the
+  // rest of a double click lands on the ground behind it.
+  var press_elsewhere: Press? = none
 
-  // This hears every press first, even in a dialog, which keeps them from the page's own handlers.
-  task watch_presses {
-    document.on_pointerdown(
-      event => note_press(F64(event.client_x), F64(event.client_y)),
-      capture: true,
-    )
+  // This hears the presses that the canvas doesn't. It has to capture them, since a dialog keeps
+  // them from the page's own handlers.
+  task watch_panels {
+    document.on_pointerdown(event => {
+      if event.target?.as<HTMLCanvasElement>() != display.screen {
+        @press_elsewhere = Press(event.client_x, event.client_y)
+      }
+    }, capture: true)
+
     await until false
-  }
-
-  fn note_press(x: F64, y: F64) {
-    (@press_before, @last_press) = (@last_press, (point(x, y), window.performance.now()))
-  }
-
-  // A click may close a panel, so that the next lands on the ground behind it.
-  fn is_second_click(event: PointerEvent) -> Bool {
-    (at, time) = @press_before else return false
-    event.time_stamp - time <= double_click_ms
-      and (point(event.client_x, event.client_y) - at).length() <= double_click_pixels
   }
 
   // One finger or the main button has the brush. Two fingers, another button or Shift moves the
@@ -53,7 +57,7 @@ pub view Plain() {
     session.order(:drop_sketch)
     @gesture = if event.button != 0 or event.shift or @pointers.count() > 1 {
       :panning
-    } else if is_second_click(event) {
+    } else if @press_elsewhere is some(earlier) and earlier.is_repeated_by(event) {
       :ignored
     } else if event.touch {
       :sketching(none)
@@ -61,7 +65,12 @@ pub view Plain() {
       :brushing
     }
 
-    if @gesture != :ignored { @last_press = none }
+    // A press that's ignored wasn't meant for the ground either, so a third click goes by that one.
+    @press_elsewhere = if @gesture == :ignored {
+      Press(event.client_x, event.client_y)
+    } else {
+      none
+    }
   }
 
   fn drag(event: PointerEvent) {

@@ -71,7 +71,7 @@ test "a double click on the open plain's row leaves the ground behind it alone" 
   tab = open_with([paused_on(1)])
   for key in ["x", "a"] { tab.press(key) }
   wait(200ms)
-  tab.double_click(css(".plate"))
+  tab.double_click(css(each(".plate", ".plate canvas")))
   expect is_untouched(wetland_in(tab)) and tab.count(css(".atlas, .portrait")) == 0
 }
 
@@ -104,6 +104,16 @@ test "a quick click that's 60 pixels from a button is meant for the ground" {
   wait(200ms)
   click_at(tab, x + 60, y)
   expect mud_in(wetland_in(tab).terrain).size == 69
+}
+
+test "two quick clicks on the ground are two taps" {
+  set_time_limit(30m)
+  tab = open_with([paused_on(1)])
+  tab.press("x")
+  places = [vec2(110, 25), vec2(114, 25)]
+  for place in places { tap(tab, place) }
+  patches = places.flat_map(place => grid.around(cell_at(place), 4))
+  expect mud_in(wetland_in(tab).terrain) == grid.all_cells().filter(cell => patches.has(cell))
 }
 
 test "a finger's stroke that's interrupted silts nothing, then or with the next tap" {
