@@ -55,6 +55,7 @@ pub fn Hippo.new(cell: Cell, height: Height, caution: Caution) -> Hippo {
 // The cell that it's on, or is stepping to.
 pub fn Hippo.cell(self) -> Cell { @trail.end() }
 
+// It fits where the water covers it, and on a silted plain, where it has room to lie too.
 pub fn Hippo.fits(self, terrain: Terrain, cell: Cell) -> Bool { terrain.can_hold(cell, @height) }
 
 pub fn Hippo.is_grown(self) -> Bool { @height == adult_height }
@@ -63,14 +64,14 @@ pub fn Hippo.is_grown(self) -> Bool { @height == adult_height }
 pub fn Hippo.is_ready(self) -> Bool { @move.ticks_left == 1 }
 
 // A resting hippo is under water, at both ends of any step that it's taking, and has room to lie.
-pub spec fn Hippo.rests_covered(self, terrain: Terrain) -> Bool {
+pub spec fn Hippo.rests_where_it_fits(self, terrain: Terrain) -> Bool {
   @activity != :resting
     or (terrain.depth(@cell()) >= @height
       and terrain.depth(@move.from) >= @height
       and @fits(terrain, @cell()))
 }
 
-// A hippo that's out has a home that will cover it, and enough of the night left to get there.
+// A hippo that's out has a home where it fits, and enough of the night left to get there.
 // Once it has turned back, it has no more to spare than its caution.
 pub spec fn Hippo.can_get_home(self, terrain: Terrain, night_left: Int) -> Bool {
   needed = @move.ticks_left + @trail.return_time()
@@ -127,7 +128,7 @@ pub fn Hippo.tick(
 ) {
   proved require @can_get_home(terrain, night_left + 1)
   claim never panics except [total.add]
-  claim @can_get_home(terrain, night_left) and @rests_covered(terrain)
+  claim @can_get_home(terrain, night_left) and @rests_where_it_fits(terrain)
 
   // It heads back at the very tick when the night only just covers the return time that it
   // remembers, and forages until then.
@@ -201,8 +202,8 @@ pub fn Hippo.tick(
     }
   } else {
     @move.ticks_left -= 1
-    is_covered = @fits(terrain, @cell()) and @fits(terrain, @move.from)
-    if @activity == :resting and not is_covered { @activity = :wading }
+    still_fits = @fits(terrain, @cell()) and @fits(terrain, @move.from)
+    if @activity == :resting and not still_fits { @activity = :wading }
   }
 }
 
@@ -341,9 +342,9 @@ pub fn Hippo.drop_dung(edit self, edit pasture: Pasture) {
   pasture.drop_dung(@move.from, amount)
 }
 
-// A calf grows in its sleep, if the water is deep enough to go on covering it.
+// A calf grows in its sleep, if it will still fit where it lies.
 pub fn Hippo.grow(edit self, terrain: Terrain) {
   taller = min(@height + daily_growth, adult_height)
-  has_room = terrain.can_hold(@cell(), taller) and terrain.can_hold(@move.from, taller)
-  if @activity == :resting and has_room { @height = taller }
+  will_fit = terrain.can_hold(@cell(), taller) and terrain.can_hold(@move.from, taller)
+  if @activity == :resting and will_fit { @height = taller }
 }

@@ -72,7 +72,7 @@ pub fn Instinct.wish(edit self, hippo: Hippo, around: Surroundings) -> Wish {
     return wish
   }
 
-  // One that the water has just uncovered is about to wade, and mustn't take a route to pasture.
+  // One that no longer fits where it lies is about to wade, and mustn't take a route to pasture.
   can_leave = around.night_left > night_ticks / 2 and hippo.fits(around.terrain, hippo.cell())
   match hippo.activity {
     :resting if can_leave and @dice.below(3) == 0 => @set_out(hippo, around)
@@ -132,8 +132,8 @@ fn Instinct.forage(edit self, hippo: Hippo, around: Surroundings) -> Wish {
   }
 
   next = @route.last() else return :wait
-  is_free_berth = hippo.fits(around.terrain, next) and crowding(next, around) == 0
-  if is_free_berth { :move_in(next) } else { :walk(next) }
+  is_good_home = hippo.fits(around.terrain, next) and crowding(next, around) == 0
+  if is_good_home { :move_in(next) } else { :walk(next) }
 }
 
 // The route ends a step short, since a hippo grazes as it steps. Going back along its own trail
@@ -174,7 +174,7 @@ fn crowding(cell: Cell, around: Surroundings) -> Int {
   around.others.sum(home => max(elbow_room - grid.distance_squared(cell, home), 0))
 }
 
-// It makes for the nearest place that would cover it, however crowded, and looks for room later.
+// It makes for the nearest place where it fits, however crowded, and looks for elbow room later.
 fn Instinct.seek_water(edit self, hippo: Hippo, around: Surroundings) -> Wish {
   if @route.is_empty() and not hippo.fits(around.terrain, hippo.cell()) {
     survey = Survey(around.terrain, [hippo.cell()], grid.columns * terrain.slowest_step)

@@ -50,17 +50,17 @@ pub fn Landscape.remoteness(self, cell: Cell) -> F32 {
   smoothstep(0.3, 2.8, radii_from(@lagoons, center_of(cell)))
 }
 
-// Places for this many hippos to lie, a body's length apart, from the deepest water outward.
-pub fn Landscape.berths(self, count: Size) -> List<Cell> {
-  var berths = List<Cell>()
+// Where this many hippos begin, a body's length apart, from the deepest water outward.
+pub fn Landscape.starting_places(self, count: Size) -> List<Cell> {
+  var places = List<Cell>()
   for cell in grid.all_cells()
       .filter(cell => @heights[cell] < 0)
       .sorted_by(cell => @heights[cell]) {
-    has_room = berths.all(other => grid.distance_squared(cell, other) >= 10)
-    if has_room and berths.size < count { berths.push(cell) }
+    is_apart = places.all(other => grid.distance_squared(cell, other) >= 10)
+    if is_apart and places.size < count { places.push(cell) }
   }
 
-  berths
+  places
 }
 
 pub fn center_of(cell: Cell) -> Vec2 { vec2(F32(grid.column(cell)), F32(grid.row(cell))) + 0.5 }

@@ -35,7 +35,7 @@ const lookout: List<Offset> = grid.ring(3)
 
 const pool_spacing = 24
 
-// A grown hippo is three cells long, so it can lie any way round in this square.
+// A berth is a square of 3 by 3 cells, in which a grown hippo can lie any way round.
 const berth: List<Offset> = grid.disc(1)
 
 // How many ticks a step from a cell to its neighbor can take.
@@ -47,8 +47,8 @@ const path_pace = 9
 const grass_pace = 16
 
 // `junctions` has the middle of each basin that's been begun. `mud` says which cells have been
-// silted, and is empty once it has settled. It `is_silted` for good, once mud has raised any
-// ground.
+// silted, and is empty once it has settled. It `is_silted` for good once `settle` has raised any
+// ground, and not before.
 pub type Terrain {
   pub readonly land: Landscape,
   pub readonly bed: List<Height>,
@@ -72,7 +72,9 @@ pub fn Terrain.new(take land: Landscape) -> Terrain { Terrain { bed: land.height
 pub fn Terrain.depth(self, cell: Cell) -> Int { @level - Int(@bed[cell]) }
 
 // Whether a hippo of this height could lie here. Mud can leave a scrap of deep water with sheer
-// banks, so on a silted plain, the cell has to be part of a whole berth that's deep enough.
+// banks, so on a silted plain, the cell has to be part of a whole berth that's deep enough. On any
+// other, depth is enough, since its pools shelve. Plains were also saved under that rule, and
+// asking for a berth would change how they go on, or make their saves count as damaged.
 pub fn Terrain.can_hold(self, cell: Cell, height: Int) -> Bool {
   @depth(cell) >= height
     and (not @is_silted or berth.any(offset => {
@@ -227,7 +229,9 @@ pub fn Terrain.heal(edit self) {
 
 pub fn Terrain.is_muddy(self, cell: Cell) -> Bool { @mud.get(cell) == true }
 
-pub fn Terrain.silt(edit self, patch: [Cell]) {
+// This only marks the cells. It leaves `is_silted` to `settle`, so that the rule on berths can't
+// take a home from a hippo that's out for the night, and mud on unworn ground changes nothing.
+pub fn Terrain.spread_mud(edit self, patch: [Cell]) {
   claim every cell: Cell { @is_muddy(cell) == (old @is_muddy(cell) or patch.has(cell)) }
 
   if @mud.is_empty() { @mud = List.filled(cell_count, false) }
@@ -248,7 +252,7 @@ pub fn Terrain.settle(edit self) {
 
   claim @is_silted == (old @is_silted or any cell: Cell { @bed[cell] != old @bed[cell] })
 
-  // It does nothing to a plain that's never silted.
+  // It does nothing if there's no mud.
   claim if old @mud.is_empty() { identical(self, old self) }
 
   if @mud.is_empty() { return }

@@ -38,8 +38,8 @@ pub type Wetland {
 }
   // Nutrients eaten on land equal those still in animals plus those dropped along the way.
   claim @pasture.eaten == @hippos.sum(hippo => hippo.belly) + @pasture.dropped
-  // A hippo rests only in water that's deep enough to cover it.
-  claim every hippo in @hippos { hippo.rests_covered(@terrain) }
+  // A hippo rests only in water that's deep enough to cover it, with room to lie.
+  claim every hippo in @hippos { hippo.rests_where_it_fits(@terrain) }
   // A hippo that's out can always get home in time, so the sun never rises on one that's still out.
   claim every hippo in @hippos { hippo.can_get_home(@terrain, @now.night_left()) }
   claim every hippo in @hippos { @now.is_night() or hippo.activity is :resting | :wading }
@@ -162,7 +162,7 @@ pub fn Wetland.new(seed: u32) -> Wetland {
   claim terminates
 
   var wetland = Wetland.empty(Landscape(seed), seed)
-  for cell in wetland.terrain.land.berths(first_adults) { wetland.add_hippo(cell) }
+  for cell in wetland.terrain.land.starting_places(first_adults) { wetland.add_hippo(cell) }
   for _ in 0..first_calves { wetland.bear_calf() }
   wetland
 }
@@ -209,7 +209,7 @@ pub fn Wetland.silt(edit self, center: Cell) {
   claim identical(self, Wetland { ..old self, terrain: @terrain })
   claim @terrain.bed == old @terrain.bed and @terrain.junctions == old @terrain.junctions
 
-  @terrain.silt(grid.around(center, brush_radius))
+  @terrain.spread_mud(grid.around(center, brush_radius))
 }
 
 pub fn Wetland.tick(edit self) {
@@ -362,7 +362,7 @@ fn move_herd(
   claim pasture.dung == old pasture.dung
   claim every hippo in hippos {
     hippo.can_get_home(terrain, night_left)
-      and hippo.rests_covered(terrain)
+      and hippo.rests_where_it_fits(terrain)
       and hippo.trail.can_be_walked(terrain)
   }
 
