@@ -12,6 +12,31 @@
   --faint: #c0d3d2;
 }
 
+/*
+ * Each panel is fixed to the window, and keeps clear of the others by these distances. They include
+ * a small gap, and have to change if the panel that they name changes its height.
+ */
+:root {
+  --edge: 0.75rem;
+  --almanac-width: 19.5rem;
+
+  /* From the top. The last two are for a low window with a card, where room is tight. */
+  --below-almanac: 10.25rem;
+  --below-folded-almanac: 3.75rem;
+  --below-short-almanac: 7.75rem;
+  --below-date: 3.5rem;
+
+  /* From the bottom. Each row of the toolbar takes 3rem. */
+  --toolbar-rows: 1;
+  --above-toolbar: calc(1.5rem + var(--toolbar-rows) * 3rem);
+  --hint-bottom: calc(var(--above-toolbar) + 0.25rem);
+}
+
+/* The height that the timeline takes from the card. On a past day, it has a line of warning too. */
+.portrait { --timeline-room: 0rem; }
+.timeline ~ .portrait { --timeline-room: 3rem; }
+.timeline:has(small) ~ .portrait { --timeline-room: 4rem; }
+
 html, body { height: 100%; margin: 0; overflow: hidden; background: #2f5d3a; }
 main > canvas {
   position: fixed;
@@ -36,24 +61,24 @@ main > canvas {
 .panel[role="alert"] { top: 50%; left: 50%; translate: -50% -50%; }
 .ousted { display: grid; gap: 0.6rem; width: min(20rem, 90vw); }
 .panel.unsaved {
-  top: 10.25rem;
-  left: 0.75rem;
+  top: var(--below-almanac);
+  left: var(--edge);
   translate: none;
-  width: 19.5rem;
-  max-width: calc(100vw - 1.5rem);
+  width: var(--almanac-width);
+  max-width: calc(100vw - 2 * var(--edge));
   background: rgb(112 38 28 / 92%);
   font-size: 0.85rem;
   pointer-events: none;
 }
-.folded ~ .panel.unsaved { top: 3.75rem; }
+.folded ~ .panel.unsaved { top: var(--below-folded-almanac); }
 
 /* The almanac lets the pointer through, so that the ground under it can be sown. */
 .almanac {
-  top: 0.75rem;
-  left: 0.75rem;
+  top: var(--edge);
+  left: var(--edge);
   display: grid;
   gap: 0.4rem;
-  width: 19.5rem;
+  width: var(--almanac-width);
   pointer-events: none;
   font-variant-numeric: tabular-nums;
 }
@@ -65,6 +90,9 @@ main > canvas {
   padding: 0.1rem 0.2rem 0.1rem 0.7rem;
 }
 .folded button { position: static; }
+@media (width <= 44rem) {
+  .almanac:not(.folded) { right: var(--edge); width: auto; }
+}
 .today { display: flex; align-items: center; gap: 0.4rem; font-size: 0.8rem; }
 .day-bar {
   position: relative;
@@ -94,7 +122,7 @@ main > canvas {
 .ledger { font-size: 0.68rem; color: var(--faint); }
 
 .toolbar {
-  bottom: 0.75rem;
+  bottom: var(--edge);
   left: 50%;
   translate: -50%;
   display: flex;
@@ -102,11 +130,18 @@ main > canvas {
   gap: 0.15rem;
   padding: 0.3rem;
 }
+
+/* On a phone the toolbar takes two rows, so that each button is still large enough for a finger. */
+@media (width <= 38rem) {
+  :root { --toolbar-rows: 2; }
+  .toolbar { flex-wrap: wrap; justify-content: center; width: 18.75rem; }
+}
+
 /* It keeps one width, so that the other buttons stay put as it's switched. */
 .brush { width: 5.75rem; padding-inline: 0; }
 .brush.silting { color: white; background: #8a5a2e; }
 .hint {
-  bottom: 4.75rem;
+  bottom: var(--hint-bottom);
   left: 50%;
   translate: -50%;
   width: max-content;
@@ -121,7 +156,7 @@ main > canvas {
 main:has(.toast) .hint.silting { display: none; }
 
 .timeline {
-  bottom: 4.5rem;
+  bottom: var(--above-toolbar);
   left: 50%;
   translate: -50%;
   display: grid;
@@ -154,10 +189,10 @@ dialog p { color: inherit; }
 .atlas form input { flex: 1; min-width: 0; }
 .atlas small { color: var(--faint); font-size: 0.8rem; }
 
-.toasts { --toasts-inset: auto 0.75rem 4.5rem auto; }
+.toasts { --toasts-inset: auto var(--edge) var(--above-toolbar) auto; }
 .toast { border: 0; background: var(--glass); }
 
-.portrait { top: 0.75rem; right: 0.75rem; display: grid; gap: 0.25rem; width: 16rem; }
+.portrait { display: grid; }
 .portrait header { display: flex; justify-content: space-between; align-items: center; }
 .portrait small { color: var(--faint); }
 .gauge {
@@ -169,25 +204,46 @@ dialog p { color: inherit; }
 .gauge div { height: 6px; border-radius: 3px; background-color: rgb(255 255 255 / 12%); }
 .gauge b { text-align: end; font-weight: 500; font-variant-numeric: tabular-nums; }
 
-@media (max-width: 44rem) and (height > 44rem) {
-  .portrait { top: auto; bottom: 4.75rem; left: 0.75rem; width: auto; }
-  .timeline ~ .portrait { bottom: 7.75rem; }
-  .timeline:has(small) ~ .portrait { bottom: 8.75rem; }
+/*
+ * The camera keeps a followed hippo in the middle, so its card has to keep out of there. Each window
+ * has just one of four layouts.
+ *
+ *   Layout   Height        Width         The card                       The almanac
+ *   Roomy    over 44rem    over 44rem    full, at the top right         full
+ *   Upright  over 44rem    up to 44rem   short, along the bottom        full
+ *   Beside   up to 44rem   over 38rem    short, beside the almanac      short
+ *   Stacked  up to 44rem   up to 38rem   short, underneath the almanac  short
+ */
+
+/* Roomy */
+@media (height > 44rem) and (width > 44rem) {
+  .portrait { top: var(--edge); right: var(--edge); gap: 0.25rem; width: 16rem; }
 }
 
-@media (max-width: 44rem) {
-  .almanac:not(.folded) { right: 0.75rem; width: auto; }
+/* Upright. The card takes the hint's place, or goes above the timeline. */
+@media (height > 44rem) and (width <= 44rem) {
+  .portrait { inset: auto var(--edge) calc(var(--hint-bottom) + var(--timeline-room)); }
 }
 
-/* On a phone the toolbar takes two rows, so that each button is still large enough for a finger. */
-@media (max-width: 38rem) {
-  .toolbar { flex-wrap: wrap; justify-content: center; width: 18.75rem; }
-  .hint, .timeline, .portrait { margin-bottom: 3rem; }
-  .toasts { --toasts-inset: auto 0.75rem 7.5rem auto; }
+/* Beside. The almanac doesn't stretch, and the card has what's left, less a gap between the two. */
+@media (height <= 44rem) and (width > 38rem) {
+  main:has(.portrait) .almanac:not(.folded) { width: var(--almanac-width); }
+  .portrait {
+    top: var(--edge);
+    right: var(--edge);
+    width: min(var(--almanac-width), 100vw - var(--almanac-width) - 2 * var(--edge) - 0.5rem);
+  }
 }
 
-/* The camera keeps a followed hippo in the middle, so in a small window the card is short. */
-@media (max-width: 44rem), (max-height: 44rem) {
+/* Stacked. The date and a warning together need as much room as the short almanac. */
+@media (height <= 44rem) and (width <= 38rem) {
+  .portrait { inset: var(--below-short-almanac) var(--edge) auto; }
+  main:not(:has(.unsaved)) .folded ~ .portrait { top: var(--below-date); }
+  .portrait ~ .panel.unsaved { width: 100vw; }
+}
+
+/* The short card, for every layout but Roomy. */
+@media (height <= 44rem), (width <= 44rem) {
   .portrait { grid-template-columns: auto 1fr; gap: 0 0.5rem; padding-block: 0.4rem; }
   .portrait header, .gauge { grid-column: 1 / -1; }
   .portrait header { height: 1.5rem; }
@@ -195,32 +251,16 @@ dialog p { color: inherit; }
   .portrait small { text-align: end; }
 }
 
-/* In a low one, it shares the top with a shorter almanac, whose figures make way for a warning. */
-@media (max-height: 44rem) {
-  main:has(.portrait) .almanac:not(.folded) { gap: 0.3rem; width: 19.5rem; padding-block: 0.5rem; }
+/* The short almanac, for Beside and Stacked. It has no title, and a warning replaces its figures. */
+@media (height <= 44rem) {
+  main:has(.portrait) .almanac:not(.folded) { gap: 0.3rem; padding-block: 0.5rem; }
   main:has(.portrait) .almanac h1 { position: absolute; opacity: 0; }
   main:has(.portrait) .almanac button { top: 0; }
   main:has(.portrait):has(.unsaved) :is(.day-bar, .tallies, .ledger) { display: none; }
   main .portrait ~ .panel.unsaved {
-    top: 3.5rem;
+    top: var(--below-date);
     padding-block: 0.3rem;
     font-size: 0.75rem;
     line-height: 1.2;
-  }
-  .portrait {
-    inset: 0.75rem 0.75rem auto auto;
-    width: min(19.5rem, 100vw - 21.5rem);
-  }
-}
-
-/* If there's no room for the two side by side, the card goes underneath. */
-@media (max-height: 44rem) and (max-width: 38rem) {
-  main { --card-top: 7.75rem; }
-  main:has(.folded):not(:has(.unsaved)) { --card-top: 3.5rem; }
-  main:has(.portrait) .almanac:not(.folded) { width: auto; }
-  main .portrait ~ .panel.unsaved { width: 100vw; }
-  .portrait {
-    inset: var(--card-top) 0.75rem auto;
-    width: auto;
   }
 }
