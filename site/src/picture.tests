@@ -1,10 +1,12 @@
 import shading { Vec2, vec2 }
 import test_tabs { BrowserTab, TestColor, css, wait }
 import ./looking { brightness, color_at, is_earth, is_margin, is_water, tap }
-import ./page/panels { slide_to_day }
-import ./page/visiting { open_with }
+import ./page/panels { slide_to_day, today }
+import ./page/stocking { save_of }
+import ./page/visiting { open_page, open_with, pause }
 import ./playing { paused, paused_on, world_on }
 import ./png { Png }
+import ./rules/fixtures { at }
 import ./scene/bends { middle_of }
 
 with test_tabs
@@ -49,6 +51,31 @@ fn view_of(tab: BrowserTab) -> List<TestColor> {
   tab.set_gpu_drawing(true)
   wait(200ms)
   List.filled_by(20, k => tab.color_at(css("canvas"), F64(k * 19), F64(k * 39)))
+}
+
+test "README.md's first visit sows grass, sees a channel run toward it, and saves the picture" {
+  set_time_limit(30m)
+  tab = open_page()
+
+  // A reader may not sow until after the first dusk.
+  delay = each(2s, 20s)
+  wait(delay)
+  tap(tab, vec2(80, 75))
+  tab.click("4×")
+
+  // This is until noon, when the light doesn't tint the water.
+  wait(40s - delay / 4)
+  pause(tab)
+  expect today(tab) == "Day 5"
+
+  png = save_picture(tab, "Floodplain 1, day 5.png")
+  terrain = save_of(tab, 1).wetland.terrain
+  channel = grid.around(at(80, 65), 10)
+    .filter(cell => terrain.land.heights[cell] > 200 and terrain.depth(cell) >= 400)
+  expect channel.size > 50
+
+  // Lilies and hippos cover some of it.
+  expect channel.count(cell => is_water(png.at(middle_of(cell)))) > channel.size / 2
 }
 
 test "a phone that's zoomed in on a past day's map saves all of that map, with its legend" {
