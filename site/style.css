@@ -205,8 +205,8 @@ dialog p { color: inherit; }
 .gauge b { text-align: end; font-weight: 500; font-variant-numeric: tabular-nums; }
 
 /*
- * The camera keeps a followed hippo in the middle, so its card has to keep out of there. Each window
- * has just one of four layouts.
+ * The camera keeps a followed hippo in the middle, so its card has to keep out of there. Each
+ * window has just one of four layouts.
  *
  *   Layout   Height        Width         The card                       The almanac
  *   Roomy    over 44rem    over 44rem    full, at the top right         full
@@ -251,7 +251,7 @@ dialog p { color: inherit; }
   .portrait small { text-align: end; }
 }
 
-/* The short almanac, for Beside and Stacked. It has no title, and a warning replaces its figures. */
+/* The short almanac, for Beside and Stacked. It has no title. A warning replaces its figures. */
 @media (height <= 44rem) {
   main:has(.portrait) .almanac:not(.folded) { gap: 0.3rem; padding-block: 0.5rem; }
   main:has(.portrait) .almanac h1 { position: absolute; opacity: 0; }
